@@ -1,0 +1,83 @@
+// Divides time into weeks, months, quarters and years.
+//
+// The periods of each kind are numbered from 0, and only their first days are defined. Each one
+// ends where the next begins, so there can be no gap or overlap between them.
+
+import time { Date, DayNumber }
+import ./layout { Layout, Monthly }
+import ./weekday { Weekday }
+
+pub type Kind = week | month | quarter | year
+
+// Both `first` and `last` are in the period.
+pub data Period { kind: Kind, first: Date, last: Date }
+
+// What a calendar is made from. The defaults give ordinary months, and weeks that begin on Monday.
+pub data Rules { layout: Layout = :monthly(Monthly {}), week_start: Weekday = :monday }
+
+pub type Calendar { layout: Layout, week_start: Weekday }
+
+pub fn Calendar.new(take rules: Rules = Rules {}) -> Calendar {
+  Calendar { layout: rules.layout, week_start: rules.week_start }
+}
+
+// Whether the date is in one of the calendar's years.
+pub fn Calendar.covers(self, date: Date) -> Bool { @first_day() <= date.day_number() < @end_day() }
+
+// Returns the period that the date is in, or none if the calendar doesn't cover the date.
+pub fn Calendar.period_of(self, kind: Kind, date: Date) -> Period? {
+  if not @covers(date) { return none }
+  @period(kind, @number_of(kind, date.day_number()))
+}
+
+internal fn Calendar.period(self, kind: Kind, number: Int) -> Period {
+  require 0 <= number < @count(kind)
+
+  first = Date.from_day_number(@start(kind, number))
+  last = Date.from_day_number(@start(kind, number + 1) - 1)
+  Period { kind, first, last }
+}
+
+// Returns the number of the period that the day is in.
+internal fn Calendar.number_of(self, kind: Kind, day: DayNumber) -> Int {
+  require @first_day() <= day < @end_day()
+
+  var low = 0, high = @count(kind)
+  while high - low > 1 {
+    decreases high - low
+
+    middle = (low + high) / 2
+    if @start(kind, middle) <= day { low = middle } else { high = middle }
+  }
+
+  low
+}
+
+// Returns a period's first day. The number after the last period's gives the day after that ends.
+internal fn Calendar.start(self, kind: Kind, number: Int) -> DayNumber {
+  require 0 <= number <= @count(kind)
+
+  per_year = @layout.months_per_year()
+  match kind {
+    :week => @first_week_start() + number * 7
+    :month => @layout.month_start(number)
+    :quarter => @layout.month_start(number / 4 * per_year + number % 4 * 3)
+    :year => @layout.month_start(number * per_year)
+  }
+}
+
+fn Calendar.count(self, kind: Kind) -> Int {
+  match kind {
+    :week => (@end_day() - @first_week_start()).ceil_div(7)
+    :month => @layout.month_count()
+    :quarter => @layout.year_count() * 4
+    :year => @layout.year_count()
+  }
+}
+
+fn Calendar.first_week_start(self) -> Int { @week_start.on_or_before(@first_day()) }
+
+fn Calendar.first_day(self) -> DayNumber { @layout.month_start(0) }
+
+// The day after the calendar's last.
+fn Calendar.end_day(self) -> DayNumber { @layout.month_start(@layout.month_count()) }
