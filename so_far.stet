@@ -14,6 +14,10 @@ pub type Calendar = calendar.Calendar
 pub type Rules = calendar.Rules
 pub type Layout = layout.Layout
 pub type Monthly = layout.Monthly
+pub type Weekly = layout.Weekly
+pub type Pattern = layout.Pattern
+pub type YearStart = layout.YearStart
+pub type InvalidLayout = layout.InvalidLayout
 pub type Weekday = weekday.Weekday
 pub type Kind = calendar.Kind
 pub type Period = calendar.Period

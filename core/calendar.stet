@@ -4,7 +4,7 @@
 // ends where the next begins, so there can be no gap or overlap between them.
 
 import time { Date, DayNumber }
-import ./layout { Layout, Monthly }
+import ./layout { InvalidLayout, Layout, Monthly }
 import ./weekday { Weekday }
 
 pub type Kind = week | month | quarter | year
@@ -16,8 +16,10 @@ pub data Period { kind: Kind, first: Date, last: Date }
 pub data Rules { layout: Layout = :monthly(Monthly {}), week_start: Weekday = :monday }
 
 pub type Calendar { layout: Layout, week_start: Weekday }
+  claim @layout.fault() is none
 
-pub fn Calendar.new(take rules: Rules = Rules {}) -> Calendar {
+pub fn Calendar.new(take rules: Rules = Rules {}) -> Calendar fails InvalidLayout {
+  if rules.layout.fault() is some(fault) { fail fault }
   Calendar { layout: rules.layout, week_start: rules.week_start }
 }
 
@@ -60,9 +62,9 @@ internal fn Calendar.start(self, kind: Kind, number: Int) -> DayNumber {
   per_year = @layout.months_per_year()
   match kind {
     :week => @first_week_start() + number * 7
-    :month => @layout.month_start(number)
-    :quarter => @layout.month_start(number / 4 * per_year + number % 4 * 3)
-    :year => @layout.month_start(number * per_year)
+    :month => @month_start(number)
+    :quarter => @month_start(number / 4 * per_year + number % 4 * 3)
+    :year => @month_start(number * per_year)
   }
 }
 
@@ -75,9 +77,11 @@ fn Calendar.count(self, kind: Kind) -> Int {
   }
 }
 
+fn Calendar.month_start(self, month: Int) -> DayNumber { @layout.month_start(month, @week_start) }
+
 fn Calendar.first_week_start(self) -> Int { @week_start.on_or_before(@first_day()) }
 
-fn Calendar.first_day(self) -> DayNumber { @layout.month_start(0) }
+fn Calendar.first_day(self) -> DayNumber { @month_start(0) }
 
 // The day after the calendar's last.
-fn Calendar.end_day(self) -> DayNumber { @layout.month_start(@layout.month_count()) }
+fn Calendar.end_day(self) -> DayNumber { @month_start(@layout.month_count()) }
