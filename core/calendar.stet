@@ -12,6 +12,10 @@ pub type Kind = week | month | quarter | year
 // Both `first` and `last` are in the period.
 pub data Period { kind: Kind, first: Date, last: Date }
 
+pub fn Period.has(self, date: Date) -> Bool {
+  @first.day_number() <= date.day_number() <= @last.day_number()
+}
+
 // What a calendar is made from. The defaults give ordinary months, and weeks that begin on Monday.
 pub data Rules { layout: Layout = :monthly(Monthly {}), week_start: Weekday = :monday }
 
@@ -28,13 +32,22 @@ pub fn Calendar.covers(self, date: Date) -> Bool { @first_day() <= date.day_numb
 
 // Returns the period that the date is in, or none if the calendar doesn't cover the date.
 pub fn Calendar.period_of(self, kind: Kind, date: Date) -> Period? {
+  claim (result is not none) == @covers(date)
+  claim if result is some(period) { period.kind == kind and period.has(date) }
+
   if not @covers(date) { return none }
   @period(kind, @number_of(kind, date.day_number()))
 }
 
 internal fn Calendar.period(self, kind: Kind, number: Int) -> Period {
   require 0 <= number < @count(kind)
+  claim result.kind == kind
+  claim result.first.day_number() == @start(kind, number)
+  claim result.last.day_number() == @start(kind, number + 1) - 1
 
+  proof time.date_round_trip_from_day(@start(kind, number))
+  proof time.date_round_trip_from_day(@start(kind, number + 1) - 1)
+  proof starts_rise(self, kind, number, number + 1)
   first = Date.from_day_number(@start(kind, number))
   last = Date.from_day_number(@start(kind, number + 1) - 1)
   Period { kind, first, last }
@@ -43,9 +56,12 @@ internal fn Calendar.period(self, kind: Kind, number: Int) -> Period {
 // Returns the number of the period that the day is in.
 internal fn Calendar.number_of(self, kind: Kind, day: DayNumber) -> Int {
   require @first_day() <= day < @end_day()
+  claim 0 <= result < @count(kind)
+  claim @start(kind, result) <= day < @start(kind, result + 1)
 
   var low = 0, high = @count(kind)
   while high - low > 1 {
+    invariant 0 <= low < high <= @count(kind) and @start(kind, low) <= day < @start(kind, high)
     decreases high - low
 
     middle = (low + high) / 2
@@ -59,12 +75,19 @@ internal fn Calendar.number_of(self, kind: Kind, day: DayNumber) -> Int {
 internal fn Calendar.start(self, kind: Kind, number: Int) -> DayNumber {
   require 0 <= number <= @count(kind)
 
+  if kind is :week { return @first_week_start() + number * 7 }
+  @month_start(@first_month(kind, number))
+}
+
+// Returns the number of the month that a period begins with.
+fn Calendar.first_month(self, kind: Kind, number: Int) -> Int {
+  require kind is not :week
+
   per_year = @layout.months_per_year()
   match kind {
-    :week => @first_week_start() + number * 7
-    :month => @month_start(number)
-    :quarter => @month_start(number / 4 * per_year + number % 4 * 3)
-    :year => @month_start(number * per_year)
+    :week | :month => number
+    :quarter => number / 4 * per_year + number % 4 * 3
+    :year => number * per_year
   }
 }
 
@@ -85,3 +108,37 @@ fn Calendar.first_day(self) -> DayNumber { @month_start(0) }
 
 // The day after the calendar's last.
 fn Calendar.end_day(self) -> DayNumber { @month_start(@layout.month_count()) }
+
+internal proof fn starts_rise(calendar: Calendar, kind: Kind, a: Int, b: Int) {
+  require 0 <= a < b <= calendar.count(kind)
+  claim calendar.start(kind, a) < calendar.start(kind, b)
+
+  if kind is not :week {
+    layout.months_rise(
+      calendar.layout,
+      calendar.week_start,
+      calendar.first_month(kind, a),
+      calendar.first_month(kind, b),
+    )
+  }
+}
+
+// No date is in two periods of one kind.
+pub proof fn periods_never_overlap(
+  calendar: Calendar,
+  kind: Kind,
+  a: Date,
+  b: Date,
+  shared_date: Date,
+) {
+  claim if calendar.period_of(kind, a) is some(one) and calendar.period_of(kind, b) is some(other) {
+    if one.has(shared_date) and other.has(shared_date) { one == other }
+  }
+
+  if calendar.covers(a) and calendar.covers(b) {
+    m = calendar.number_of(kind, a.day_number())
+    n = calendar.number_of(kind, b.day_number())
+    if m + 1 < n { starts_rise(calendar, kind, m + 1, n) }
+    if n + 1 < m { starts_rise(calendar, kind, n + 1, m) }
+  }
+}

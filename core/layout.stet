@@ -25,10 +25,11 @@ pub data Weekly { pattern: Pattern, first_month: time.Month = 1, year_start: Yea
 // years of 12 months, and then the day after the last of them ends.
 pub type Layout = monthly(Monthly) | weekly(Weekly) | listed(List<Date>)
 
-// Only these years are used, since a period in 0 or 9999 could run past what a Date can hold.
+// A calendar begins and ends within these years, since a week in 0 or 9999 could run past what a
+// Date can hold.
 const first_year = 1
 const last_year = 9998
-const ruled_years = last_year - first_year + 1
+const ruled_years = last_year - first_year
 
 pub type InvalidLayout = not_whole_years | out_of_order | out_of_range
 
@@ -111,4 +112,9 @@ fn Pattern.weeks_before(self, months: Int) -> Int {
   }
 
   4 * months + long_months
+}
+
+internal proof fn months_rise(layout: Layout, week_start: Weekday, a: Int, b: Int) {
+  require layout.fault() is none, 0 <= a < b <= layout.month_count()
+  claim layout.month_start(a, week_start) < layout.month_start(b, week_start)
 }

@@ -32,9 +32,16 @@ test "a week begins on the chosen day" (week_start: Weekday, date: Date) {
 
 test "the years at the ends of time aren't covered" {
   calendar = Calendar.new(Rules { week_start: :sunday })
-  expect span(calendar, each(Kind.all), each("0000-12-31", "9999-01-01")) == "none"
+  expect span(calendar, each(Kind.all), each("0000-12-31", "9998-01-01")) == "none"
   expect span(calendar, :week, "0001-01-01") == "0000-12-31 to 0001-01-06"
-  expect span(calendar, :year, "9998-12-31") == "9998-01-01 to 9998-12-31"
+  expect span(calendar, :year, "9997-12-31") == "9997-01-01 to 9997-12-31"
+}
+
+test "the last week of the latest calendar still has dates" {
+  layout = Layout.monthly(Monthly { first_month: 12, start_day: 28 })
+  calendar = Calendar.new(Rules { layout, week_start: each(Weekday.all) })
+  expect calendar.period_of(:week, on("9998-12-27")) is not none
+  expect calendar.period_of(:week, on("9999-12-27")) is none
 }
 
 test "periods meet with no gap or overlap" (layout: Layout, week_start: Weekday, date: Date) {
