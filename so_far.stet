@@ -6,6 +6,7 @@ pub module
 import ./core/calendar
 import ./core/layout
 import ./core/weekday
+import ./core/workdays
 
 pub type StartDay = layout.StartDay
 
@@ -19,5 +20,6 @@ pub type Pattern = layout.Pattern
 pub type YearStart = layout.YearStart
 pub type InvalidLayout = layout.InvalidLayout
 pub type Weekday = weekday.Weekday
+pub type WorkingDays = workdays.WorkingDays
 pub type Kind = calendar.Kind
 pub type Period = calendar.Period

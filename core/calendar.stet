@@ -4,6 +4,7 @@
 // ends where the next begins, so there can be no gap or overlap between them.
 
 import time { Date, DayNumber }
+import ./workdays { WorkingDays }
 import ./layout { InvalidLayout, Layout, Monthly }
 import ./weekday { Weekday }
 
@@ -17,18 +18,24 @@ pub fn Period.has(self, date: Date) -> Bool {
 }
 
 // What a calendar is made from. The defaults give ordinary months, and weeks that begin on Monday.
-pub data Rules { layout: Layout = :monthly(Monthly {}), week_start: Weekday = :monday }
+pub data Rules {
+  layout: Layout = :monthly(Monthly {}),
+  week_start: Weekday = :monday,
+  working_days: WorkingDays = WorkingDays {},
+}
 
-pub type Calendar { layout: Layout, week_start: Weekday }
+pub type Calendar { layout: Layout, week_start: Weekday, working_days: WorkingDays }
   claim @layout.fault() is none
 
 pub fn Calendar.new(take rules: Rules = Rules {}) -> Calendar fails InvalidLayout {
   if rules.layout.fault() is some(fault) { fail fault }
-  Calendar { layout: rules.layout, week_start: rules.week_start }
+  Calendar { layout: rules.layout, week_start: rules.week_start, working_days: rules.working_days }
 }
 
 // Whether the date is in one of the calendar's years.
 pub fn Calendar.covers(self, date: Date) -> Bool { @first_day() <= date.day_number() < @end_day() }
+
+pub fn Calendar.is_working_day(self, date: Date) -> Bool { @working_days.has(date) }
 
 // Returns the period that the date is in, or none if the calendar doesn't cover the date.
 pub fn Calendar.period_of(self, kind: Kind, date: Date) -> Period? {

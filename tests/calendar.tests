@@ -1,4 +1,4 @@
-import so_far { Calendar, Kind, Layout, Monthly, Rules, Weekday, Weekly, Pattern }
+import so_far { WorkingDays, Calendar, Kind, Layout, Monthly, Rules, Weekday, Weekly, Pattern }
 import time { Date }
 import ./helpers { on, shifted }
 
@@ -123,4 +123,19 @@ test "a list that doesn't make whole years in order is refused" {
   expect listed(every_30_days("2027-01-01", 13).reversed()) fails :out_of_order
   expect listed([on("2027-01-01")] + every_30_days("2027-01-01", 12)) fails :out_of_order
   expect listed(every_30_days(each("0000-12-01", "9998-12-01"), 13)) fails :out_of_range
+}
+
+// The days of the month that are worked, from Monday 4 to Sunday 10 January 2027.
+fn days_worked(take working_days: WorkingDays) -> List<Int> {
+  calendar = Calendar.new(Rules { working_days })
+  week = on("2027-01-04").through(on("2027-01-10"))
+  week.filter(date => calendar.is_working_day(date)).map(date => Int(date.day))
+}
+
+test "working days follow the weekdays, the holidays and the extra days" {
+  (wednesday, saturday) = (Set.of([on("2027-01-06")]), Set.of([on("2027-01-09")]))
+  expect days_worked(WorkingDays {}) == [4, 5, 6, 7, 8]
+  expect days_worked(WorkingDays { weekdays: [:sunday, :monday] }) == [4, 10]
+  expect days_worked(WorkingDays { holidays: wednesday, extra_days: saturday }) == [4, 5, 7, 8, 9]
+  expect days_worked(WorkingDays { holidays: saturday, extra_days: saturday }) == [4, 5, 6, 7, 8]
 }
