@@ -5,6 +5,7 @@ pub module
 
 import ./core/calendar
 import ./core/layout
+import ./core/tracker
 import ./core/weekday
 import ./core/workdays
 
@@ -23,3 +24,7 @@ pub type Weekday = weekday.Weekday
 pub type WorkingDays = workdays.WorkingDays
 pub type Kind = calendar.Kind
 pub type Period = calendar.Period
+
+// Recording amounts.
+pub type Tracker = tracker.Tracker
+pub type Refusal = tracker.Refusal

@@ -1,0 +1,48 @@
+// Holds a total for each day in an unbroken run of days.
+//
+// Periods of every kind are read from these same days, so they can't disagree about an amount.
+
+import time { DayNumber }
+
+// `magnitude` adds up the days' totals without their signs. Since it fits in an Int, so does the
+// sum of any of the days, and the difference between two sums that have no day in common.
+internal type Ledger {
+  pub readonly first_day: DayNumber,
+  pub readonly totals: List<Int>,
+  magnitude: Int,
+}
+  claim @totals.size >= 1
+  claim @magnitude == @totals.sum(total => max(total, -total))
+
+internal fn Ledger.new(first_day: DayNumber, last_day: DayNumber) -> Ledger {
+  require first_day <= last_day
+  claim result.first_day == first_day and result.last_day() == last_day
+  claim every total in result.totals { total == 0 }
+
+  Ledger { first_day, totals: List.filled(last_day - first_day + 1, 0), magnitude: 0 }
+}
+
+internal fn Ledger.last_day(self) -> Int { @first_day + @totals.size - 1 }
+
+internal fn Ledger.has(self, day: Int) -> Bool { @first_day <= day <= @last_day() }
+
+// Returns the totals of the days from `first` up to `end`, which is left out.
+internal fn Ledger.days(self, first: DayNumber, end: Int) -> [Int] {
+  require @first_day <= first <= end <= @last_day() + 1
+
+  @totals[first - @first_day..end - @first_day]
+}
+
+// Returns false, and changes nothing, if the totals would grow too large to add up exactly.
+internal fn Ledger.add(edit self, day: DayNumber, amount: Int) -> Bool {
+  require @has(day)
+
+  at = day - @first_day
+  total = i128(@totals[at]) + amount
+  magnitude = Int.of(@magnitude - without_sign(@totals[at]) + without_sign(total)) else return false
+  @totals[at] = Int(total)
+  @magnitude = magnitude
+  true
+}
+
+fn without_sign(total: i128) -> i128 { max(total, -total) }
