@@ -27,4 +27,5 @@ pub type Period = calendar.Period
 
 // Recording amounts.
 pub type Tracker = tracker.Tracker
+pub type History = tracker.History
 pub type Refusal = tracker.Refusal

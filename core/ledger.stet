@@ -45,4 +45,15 @@ internal fn Ledger.add(edit self, day: DayNumber, amount: Int) -> Bool {
   true
 }
 
+// Adds empty days up to `last_day`, and forgets those before `first_day`.
+internal fn Ledger.move_to(edit self, first_day: DayNumber, last_day: DayNumber) {
+  require @first_day <= first_day <= last_day, @last_day() <= last_day
+
+  forgotten = min(first_day - @first_day, @totals.size)
+  @magnitude -= @totals[..forgotten].sum(total => max(total, -total))
+  @totals.remove_range(0, forgotten)
+  @totals.grow_to(last_day - first_day + 1, 0)
+  @first_day = first_day
+}
+
 fn without_sign(total: i128) -> i128 { max(total, -total) }

@@ -5,7 +5,7 @@ import ./calendar { Calendar }
 import ./ledger { Ledger }
 
 // Why a call was refused. A call that's refused changes nothing.
-pub type Refusal = outside_calendar | before_records | after_today | too_large
+pub type Refusal = outside_calendar | before_records | after_today | before_today | too_large
 
 Refusal is Shown {
   fn text(self) -> Text {
@@ -13,19 +13,28 @@ Refusal is Shown {
       :outside_calendar => "the calendar doesn't cover that date"
       :before_records => "that reaches back before the first day that's kept"
       :after_today => "that date is after the tracker's today"
+      :before_today => "the tracker's today can't move back"
       :too_large => "the amounts are too large to work with exactly"
     }
   }
 }
 
-pub type Tracker { calendar: Calendar, ledger: Ledger }
+// How many earlier periods each one is compared with.
+pub type History = Int where it >= 1
+
+pub type Tracker { calendar: Calendar, history: History, ledger: Ledger }
 
 // `since` is the first day for which you have all the amounts. From then on, a day with no amounts
 // counts as a day with a total of 0.
-pub fn Tracker.new(take calendar: Calendar, since: Date, today: Date) -> Tracker fails Refusal {
+pub fn Tracker.new(
+  take calendar: Calendar,
+  since: Date,
+  today: Date,
+  history: History = 3,
+) -> Tracker fails Refusal {
   if not calendar.covers(since) or not calendar.covers(today) { fail :outside_calendar }
   if since.day_number() > today.day_number() { fail :after_today }
-  Tracker { calendar, ledger: Ledger.new(since.day_number(), today.day_number()) }
+  Tracker { calendar, history, ledger: Ledger.new(since.day_number(), today.day_number()) }
 }
 
 // The earliest day that's kept.
@@ -37,6 +46,32 @@ pub fn Tracker.today(self) -> Date { Date.from_day_number(@ledger.last_day()) }
 pub fn Tracker.add(edit self, date: Date, amount: Int) fails Refusal {
   @check_kept(date)
   if not @ledger.add(date.day_number(), amount) { fail :too_large }
+}
+
+// Moves today forward, and forgets the years that are no longer needed. Only this call moves time,
+// so an amount with a mistyped date can't push the history out.
+pub fn Tracker.advance_to(edit self, today: Date) fails Refusal {
+  if today.day_number() < @ledger.last_day() { fail :before_today }
+  if not @calendar.covers(today) { fail :outside_calendar }
+
+  // Last year keeps its full history too, since its reports are run after it has ended.
+  last_year = @calendar.number_of(:year, today.day_number()) - 1
+  oldest_year = max(last_year - @history, 0)
+  @ledger.move_to(max(@ledger.first_day, @calendar.start(:year, oldest_year)), today.day_number())
+}
+
+// Changes the calendar, as when next year's holidays are announced. It applies to past days too.
+pub fn Tracker.set_calendar(edit self, take calendar: Calendar) fails Refusal {
+  if not calendar.covers(@first_day()) or not calendar.covers(@today()) { fail :outside_calendar }
+  @calendar = calendar
+}
+
+// Returns every day that's kept, in order. Adding them to a new tracker restores this one.
+pub fn Tracker.daily_totals(self) -> List<(Date, Int)> {
+  List.filled_by(
+    @ledger.totals.size,
+    i => (Date.from_day_number(@ledger.first_day + i), @ledger.totals[i]),
+  )
 }
 
 // Adds up the days from `first` to `last`, including both. It's 0 if `last` comes before `first`.

@@ -1,5 +1,5 @@
-import so_far { Calendar, Tracker }
-import ./helpers { on }
+import so_far { Calendar, Rules, Tracker }
+import ./helpers { on, shifted }
 
 fn january() -> Tracker {
   Tracker.new(Calendar.new(), on("2027-01-01"), on("2027-01-31"))
@@ -47,4 +47,56 @@ test "totals are exact up to the largest Int, and nothing beyond it gets in" {
   sales.add(on("2027-01-01"), -Int.max_value())
   sales.add(on("2027-01-03"), 7)
   expect everything(sales) == 7
+}
+
+test "last year and its history are kept, and older years are forgotten" {
+  var sales = Tracker.new(Calendar.new(), on("2024-06-01"), on("2025-01-01"), history: 1)
+  sales.add(on("2024-12-31"), 1)
+  sales.add(on("2025-01-01"), 10)
+  sales.advance_to(on("2026-12-31"))
+  sales.add(on("2026-12-31"), 100)
+  expect (sales.first_day(), everything(sales)) == (on("2024-06-01"), 111)
+
+  sales.advance_to(on("2027-01-01"))
+  expect (sales.first_day(), everything(sales)) == (on("2025-01-01"), 110)
+  expect sales.add(on("2024-12-31"), 1) fails :before_records
+}
+
+test "a long gap forgets everything, and makes room for new amounts" {
+  var sales = january()
+  sales.add(on("2027-01-05"), Int.max_value())
+  sales.advance_to(on("9000-05-05"))
+  sales.add(on("9000-05-05"), Int.max_value())
+  expect (sales.first_day(), everything(sales)) == (on("8996-01-01"), Int.max_value())
+}
+
+test "the longest history forgets nothing" {
+  var sales = Tracker.new(Calendar.new(), on("0001-01-01"), on("0001-01-01"), Int.max_value())
+  sales.advance_to(on(each("0001-01-02", "0030-01-01")))
+  expect sales.first_day() == on("0001-01-01")
+}
+
+test "today can stand still, but can't go back or leave the calendar" {
+  var sales = january()
+  sales.advance_to(on("2027-01-31"))
+  expect sales.advance_to(on("2027-01-30")) fails :before_today
+  expect sales.advance_to(on("9999-01-01")) fails :outside_calendar
+  expect sales == january()
+}
+
+test "a new calendar has to cover the days that are kept" {
+  var sales = january()
+  first = on(each("2027-01-02", "2026-02-05"))
+  layout = so_far.Layout.listed(List.filled_by(13, i => shifted(first, 30 * i)))
+  expect sales.set_calendar(Calendar.new(Rules { layout })) fails :outside_calendar
+  expect sales == january()
+}
+
+test "the daily totals restore a tracker" {
+  var sales = january()
+  sales.add(on("2027-01-05"), 40)
+  sales.add(on("2027-01-31"), -2)
+  var restored = Tracker.new(Calendar.new(), sales.first_day(), sales.today())
+  for (date, total) in sales.daily_totals() { restored.add(date, total) }
+  expect restored == sales
 }
