@@ -5,6 +5,8 @@ pub module
 
 import ./core/calendar
 import ./core/layout
+import ./core/progress
+import ./core/shape
 import ./core/tracker
 import ./core/weekday
 import ./core/workdays
@@ -29,3 +31,8 @@ pub type Period = calendar.Period
 pub type Tracker = tracker.Tracker
 pub type History = tracker.History
 pub type Refusal = tracker.Refusal
+
+// Looking at a period so far.
+pub type Baseline = tracker.Baseline
+pub type Progress = progress.Progress
+pub type Shape = shape.Shape

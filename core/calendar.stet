@@ -17,6 +17,9 @@ pub fn Period.has(self, date: Date) -> Bool {
   @first.day_number() <= date.day_number() <= @last.day_number()
 }
 
+// What a calendar knows about one day of a period.
+internal data Day { date: Date, is_working: Bool }
+
 // What a calendar is made from. The defaults give ordinary months, and weeks that begin on Monday.
 pub data Rules {
   layout: Layout = :monthly(Monthly {}),
@@ -58,6 +61,29 @@ internal fn Calendar.period(self, kind: Kind, number: Int) -> Period {
   first = Date.from_day_number(@start(kind, number))
   last = Date.from_day_number(@start(kind, number + 1) - 1)
   Period { kind, first, last }
+}
+
+// Lists a period's days in order.
+internal fn Calendar.days_of(self, kind: Kind, number: Int) -> List<Day> {
+  require 0 <= number < @count(kind)
+
+  first = @start(kind, number)
+  List.filled_by(@start(kind, number + 1) - first, i => @day(first + i))
+}
+
+fn Calendar.day(self, day: DayNumber) -> Day {
+  date = Date.from_day_number(day)
+  Day { date, is_working: @is_working_day(date) }
+}
+
+// How many periods back the same one was a year ago. For weeks that's 52, which is 364 days.
+internal fn Calendar.periods_per_year(self, kind: Kind) -> Int {
+  match kind {
+    :week => 52
+    :month => @layout.months_per_year()
+    :quarter => 4
+    :year => 1
+  }
 }
 
 // Returns the number of the period that the day is in.

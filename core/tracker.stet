@@ -1,8 +1,10 @@
 // Takes in dated amounts, and keeps them by day.
 
 import time { Date }
-import ./calendar { Calendar }
+import ./calendar { Calendar, Kind }
 import ./ledger { Ledger }
+import ./progress { Progress }
+import ./shape { Shape }
 
 // Why a call was refused. A call that's refused changes nothing.
 pub type Refusal = outside_calendar | before_records | after_today | before_today | too_large
@@ -21,6 +23,9 @@ Refusal is Shown {
 
 // How many earlier periods each one is compared with.
 pub type History = Int where it >= 1
+
+// Which earlier periods to use: those just before this one, or this one in each earlier year.
+pub type Baseline = previous_periods | previous_years
 
 pub type Tracker { calendar: Calendar, history: History, ledger: Ledger }
 
@@ -80,6 +85,56 @@ pub fn Tracker.total_between(self, first: Date, last: Date) -> Int fails Refusal
   @check_kept(last)
   if last.day_number() < first.day_number() { return 0 }
   @ledger.days(first.day_number(), last.day_number() + 1).sum()
+}
+
+// Looks at the period that the date is in, as it stood at the end of that date.
+pub fn Tracker.through(
+  self,
+  kind: Kind,
+  date: Date,
+  baseline: Baseline = :previous_periods,
+) -> Progress fails Refusal {
+  @progress(kind, date, date.day_number() + 1, baseline)
+}
+
+// Looks at the period that the date is in, as it stood when that date began. Use this while the
+// day's amounts are still coming in, so that half a day isn't compared with a whole one.
+pub fn Tracker.before(
+  self,
+  kind: Kind,
+  date: Date,
+  baseline: Baseline = :previous_periods,
+) -> Progress fails Refusal {
+  @progress(kind, date, date.day_number(), baseline)
+}
+
+// `end` is the first day that isn't counted.
+fn Tracker.progress(self, kind: Kind, date: Date, end: Int, baseline: Baseline) -> Progress {
+  @check_kept(date)
+  number = @calendar.number_of(kind, date.day_number())
+
+  // A total that lacked the period's first days would look like a bad period.
+  if not @has_start_of(kind, number) { fail Refusal.before_records }
+
+  step = if baseline is :previous_years { @calendar.periods_per_year(kind) } else { 1 }
+  var earlier = List<Shape>(), past = number - step
+  while earlier.size < @history and @has_start_of(kind, past) {
+    decreases past
+
+    earlier.push(@shape(kind, past, @calendar.start(kind, past + 1)))
+    past -= step
+  }
+
+  Progress.new(@shape(kind, number, end), earlier)
+}
+
+fn Tracker.has_start_of(self, kind: Kind, number: Int) -> Bool {
+  number >= 0 and @calendar.start(kind, number) >= @ledger.first_day
+}
+
+fn Tracker.shape(self, kind: Kind, number: Int, end: Int) -> Shape {
+  totals = @ledger.days(@calendar.start(kind, number), end)
+  Shape.new(@calendar.period(kind, number), @calendar.days_of(kind, number), totals)
 }
 
 fn Tracker.check_kept(self, date: Date) fails Refusal {

@@ -1,7 +1,20 @@
+import so_far { Calendar, Rules, Tracker }
 import time { Date }
 
 pub fn on(text: Str) -> Date { Date.parse(text) else panic("{text} isn't a date") }
 
 pub fn shifted(date: Date, days: Int) -> Date {
   date.plus_days(days) else panic("that's past the ends of time")
+}
+
+// A tracker that has an amount for each day from `since` to `today`.
+pub fn filled(
+  since: Str,
+  today: Str,
+  amount_on: fn(Date) -> Int,
+  take rules: Rules = Rules {},
+) -> Tracker {
+  var tracker = Tracker.new(Calendar.new(rules), on(since), on(today))
+  for date in on(since).through(on(today)) { tracker.add(date, amount_on(date)) }
+  tracker
 }

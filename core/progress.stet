@@ -1,0 +1,19 @@
+// One period so far, together with the earlier periods that it's measured against.
+
+import ./shape { Shape }
+
+// A snapshot, which later changes to its tracker don't affect.
+pub type Progress {
+  pub readonly current: Shape,
+  // Complete periods only, with the most recent first.
+  pub readonly earlier: List<Shape>,
+}
+  claim every shape in @earlier { shape.days_left() == 0 }
+
+internal fn Progress.new(take current: Shape, take earlier: List<Shape>) -> Progress {
+  proved require every shape in earlier { shape.days_left() == 0 }
+
+  Progress { current, earlier }
+}
+
+pub fn Progress.total(self) -> Int { @current.total() }
