@@ -4,7 +4,9 @@
 pub module
 
 import ./core/calendar
+import ./core/comparison
 import ./core/layout
+import ./core/matching
 import ./core/progress
 import ./core/shape
 import ./core/tracker
@@ -36,3 +38,6 @@ pub type Refusal = tracker.Refusal
 pub type Baseline = tracker.Baseline
 pub type Progress = progress.Progress
 pub type Shape = shape.Shape
+pub type Alignment = matching.Alignment
+pub type Comparison = comparison.Comparison
+pub type Part = comparison.Part

@@ -18,7 +18,11 @@ pub fn Period.has(self, date: Date) -> Bool {
 }
 
 // What a calendar knows about one day of a period.
-internal data Day { date: Date, is_working: Bool }
+internal data Day { date: Date, place: Place, is_working: Bool }
+
+// Days of two periods have "the same date" if they have the same place. `month` counts from the
+// period's first month, and is always 0 in a week.
+internal data Place { month: Int, day: Int }
 
 // What a calendar is made from. The defaults give ordinary months, and weeks that begin on Monday.
 pub data Rules {
@@ -68,12 +72,26 @@ internal fn Calendar.days_of(self, kind: Kind, number: Int) -> List<Day> {
   require 0 <= number < @count(kind)
 
   first = @start(kind, number)
-  List.filled_by(@start(kind, number + 1) - first, i => @day(first + i))
+  List.filled_by(@start(kind, number + 1) - first, i => @day(kind, number, first + i))
 }
 
-fn Calendar.day(self, day: DayNumber) -> Day {
+fn Calendar.day(self, kind: Kind, number: Int, day: DayNumber) -> Day {
   date = Date.from_day_number(day)
-  Day { date, is_working: @is_working_day(date) }
+  Day { date, place: @place(kind, number, date), is_working: @is_working_day(date) }
+}
+
+fn Calendar.place(self, kind: Kind, number: Int, date: Date) -> Place {
+  day = date.day_number()
+  if kind is :week {
+    return Place { month: 0, day: day - @start(:week, number) + 1 }
+  }
+
+  // Where months begin on a fixed date, the 10th is the 10th, however long the month before was.
+  month = @number_of(:month, day)
+  Place {
+    month: month - @first_month(kind, number),
+    day: if @layout is :monthly(_) { date.day } else { day - @month_start(month) + 1 },
+  }
 }
 
 // How many periods back the same one was a year ago. For weeks that's 52, which is 364 days.

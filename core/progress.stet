@@ -1,5 +1,7 @@
 // One period so far, together with the earlier periods that it's measured against.
 
+import ./comparison { Comparison }
+import ./matching { Alignment }
 import ./shape { Shape }
 
 // A snapshot, which later changes to its tracker don't affect.
@@ -17,3 +19,9 @@ internal fn Progress.new(take current: Shape, take earlier: List<Shape>) -> Prog
 }
 
 pub fn Progress.total(self) -> Int { @current.total() }
+
+// Compares the period with each earlier one, most recent first. One that matches none of the days
+// so far is left out.
+pub fn Progress.compare(self, alignment: Alignment) -> List<Comparison> {
+  @earlier.filter_map(shape => comparison.compare(@current, shape, alignment))
+}

@@ -31,10 +31,17 @@ pub fn Shape.days_elapsed(self) -> Int { @running_totals.size }
 
 pub fn Shape.days_left(self) -> Int { @days.size - @days_elapsed() }
 
-pub fn Shape.working_days_elapsed(self) -> Int {
-  @days[..@days_elapsed()].count(day => day.is_working)
-}
+pub fn Shape.working_days_elapsed(self) -> Int { @elapsed().count(day => day.is_working) }
 
-pub fn Shape.working_days_left(self) -> Int {
-  @days[@days_elapsed()..].count(day => day.is_working)
+pub fn Shape.working_days_left(self) -> Int { @left().count(day => day.is_working) }
+
+internal fn Shape.elapsed(self) -> [Day] { @days[..@days_elapsed()] }
+
+internal fn Shape.left(self) -> [Day] { @days[@days_elapsed()..] }
+
+// The total of the one day at this position.
+internal fn Shape.total_on(self, at: Int) -> Int {
+  require 0 <= at < @days_elapsed()
+
+  if at == 0 { @running_totals[0] } else { @running_totals[at] - @running_totals[at - 1] }
 }

@@ -1,0 +1,92 @@
+import so_far { Alignment, Comparison, Kind, Monthly, Part, Rules, Weekly, WorkingDays }
+import ./helpers { filled, on }
+
+// Compares the period through this date with the one before. Each day's amount is its day of the
+// month.
+fn latest(
+  kind: Kind,
+  date: Str,
+  alignment: Alignment,
+  take rules: Rules = Rules {},
+) -> Comparison? {
+  sales = filled("{on(date).year - 3}-01-01", date, day => day.day, rules)
+  sales.through(kind, on(date)).compare(alignment).first().map(found => found)
+}
+
+fn ends(part: Part) -> Text { "{part.days[0]}..{part.days[part.days.size - 1]}" }
+
+fn spans(kind: Kind, date: Str, alignment: Alignment, take rules: Rules = Rules {}) -> Text {
+  found = latest(kind, date, alignment, rules) else return "none"
+  "{ends(found.current)} with {ends(found.earlier)}"
+}
+
+fn same_dates(kind: Kind, date: Str) -> Text { spans(kind, date, :by_date) }
+
+test same_dates {
+  :week, "2027-03-17"    => "2027-03-15..2027-03-17 with 2027-03-08..2027-03-10"
+  :month, "2027-03-15"   => "2027-03-01..2027-03-15 with 2027-02-01..2027-02-15"
+  :month, "2027-03-30"   => "2027-03-01..2027-03-28 with 2027-02-01..2027-02-28"
+  :month, "2027-02-28"   => "2027-02-01..2027-02-28 with 2027-01-01..2027-01-28"
+  :quarter, "2027-05-15" => "2027-04-01..2027-05-15 with 2027-01-01..2027-02-15"
+  :year, "2028-02-29"    => "2028-01-01..2028-02-28 with 2027-01-01..2027-02-28"
+  :year, "2028-03-01"    => "2028-01-01..2028-03-01 with 2027-01-01..2027-03-01"
+}
+
+test "months that begin on the 26th still line up by date" {
+  rules = Rules { layout: :monthly(Monthly { start_day: 26 }) }
+  expect spans(:month, "2027-03-10", :by_date, rules)
+    == "2027-02-26..2027-03-10 with 2027-01-26..2027-02-10"
+  expect spans(:month, "2027-03-30", :by_date, rules)
+    == "2027-03-26..2027-03-28 with 2027-02-26..2027-02-28"
+}
+
+test "a 53rd week has no match" {
+  rules = Rules { layout: :weekly(Weekly { pattern: :four_four_five }) }
+  expect spans(:year, "2027-01-01", each(:by_date, :by_weekday), rules)
+    == "2025-12-29..2026-12-27 with 2024-12-30..2025-12-28"
+}
+
+fn days_of_month(part: Part) -> List<Int> { part.days.map(date => Int(date.day)) }
+
+// May 2027 begins on a Saturday, and April on a Thursday.
+test "by weekday, a second weekend is compared with a second weekend" {
+  found = latest(:month, "2027-05-09", :by_weekday) else panic("April is complete")
+  expect days_of_month(found.current) == [1, 2, 3, 4, 5, 6, 7, 8, 9]
+  expect days_of_month(found.earlier) == [1, 2, 3, 4, 5, 6, 7, 10, 11]
+  expect (found.current.total, found.earlier.total, found.change) == (45, 49, -4)
+}
+
+test "by weekday, a fifth Saturday needs a fifth Saturday" {
+  expect spans(:month, "2027-05-31", :by_weekday)
+    == "2027-05-01..2027-05-28 with 2027-04-01..2027-04-28"
+}
+
+fn same_working_days(date: Str) -> Text {
+  working_days = WorkingDays { holidays: Set.of([on("2027-05-03")]) }
+  spans(:month, date, :by_working_days, Rules { working_days })
+}
+
+test same_working_days {
+  "2027-05-03" => "none"
+  "2027-05-04" => "2027-05-01..2027-05-04 with 2027-04-01..2027-04-01"
+  "2027-05-09" => "2027-05-01..2027-05-07 with 2027-04-01..2027-04-06"
+  "2027-03-31" => "2027-03-01..2027-03-26 with 2027-02-01..2027-02-26"
+}
+
+test "there's nothing to compare on the first morning, or with no complete period" {
+  sales = filled("2027-01-01", "2027-02-10", _ => 1)
+  expect sales.before(:month, on("2027-02-01")).compare(each(Alignment.all)).is_empty()
+  expect sales.through(:month, on("2027-01-31")).compare(each(Alignment.all)).is_empty()
+}
+
+fn percent(before: Int, now: Int) -> F64? {
+  sales = filled("2027-01-01", "2027-02-10", date => if date.month == 1 { before } else { now })
+  sales.through(:month, sales.today()).compare(:by_date)[0].percent_change()
+}
+
+test "a change is a percentage of the earlier total's size" {
+  expect percent(40, 50) == 25.0
+  expect percent(40, 0) == -100.0
+  expect percent(-40, -30) == 25.0
+  expect percent(0, 50) is none
+}
