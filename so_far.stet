@@ -8,6 +8,8 @@ import ./core/comparison
 import ./core/layout
 import ./core/matching
 import ./core/progress
+import ./core/projection
+import ./core/refusal
 import ./core/shape
 import ./core/tracker
 import ./core/weekday
@@ -32,7 +34,7 @@ pub type Period = calendar.Period
 // Recording amounts.
 pub type Tracker = tracker.Tracker
 pub type History = tracker.History
-pub type Refusal = tracker.Refusal
+pub type Refusal = refusal.Refusal
 
 // Looking at a period so far.
 pub type Baseline = tracker.Baseline
@@ -41,3 +43,5 @@ pub type Shape = shape.Shape
 pub type Alignment = matching.Alignment
 pub type Comparison = comparison.Comparison
 pub type Part = comparison.Part
+pub type Projection = projection.Projection
+pub type Method = projection.Method

@@ -2,6 +2,8 @@
 
 import ./comparison { Comparison }
 import ./matching { Alignment }
+import ./projection { Projection }
+import ./refusal { Refusal }
 import ./shape { Shape }
 
 // A snapshot, which later changes to its tracker don't affect.
@@ -24,4 +26,10 @@ pub fn Progress.total(self) -> Int { @current.total() }
 // so far is left out.
 pub fn Progress.compare(self, alignment: Alignment) -> List<Comparison> {
   @earlier.filter_map(shape => comparison.compare(@current, shape, alignment))
+}
+
+// Projects the final total. It's none if there's no complete earlier period, or if those have no
+// day like one of this period's, as when they had no working days.
+pub fn Progress.project(self, alignment: Alignment) -> Projection? fails Refusal {
+  projection.project(@current, @earlier, alignment)
 }

@@ -4,22 +4,8 @@ import time { Date }
 import ./calendar { Calendar, Kind }
 import ./ledger { Ledger }
 import ./progress { Progress }
+import ./refusal { Refusal }
 import ./shape { Shape }
-
-// Why a call was refused. A call that's refused changes nothing.
-pub type Refusal = outside_calendar | before_records | after_today | before_today | too_large
-
-Refusal is Shown {
-  fn text(self) -> Text {
-    match self {
-      :outside_calendar => "the calendar doesn't cover that date"
-      :before_records => "that reaches back before the first day that's kept"
-      :after_today => "that date is after the tracker's today"
-      :before_today => "the tracker's today can't move back"
-      :too_large => "the amounts are too large to work with exactly"
-    }
-  }
-}
 
 // How many earlier periods each one is compared with.
 pub type History = Int where it >= 1

@@ -1,0 +1,92 @@
+import so_far { Alignment, Kind, Projection, Rules, Weekday, WorkingDays }
+import time { Date }
+import ./helpers { filled, on }
+
+fn scaled(total: Int) -> Projection { Projection { total, method: :scaled } }
+
+fn unscaled(total: Int) -> Projection { Projection { total, method: :unscaled } }
+
+// Projects April 2027 by date, from March alone.
+fn april(today: Str, in_march: fn(Int) -> Int, each_april_day: Int) -> Projection? {
+  sales = filled("2027-03-01", today, date => if date.month == 3 {
+    in_march(date.day)
+  } else {
+    each_april_day
+  })
+
+  sales.through(:month, sales.today()).project(:by_date)
+}
+
+test "there's no projection without a complete earlier period" {
+  sales = filled("2027-01-02", "2027-02-28", _ => 10)
+  expect sales.through(:month, on(each("2027-02-14", "2027-02-28"))).project(each(Alignment.all))
+    is none
+}
+
+test "twice the usual so far projects twice the usual finish" {
+  expect april("2027-04-15", _ => 100, 200) == scaled(6000)
+}
+
+test "a period that usually ends strongly is expected to again" {
+  expect april("2027-04-15", day => if day <= 15 { 100 } else { 300 }, 110) == scaled(6600)
+}
+
+test "nothing is scaled until a tenth of the usual total is in" {
+  expect april("2027-04-01", _ => 100, 0) == unscaled(2900)
+  expect april("2027-04-02", _ => 100, 500) == unscaled(3800)
+  expect april("2027-04-03", _ => 100, 500) == scaled(15_000)
+  expect april("2027-04-15", day => if day == 31 { 1600 } else { 0 }, 2) == unscaled(1530)
+}
+
+test "losses scale as gains do, but a mix of the two doesn't" {
+  expect april("2027-04-15", _ => -100, -200) == scaled(-6000)
+  expect april("2027-04-15", _ => 100, -10) == unscaled(1350)
+  expect april("2027-04-15", day => if day <= 15 { 100 } else { -10 }, 200) == unscaled(2850)
+}
+
+test "a projection that's too large for an Int is refused" {
+  expect april("2027-04-15", _ => 1, Int.max_value() / 16) fails :too_large
+}
+
+test "a finished period projects its own total" {
+  expect april("2027-04-30", day => day * day, 7) == scaled(210)
+}
+
+// What a steady business takes in a day, where the alignment explains all of the variation.
+fn steady(date: Date, alignment: Alignment, working_days: WorkingDays) -> Int {
+  match alignment {
+    :by_date => 100
+    :by_weekday => 10 * date.weekday() * date.weekday()
+    :by_working_days => if working_days.has(date) { 100 } else { 7 }
+  }
+}
+
+test "a steady business is projected exactly, whatever the periods' lengths" {
+  (kind, alignment) = (each(Kind.week, :month, :quarter), each(Alignment.all))
+  working_days = WorkingDays { holidays: Set.of([on("2027-01-01"), on("2027-03-26")]) }
+  sales = filled("2026-10-01", "2027-04-30", date => steady(date, alignment, working_days), Rules {
+    working_days,
+  })
+
+  for date in on("2027-01-01").through(on("2027-03-31")) {
+    progress = sales.before(kind, date)
+    period = progress.current.period
+    expect progress.project(alignment)?.total == sales.total_between(period.first, period.last)
+  }
+}
+
+test "a shop's first day off is expected to bring nothing" {
+  working_days = WorkingDays {
+    weekdays: copy Weekday.all[..],
+    holidays: Set.of([on("2026-12-25")]),
+  }
+
+  sales = filled("2026-11-01", "2026-12-10", _ => 100, Rules { working_days })
+  expect sales.through(:month, sales.today()).project(:by_working_days) == scaled(3000)
+}
+
+test "a week's shutdown says nothing about working days" {
+  working_days = WorkingDays { holidays: Set.of(on("2026-12-28").through(on("2027-01-01"))) }
+  sales = filled("2026-12-28", "2027-01-05", _ => 100, Rules { working_days })
+  expect sales.through(:week, sales.today()).project(:by_working_days) is none
+}
