@@ -7,6 +7,7 @@ import ./core/calendar
 import ./core/comparison
 import ./core/layout
 import ./core/matching
+import ./core/pace
 import ./core/progress
 import ./core/projection
 import ./core/refusal
@@ -45,3 +46,6 @@ pub type Comparison = comparison.Comparison
 pub type Part = comparison.Part
 pub type Projection = projection.Projection
 pub type Method = projection.Method
+pub type Days = pace.Days
+pub type Pace = pace.Pace
+pub type Needed = pace.Needed

@@ -2,6 +2,7 @@
 
 import ./comparison { Comparison }
 import ./matching { Alignment }
+import ./pace { Days, Pace }
 import ./projection { Projection }
 import ./refusal { Refusal }
 import ./shape { Shape }
@@ -32,4 +33,29 @@ pub fn Progress.compare(self, alignment: Alignment) -> List<Comparison> {
 // day like one of this period's, as when they had no working days.
 pub fn Progress.project(self, alignment: Alignment) -> Projection? fails Refusal {
   projection.project(@current, @earlier, alignment)
+}
+
+// Says what each of the days left has to bring for the total to reach the target.
+pub fn Progress.pace(self, target: Int, over: Days) -> Pace fails Refusal {
+  spec days = if over is :all_days { @current.days_left() } else { @current.working_days_left() }
+
+  claim fails == (target - @total() > Int.max_value())
+  claim if succeeds {
+    match result {
+      :reached => @total() >= target
+      :out_of_days(shortfall) => days == 0 and shortfall == target - @total() and shortfall > 0
+      :needs(needed) =>
+        needed.days == days and needed.shortfall == target - @total() and needed.shortfall > 0
+    }
+  }
+
+  // The pace is enough, and one less wouldn't be.
+  claim if succeeds and result is :needs(needed) {
+    @total() + (needed.per_day - 1) * days < target <= @total() + needed.per_day * days
+  }
+
+  pace.to_reach(target, @total(), match over {
+    :all_days => @current.days_left()
+    :working_days => @current.working_days_left()
+  })
 }
