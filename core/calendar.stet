@@ -40,7 +40,9 @@ pub fn Calendar.new(take rules: Rules = Rules {}) -> Calendar fails InvalidLayou
 }
 
 // Whether the date is in one of the calendar's years.
-pub fn Calendar.covers(self, date: Date) -> Bool { @first_day() <= date.day_number() < @end_day() }
+pub fn Calendar.covers(self, date: Date) -> Bool { @has_day(date.day_number()) }
+
+internal fn Calendar.has_day(self, day: Int) -> Bool { @first_day() <= day < @end_day() }
 
 pub fn Calendar.is_working_day(self, date: Date) -> Bool { @working_days.has(date) }
 
@@ -106,7 +108,7 @@ internal fn Calendar.periods_per_year(self, kind: Kind) -> Int {
 
 // Returns the number of the period that the day is in.
 internal fn Calendar.number_of(self, kind: Kind, day: DayNumber) -> Int {
-  require @first_day() <= day < @end_day()
+  require @has_day(day)
   claim 0 <= result < @count(kind)
   claim @start(kind, result) <= day < @start(kind, result + 1)
 

@@ -26,6 +26,24 @@ internal fn Ledger.last_day(self) -> Int { @first_day + @totals.size - 1 }
 
 internal fn Ledger.has(self, day: Int) -> Bool { @first_day <= day <= @last_day() }
 
+// A day's total, or 0 if the ledger doesn't have the day.
+internal spec fn Ledger.total_on(self, day: Int) -> Int { @totals.get(day - @first_day) else 0 }
+
+internal spec fn Ledger.sum(self, first: Int, end: Int) -> Int {
+  if @first_day <= first <= end <= @last_day() + 1 {
+    @totals[first - @first_day..end - @first_day].sum()
+  } else {
+    0
+  }
+}
+
+// Whether the days' totals, without their signs, would still add up to an Int.
+internal spec fn Ledger.has_room(self, day: Int, amount: Int) -> Bool {
+  (before, after) = (@total_on(day), @total_on(day) + amount)
+  @totals.sum(total => max(total, -total)) - max(before, -before) + max(after, -after)
+    <= Int.max_value()
+}
+
 // Returns the totals of the days from `first` up to `end`, which is left out.
 internal fn Ledger.days(self, first: DayNumber, end: Int) -> [Int] {
   require @first_day <= first <= end <= @last_day() + 1
@@ -36,6 +54,7 @@ internal fn Ledger.days(self, first: DayNumber, end: Int) -> [Int] {
 // Returns false, and changes nothing, if the totals would grow too large to add up exactly.
 internal fn Ledger.add(edit self, day: DayNumber, amount: Int) -> Bool {
   require @has(day)
+  claim result == (old self).has_room(day, amount)
 
   at = day - @first_day
   total = i128(@totals[at]) + amount
@@ -48,6 +67,8 @@ internal fn Ledger.add(edit self, day: DayNumber, amount: Int) -> Bool {
 // Adds empty days up to `last_day`, and forgets those before `first_day`.
 internal fn Ledger.move_to(edit self, first_day: DayNumber, last_day: DayNumber) {
   require @first_day <= first_day <= last_day, @last_day() <= last_day
+  claim @first_day == first_day and @last_day() == last_day
+  claim every day in first_day..=last_day { @total_on(day) == (old self).total_on(day) }
 
   forgotten = min(first_day - @first_day, @totals.size)
   @magnitude -= @totals[..forgotten].sum(total => max(total, -total))

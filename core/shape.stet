@@ -14,6 +14,8 @@ pub type Shape {
 // `totals` has one total for each day that has been counted.
 internal fn Shape.new(period: Period, take days: List<Day>, totals: [Int]) -> Shape {
   require totals.size <= days.size
+  claim result.days_elapsed() == totals.size and result.total() == totals.sum()
+  claim every at, total in totals { result.total_on(at) == total }
 
   var running_totals = List<Int>(), running = 0
   for total in totals {

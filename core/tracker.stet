@@ -14,6 +14,7 @@ pub type History = Int where it >= 1
 pub type Baseline = previous_periods | previous_years
 
 pub type Tracker { calendar: Calendar, history: History, ledger: Ledger }
+  claim @calendar.has_day(@ledger.first_day) and @calendar.has_day(@ledger.last_day())
 
 // `since` is the first day for which you have all the amounts. From then on, a day with no amounts
 // counts as a day with a total of 0.
@@ -35,6 +36,18 @@ pub fn Tracker.today(self) -> Date { Date.from_day_number(@ledger.last_day()) }
 
 // Adds an amount to any day that's kept, in any order. A refund or a correction is negative.
 pub fn Tracker.add(edit self, date: Date, amount: Int) fails Refusal {
+  spec day = date.day_number()
+
+  claim succeeds == (old @ledger.has(day) and old @ledger.has_room(day, amount))
+  claim if fails { identical(self, old self) }
+  claim @ledger.first_day == old @ledger.first_day and @ledger.last_day() == old @ledger.last_day()
+  claim if succeeds {
+    every other: Int {
+      @ledger.total_on(other)
+        == (old self).ledger.total_on(other) + if other == day { amount } else { 0 }
+    }
+  }
+
   @check_kept(date)
   if not @ledger.add(date.day_number(), amount) { fail :too_large }
 }
@@ -42,6 +55,12 @@ pub fn Tracker.add(edit self, date: Date, amount: Int) fails Refusal {
 // Moves today forward, and forgets the years that are no longer needed. Only this call moves time,
 // so an amount with a mistyped date can't push the history out.
 pub fn Tracker.advance_to(edit self, today: Date) fails Refusal {
+  claim succeeds == (today.day_number() >= old @ledger.last_day() and @calendar.covers(today))
+  claim if succeeds { @ledger.last_day() == today.day_number() } else { identical(self, old self) }
+  claim every day: Int {
+    if @ledger.has(day) { @ledger.total_on(day) == (old self).ledger.total_on(day) }
+  }
+
   if today.day_number() < @ledger.last_day() { fail :before_today }
   if not @calendar.covers(today) { fail :outside_calendar }
 
@@ -67,6 +86,11 @@ pub fn Tracker.daily_totals(self) -> List<(Date, Int)> {
 
 // Adds up the days from `first` to `last`, including both. It's 0 if `last` comes before `first`.
 pub fn Tracker.total_between(self, first: Date, last: Date) -> Int fails Refusal {
+  claim succeeds == (@ledger.has(first.day_number()) and @ledger.has(last.day_number()))
+  claim if succeeds {
+    result == @ledger.sum(first.day_number(), last.day_number() + 1)
+  }
+
   @check_kept(first)
   @check_kept(last)
   if last.day_number() < first.day_number() { return 0 }
@@ -80,6 +104,9 @@ pub fn Tracker.through(
   date: Date,
   baseline: Baseline = :previous_periods,
 ) -> Progress fails Refusal {
+  claim succeeds == @has_period_so_far(kind, date)
+  claim if succeeds { @is_reported_by(result, kind, date, date.day_number() + 1) }
+
   @progress(kind, date, date.day_number() + 1, baseline)
 }
 
@@ -91,11 +118,18 @@ pub fn Tracker.before(
   date: Date,
   baseline: Baseline = :previous_periods,
 ) -> Progress fails Refusal {
+  claim succeeds == @has_period_so_far(kind, date)
+  claim if succeeds { @is_reported_by(result, kind, date, date.day_number()) }
+
   @progress(kind, date, date.day_number(), baseline)
 }
 
 // `end` is the first day that isn't counted.
 fn Tracker.progress(self, kind: Kind, date: Date, end: Int, baseline: Baseline) -> Progress {
+  require date.day_number() <= end <= date.day_number() + 1
+  claim succeeds == @has_period_so_far(kind, date)
+  claim if succeeds { @is_reported_by(result, kind, date, end) }
+
   @check_kept(date)
   number = @calendar.number_of(kind, date.day_number())
 
@@ -105,9 +139,15 @@ fn Tracker.progress(self, kind: Kind, date: Date, end: Int, baseline: Baseline) 
   step = if baseline is :previous_years { @calendar.periods_per_year(kind) } else { 1 }
   var earlier = List<Shape>(), past = number - step
   while earlier.size < @history and @has_start_of(kind, past) {
+    invariant past < number
+    invariant every shape in earlier { @is_complete(shape, kind, @calendar.start(kind, number)) }
     decreases past
 
-    earlier.push(@shape(kind, past, @calendar.start(kind, past + 1)))
+    proof if past + 1 < number { calendar.starts_rise(@calendar, kind, past + 1, number) }
+    complete = @shape(kind, past, @calendar.start(kind, past + 1))
+    proof calendar.starts_rise(@calendar, kind, past, past + 1)
+    prove @is_complete(complete, kind, @calendar.start(kind, number))
+    earlier.push(complete)
     past -= step
   }
 
@@ -119,6 +159,10 @@ fn Tracker.has_start_of(self, kind: Kind, number: Int) -> Bool {
 }
 
 fn Tracker.shape(self, kind: Kind, number: Int, end: Int) -> Shape {
+  claim result.period == @calendar.period(kind, number)
+  claim result.days_left() == @calendar.start(kind, number + 1) - end
+  claim result.total() == @ledger.sum(@calendar.start(kind, number), end)
+
   totals = @ledger.days(@calendar.start(kind, number), end)
   Shape.new(@calendar.period(kind, number), @calendar.days_of(kind, number), totals)
 }
@@ -126,4 +170,31 @@ fn Tracker.shape(self, kind: Kind, number: Int, end: Int) -> Shape {
 fn Tracker.check_kept(self, date: Date) fails Refusal {
   if date.day_number() < @ledger.first_day { fail :before_records }
   if date.day_number() > @ledger.last_day() { fail :after_today }
+}
+
+// The claims above are written in these terms.
+
+spec fn Tracker.has_period_so_far(self, kind: Kind, date: Date) -> Bool {
+  @ledger.has(date.day_number())
+    and @calendar.period_of(kind, date) is some(period)
+    and @ledger.has(period.first.day_number())
+}
+
+// The progress is of the date's period, has the total of its days before `end`, and is measured
+// only against complete earlier periods.
+spec fn Tracker.is_reported_by(self, progress: Progress, kind: Kind, date: Date, end: Int) -> Bool {
+  first = progress.current.period.first.day_number()
+  @calendar.period_of(kind, date) == progress.current.period
+    and progress.total() == @ledger.sum(first, end)
+    and progress.current.days_left() == progress.current.period.last.day_number() + 1 - end
+    and every shape in progress.earlier { @is_complete(shape, kind, first) }
+}
+
+// The shape's period ended before the day `limit`, and all of its days are kept and counted.
+spec fn Tracker.is_complete(self, shape: Shape, kind: Kind, limit: Int) -> Bool {
+  (first, last) = (shape.period.first.day_number(), shape.period.last.day_number())
+  shape.period.kind == kind
+    and @ledger.first_day <= first <= last < limit
+    and shape.days_left() == 0
+    and shape.total() == @ledger.sum(first, last + 1)
 }
