@@ -20,6 +20,12 @@ pub fn Period.has(self, date: Date) -> Bool {
 // What a calendar knows about one day of a period.
 internal data Day { date: Date, place: Place, is_working: Bool }
 
+internal spec fn are_consecutive(days: [Day]) -> Bool {
+  every at, day in days {
+    time.epoch_day(day.date) == time.epoch_day(days[0].date) + at
+  }
+}
+
 // Days of two periods have "the same date" if they have the same place. `month` counts from the
 // period's first month, and is always 0 in a week.
 internal data Place { month: Int, day: Int }
@@ -72,12 +78,17 @@ internal fn Calendar.period(self, kind: Kind, number: Int) -> Period {
 // Lists a period's days in order.
 internal fn Calendar.days_of(self, kind: Kind, number: Int) -> List<Day> {
   require 0 <= number < @count(kind)
+  claim result.size == @start(kind, number + 1) - @start(kind, number)
+  claim every at, day in result { time.epoch_day(day.date) == @start(kind, number) + at }
 
   first = @start(kind, number)
   List.filled_by(@start(kind, number + 1) - first, i => @day(kind, number, first + i))
 }
 
 fn Calendar.day(self, kind: Kind, number: Int, day: DayNumber) -> Day {
+  claim time.epoch_day(result.date) == day
+
+  proof time.date_round_trip_from_day(day)
   date = Date.from_day_number(day)
   Day { date, place: @place(kind, number, date), is_working: @is_working_day(date) }
 }

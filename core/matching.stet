@@ -1,5 +1,6 @@
 // Lines up a period so far with a complete earlier one.
 
+import time
 import ./calendar { Day }
 
 // - `by_date`: both run to the same date, such as the 15th of a quarter's second month.
@@ -13,6 +14,18 @@ internal data Matched { current: List<Int>, earlier: List<Int> }
 // `elapsed` has the current period's days so far, and `earlier` has all of the other's. A day that
 // the earlier period has no match for is left out.
 internal fn line_up(elapsed: [Day], earlier: [Day], alignment: Alignment) -> Matched {
+  proved require calendar.are_consecutive(earlier)
+  claim match alignment {
+    :by_date => runs_to_same_date(result, elapsed, earlier)
+    :by_weekday => pairs_weekdays(result, elapsed, earlier)
+    :by_working_days => runs_to_same_working_day(result, elapsed, earlier)
+  }
+
+  // Days are never set against no days, and a day that's still to come is never counted.
+  claim result.current.is_empty() == result.earlier.is_empty()
+  claim every at in result.current { 0 <= at < elapsed.size }
+  claim every at in result.earlier { 0 <= at < earlier.size }
+
   match alignment {
     :by_date => by_date(elapsed, earlier)
     :by_weekday => by_weekday(elapsed, earlier)
@@ -21,6 +34,8 @@ internal fn line_up(elapsed: [Day], earlier: [Day], alignment: Alignment) -> Mat
 }
 
 fn by_date(elapsed: [Day], earlier: [Day]) -> Matched {
+  claim runs_to_same_date(result, elapsed, earlier)
+
   for at, day in reverse elapsed {
     if earlier.find_where(other => other.place == day.place) is some(found) {
       return first_days(at + 1, found + 1)
@@ -33,9 +48,14 @@ fn by_date(elapsed: [Day], earlier: [Day]) -> Matched {
 // Sliding the earlier period by a few days would also line the weekdays up, but would push its
 // first days out, or let another period's in.
 fn by_weekday(elapsed: [Day], earlier: [Day]) -> Matched {
+  proved require calendar.are_consecutive(earlier)
+  claim pairs_weekdays(result, elapsed, earlier)
+
   var matched = Matched { current: [], earlier: [] }
   start = earlier.first() else return matched
   for at, day in elapsed {
+    invariant pairs_weekdays(matched, elapsed[..at], earlier)
+
     twin = at / 7 * 7 + (day.date.weekday() - start.date.weekday()).floor_mod(7)
     if twin < earlier.size {
       matched.current.push(at)
@@ -48,14 +68,21 @@ fn by_weekday(elapsed: [Day], earlier: [Day]) -> Matched {
 
 // Days off count once the next working day has, so both parts end on a working day.
 fn by_working_days(elapsed: [Day], earlier: [Day]) -> Matched {
+  claim runs_to_same_working_day(result, elapsed, earlier)
+
   shared_days = min(elapsed.count(day => day.is_working), earlier.count(day => day.is_working))
   first_days(days_to_work(elapsed, shared_days), days_to_work(earlier, shared_days))
 }
 
 // How many of the days it takes to get through this many working days.
-fn days_to_work(days: [Day], working_days: Int) -> Int {
+fn days_to_work(days: [Day], working_days: Size) -> Int {
+  claim ends_on_working_day(days, result, working_days)
+
   var taken = 0, worked = 0
   while worked < working_days {
+    invariant worked <= working_days and 0 <= taken <= days.size
+    invariant worked == days[..taken].count(day => day.is_working)
+    invariant worked < working_days or taken == 0 or days[taken - 1].is_working
     decreases days.size - taken
 
     if days[taken].is_working { worked += 1 }
@@ -67,4 +94,56 @@ fn days_to_work(days: [Day], working_days: Int) -> Int {
 
 fn first_days(current: Size, earlier: Size) -> Matched {
   Matched { current: List.filled_by(current, i => i), earlier: List.filled_by(earlier, i => i) }
+}
+
+// What each alignment means.
+
+spec fn starts_both_periods(matched: Matched) -> Bool {
+  (every i, at in matched.current { at == i }) and every i, at in matched.earlier { at == i }
+}
+
+// Both end on the same date, which is the latest so far that the earlier period has.
+spec fn runs_to_same_date(matched: Matched, elapsed: [Day], earlier: [Day]) -> Bool {
+  (now, then) = (matched.current.size, matched.earlier.size)
+  starts_both_periods(matched)
+    and now <= elapsed.size
+    and then <= earlier.size
+    and (if now == 0 {
+      then == 0
+    } else {
+      then > 0 and elapsed[now - 1].place == earlier[then - 1].place
+    })
+    and every at in now..elapsed.size {
+      every other in earlier { other.place != elapsed[at].place }
+    }
+}
+
+// Each pair has the same weekday, in the same seven days of its period. No day so far is used
+// twice, and all are used until the earlier period's whole weeks run out.
+spec fn pairs_weekdays(matched: Matched, elapsed: [Day], earlier: [Day]) -> Bool {
+  matched.current.size == matched.earlier.size
+    and (every i, at in matched.current { are_twins(elapsed, at, earlier, matched.earlier[i]) })
+    and (every i in 1..matched.current.size { matched.current[i - 1] < matched.current[i] })
+    and matched.current.size >= min(elapsed.size, earlier.size / 7 * 7)
+}
+
+spec fn are_twins(elapsed: [Day], at: Int, earlier: [Day], twin: Int) -> Bool {
+  0 <= at < elapsed.size
+    and 0 <= twin < earlier.size
+    and at / 7 == twin / 7
+    and time.weekday_of(elapsed[at].date) == time.weekday_of(earlier[twin].date)
+}
+
+// Both have as many working days as they can share, and end on the last of them.
+spec fn runs_to_same_working_day(matched: Matched, elapsed: [Day], earlier: [Day]) -> Bool {
+  most = min(elapsed.count(day => day.is_working), earlier.count(day => day.is_working))
+  starts_both_periods(matched)
+    and ends_on_working_day(elapsed, matched.current.size, most)
+    and ends_on_working_day(earlier, matched.earlier.size, most)
+}
+
+spec fn ends_on_working_day(days: [Day], taken: Int, working_days: Int) -> Bool {
+  0 <= taken <= days.size
+    and days[..taken].count(day => day.is_working) == working_days
+    and (taken == 0 or days[taken - 1].is_working)
 }

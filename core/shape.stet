@@ -10,10 +10,12 @@ pub type Shape {
   internal readonly days: List<Day>,
 }
   claim @running_totals.size <= @days.size
+  claim calendar.are_consecutive(@days)
 
 // `totals` has one total for each day that has been counted.
 internal fn Shape.new(period: Period, take days: List<Day>, totals: [Int]) -> Shape {
   require totals.size <= days.size
+  proved require calendar.are_consecutive(days)
   claim result.days_elapsed() == totals.size and result.total() == totals.sum()
   claim every at, total in totals { result.total_on(at) == total }
 
