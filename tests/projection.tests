@@ -90,3 +90,27 @@ test "a week's shutdown says nothing about working days" {
   sales = filled("2026-12-28", "2027-01-05", _ => 100, Rules { working_days })
   expect sales.through(:week, sales.today()).project(:by_working_days) is none
 }
+
+test "the largest totals of either sign can be compared and projected" {
+  var sales = filled("2027-03-01", "2027-04-30", _ => 0)
+  half = Int.max_value() / 2
+  sales.add(on("2027-03-02"), -half)
+  sales.add(on("2027-04-02"), half + 1)
+  month = sales.through(:month, on("2027-04-15"))
+  alignment = each(Alignment.all)
+  expect month.compare(alignment)[0].change == Int.max_value()
+  expect month.project(alignment) == unscaled(half + 1)
+}
+
+type Takings = [u16; 21]
+
+test "with no refunds, a projection is never below what's already in" (
+  takings: Takings,
+  alignment: Alignment,
+) {
+  sales = filled("2027-02-01", "2027-02-21", date => takings[date.day - 1])
+  for date in on("2027-02-08").through(sales.today()) {
+    week = sales.through(:week, date)
+    expect week.project(alignment) is some(projection) and projection.total >= week.total()
+  }
+}
