@@ -16,3 +16,23 @@
 5. If I keep the pace that I'm given, I reach my target, and no slower pace would.
 6. Time passing never changes a day that's still kept, and a mistyped date on an amount can't wipe
    out my history.
+
+## Other rules
+- A calendar that follows a rule covers the years that begin in 1 to 9997. Listed months cover just
+  their own years, and their dates must be in 1 to 9998.
+- A month's fixed start day is from 1 to 28. Other cycles can be listed.
+- A 53rd week goes in the year's last month, and a 13th month in its last quarter.
+- A date that's both a holiday and an extra working day is a holiday.
+- An amount is refused as too large if the kept days' totals, without their signs, would add up to
+  more than an Int holds. So is a projection or a shortfall that doesn't fit in an Int.
+- A new tracker keeps everything from `since`, until it's first advanced. Today never moves back.
+- With `:previous_years`, a week is measured against those 52, 104 and so on weeks before it.
+- A finished period is compared by the same rules as a partial one, so all of February meets 1 to 28
+  January.
+- An earlier period that matches none of the days so far gives no comparison.
+- By working days, a day off is left out of a comparison until the next working day has been counted.
+- A projection is exact until it's rounded to the nearest whole number, with a half going away from 0.
+- There's no projection if some day of the period has no like in the earlier ones, such as a working
+  day after a week's shutdown. The exception is a day off, which is expected to bring nothing.
+- A percentage is of the earlier total's size, so a smaller loss is a rise. There's none against 0.
+- A target is a floor: it's reached once the total is at least that much.
