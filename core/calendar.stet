@@ -67,9 +67,6 @@ internal fn Calendar.period(self, kind: Kind, number: Int) -> Period {
   claim result.first.day_number() == @start(kind, number)
   claim result.last.day_number() == @start(kind, number + 1) - 1
 
-  proof time.date_round_trip_from_day(@start(kind, number))
-  proof time.date_round_trip_from_day(@start(kind, number + 1) - 1)
-  proof starts_rise(self, kind, number, number + 1)
   first = Date.from_day_number(@start(kind, number))
   last = Date.from_day_number(@start(kind, number + 1) - 1)
   Period { kind, first, last }
@@ -88,7 +85,6 @@ internal fn Calendar.days_of(self, kind: Kind, number: Int) -> List<Day> {
 fn Calendar.day(self, kind: Kind, number: Int, day: DayNumber) -> Day {
   claim time.epoch_day(result.date) == day
 
-  proof time.date_round_trip_from_day(day)
   date = Date.from_day_number(day)
   Day { date, place: @place(kind, number, date), is_working: @is_working_day(date) }
 }

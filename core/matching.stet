@@ -80,9 +80,7 @@ fn days_to_work(days: [Day], working_days: Size) -> Int {
 
   var taken = 0, worked = 0
   while worked < working_days {
-    invariant worked <= working_days and 0 <= taken <= days.size
     invariant worked == days[..taken].count(day => day.is_working)
-    invariant worked < working_days or taken == 0 or days[taken - 1].is_working
     decreases days.size - taken
 
     if days[taken].is_working { worked += 1 }

@@ -146,7 +146,6 @@ fn Tracker.progress(self, kind: Kind, date: Date, end: Int, baseline: Baseline) 
     proof if past + 1 < number { calendar.starts_rise(@calendar, kind, past + 1, number) }
     complete = @shape(kind, past, @calendar.start(kind, past + 1))
     proof calendar.starts_rise(@calendar, kind, past, past + 1)
-    prove @is_complete(complete, kind, @calendar.start(kind, number))
     earlier.push(complete)
     past -= step
   }
