@@ -5,6 +5,9 @@
   whole numbers of the caller's smallest unit, such as cents, and there are no floats.
 - **What's the matching part when the earlier period is too short,** as February is on 30 March?
   Both sides stop at the last point that they share, so 1 to 28 March is compared with February.
+- **By date, should a day with no match count if a later day has one?** It does, on either side, since
+  both run unbroken to the same date. So the quarter through 1 June counts 29 to 31 May, though
+  February has no such days, and a year to date counts 29 February from 1 March on.
 - **What makes an earlier period complete?** Amounts can't show that, since a quiet day has none.
   The caller says on which day the records begin, and a period is complete if it began no earlier.
 

@@ -78,8 +78,13 @@ recent first, with `change` and `percent_change()`.
 | `:by_weekday` | The first Monday with the first Monday, the second with the second, and so on. |
 | `:by_working_days` | Both run to the end of the same working day, such as the tenth. Only this one allows for holidays. |
 
-Days that the earlier period has no match for are left out. On 30 March, only 1 to 28 March is
-compared by date with February, so show `found.current.total` beside it, and not `total()`.
+Days at the end that the earlier period has no match for are left out. On 30 March, only 1 to 28 March
+is compared by date with February, so show `found.current.total` beside it, and not `total()`.
+
+By date or by working days, every day up to the matching point counts, on both sides, so one side can
+have more days than the other. With 100 on every day, the quarter through 1 June 2027 gives 6200
+against 6000 by date: 1 April to 1 June is 62 days, with 29 to 31 May, and 1 January to 1 March is 60.
+Only by weekday do both sides always have the same number of days.
 
 **`project(alignment)`** is none until there's a complete earlier period. It takes what days like
 the ones left have brought in earlier periods, and scales that by how this period is doing. Days are

@@ -8,8 +8,8 @@ import ./shape { Shape }
 // Some of a period's days, in order, and their total.
 pub data Part { period: Period, days: List<Date>, total: Int }
 
-// `current` leaves out any day that `earlier` has no match for, so its total isn't always the
-// period's total so far. `change` is its total less the earlier one.
+// `current` leaves out the days at the end that `earlier` has no match for, so its total isn't
+// always the period's total so far. `change` is its total less the earlier one.
 pub data Comparison { current: Part, earlier: Part, change: Int }
 
 // The change as a percentage of the earlier total's size, so a smaller loss is a rise. It's none if

@@ -11,8 +11,8 @@ pub type Alignment = by_date | by_weekday | by_working_days
 // The days of each period that are compared, by their positions in it.
 internal data Matched { current: List<Int>, earlier: List<Int> }
 
-// `elapsed` has the current period's days so far, and `earlier` has all of the other's. A day that
-// the earlier period has no match for is left out.
+// `elapsed` has the current period's days so far, and `earlier` has all of the other's. Days at the
+// end that the earlier period has no match for are left out.
 internal fn line_up(elapsed: [Day], earlier: [Day], alignment: Alignment) -> Matched {
   proved require calendar.are_consecutive(earlier)
   claim match alignment {

@@ -32,6 +32,20 @@ test same_dates {
   :year, "2028-03-01"    => "2028-01-01..2028-03-01 with 2027-01-01..2027-03-01"
 }
 
+// Both sides' totals by date, with 100 on every day.
+fn steady_totals(kind: Kind, date: Str) -> (Int, Int) {
+  found = filled("2027-01-01", date, _ => 100).through(kind, on(date)).compare(:by_date)[0]
+  (found.current.total, found.earlier.total)
+}
+
+test "by date, a day with no match counts once a later day has one" {
+  expect steady_totals(:quarter, each("2027-05-28", "2027-05-31")) == (5800, 5900)
+  expect steady_totals(:quarter, "2027-06-01") == (6200, 6000)
+  expect steady_totals(:year, "2028-02-29") == (5900, 5900)
+  expect steady_totals(:year, "2028-03-01") == (6100, 6000)
+  expect steady_totals(:year, "2029-03-01") == (6000, 6100)
+}
+
 test "months that begin on the 26th still line up by date" {
   rules = Rules { layout: :monthly(Monthly { start_day: 26 }) }
   expect spans(:month, "2027-03-10", :by_date, rules)
