@@ -183,6 +183,20 @@ internal proof fn starts_rise(calendar: Calendar, kind: Kind, a: Int, b: Int) {
   }
 }
 
+internal proof fn numbers_follow_starts(
+  calendar: Calendar,
+  kind: Kind,
+  number: Int,
+  day: DayNumber,
+) {
+  require 0 <= number <= calendar.count(kind), calendar.has_day(day)
+  claim (calendar.number_of(kind, day) >= number) == (day >= calendar.start(kind, number))
+
+  found = calendar.number_of(kind, day)
+  if number < found { starts_rise(calendar, kind, number, found) }
+  if found + 1 < number { starts_rise(calendar, kind, found + 1, number) }
+}
+
 // No date is in two periods of one kind.
 pub proof fn periods_never_overlap(
   calendar: Calendar,

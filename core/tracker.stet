@@ -15,6 +15,8 @@ pub type Baseline = previous_periods | previous_years
 
 pub type Tracker { calendar: Calendar, history: History, ledger: Ledger }
   claim @calendar.has_day(@ledger.first_day) and @calendar.has_day(@ledger.last_day())
+  claim every method { @history == old @history }
+  claim every method except [set_calendar] { identical(@calendar, old @calendar) }
 
 // `since` is the first day for which you have all the amounts. From then on, a day with no amounts
 // counts as a day with a total of 0.
@@ -24,15 +26,34 @@ pub fn Tracker.new(
   today: Date,
   history: History = 3,
 ) -> Tracker fails Refusal {
+  spec is_covered = (old calendar).covers(since) and (old calendar).covers(today)
+
+  claim succeeds == (is_covered and since.day_number() <= today.day_number())
+  claim if succeeds {
+    identical(result.calendar, calendar)
+      and result.history == history
+      and result.ledger.first_day == since.day_number()
+      and result.ledger.last_day() == today.day_number()
+      and every day: Int { result.ledger.total_on(day) == 0 }
+  }
+
   if not calendar.covers(since) or not calendar.covers(today) { fail :outside_calendar }
   if since.day_number() > today.day_number() { fail :after_today }
   Tracker { calendar, history, ledger: Ledger.new(since.day_number(), today.day_number()) }
 }
 
 // The earliest day that's kept.
-pub fn Tracker.first_day(self) -> Date { Date.from_day_number(@ledger.first_day) }
+pub fn Tracker.first_day(self) -> Date {
+  claim result.day_number() == @ledger.first_day
 
-pub fn Tracker.today(self) -> Date { Date.from_day_number(@ledger.last_day()) }
+  Date.from_day_number(@ledger.first_day)
+}
+
+pub fn Tracker.today(self) -> Date {
+  claim result.day_number() == @ledger.last_day()
+
+  Date.from_day_number(@ledger.last_day())
+}
 
 // Adds an amount to any day that's kept, in any order. A refund or a correction is negative.
 pub fn Tracker.add(edit self, date: Date, amount: Int) fails Refusal {
@@ -61,23 +82,49 @@ pub fn Tracker.advance_to(edit self, today: Date) fails Refusal {
     if @ledger.has(day) { @ledger.total_on(day) == (old self).ledger.total_on(day) }
   }
 
+  // A day is forgotten just when it's older than last year and the `history` years before that.
+  claim @ledger.first_day >= old @ledger.first_day
+  claim if succeeds {
+    every day in old @ledger.first_day..=today.day_number() {
+      @ledger.has(day)
+        == (@calendar.number_of(:year, today.day_number()) - @calendar.number_of(:year, day)
+          <= @history + 1)
+    }
+  }
+
   if today.day_number() < @ledger.last_day() { fail :before_today }
   if not @calendar.covers(today) { fail :outside_calendar }
 
   // Last year keeps its full history too, since its reports are run after it has ended.
   last_year = @calendar.number_of(:year, today.day_number()) - 1
   oldest_year = max(last_year - @history, 0)
+  prove every day in @ledger.first_day..=today.day_number() {
+    (@calendar.number_of(:year, day) >= oldest_year) == (day >= @calendar.start(:year, oldest_year))
+  } by {
+    calendar.numbers_follow_starts(@calendar, :year, oldest_year, day)
+  }
+
   @ledger.move_to(max(@ledger.first_day, @calendar.start(:year, oldest_year)), today.day_number())
 }
 
 // Changes the calendar, as when next year's holidays are announced. It applies to past days too.
 pub fn Tracker.set_calendar(edit self, take calendar: Calendar) fails Refusal {
+  claim succeeds == (calendar.has_day(@ledger.first_day) and calendar.has_day(@ledger.last_day()))
+  claim identical(@calendar, if succeeds { calendar } else { old @calendar })
+  claim identical(@ledger, old @ledger)
+
   if not calendar.covers(@first_day()) or not calendar.covers(@today()) { fail :outside_calendar }
   @calendar = calendar
 }
 
 // Returns every day that's kept, in order. Adding them to a new tracker restores this one.
 pub fn Tracker.daily_totals(self) -> List<(Date, Int)> {
+  claim result.size == @ledger.last_day() - @ledger.first_day + 1
+  claim every at, (date, total) in result {
+    time.epoch_day(date) == @ledger.first_day + at
+      and total == @ledger.total_on(time.epoch_day(date))
+  }
+
   List.filled_by(
     @ledger.totals.size,
     i => (Date.from_day_number(@ledger.first_day + i), @ledger.totals[i]),
