@@ -72,6 +72,14 @@ internal fn Calendar.period(self, kind: Kind, number: Int) -> Period {
   Period { kind, first, last }
 }
 
+// The period is the one that has this kind and number.
+internal spec fn Calendar.is_numbered(self, period: Period, kind: Kind, number: Int) -> Bool {
+  0 <= number < @count(kind)
+    and period.kind == kind
+    and time.epoch_day(period.first) == @start(kind, number)
+    and time.epoch_day(period.last) == @start(kind, number + 1) - 1
+}
+
 // Lists a period's days in order.
 internal fn Calendar.days_of(self, kind: Kind, number: Int) -> List<Day> {
   require 0 <= number < @count(kind)
@@ -105,6 +113,13 @@ fn Calendar.place(self, kind: Kind, number: Int, date: Date) -> Place {
 
 // How many periods back the same one was a year ago. For weeks that's 52, which is 364 days.
 internal fn Calendar.periods_per_year(self, kind: Kind) -> Int {
+  claim result >= 1
+  claim if kind is :week {
+    result * 7 == 364
+  } else {
+    every year in 0..=@count(:year) { @start(kind, year * result) == @start(:year, year) }
+  }
+
   match kind {
     :week => 52
     :month => @layout.months_per_year()

@@ -18,6 +18,7 @@ internal fn Shape.new(period: Period, take days: List<Day>, totals: [Int]) -> Sh
   proved require calendar.are_consecutive(days)
   claim result.days_elapsed() == totals.size and result.total() == totals.sum()
   claim every at, total in totals { result.total_on(at) == total }
+  claim every at, running in result.running_totals { running == totals[..=at].sum() }
 
   var running_totals = List<Int>(), running = 0
   for total in totals {

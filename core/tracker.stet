@@ -1,5 +1,7 @@
 // Takes in dated amounts, and keeps them by day.
 
+part promises
+
 import time { Date }
 import ./calendar { Calendar, Kind }
 import ./ledger { Ledger }
@@ -153,6 +155,7 @@ pub fn Tracker.through(
 ) -> Progress fails Refusal {
   claim succeeds == @has_period_so_far(kind, date)
   claim if succeeds { @is_reported_by(result, kind, date, date.day_number() + 1) }
+  claim if succeeds { @are_latest(result.earlier, kind, date, baseline) }
 
   @progress(kind, date, date.day_number() + 1, baseline)
 }
@@ -167,6 +170,7 @@ pub fn Tracker.before(
 ) -> Progress fails Refusal {
   claim succeeds == @has_period_so_far(kind, date)
   claim if succeeds { @is_reported_by(result, kind, date, date.day_number()) }
+  claim if succeeds { @are_latest(result.earlier, kind, date, baseline) }
 
   @progress(kind, date, date.day_number(), baseline)
 }
@@ -176,6 +180,7 @@ fn Tracker.progress(self, kind: Kind, date: Date, end: Int, baseline: Baseline) 
   require date.day_number() <= end <= date.day_number() + 1
   claim succeeds == @has_period_so_far(kind, date)
   claim if succeeds { @is_reported_by(result, kind, date, end) }
+  claim if succeeds { @are_latest(result.earlier, kind, date, baseline) }
 
   @check_kept(date)
   number = @calendar.number_of(kind, date.day_number())
@@ -186,7 +191,8 @@ fn Tracker.progress(self, kind: Kind, date: Date, end: Int, baseline: Baseline) 
   step = if baseline is :previous_years { @calendar.periods_per_year(kind) } else { 1 }
   var earlier = List<Shape>(), past = number - step
   while earlier.size < @history and @has_start_of(kind, past) {
-    invariant past < number
+    invariant past < number and past == number - (earlier.size + 1) * step
+    invariant earlier.size <= @history and @count_back(earlier, kind, number, step)
     invariant every shape in earlier { @is_complete(shape, kind, @calendar.start(kind, number)) }
     decreases past
 
@@ -208,6 +214,7 @@ fn Tracker.shape(self, kind: Kind, number: Int, end: Int) -> Shape {
   claim result.period == @calendar.period(kind, number)
   claim result.days_left() == @calendar.start(kind, number + 1) - end
   claim result.total() == @ledger.sum(@calendar.start(kind, number), end)
+  claim @has_totals_of(result)
 
   totals = @ledger.days(@calendar.start(kind, number), end)
   Shape.new(@calendar.period(kind, number), @calendar.days_of(kind, number), totals)
@@ -232,6 +239,7 @@ spec fn Tracker.is_reported_by(self, progress: Progress, kind: Kind, date: Date,
   first = progress.current.period.first.day_number()
   @calendar.period_of(kind, date) == progress.current.period
     and progress.total() == @ledger.sum(first, end)
+    and @has_totals_of(progress.current)
     and progress.current.days_left() == progress.current.period.last.day_number() + 1 - end
     and every shape in progress.earlier { @is_complete(shape, kind, first) }
 }
@@ -243,4 +251,42 @@ spec fn Tracker.is_complete(self, shape: Shape, kind: Kind, limit: Int) -> Bool 
     and @ledger.first_day <= first <= last < limit
     and shape.days_left() == 0
     and shape.total() == @ledger.sum(first, last + 1)
+    and @has_totals_of(shape)
+}
+
+// Each running total is the sum of the period's days up to it.
+spec fn Tracker.has_totals_of(self, shape: Shape) -> Bool {
+  first = time.epoch_day(shape.period.first)
+  @ledger.first_day <= first
+    and first + shape.running_totals.size <= @ledger.last_day() + 1
+    and every at, running in shape.running_totals { running == @ledger.sum(first, first + at + 1) }
+}
+
+// These are the periods that the baseline names, most recent first. There are `history` of them,
+// unless the next one would begin before the days that are kept.
+spec fn Tracker.are_latest(
+  self,
+  earlier: [Shape],
+  kind: Kind,
+  date: Date,
+  baseline: Baseline,
+) -> Bool {
+  if not @calendar.covers(date) { return false }
+  number = @calendar.number_of(kind, date.day_number())
+  step = match baseline {
+    :previous_periods => 1
+    :previous_years => @calendar.periods_per_year(kind)
+  }
+
+  next = number - (earlier.size + 1) * step
+  @count_back(earlier, kind, number, step)
+    and earlier.size <= @history
+    and (earlier.size == @history or next < 0 or @calendar.start(kind, next) < @ledger.first_day)
+}
+
+// The shapes are of the periods that are one step before `number`, two steps before it, and so on.
+spec fn Tracker.count_back(self, earlier: [Shape], kind: Kind, number: Int, step: Int) -> Bool {
+  every i, shape in earlier {
+    @calendar.is_numbered(shape.period, kind, number - (i + 1) * step)
+  }
 }
