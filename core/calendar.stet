@@ -26,6 +26,13 @@ internal spec fn are_consecutive(days: [Day]) -> Bool {
   }
 }
 
+// These are all of the period's days, in order.
+internal spec fn Period.is_made_of(self, days: [Day]) -> Bool {
+  days.size == time.epoch_day(@last) - time.epoch_day(@first) + 1
+    and days.size >= 1
+    and every at, day in days { time.epoch_day(day.date) == time.epoch_day(@first) + at }
+}
+
 // Days of two periods have "the same date" if they have the same place. `month` counts from the
 // period's first month, and is always 0 in a week.
 internal data Place { month: Int, day: Int }
@@ -41,6 +48,13 @@ pub type Calendar { layout: Layout, week_start: Weekday, working_days: WorkingDa
   claim @layout.fault() is none
 
 pub fn Calendar.new(take rules: Rules = Rules {}) -> Calendar fails InvalidLayout {
+  claim succeeds == (rules.layout.fault() is none)
+  claim if succeeds {
+    result.layout == rules.layout
+      and result.week_start == rules.week_start
+      and identical(result.working_days, rules.working_days)
+  }
+
   if rules.layout.fault() is some(fault) { fail fault }
   Calendar { layout: rules.layout, week_start: rules.week_start, working_days: rules.working_days }
 }
@@ -50,7 +64,13 @@ pub fn Calendar.covers(self, date: Date) -> Bool { @has_day(date.day_number()) }
 
 internal fn Calendar.has_day(self, day: Int) -> Bool { @first_day() <= day < @end_day() }
 
-pub fn Calendar.is_working_day(self, date: Date) -> Bool { @working_days.has(date) }
+pub fn Calendar.is_working_day(self, date: Date) -> Bool {
+  claim result == @works_on(date)
+
+  @working_days.has(date)
+}
+
+internal spec fn Calendar.works_on(self, date: Date) -> Bool { @working_days.works_on(date) }
 
 // Returns the period that the date is in, or none if the calendar doesn't cover the date.
 pub fn Calendar.period_of(self, kind: Kind, date: Date) -> Period? {
@@ -85,19 +105,26 @@ internal fn Calendar.days_of(self, kind: Kind, number: Int) -> List<Day> {
   require 0 <= number < @count(kind)
   claim result.size == @start(kind, number + 1) - @start(kind, number)
   claim every at, day in result { time.epoch_day(day.date) == @start(kind, number) + at }
+  claim @has_labeled(result, kind, @start(kind, number))
 
   first = @start(kind, number)
   List.filled_by(@start(kind, number + 1) - first, i => @day(kind, number, first + i))
 }
 
 fn Calendar.day(self, kind: Kind, number: Int, day: DayNumber) -> Day {
+  proved require 0 <= number < @count(kind)
   claim time.epoch_day(result.date) == day
+  claim result.is_working == @works_on(result.date)
+  claim (result.place.month, result.place.day) == @place_of(result.date, kind, @start(kind, number))
 
   date = Date.from_day_number(day)
   Day { date, place: @place(kind, number, date), is_working: @is_working_day(date) }
 }
 
 fn Calendar.place(self, kind: Kind, number: Int, date: Date) -> Place {
+  proved require 0 <= number < @count(kind)
+  claim (result.month, result.day) == @place_of(date, kind, @start(kind, number))
+
   day = date.day_number()
   if kind is :week {
     return Place { month: 0, day: day - @start(:week, number) + 1 }
@@ -105,9 +132,31 @@ fn Calendar.place(self, kind: Kind, number: Int, date: Date) -> Place {
 
   // Where months begin on a fixed date, the 10th is the 10th, however long the month before was.
   month = @number_of(:month, day)
+  proof number_of_start(self, :month, @first_month(kind, number))
   Place {
     month: month - @first_month(kind, number),
     day: if @layout is :monthly(_) { date.day } else { day - @month_start(month) + 1 },
+  }
+}
+
+// A date's place, as a month and a day, in the period of this kind that begins on the day `first`.
+internal spec fn Calendar.place_of(self, date: Date, kind: Kind, first: DayNumber) -> (Int, Int) {
+  day = time.epoch_day(date)
+  if kind is :week or not @has_day(first) or not @has_day(day) { return (0, day - first + 1) }
+  month = @number_of(:month, day)
+  day_of_month = match @layout {
+    :monthly(_) => date.day
+    :weekly(_) | :listed(_) => day - @start(:month, month) + 1
+  }
+
+  (month - @number_of(:month, first), day_of_month)
+}
+
+// Each day has the working status and the place that this calendar gives its date.
+internal spec fn Calendar.has_labeled(self, days: [Day], kind: Kind, first: DayNumber) -> Bool {
+  every day in days {
+    day.is_working == @works_on(day.date)
+      and (day.place.month, day.place.day) == @place_of(day.date, kind, first)
   }
 }
 
@@ -166,7 +215,7 @@ fn Calendar.first_month(self, kind: Kind, number: Int) -> Int {
   }
 }
 
-fn Calendar.count(self, kind: Kind) -> Int {
+internal fn Calendar.count(self, kind: Kind) -> Int {
   match kind {
     :week => (@end_day() - @first_week_start()).ceil_div(7)
     :month => @layout.month_count()
@@ -210,6 +259,18 @@ internal proof fn numbers_follow_starts(
   found = calendar.number_of(kind, day)
   if number < found { starts_rise(calendar, kind, number, found) }
   if found + 1 < number { starts_rise(calendar, kind, found + 1, number) }
+}
+
+proof fn number_of_start(calendar: Calendar, kind: Kind, number: Int) {
+  require kind is not :week, 0 <= number < calendar.count(kind)
+  claim calendar.has_day(calendar.start(kind, number))
+  claim calendar.number_of(kind, calendar.start(kind, number)) == number
+
+  if number > 0 { starts_rise(calendar, kind, 0, number) }
+  starts_rise(calendar, kind, number, calendar.count(kind))
+  starts_rise(calendar, kind, number, number + 1)
+  numbers_follow_starts(calendar, kind, number, calendar.start(kind, number))
+  numbers_follow_starts(calendar, kind, number + 1, calendar.start(kind, number))
 }
 
 // No date is in two periods of one kind.

@@ -33,3 +33,43 @@ pub proof fn earlier_periods_are_in_order(
     }
   }
 }
+
+// The working days so far, and those left that a pace is spread over, are the calendar's.
+pub proof fn working_days_are_the_calendars(
+  tracker: Tracker,
+  progress: Progress,
+  kind: Kind,
+  date: Date,
+  end: Int,
+) {
+  require tracker.is_reported_by(progress, kind, date, end)
+
+  spec first = time.epoch_day(progress.current.period.first)
+  spec last = time.epoch_day(progress.current.period.last)
+
+  claim progress.current.working_days_elapsed() == tracker.working_days(first, end)
+  claim progress.current.working_days_left() == tracker.working_days(end, last + 1)
+
+  shape = progress.current
+  labels_count_working_days(tracker, shape, 0, shape.days_elapsed())
+  labels_count_working_days(tracker, shape, shape.days_elapsed(), shape.days.size)
+}
+
+// Counts the working days from `first` up to `end`, which is left out.
+spec fn Tracker.working_days(self, first: Int, end: Int) -> Int {
+  range_list(first, end).count(day => @calendar.works_on(time.date_of_epoch_day(day)))
+}
+
+proof fn labels_count_working_days(tracker: Tracker, shape: Shape, from: Int, to: Int) {
+  require tracker.has_labels_of(shape), 0 <= from <= to <= shape.days.size
+
+  spec first = time.epoch_day(shape.period.first)
+
+  claim shape.days[from..to].count(day => day.is_working)
+    == tracker.working_days(first + from, first + to)
+
+  if from < to {
+    labels_count_working_days(tracker, shape, from, to - 1)
+    time.epoch_day_round_trip(shape.days[to - 1].date)
+  }
+}

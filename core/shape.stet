@@ -11,11 +11,13 @@ pub type Shape {
 }
   claim @running_totals.size <= @days.size
   claim calendar.are_consecutive(@days)
+  claim @period.is_made_of(@days)
 
 // `totals` has one total for each day that has been counted.
 internal fn Shape.new(period: Period, take days: List<Day>, totals: [Int]) -> Shape {
   require totals.size <= days.size
-  proved require calendar.are_consecutive(days)
+  proved require period.is_made_of(days)
+  claim result.period == period and result.days == days
   claim result.days_elapsed() == totals.size and result.total() == totals.sum()
   claim every at, total in totals { result.total_on(at) == total }
   claim every at, running in result.running_totals { running == totals[..=at].sum() }

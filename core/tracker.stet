@@ -214,7 +214,11 @@ fn Tracker.shape(self, kind: Kind, number: Int, end: Int) -> Shape {
   claim result.period == @calendar.period(kind, number)
   claim result.days_left() == @calendar.start(kind, number + 1) - end
   claim result.total() == @ledger.sum(@calendar.start(kind, number), end)
-  claim @has_totals_of(result)
+  claim @has_totals_of(result) and @has_labels_of(result)
+
+  proof if 0 <= number < @calendar.count(kind) {
+    calendar.starts_rise(@calendar, kind, number, number + 1)
+  }
 
   totals = @ledger.days(@calendar.start(kind, number), end)
   Shape.new(@calendar.period(kind, number), @calendar.days_of(kind, number), totals)
@@ -240,6 +244,7 @@ spec fn Tracker.is_reported_by(self, progress: Progress, kind: Kind, date: Date,
   @calendar.period_of(kind, date) == progress.current.period
     and progress.total() == @ledger.sum(first, end)
     and @has_totals_of(progress.current)
+    and @has_labels_of(progress.current)
     and progress.current.days_left() == progress.current.period.last.day_number() + 1 - end
     and every shape in progress.earlier { @is_complete(shape, kind, first) }
 }
@@ -252,6 +257,7 @@ spec fn Tracker.is_complete(self, shape: Shape, kind: Kind, limit: Int) -> Bool 
     and shape.days_left() == 0
     and shape.total() == @ledger.sum(first, last + 1)
     and @has_totals_of(shape)
+    and @has_labels_of(shape)
 }
 
 // Each running total is the sum of the period's days up to it.
@@ -260,6 +266,10 @@ spec fn Tracker.has_totals_of(self, shape: Shape) -> Bool {
   @ledger.first_day <= first
     and first + shape.running_totals.size <= @ledger.last_day() + 1
     and every at, running in shape.running_totals { running == @ledger.sum(first, first + at + 1) }
+}
+
+spec fn Tracker.has_labels_of(self, shape: Shape) -> Bool {
+  @calendar.has_labeled(shape.days, shape.period.kind, shape.period.first.day_number())
 }
 
 // These are the periods that the baseline names, most recent first. There are `history` of them,

@@ -4,7 +4,11 @@ import time { Date }
 
 pub type Weekday = monday | tuesday | wednesday | thursday | friday | saturday | sunday
 
-internal fn Weekday.of(date: Date) -> Weekday { Weekday.all[date.weekday() - 1] }
+internal fn Weekday.of(date: Date) -> Weekday {
+  claim Int(result) + 1 == time.weekday_of(date)
+
+  Weekday.all[date.weekday() - 1]
+}
 
 // Returns the latest day that falls on this weekday and isn't after `day`. Both are day numbers.
 internal fn Weekday.on_or_before(self, day: Int) -> Int {

@@ -13,5 +13,13 @@ pub data WorkingDays {
 
 // A date that's listed both as a holiday and as an extra day is a holiday.
 pub fn WorkingDays.has(self, date: Date) -> Bool {
+  claim result == @works_on(date)
+
   not @holidays.has(date) and (@extra_days.has(date) or @weekdays.has(Weekday.of(date)))
+}
+
+internal spec fn WorkingDays.works_on(self, date: Date) -> Bool {
+  if @holidays.has(date) { return false }
+  if @extra_days.has(date) { return true }
+  any weekday in @weekdays { Int(weekday) + 1 == time.weekday_of(date) }
 }
