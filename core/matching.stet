@@ -14,10 +14,11 @@ internal data Matched { current: List<Int>, earlier: List<Int> }
 // `elapsed` has the current period's days so far, and `earlier` has all of the other's. Days at the
 // end that the earlier period has no match for are left out.
 internal fn line_up(elapsed: [Day], earlier: [Day], alignment: Alignment) -> Matched {
-  proved require calendar.are_consecutive(earlier)
+  proved require calendar.are_consecutive(elapsed), calendar.are_consecutive(earlier)
   claim match alignment {
     :by_date => runs_to_same_date(result, elapsed, earlier)
-    :by_weekday => pairs_weekdays(result, elapsed, earlier)
+    :by_weekday =>
+      pairs_weekdays(result, elapsed, earlier) and has_every_pair(result, elapsed, earlier)
     :by_working_days => runs_to_same_working_day(result, elapsed, earlier)
   }
 
@@ -25,6 +26,10 @@ internal fn line_up(elapsed: [Day], earlier: [Day], alignment: Alignment) -> Mat
   claim result.current.is_empty() == result.earlier.is_empty()
   claim every at in result.current { 0 <= at < elapsed.size }
   claim every at in result.earlier { 0 <= at < earlier.size }
+
+  // No day is counted twice, and there's something to compare whenever a day has a match.
+  claim result.current.all_distinct(at => at) and result.earlier.all_distinct(at => at)
+  claim result.current.is_empty() == not has_match(elapsed, earlier, alignment)
 
   match alignment {
     :by_date => by_date(elapsed, earlier)
@@ -49,12 +54,13 @@ fn by_date(elapsed: [Day], earlier: [Day]) -> Matched {
 // first days out, or let another period's in.
 fn by_weekday(elapsed: [Day], earlier: [Day]) -> Matched {
   proved require calendar.are_consecutive(earlier)
-  claim pairs_weekdays(result, elapsed, earlier)
+  claim pairs_weekdays(result, elapsed, earlier) and has_every_pair(result, elapsed, earlier)
 
   var matched = Matched { current: [], earlier: [] }
   start = earlier.first() else return matched
   for at, day in elapsed {
     invariant pairs_weekdays(matched, elapsed[..at], earlier)
+    invariant has_every_pair(matched, elapsed[..at], earlier)
 
     twin = at / 7 * 7 + (day.date.weekday() - start.date.weekday()).floor_mod(7)
     if twin < earlier.size {
@@ -96,6 +102,20 @@ fn first_days(current: Size, earlier: Size) -> Matched {
 
 // What each alignment means.
 
+// Whether any day so far has a match.
+internal spec fn has_match(elapsed: [Day], earlier: [Day], alignment: Alignment) -> Bool {
+  match alignment {
+    :by_date => any day in elapsed {
+      any other in earlier { day.place == other.place }
+    }
+    :by_weekday => any at in 0..elapsed.size {
+      any twin in 0..earlier.size { are_twins(elapsed, at, earlier, twin) }
+    }
+    :by_working_days => (any day in elapsed { day.is_working })
+      and any day in earlier { day.is_working }
+  }
+}
+
 spec fn starts_both_periods(matched: Matched) -> Bool {
   (every i, at in matched.current { at == i }) and every i, at in matched.earlier { at == i }
 }
@@ -125,7 +145,17 @@ spec fn pairs_weekdays(matched: Matched, elapsed: [Day], earlier: [Day]) -> Bool
     and matched.current.size >= min(elapsed.size, earlier.size / 7 * 7)
 }
 
-spec fn are_twins(elapsed: [Day], at: Int, earlier: [Day], twin: Int) -> Bool {
+spec fn has_every_pair(matched: Matched, elapsed: [Day], earlier: [Day]) -> Bool {
+  every at in 0..elapsed.size {
+    every twin in 0..earlier.size {
+      if are_twins(elapsed, at, earlier, twin) {
+        matched.current.has(at) and matched.earlier.has(twin)
+      }
+    }
+  }
+}
+
+internal spec fn are_twins(elapsed: [Day], at: Int, earlier: [Day], twin: Int) -> Bool {
   0 <= at < elapsed.size
     and 0 <= twin < earlier.size
     and at / 7 == twin / 7
