@@ -21,6 +21,8 @@ pub fn Comparison.percent_change(self) -> F64? {
 // Returns none if no day so far has a match.
 internal fn compare(current: Shape, earlier: Shape, alignment: Alignment) -> Comparison? {
   require earlier.days_left() == 0
+  claim (result is not none) == matching.has_match(current.elapsed(), earlier.days, alignment)
+  claim if result is some(found) { found.is_of(current, earlier, alignment) }
 
   matched = matching.line_up(current.elapsed(), earlier.days, alignment)
   if matched.current.is_empty() { return none }
@@ -29,9 +31,76 @@ internal fn compare(current: Shape, earlier: Shape, alignment: Alignment) -> Com
 }
 
 fn part(shape: Shape, positions: [Int]) -> Part {
-  Part {
-    period: shape.period,
-    days: positions.map(at => shape.days[at].date).sorted(),
-    total: positions.sum(at => shape.total_on(at)),
+  proved require every at in positions { 0 <= at < shape.days_elapsed() }
+  proved require positions.all_distinct(at => at)
+  claim result.is_of(shape) and result.days.size == positions.size
+  claim every at, day in shape.days { result.days.has(day.date) == positions.has(at) }
+  claim if every i, at in positions { at == i } { result.starts_period() }
+
+  days = positions.map(at => shape.days[at].date).sorted()
+  prove every i in 0..days.size {
+    time.epoch_day(days[0]) + i
+      <= time.epoch_day(days[i])
+      <= time.epoch_day(days[days.size - 1]) - (days.size - 1 - i)
+  } by {
+    rise_by_a_day_or_more(days, 0, i)
+    rise_by_a_day_or_more(days, i, days.size - 1)
   }
+
+  Part { period: shape.period, days, total: positions.sum(at => shape.total_on(at)) }
+}
+
+// The claims above are written in these terms.
+
+// Each side is a part of its shape, and the two parts match as the alignment says.
+internal spec fn Comparison.is_of(
+  self,
+  current: Shape,
+  earlier: Shape,
+  alignment: Alignment,
+) -> Bool {
+  (now, then) = (@current.days.size, @earlier.days.size)
+  start_together = @current.starts_period() and @earlier.starts_period()
+  @current.is_of(current)
+    and @earlier.is_of(earlier)
+    and now > 0
+    and then > 0
+    and @change == @current.total - @earlier.total
+    and match alignment {
+      :by_date =>
+        start_together and matching.end_on_same_date(current.elapsed(), now, earlier.days, then)
+      :by_weekday => now == then and @lists_twins(current, earlier)
+      :by_working_days => start_together
+        and matching.end_on_same_working_day(current.elapsed(), now, earlier.days, then)
+    }
+}
+
+// Each side lists just the days that have a twin among those counted on the other.
+spec fn Comparison.lists_twins(self, current: Shape, earlier: Shape) -> Bool {
+  elapsed = current.elapsed()
+  (every at, day in elapsed {
+    @current.days.has(day.date) == matching.has_twin(elapsed, at, earlier.days)
+  })
+    and every at, day in earlier.days {
+      @earlier.days.has(day.date) == matching.has_twin(earlier.days, at, elapsed)
+    }
+}
+
+// The part lists days that the shape has counted, each once and in order, and has their total.
+internal spec fn Part.is_of(self, shape: Shape) -> Bool {
+  @period == shape.period
+    and (every date in @days { 0 <= shape.position_of(date) < shape.days_elapsed() })
+    and (every i in 1..@days.size { time.epoch_day(@days[i - 1]) < time.epoch_day(@days[i]) })
+    and @total == @days.sum(date => shape.amount_at(shape.position_of(date)))
+}
+
+// The days run unbroken from the period's first.
+internal spec fn Part.starts_period(self) -> Bool {
+  every i, date in @days { time.epoch_day(date) == time.epoch_day(@period.first) + i }
+}
+
+proof fn rise_by_a_day_or_more(days: [Date], a: Int, b: Int) {
+  require every i in 1..days.size { time.epoch_day(days[i - 1]) < time.epoch_day(days[i]) }
+  require 0 <= a <= b < days.size
+  claim time.epoch_day(days[b]) - time.epoch_day(days[a]) >= b - a
 }

@@ -18,7 +18,7 @@ internal fn line_up(elapsed: [Day], earlier: [Day], alignment: Alignment) -> Mat
   claim match alignment {
     :by_date => runs_to_same_date(result, elapsed, earlier)
     :by_weekday =>
-      pairs_weekdays(result, elapsed, earlier) and has_every_pair(result, elapsed, earlier)
+      pairs_weekdays(result, elapsed, earlier) and has_just_twins(result, elapsed, earlier)
     :by_working_days => runs_to_same_working_day(result, elapsed, earlier)
   }
 
@@ -54,7 +54,7 @@ fn by_date(elapsed: [Day], earlier: [Day]) -> Matched {
 // first days out, or let another period's in.
 fn by_weekday(elapsed: [Day], earlier: [Day]) -> Matched {
   proved require calendar.are_consecutive(earlier)
-  claim pairs_weekdays(result, elapsed, earlier) and has_every_pair(result, elapsed, earlier)
+  claim pairs_weekdays(result, elapsed, earlier) and has_just_twins(result, elapsed, earlier)
 
   var matched = Matched { current: [], earlier: [] }
   start = earlier.first() else return matched
@@ -120,11 +120,15 @@ spec fn starts_both_periods(matched: Matched) -> Bool {
   (every i, at in matched.current { at == i }) and every i, at in matched.earlier { at == i }
 }
 
-// Both end on the same date, which is the latest so far that the earlier period has.
 spec fn runs_to_same_date(matched: Matched, elapsed: [Day], earlier: [Day]) -> Bool {
-  (now, then) = (matched.current.size, matched.earlier.size)
   starts_both_periods(matched)
-    and now <= elapsed.size
+    and end_on_same_date(elapsed, matched.current.size, earlier, matched.earlier.size)
+}
+
+// The first `now` and `then` days end on the same date, which is the latest so far that the earlier
+// period has.
+internal spec fn end_on_same_date(elapsed: [Day], now: Int, earlier: [Day], then: Int) -> Bool {
+  0 <= now <= elapsed.size
     and then <= earlier.size
     and (if now == 0 {
       then == 0
@@ -155,19 +159,38 @@ spec fn has_every_pair(matched: Matched, elapsed: [Day], earlier: [Day]) -> Bool
   }
 }
 
-internal spec fn are_twins(elapsed: [Day], at: Int, earlier: [Day], twin: Int) -> Bool {
+// Each side has just the days that have a twin on the other.
+spec fn has_just_twins(matched: Matched, elapsed: [Day], earlier: [Day]) -> Bool {
+  (every at in 0..elapsed.size { matched.current.has(at) == has_twin(elapsed, at, earlier) })
+    and every at in 0..earlier.size { matched.earlier.has(at) == has_twin(earlier, at, elapsed) }
+}
+
+internal spec fn has_twin(days: [Day], at: Int, others: [Day]) -> Bool {
+  any twin in 0..others.size { are_twins(days, at, others, twin) }
+}
+
+spec fn are_twins(elapsed: [Day], at: Int, earlier: [Day], twin: Int) -> Bool {
   0 <= at < elapsed.size
     and 0 <= twin < earlier.size
     and at / 7 == twin / 7
     and time.weekday_of(elapsed[at].date) == time.weekday_of(earlier[twin].date)
 }
 
-// Both have as many working days as they can share, and end on the last of them.
 spec fn runs_to_same_working_day(matched: Matched, elapsed: [Day], earlier: [Day]) -> Bool {
-  most = min(elapsed.count(day => day.is_working), earlier.count(day => day.is_working))
   starts_both_periods(matched)
-    and ends_on_working_day(elapsed, matched.current.size, most)
-    and ends_on_working_day(earlier, matched.earlier.size, most)
+    and end_on_same_working_day(elapsed, matched.current.size, earlier, matched.earlier.size)
+}
+
+// The first `now` and `then` days have as many working days as they can share, and end on the last
+// of them.
+internal spec fn end_on_same_working_day(
+  elapsed: [Day],
+  now: Int,
+  earlier: [Day],
+  then: Int,
+) -> Bool {
+  most = min(elapsed.count(day => day.is_working), earlier.count(day => day.is_working))
+  ends_on_working_day(elapsed, now, most) and ends_on_working_day(earlier, then, most)
 }
 
 spec fn ends_on_working_day(days: [Day], taken: Int, working_days: Int) -> Bool {

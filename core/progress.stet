@@ -26,6 +26,12 @@ pub fn Progress.total(self) -> Int { @current.total() }
 // Compares the period with each earlier one, most recent first. One that matches none of the days
 // so far is left out.
 pub fn Progress.compare(self, alignment: Alignment) -> List<Comparison> {
+  spec matched =
+    @earlier.filter(shape => matching.has_match(@current.elapsed(), shape.days, alignment))
+
+  claim result.size == matched.size
+  claim every i, found in result { found.is_of(@current, matched[i], alignment) }
+
   @earlier.filter_map(shape => comparison.compare(@current, shape, alignment))
 }
 

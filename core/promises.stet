@@ -73,3 +73,51 @@ proof fn labels_count_working_days(tracker: Tracker, shape: Shape, from: Int, to
     time.epoch_day_round_trip(shape.days[to - 1].date)
   }
 }
+
+// Each side of a comparison lists days of its own period that are before `end`, each once, and its
+// total is the exact sum of the amounts that are recorded on them.
+pub proof fn comparisons_are_exact(
+  tracker: Tracker,
+  progress: Progress,
+  kind: Kind,
+  date: Date,
+  end: Int,
+  alignment: Alignment,
+) {
+  require tracker.is_reported_by(progress, kind, date, end)
+  claim if progress.compare(alignment) returns comparisons {
+    every found in comparisons {
+      tracker.is_exact(found.current, end) and tracker.is_exact(found.earlier, end)
+    }
+  }
+
+  prove every shape in [progress.current] + progress.earlier {
+    every part: Part {
+      if part.is_of(shape) { tracker.is_exact(part, end) }
+    }
+  } by {
+    part_is_exact(tracker, shape, part, end)
+  }
+}
+
+spec fn Tracker.is_exact(self, part: Part, end: Int) -> Bool {
+  (every date in part.days { part.period.has(date) and time.epoch_day(date) < end })
+    and part.days.all_distinct(date => time.epoch_day(date))
+    and part.total == part.days.sum(date => @ledger.total_on(time.epoch_day(date)))
+}
+
+proof fn part_is_exact(tracker: Tracker, shape: Shape, part: Part, end: Int) {
+  require tracker.has_totals_of(shape), part.is_of(shape)
+  require time.epoch_day(shape.period.first) + shape.days_elapsed() <= end
+  claim tracker.is_exact(part, end)
+
+  prove every at in 0..shape.days_elapsed() {
+    shape.amount_at(at) == tracker.ledger.total_on(time.epoch_day(shape.period.first) + at)
+  }
+
+  sum_same(
+    part.days,
+    date => shape.amount_at(shape.position_of(date)),
+    date => tracker.ledger.total_on(time.epoch_day(date)),
+  )
+}

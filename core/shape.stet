@@ -1,5 +1,6 @@
 // How one period's total built up, day by day.
 
+import time { Date }
 import ./calendar { Day, Period }
 
 pub type Shape {
@@ -19,7 +20,7 @@ internal fn Shape.new(period: Period, take days: List<Day>, totals: [Int]) -> Sh
   proved require period.is_made_of(days)
   claim result.period == period and result.days == days
   claim result.days_elapsed() == totals.size and result.total() == totals.sum()
-  claim every at, total in totals { result.total_on(at) == total }
+  claim every at, total in totals { result.amount_at(at) == total }
   claim every at, running in result.running_totals { running == totals[..=at].sum() }
 
   var running_totals = List<Int>(), running = 0
@@ -49,6 +50,17 @@ internal fn Shape.left(self) -> [Day] { @days[@days_elapsed()..] }
 // The total of the one day at this position.
 internal fn Shape.total_on(self, at: Int) -> Int {
   require 0 <= at < @days_elapsed()
+  claim result == @amount_at(at)
 
   if at == 0 { @running_totals[0] } else { @running_totals[at] - @running_totals[at - 1] }
+}
+
+internal spec fn Shape.position_of(self, date: Date) -> Int {
+  time.epoch_day(date) - time.epoch_day(@period.first)
+}
+
+// How much the running total rose on the day at this position.
+internal spec fn Shape.amount_at(self, at: Int) -> Int {
+  if not (0 <= at < @running_totals.size) { return 0 }
+  @running_totals[at] - (@running_totals[..at].last() else 0)
 }

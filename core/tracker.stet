@@ -4,7 +4,9 @@ part promises
 
 import time { Date }
 import ./calendar { Calendar, Kind }
+import ./comparison { Part }
 import ./ledger { Ledger }
+import ./matching { Alignment }
 import ./progress { Progress }
 import ./refusal { Refusal }
 import ./shape { Shape }
