@@ -1,7 +1,7 @@
 // Compares a period so far with the matching part of an earlier one.
 
 import time { Date }
-import ./calendar { Period }
+import ./calendar { Day, Period }
 import ./matching { Alignment }
 import ./shape { Shape }
 
@@ -69,21 +69,17 @@ internal spec fn Comparison.is_of(
     and match alignment {
       :by_date =>
         start_together and matching.end_on_same_date(current.elapsed(), now, earlier.days, then)
-      :by_weekday => now == then and @lists_twins(current, earlier)
+      :by_weekday => now == then
+        and @current.lists_twins(current.elapsed(), earlier.days)
+        and @earlier.lists_twins(earlier.days, current.elapsed())
       :by_working_days => start_together
         and matching.end_on_same_working_day(current.elapsed(), now, earlier.days, then)
     }
 }
 
-// Each side lists just the days that have a twin among those counted on the other.
-spec fn Comparison.lists_twins(self, current: Shape, earlier: Shape) -> Bool {
-  elapsed = current.elapsed()
-  (every at, day in elapsed {
-    @current.days.has(day.date) == matching.has_twin(elapsed, at, earlier.days)
-  })
-    and every at, day in earlier.days {
-      @earlier.days.has(day.date) == matching.has_twin(earlier.days, at, elapsed)
-    }
+// Of these days, the part lists just those that have a twin among the others.
+internal spec fn Part.lists_twins(self, days: [Day], others: [Day]) -> Bool {
+  every at, day in days { @days.has(day.date) == matching.has_twin(days, at, others) }
 }
 
 // The part lists days that the shape has counted, each once and in order, and has their total.

@@ -169,7 +169,7 @@ internal spec fn has_twin(days: [Day], at: Int, others: [Day]) -> Bool {
   any twin in 0..others.size { are_twins(days, at, others, twin) }
 }
 
-spec fn are_twins(elapsed: [Day], at: Int, earlier: [Day], twin: Int) -> Bool {
+internal spec fn are_twins(elapsed: [Day], at: Int, earlier: [Day], twin: Int) -> Bool {
   0 <= at < elapsed.size
     and 0 <= twin < earlier.size
     and at / 7 == twin / 7

@@ -121,3 +121,128 @@ proof fn part_is_exact(tracker: Tracker, shape: Shape, part: Part, end: Int) {
     date => tracker.ledger.total_on(time.epoch_day(date)),
   )
 }
+
+// A comparison never sets a part of one period against more or less of another, going by the dates
+// that it lists and the calendar alone.
+pub proof fn comparisons_are_like_for_like(
+  tracker: Tracker,
+  progress: Progress,
+  kind: Kind,
+  date: Date,
+  end: Int,
+  alignment: Alignment,
+) {
+  require tracker.is_reported_by(progress, kind, date, end)
+  claim if progress.compare(alignment) returns comparisons {
+    every found in comparisons { tracker.is_like_for_like(found, alignment) }
+  }
+
+  prove every shape in progress.earlier {
+    every found: Comparison {
+      if found.is_of(progress.current, shape, alignment) {
+        tracker.is_like_for_like(found, alignment)
+      }
+    }
+  } by {
+    comparison_is_like_for_like(tracker, progress.current, shape, found, alignment)
+  }
+}
+
+spec fn Tracker.is_like_for_like(self, found: Comparison, alignment: Alignment) -> Bool {
+  (now, then) = (found.current, found.earlier)
+  last_now = now.days.last() else return false
+  last_then = then.days.last() else return false
+  start_together = now.starts_period() and then.starts_period()
+  now.period.kind == then.period.kind and match alignment {
+    :by_date => start_together and @place_in(now, last_now) == @place_in(then, last_then)
+    :by_weekday =>
+      now.days.size == then.days.size and has_weekdays_of(now, then) and has_weekdays_of(then, now)
+    :by_working_days => start_together
+      and @calendar.works_on(last_now)
+      and @calendar.works_on(last_then)
+      and @working_days_in(now) == @working_days_in(then)
+  }
+}
+
+spec fn Tracker.place_in(self, part: Part, date: Date) -> (Int, Int) {
+  @calendar.place_of(date, part.period.kind, part.period.first.day_number())
+}
+
+spec fn Tracker.working_days_in(self, part: Part) -> Int {
+  part.days.count(date => @calendar.works_on(date))
+}
+
+// If `other` lists its period's second Tuesday, then `part` lists its own, and so on.
+spec fn has_weekdays_of(part: Part, other: Part) -> Bool {
+  every date in other.days {
+    has_weekday(part, weeks_into(other, date), time.weekday_of(date))
+  }
+}
+
+spec fn has_weekday(part: Part, week: Int, weekday: Int) -> Bool {
+  any date in part.days {
+    weeks_into(part, date) == week and time.weekday_of(date) == weekday
+  }
+}
+
+spec fn weeks_into(part: Part, date: Date) -> Int {
+  (time.epoch_day(date) - time.epoch_day(part.period.first)) / 7
+}
+
+proof fn comparison_is_like_for_like(
+  tracker: Tracker,
+  current: Shape,
+  earlier: Shape,
+  found: Comparison,
+  alignment: Alignment,
+) {
+  require tracker.has_labels_of(current), tracker.has_labels_of(earlier)
+  require current.period.kind == earlier.period.kind, earlier.days_left() == 0
+  require found.is_of(current, earlier, alignment)
+  claim tracker.is_like_for_like(found, alignment)
+
+  part_has_shapes_dates(tracker, current, found.current)
+  part_has_shapes_dates(tracker, earlier, found.earlier)
+  if alignment is :by_weekday {
+    twins_are_listed(current, found.current, earlier, found.earlier)
+    twins_are_listed(earlier, found.earlier, current, found.current)
+  }
+}
+
+proof fn twins_are_listed(shape: Shape, part: Part, other_shape: Shape, other: Part) {
+  require part.is_of(shape), part.lists_twins(shape.elapsed(), other_shape.elapsed())
+  require other.is_of(other_shape), other.lists_twins(other_shape.elapsed(), shape.elapsed())
+  claim has_weekdays_of(part, other)
+
+  (days, others) = (shape.elapsed(), other_shape.elapsed())
+  prove every wanted in other.days {
+    has_weekday(part, weeks_into(other, wanted), time.weekday_of(wanted))
+  } by {
+    at = other_shape.position_of(wanted)
+    time.epoch_day_round_trip(wanted)
+    time.epoch_day_round_trip(others[at].date)
+    prove matching.has_twin(others, at, days)
+    prove every twin in 0..days.size {
+      if matching.are_twins(others, at, days, twin) {
+        has_weekday(part, weeks_into(other, wanted), time.weekday_of(wanted))
+      }
+    } by {
+      prove matching.are_twins(days, twin, others, at)
+      prove part.days.has(days[twin].date)
+    }
+  }
+}
+
+proof fn part_has_shapes_dates(tracker: Tracker, shape: Shape, part: Part) {
+  require tracker.has_labels_of(shape), part.is_of(shape)
+  claim every date in part.days { shape.days[shape.position_of(date)].date == date }
+  claim if part.starts_period() {
+    part.days.size <= shape.days_elapsed()
+      and tracker.working_days_in(part) == shape.days[..part.days.size].count(day => day.is_working)
+  }
+
+  prove every date in part.days { shape.days[shape.position_of(date)].date == date } by {
+    time.epoch_day_round_trip(date)
+    time.epoch_day_round_trip(shape.days[shape.position_of(date)].date)
+  }
+}

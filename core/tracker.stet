@@ -4,7 +4,7 @@ part promises
 
 import time { Date }
 import ./calendar { Calendar, Kind }
-import ./comparison { Part }
+import ./comparison { Comparison, Part }
 import ./ledger { Ledger }
 import ./matching { Alignment }
 import ./progress { Progress }
