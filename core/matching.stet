@@ -1,7 +1,7 @@
 // Lines up a period so far with a complete earlier one.
 
 import time
-import ./calendar { Day }
+import ./calendar { Day, Place }
 
 // - `by_date`: both run to the same date, such as the 15th of a quarter's second month.
 // - `by_weekday`: each day is paired with its like, such as the period's second Tuesday.
@@ -30,6 +30,9 @@ internal fn line_up(elapsed: [Day], earlier: [Day], alignment: Alignment) -> Mat
   // No day is counted twice, and there's something to compare whenever a day has a match.
   claim result.current.all_distinct(at => at) and result.earlier.all_distinct(at => at)
   claim result.current.is_empty() == not has_match(elapsed, earlier, alignment)
+  claim every at in 0..earlier.size {
+    result.earlier.has(at) == is_matched(elapsed, earlier, at, alignment)
+  }
 
   match alignment {
     :by_date => by_date(elapsed, earlier)
@@ -40,6 +43,9 @@ internal fn line_up(elapsed: [Day], earlier: [Day], alignment: Alignment) -> Mat
 
 fn by_date(elapsed: [Day], earlier: [Day]) -> Matched {
   claim runs_to_same_date(result, elapsed, earlier)
+  claim every at in 0..earlier.size {
+    (at < result.earlier.size) == is_matched(elapsed, earlier, at, :by_date)
+  }
 
   for at, day in reverse elapsed {
     if earlier.find_where(other => other.place == day.place) is some(found) {
@@ -75,6 +81,9 @@ fn by_weekday(elapsed: [Day], earlier: [Day]) -> Matched {
 // Days off count once the next working day has, so both parts end on a working day.
 fn by_working_days(elapsed: [Day], earlier: [Day]) -> Matched {
   claim runs_to_same_working_day(result, elapsed, earlier)
+  claim every at in 0..earlier.size {
+    (at < result.earlier.size) == is_matched(elapsed, earlier, at, :by_working_days)
+  }
 
   shared_days = min(elapsed.count(day => day.is_working), earlier.count(day => day.is_working))
   first_days(days_to_work(elapsed, shared_days), days_to_work(earlier, shared_days))
@@ -114,6 +123,21 @@ internal spec fn has_match(elapsed: [Day], earlier: [Day], alignment: Alignment)
     :by_working_days => (any day in elapsed { day.is_working })
       and any day in earlier { day.is_working }
   }
+}
+
+// Whether the earlier period's day at this position is in the part that matches the days so far.
+internal spec fn is_matched(elapsed: [Day], earlier: [Day], at: Int, alignment: Alignment) -> Bool {
+  0 <= at < earlier.size and match alignment {
+    :by_date => elapsed.find_last_where(day => has_place(earlier, day.place)) is some(latest)
+      and not has_place(earlier[..at], elapsed[latest].place)
+    :by_weekday => has_twin(earlier, at, elapsed)
+    :by_working_days => earlier[..at].count(day => day.is_working)
+      < min(elapsed.count(day => day.is_working), earlier.count(day => day.is_working))
+  }
+}
+
+spec fn has_place(days: [Day], place: Place) -> Bool {
+  any day in days { day.place == place }
 }
 
 spec fn starts_both_periods(matched: Matched) -> Bool {

@@ -38,7 +38,10 @@ pub fn Progress.compare(self, alignment: Alignment) -> List<Comparison> {
 // Projects the final total. It's none if there's no complete earlier period, or if those have no
 // day like one of this period's, as when they had no working days.
 pub fn Progress.project(self, alignment: Alignment) -> Projection? fails Refusal {
+  spec basis = projection.Basis { current: @current, earlier: @earlier, alignment }
+
   claim if @earlier.is_empty() { succeeds and result is none }
+  claim (succeeds and result is none) == not basis.can_project()
 
   projection.project(@current, @earlier, alignment)
 }

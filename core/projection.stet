@@ -4,6 +4,9 @@
 // days so far would usually bring, and their average day after it says the same for the days left.
 // Going by averages, and not by totals, allows for periods that have different numbers of days.
 
+part projection_lemmas
+
+import time
 import ./calendar { Day }
 import ./fraction { Fraction }
 import ./matching { Alignment }
@@ -23,9 +26,21 @@ const most_to_multiply = 9
 // Returns none if there's no earlier period, or if one of the period's days has no like in them.
 internal fn project(current: Shape, earlier: [Shape], alignment: Alignment) -> Projection? {
   require every shape in earlier { shape.days_left() == 0 }
+  spec basis = Basis { current, earlier, alignment }
+
+  claim (succeeds and result is none) == not basis.can_project()
 
   if earlier.is_empty() { return none }
   (before, after) = split(current, earlier, alignment)
+  prove every day in current.days {
+    basis.has_like(day)
+      == (before.has(group_of(day, alignment)) or after.has(group_of(day, alignment)))
+  } by {
+    likes_are_sampled(basis, day)
+  }
+
+  prove current.days == current.elapsed() + current.left()
+
   usual_so_far = try usual_total(current.elapsed(), alignment, before, after)
   usual_rest = try usual_total(current.left(), alignment, after, before)
   (rest, method) = expected_rest(current.total(), usual_so_far, usual_rest)
@@ -61,10 +76,45 @@ type Samples = Map<Group, List<Int>>
 
 // Returns the earlier days that match the days so far, and then all the others.
 fn split(current: Shape, earlier: [Shape], alignment: Alignment) -> (Samples, Samples) {
+  proved require every shape in earlier { shape.days_left() == 0 }
+  spec basis = Basis { current, earlier, alignment }
+
+  claim every like: Day {
+    holds(result.0, group_of(like, alignment), basis.samples(like, true))
+  }
+
+  claim every like: Day {
+    holds(result.1, group_of(like, alignment), basis.samples(like, false))
+  }
+
   var before = Samples(), after = Samples()
-  for shape in earlier {
+  for done, shape in earlier {
+    invariant every like: Day {
+      holds(before, group_of(like, alignment), basis.samples_of(earlier[..done], like, true))
+    }
+
+    invariant every like: Day {
+      holds(after, group_of(like, alignment), basis.samples_of(earlier[..done], like, false))
+    }
+
     matched = Set.of(matching.line_up(current.elapsed(), shape.days, alignment).earlier)
     for at, day in shape.days {
+      invariant every like: Day {
+        holds(
+          before,
+          group_of(like, alignment),
+          basis.samples_of(earlier[..done], like, true) + basis.samples_in(shape, at, like, true),
+        )
+      }
+
+      invariant every like: Day {
+        holds(
+          after,
+          group_of(like, alignment),
+          basis.samples_of(earlier[..done], like, false) + basis.samples_in(shape, at, like, false),
+        )
+      }
+
       edit samples = if matched.has(at) { before } else { after }
       samples.get_or_insert(group_of(day, alignment), []).push(shape.total_on(at))
     }
@@ -81,6 +131,11 @@ fn usual_total(
   this_side: Samples,
   other_side: Samples,
 ) -> Fraction? {
+  claim (result is not none) == every day in days {
+    group = group_of(day, alignment)
+    this_side.has(group) or other_side.has(group) or group is :day_off
+  }
+
   var total = Fraction(0)
   for group, alike in days.group_by(day => group_of(day, alignment)) {
     if (this_side.get(group) else other_side.get(group)) is some(totals) {
@@ -92,4 +147,56 @@ fn usual_total(
   }
 
   total
+}
+
+// The claims above are written in these terms.
+
+// What a projection is made from.
+internal spec data Basis { current: Shape, earlier: List<Shape>, alignment: Alignment }
+
+// There's an earlier period, and each day of this one has a like in them, unless it's a day off.
+internal spec fn Basis.can_project(self) -> Bool {
+  @earlier.size > 0 and every day in @current.days {
+    @has_like(day) or (@alignment is :by_working_days and not day.is_working)
+  }
+}
+
+spec fn Basis.has_like(self, day: Day) -> Bool {
+  any shape in @earlier {
+    any other in shape.days { @are_alike(day, other) }
+  }
+}
+
+spec fn Basis.are_alike(self, a: Day, b: Day) -> Bool {
+  match @alignment {
+    :by_date => true
+    :by_weekday => time.weekday_of(a.date) == time.weekday_of(b.date)
+    :by_working_days => a.is_working == b.is_working
+  }
+}
+
+// The totals of the earlier days that are like this one, on one side of the matching point.
+spec fn Basis.samples(self, like: Day, is_matched: Bool) -> List<Int> {
+  @samples_of(@earlier, like, is_matched)
+}
+
+spec fn Basis.samples_of(self, shapes: [Shape], like: Day, is_matched: Bool) -> List<Int> {
+  shapes.flat_map(shape => @samples_in(shape, shape.days.size, like, is_matched))
+}
+
+// The same, among a shape's first `count` days.
+spec fn Basis.samples_in(self, shape: Shape, count: Int, like: Day, is_matched: Bool) -> List<Int> {
+  range_list(0, count)
+    .filter(at => @is_sample(shape, at, like, is_matched))
+    .map(at => shape.amount_at(at))
+}
+
+spec fn Basis.is_sample(self, shape: Shape, at: Int, like: Day, is_matched: Bool) -> Bool {
+  shape.days.get(at) is some(day)
+    and @are_alike(like, day)
+    and is_matched == matching.is_matched(@current.elapsed(), shape.days, at, @alignment)
+}
+
+spec fn holds(samples: Samples, group: Group, totals: [Int]) -> Bool {
+  if samples.get(group) is some(held) { held == totals and held.size > 0 } else { totals.size == 0 }
 }
