@@ -2,16 +2,28 @@
 
 import big { Integer }
 
-// The denominator is positive. Fractions aren't reduced, since only a few are ever added up.
+// Fractions aren't reduced, since only a few are ever added up.
 internal type Fraction { numerator: Integer, denominator: Integer }
+  claim @denominator.value() > 0
 
 internal fn Fraction.new(numerator: Int, denominator: Int = 1) -> Fraction {
   require denominator >= 1
+  claim every a: Ratio {
+    if a.bottom > 0 and a.top * denominator == numerator * a.bottom { result.equals(a) }
+  }
 
   Fraction { numerator: Integer.from_int(numerator), denominator: Integer.from_int(denominator) }
 }
 
 internal fn Fraction.plus(self, other: Fraction) -> Fraction {
+  claim every a: Ratio {
+    every b: Ratio {
+      if @equals(a) and other.equals(b) and a.bottom == b.bottom {
+        result.equals(Ratio { top: a.top + b.top, bottom: a.bottom })
+      }
+    }
+  }
+
   Fraction {
     numerator: @numerator.mul(other.denominator).add(other.numerator.mul(@denominator)),
     denominator: @denominator.mul(other.denominator),
@@ -19,11 +31,29 @@ internal fn Fraction.plus(self, other: Fraction) -> Fraction {
 }
 
 internal fn Fraction.times(self, factor: Int) -> Fraction {
+  claim every a: Ratio {
+    if @equals(a) {
+      result.equals(Ratio { top: a.top * factor, bottom: a.bottom })
+    }
+  }
+
   Fraction { numerator: @numerator.mul_int(factor), denominator: @denominator }
 }
 
 // Returns none if the divisor is 0.
 internal fn Fraction.over(self, divisor: Fraction) -> Fraction? {
+  claim every b: Ratio {
+    if divisor.equals(b) { (result is none) == (b.top == 0) }
+  }
+
+  claim every a: Ratio {
+    every b: Ratio {
+      if result is some(quotient) and @equals(a) and divisor.equals(b) and a.bottom == b.bottom {
+        quotient.equals(ratio_of(a.top, b.top))
+      }
+    }
+  }
+
   if divisor.sign() == 0 { return none }
   Fraction {
     numerator: @numerator.mul(divisor.denominator).mul_int(divisor.sign()),
@@ -31,14 +61,80 @@ internal fn Fraction.over(self, divisor: Fraction) -> Fraction? {
   }
 }
 
-internal fn Fraction.sign(self) -> Int { @numerator.sign() }
+internal fn Fraction.sign(self) -> Int {
+  claim every a: Ratio {
+    if @equals(a) { result == max(-1, min(a.top, 1)) }
+  }
+
+  @numerator.sign()
+}
 
 internal fn Fraction.is_at_most(self, limit: Int) -> Bool {
+  claim every a: Ratio {
+    if @equals(a) { result == (a.top <= limit * a.bottom) }
+  }
+
   @numerator.compare(@denominator.mul_int(limit)) <= 0
 }
 
 // Rounds to the nearest whole number, and a half away from 0. Returns none if that's not an Int.
 internal fn Fraction.rounded(self) -> Int? {
+  claim every a: Ratio {
+    if @equals(a) {
+      if result is some(whole) {
+        whole == a.nearest()
+      } else {
+        not (Int.min_value() <= a.nearest() <= Int.max_value())
+      }
+    }
+  }
+
   whole = @numerator.div_rounded(@denominator, :half_up) else panic("a denominator is positive")
+  prove every a: Ratio {
+    if @equals(a) { whole.value() == a.nearest() }
+  } by {
+    rounds_alike(whole.value(), @numerator.value(), @denominator.value(), a)
+  }
+
   whole.to_int()
+}
+
+// The claims above are written in these terms.
+
+internal spec data Ratio { top: Int, bottom: Int }
+
+internal spec fn ratio_of(top: Int, bottom: Int) -> Ratio {
+  if bottom < 0 { Ratio { top: -top, bottom: -bottom } } else { Ratio { top, bottom } }
+}
+
+// The nearest whole number, with a half going away from 0.
+internal spec fn Ratio.nearest(self) -> Int {
+  if @bottom <= 0 { return 0 }
+  size = (2 * max(@top, -@top) + @bottom) / (2 * @bottom)
+  if @top < 0 { -size } else { size }
+}
+
+internal spec fn Fraction.equals(self, ratio: Ratio) -> Bool {
+  opaque
+  ratio.bottom > 0 and @numerator.value() * ratio.bottom == ratio.top * @denominator.value()
+}
+
+proof fn rounds_alike(whole: Int, top: Int, bottom: Int, same: Ratio) {
+  require bottom > 0, same.bottom > 0, top * same.bottom == same.top * bottom
+  require big.is_rounded_quotient(whole, top, bottom, :half_up)
+  claim whole == same.nearest()
+
+  compares_alike(top, bottom, same, 0)
+  compares_alike(top, bottom, same, 2 * whole - 1)
+  compares_alike(top, bottom, same, 2 * whole + 1)
+}
+
+// Equal fractions are on the same side of any number of halves.
+proof fn compares_alike(top: Int, bottom: Int, same: Ratio, halves: Int) {
+  require bottom > 0, same.bottom > 0, top * same.bottom == same.top * bottom
+  claim (2 * top < halves * bottom) == (2 * same.top < halves * same.bottom)
+  claim (2 * top > halves * bottom) == (2 * same.top > halves * same.bottom)
+
+  scaling_keeps_order(2 * top, halves * bottom, same.bottom)
+  scaling_keeps_order(2 * same.top, halves * same.bottom, bottom)
 }

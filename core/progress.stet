@@ -42,6 +42,11 @@ pub fn Progress.project(self, alignment: Alignment) -> Projection? fails Refusal
 
   claim if @earlier.is_empty() { succeeds and result is none }
   claim (succeeds and result is none) == not basis.can_project()
+  claim fails
+    == (basis.can_project() and not (Int.min_value() <= basis.finish() <= Int.max_value()))
+  claim if succeeds and result is some(found) {
+    found.total == basis.finish() and found.method == basis.method()
+  }
 
   projection.project(@current, @earlier, alignment)
 }

@@ -8,7 +8,7 @@ part projection_lemmas
 
 import time
 import ./calendar { Day }
-import ./fraction { Fraction }
+import ./fraction { Fraction, Ratio }
 import ./matching { Alignment }
 import ./refusal { Refusal }
 import ./shape { Shape }
@@ -29,6 +29,11 @@ internal fn project(current: Shape, earlier: [Shape], alignment: Alignment) -> P
   spec basis = Basis { current, earlier, alignment }
 
   claim (succeeds and result is none) == not basis.can_project()
+  claim fails
+    == (basis.can_project() and not (Int.min_value() <= basis.finish() <= Int.max_value()))
+  claim if succeeds and result is some(found) {
+    found.total == basis.finish() and found.method == basis.method()
+  }
 
   if earlier.is_empty() { return none }
   (before, after) = split(current, earlier, alignment)
@@ -43,12 +48,40 @@ internal fn project(current: Shape, earlier: [Shape], alignment: Alignment) -> P
 
   usual_so_far = try usual_total(current.elapsed(), alignment, before, after)
   usual_rest = try usual_total(current.left(), alignment, after, before)
+  spec usual = basis.usual()
+  proof samples_give_usual(basis, current.elapsed(), true, Sides {
+    alignment,
+    this_side: before,
+    other_side: after,
+  })
+
+  proof samples_give_usual(basis, current.left(), false, Sides {
+    alignment,
+    this_side: after,
+    other_side: before,
+  })
+
+  prove usual_so_far.equals(usual.so_far) and usual_rest.equals(usual.rest)
+
   (rest, method) = expected_rest(current.total(), usual_so_far, usual_rest)
-  total = rest.plus(Fraction(current.total())).rounded() else fail Refusal.too_large
+  so_far = Fraction(current.total())
+  spec expected = usual.expected_rest(current.total())
+  prove rest.equals(expected)
+  prove so_far.equals(Ratio { top: current.total() * expected.bottom, bottom: expected.bottom })
+
+  total = rest.plus(so_far).rounded() else fail Refusal.too_large
   Projection { total, method }
 }
 
 fn expected_rest(so_far: Int, usual_so_far: Fraction, usual_rest: Fraction) -> (Fraction, Method) {
+  claim every usual: Usual {
+    if usual_so_far.equals(usual.so_far)
+        and usual_rest.equals(usual.rest)
+        and usual.so_far.bottom == usual.rest.bottom {
+      result.0.equals(usual.expected_rest(so_far)) and result.1 == usual.method(so_far)
+    }
+  }
+
   // A ratio means nothing if it mixes gains with losses.
   if usual_rest.over(usual_so_far) is some(ratio)
       and ratio.sign() >= 0
@@ -131,19 +164,55 @@ fn usual_total(
   this_side: Samples,
   other_side: Samples,
 ) -> Fraction? {
+  spec sides = Sides { alignment, this_side, other_side }
+
   claim (result is not none) == every day in days {
     group = group_of(day, alignment)
     this_side.has(group) or other_side.has(group) or group is :day_off
   }
 
+  claim every unit: Unit {
+    if result is some(found) and sides.is_unit(unit.parts, days) {
+      found.equals(sides.total(days, unit.parts))
+    }
+  }
+
   var total = Fraction(0)
-  for group, alike in days.group_by(day => group_of(day, alignment)) {
+  groups = days.group_by(day => group_of(day, alignment))
+  for group, alike in groups {
+    invariant every seen, _ in groups {
+      _rest.has(seen) or this_side.has(seen) or other_side.has(seen) or seen is :day_off
+    }
+
+    invariant every unit: Unit {
+      if sides.is_unit(unit.parts, days) {
+        total.equals(sides.total_without(groups, _rest, unit.parts))
+      }
+    }
+
     if (this_side.get(group) else other_side.get(group)) is some(totals) {
-      total = total.plus(Fraction(totals.sum(), totals.size).times(alike.size))
+      mean = Fraction(totals.sum(), totals.size)
+      prove days.has(alike[0]) and sides.likes(alike[0]) == totals and sides.totals(group) == totals
+      prove every unit: Unit {
+        if sides.is_unit(unit.parts, days) {
+          mean.equals(Ratio { top: average(totals, unit.parts), bottom: unit.parts })
+        }
+      } by {
+        prove divides(totals.size, unit.parts)
+        prove average(totals, unit.parts) * totals.size == totals.sum() * unit.parts
+      }
+
+      total = total.plus(mean.times(alike.size))
     } else if group is not :day_off {
       // A first day off can be expected to bring nothing, but any other day would be a guess.
       return none
     }
+  }
+
+  prove every unit: Unit {
+    sides.total(days, unit.parts).top == sides.of_groups(groups.entry_list(), unit.parts)
+  } by {
+    adds_up_by_groups(sides, days, groups, unit.parts)
   }
 
   total
@@ -159,6 +228,65 @@ internal spec fn Basis.can_project(self) -> Bool {
   @earlier.size > 0 and every day in @current.days {
     @has_like(day) or (@alignment is :by_working_days and not day.is_working)
   }
+}
+
+// The total so far and what's expected of the days left, rounded once.
+internal spec fn Basis.finish(self) -> Int {
+  rest = @usual().expected_rest(@current.total())
+  Ratio { top: rest.top + @current.total() * rest.bottom, bottom: rest.bottom }.nearest()
+}
+
+internal spec fn Basis.method(self) -> Method { @usual().method(@current.total()) }
+
+// What the days so far and the days left would usually bring. Both have the same `bottom`.
+spec data Usual { so_far: Ratio, rest: Ratio }
+
+// It scales if the days so far usually bring a tenth or more, and gains don't meet losses.
+spec fn Usual.method(self, total: Int) -> Method {
+  (part, whole) = (@so_far.top, @so_far.top + @rest.top)
+  are_gains = part > 0 and total >= 0 and part <= whole <= 10 * part
+  are_losses = part < 0 and total <= 0 and 10 * part <= whole <= part
+  if are_gains or are_losses { :scaled } else { :unscaled }
+}
+
+spec fn Usual.expected_rest(self, total: Int) -> Ratio {
+  ratio = fraction.ratio_of(@rest.top, @so_far.top)
+  match @method(total) {
+    :scaled => Ratio { top: ratio.top * total, bottom: ratio.bottom }
+    :unscaled => @rest
+  }
+}
+
+spec fn Basis.usual(self) -> Usual {
+  Usual {
+    so_far: @usual_total(@current.elapsed(), true),
+    rest: @usual_total(@current.left(), false),
+  }
+}
+
+// Adds up, for each day, the average of the earlier days that are like it.
+spec fn Basis.usual_total(self, days: [Day], is_matched: Bool) -> Ratio {
+  Ratio { top: days.sum(day => average(@likes(day, is_matched), @unit())), bottom: @unit() }
+}
+
+// A common denominator for every average, since any number of the earlier days divides it.
+spec fn Basis.unit(self) -> Int { factorial(@earlier.sum(shape => shape.days.size)) }
+
+spec fn factorial(n: Int) -> Int {
+  claim result >= 1
+
+  if n <= 0 { 1 } else { n * factorial(n - 1) }
+}
+
+// The totals' average, times `unit`.
+spec fn average(totals: [Int], unit: Int) -> Int {
+  if totals.size == 0 { 0 } else { totals.sum() * (unit / totals.size) }
+}
+
+// The samples from the day's own side of the matching point, or else those from the other.
+spec fn Basis.likes(self, day: Day, is_matched: Bool) -> List<Int> {
+  own = @samples(day, is_matched)
+  if own.size > 0 { own } else { @samples(day, not is_matched) }
 }
 
 spec fn Basis.has_like(self, day: Day) -> Bool {
