@@ -139,3 +139,17 @@ proof fn divides_multiple(count: Int, times: Int, product: Int) {
   require product == times * count
   claim divides(count, product)
 }
+
+proof fn usual_total_is_a_gain(basis: Basis, days: [Day], is_matched: Bool) {
+  require every shape in basis.earlier {
+    every at in 0..shape.days.size { shape.amount_at(at) >= 0 }
+  }
+
+  claim basis.usual_total(days, is_matched).top >= 0
+
+  prove every day in days { average(basis.likes(day, is_matched), basis.unit()) >= 0 } by {
+    prove every total in basis.samples(day, true) { total >= 0 }
+    prove every total in basis.samples(day, false) { total >= 0 }
+    prove basis.likes(day, is_matched).sum() >= 0
+  }
+}

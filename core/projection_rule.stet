@@ -1,0 +1,135 @@
+// What a projection should be, in exact arithmetic, and what follows from that.
+
+part of projection
+
+// What a projection is made from.
+internal spec data Basis { current: Shape, earlier: List<Shape>, alignment: Alignment }
+
+// There's an earlier period, and each day of this one has a like in them, unless it's a day off.
+internal spec fn Basis.can_project(self) -> Bool {
+  @earlier.size > 0 and every day in @current.days {
+    @has_like(day) or (@alignment is :by_working_days and not day.is_working)
+  }
+}
+
+// The total so far and what's expected of the days left, rounded once.
+internal spec fn Basis.finish(self) -> Int {
+  rest = @usual().expected_rest(@current.total())
+  Ratio { top: rest.top + @current.total() * rest.bottom, bottom: rest.bottom }.nearest()
+}
+
+internal spec fn Basis.method(self) -> Method { @usual().method(@current.total()) }
+
+// What the days so far and the days left would usually bring. Both have the same `bottom`.
+spec data Usual { so_far: Ratio, rest: Ratio }
+
+// It scales if the days so far usually bring a tenth or more, and gains don't meet losses.
+spec fn Usual.method(self, total: Int) -> Method {
+  (part, whole) = (@so_far.top, @so_far.top + @rest.top)
+  are_gains = part > 0 and total >= 0 and part <= whole <= 10 * part
+  are_losses = part < 0 and total <= 0 and 10 * part <= whole <= part
+  if are_gains or are_losses { :scaled } else { :unscaled }
+}
+
+spec fn Usual.expected_rest(self, total: Int) -> Ratio {
+  ratio = fraction.ratio_of(@rest.top, @so_far.top)
+  match @method(total) {
+    :scaled => Ratio { top: ratio.top * total, bottom: ratio.bottom }
+    :unscaled => @rest
+  }
+}
+
+spec fn Basis.usual(self) -> Usual {
+  Usual {
+    so_far: @usual_total(@current.elapsed(), true),
+    rest: @usual_total(@current.left(), false),
+  }
+}
+
+// Adds up, for each day, the average of the earlier days that are like it.
+spec fn Basis.usual_total(self, days: [Day], is_matched: Bool) -> Ratio {
+  Ratio { top: days.sum(day => average(@likes(day, is_matched), @unit())), bottom: @unit() }
+}
+
+// A common denominator for every average, since any number of the earlier days divides it.
+spec fn Basis.unit(self) -> Int { factorial(@earlier.sum(shape => shape.days.size)) }
+
+spec fn factorial(n: Int) -> Int {
+  claim result >= 1
+
+  if n <= 0 { 1 } else { n * factorial(n - 1) }
+}
+
+// The totals' average, times `unit`.
+spec fn average(totals: [Int], unit: Int) -> Int {
+  if totals.size == 0 { 0 } else { totals.sum() * (unit / totals.size) }
+}
+
+// The samples from the day's own side of the matching point, or else those from the other.
+spec fn Basis.likes(self, day: Day, is_matched: Bool) -> List<Int> {
+  own = @samples(day, is_matched)
+  if own.size > 0 { own } else { @samples(day, not is_matched) }
+}
+
+spec fn Basis.has_like(self, day: Day) -> Bool {
+  any shape in @earlier {
+    any other in shape.days { @are_alike(day, other) }
+  }
+}
+
+spec fn Basis.are_alike(self, a: Day, b: Day) -> Bool {
+  match @alignment {
+    :by_date => true
+    :by_weekday => time.weekday_of(a.date) == time.weekday_of(b.date)
+    :by_working_days => a.is_working == b.is_working
+  }
+}
+
+// The totals of the earlier days that are like this one, on one side of the matching point.
+spec fn Basis.samples(self, like: Day, is_matched: Bool) -> List<Int> {
+  @samples_of(@earlier, like, is_matched)
+}
+
+spec fn Basis.samples_of(self, shapes: [Shape], like: Day, is_matched: Bool) -> List<Int> {
+  shapes.flat_map(shape => @samples_in(shape, shape.days.size, like, is_matched))
+}
+
+// The same, among a shape's first `count` days.
+spec fn Basis.samples_in(self, shape: Shape, count: Int, like: Day, is_matched: Bool) -> List<Int> {
+  range_list(0, count)
+    .filter(at => @is_sample(shape, at, like, is_matched))
+    .map(at => shape.amount_at(at))
+}
+
+spec fn Basis.is_sample(self, shape: Shape, at: Int, like: Day, is_matched: Bool) -> Bool {
+  shape.days.get(at) is some(day)
+    and @are_alike(like, day)
+    and is_matched == matching.is_matched(@current.elapsed(), shape.days, at, @alignment)
+}
+
+spec fn holds(samples: Samples, group: Group, totals: [Int]) -> Bool {
+  if samples.get(group) is some(held) { held == totals and held.size > 0 } else { totals.size == 0 }
+}
+
+// With no refunds, I'm never told that I'll finish with less than I already have.
+pub proof fn projection_never_falls(current: Shape, earlier: [Shape], alignment: Alignment) {
+  require every shape in earlier {
+    every at in 0..shape.days.size { shape.amount_at(at) >= 0 }
+  }
+
+  claim Basis { current, earlier, alignment }.finish() >= current.total()
+
+  basis = Basis { current, earlier, alignment }
+  usual_total_is_a_gain(basis, current.elapsed(), true)
+  usual_total_is_a_gain(basis, current.left(), false)
+}
+
+// Once a period is over, its projection is just its total.
+pub proof fn finished_period_projects_itself(
+  current: Shape,
+  earlier: [Shape],
+  alignment: Alignment,
+) {
+  require current.days_left() == 0
+  claim Basis { current, earlier, alignment }.finish() == current.total()
+}
