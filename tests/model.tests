@@ -1,9 +1,10 @@
 // Runs the package beside a slow, plain model that keeps every amount and searches for everything.
 
+import big { Integer }
 import random
 import so_far {
-  Alignment, Baseline, Calendar, Kind, Layout, Monthly, Rules, Tracker, Weekday, Weekly,
-  WorkingDays,
+  Alignment, Baseline, Calendar, Days, Kind, Layout, Method, Monthly, Progress, Rules, Tracker,
+  Weekday, Weekly, WorkingDays,
 }
 import time { Date }
 import ./helpers { on, shifted }
@@ -192,9 +193,40 @@ fn Model.is_alike(self, a: Date, b: Date, alignment: Alignment) -> Bool {
   }
 }
 
+// The model's own fractions, so that it shares no arithmetic with the package. `bottom` isn't 0.
+data Exactly { top: Integer, bottom: Integer }
+
+fn exactly(whole: Int) -> Exactly {
+  Exactly { top: Integer.from_int(whole), bottom: Integer.from_int(1) }
+}
+
+fn Exactly.plus(self, other: Exactly) -> Exactly {
+  Exactly {
+    top: @top.mul(other.bottom).add(other.top.mul(@bottom)),
+    bottom: @bottom.mul(other.bottom),
+  }
+}
+
+fn Exactly.times(self, factor: Int) -> Exactly {
+  Exactly { top: @top.mul_int(factor), bottom: @bottom }
+}
+
+fn Exactly.over(self, other: Exactly) -> Exactly {
+  Exactly { top: @top.mul(other.bottom), bottom: @bottom.mul(other.top) }
+}
+
+fn Exactly.sign(self) -> Int { @top.sign() * @bottom.sign() }
+
+// Moves half a unit away from 0, and then drops the fraction.
+fn Exactly.nearest(self) -> Int? {
+  moved = @plus(exactly(@sign()).over(exactly(2)))
+  division = moved.top.div_rem_truncated(moved.bottom) else panic("the bottom isn't 0")
+  division.quotient.to_int()
+}
+
 // Adds up, for each day, the average of the earlier days that are like it.
-fn Model.usual(self, days: [Date], near: [Date], far: [Date], alignment: Alignment) -> F64? {
-  var total = 0.0, left = copy days
+fn Model.usual(self, days: [Date], near: [Date], far: [Date], alignment: Alignment) -> Exactly? {
+  var total = exactly(0), left = copy days
   while left.first() is some(date) {
     var alike = near.filter(other => @is_alike(date, other, alignment))
     if alike.is_empty() {
@@ -203,15 +235,15 @@ fn Model.usual(self, days: [Date], near: [Date], far: [Date], alignment: Alignme
 
     if alike.is_empty() and (alignment is not :by_working_days or @works(date)) { return none }
     count = left.count(other => @is_alike(date, other, alignment))
-    if not alike.is_empty() { total += F64(count * @total(alike)) / F64(alike.size) }
+    if not alike.is_empty() {
+      total = total.plus(exactly(@total(alike)).times(count).over(exactly(alike.size)))
+    }
+
     left = left.filter(other => not @is_alike(date, other, alignment))
   }
 
   total
 }
-
-// The model's projection is in floats, and this allows for their error.
-const slack = 1e-6
 
 fn Model.projection(
   self,
@@ -220,15 +252,26 @@ fn Model.projection(
   before: [Date],
   after: [Date],
   alignment: Alignment,
-) -> F64? {
+) -> (Exactly, Method)? {
   if before.is_empty() and after.is_empty() { return none }
-  so_far = F64(@total(elapsed))
+  so_far = exactly(@total(elapsed))
   usual_so_far = try @usual(elapsed, before, after, alignment)
   usual_rest = try @usual(left, after, before, alignment)
-  ratio = usual_rest / usual_so_far
-  is_scaled =
-    usual_so_far.abs() > slack and -slack <= ratio <= 9.0 + slack and so_far * usual_so_far >= 0.0
-  so_far + if is_scaled { so_far * ratio } else { usual_rest }
+  usual = usual_so_far.plus(usual_rest)
+  if usual.sign() != 0 and so_far.sign() != -usual.sign() {
+    share = usual_so_far.over(usual)
+    is_a_tenth_or_more = share.times(10).plus(exactly(-1)).sign() >= 0
+    is_all_or_less = share.plus(exactly(-1)).sign() <= 0
+    if is_a_tenth_or_more and is_all_or_less { return (so_far.over(share), :scaled) }
+  }
+
+  (so_far.plus(usual_rest), :unscaled)
+}
+
+fn Model.running_totals(self, days: [Date]) -> List<Int> {
+  var totals = List<Int>()
+  for date in days { totals.push((totals.last() else 0) + @total([date])) }
+  totals
 }
 
 data Question {
@@ -237,6 +280,7 @@ data Question {
   has_ended: Bool,
   baseline: Baseline,
   alignment: Alignment,
+  target: Int,
 }
 
 fn check(tracker: Tracker, model: Model, question: Question) {
@@ -257,10 +301,18 @@ fn check(tracker: Tracker, model: Model, question: Question) {
   expect period[0] >= model.first_day
   expect progress.current.period.first.through(progress.current.period.last) == period
   expect progress.total() == model.total(elapsed)
+  expect progress.current.running_totals == model.running_totals(elapsed)
+  expect progress.current.working_days_elapsed() == elapsed.count(day => model.works(day))
   expect progress.current.working_days_left() == left.count(day => model.works(day))
+  check_pace(progress, question.target, :all_days, left.size)
+  check_pace(progress, question.target, :working_days, left.count(day => model.works(day)))
 
   earlier = model.earlier(kind, date, baseline)
   expect progress.earlier.map(shape => shape.total()) == earlier.map(days => model.total(days))
+  for at, shape in progress.earlier {
+    expect shape.period.first.through(shape.period.last) == earlier[at]
+    expect shape.running_totals == model.running_totals(earlier[at])
+  }
 
   pairs = earlier
     .map(days => model.matched(kind, elapsed, days, alignment))
@@ -276,10 +328,32 @@ fn check(tracker: Tracker, model: Model, question: Question) {
   before = Set.of(pairs.flat_map(pair => pair.1))
   after = earlier.flat_map(days => days.filter(day => not before.has(day)))
   expected = model.projection(elapsed, left, before.keys(), after, alignment)
-  projection = progress.project(alignment)
-  expect (projection is none) == (expected is none)
-  if projection is some(found) and expected is some(total) {
-    expect (F64(found.total) - total).abs() <= 0.5 + slack
+  (finish, method) = expected else {
+    expect progress.project(alignment) is none
+    return
+  }
+
+  if finish.nearest() is some(total) {
+    expect progress.project(alignment) == so_far.Projection { total, method }
+  } else {
+    expect progress.project(alignment) fails :too_large
+  }
+}
+
+fn check_pace(progress: Progress, target: Int, over: Days, days: Int) {
+  missing = i128(target) - progress.total()
+  if missing > Int.max_value() {
+    expect progress.pace(target, over) fails :too_large
+    return
+  }
+
+  match progress.pace(target, over) {
+    :reached => expect missing <= 0
+    :out_of_days(shortfall) => expect days == 0 and shortfall == missing and missing > 0
+    :needs(needed) => {
+      expect needed.days == days and needed.shortfall == missing and missing > 0
+      expect i128(needed.per_day - 1) * days < missing <= i128(needed.per_day) * days
+    }
   }
 }
 
