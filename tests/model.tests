@@ -10,13 +10,20 @@ import time { Date }
 import ./helpers { on, shifted }
 
 type Offset = Int where 0 <= it <= 500
-type MonthLength = Int where 20 <= it <= 45
-type Months = monthly(Monthly) | weekly(Weekly) | listed([MonthLength; 5])
+type MonthLength = Int where 1 <= it <= 45
+type Margin = Int where -2 <= it <= 1000
+
+// The months begin `lead` days before the records, and their last year has the day that's `reach`
+// days after today. So with less than 0 of either, they may not cover the records.
+data Listed { lengths: [MonthLength; 5], lead: Margin, reach: Margin }
+
+type Months = monthly(Monthly) | weekly(Weekly) | listed(Listed)
+
+// What's drawn of a calendar. The seed picks its holidays and extra days.
+data Plan { months: Months, week_start: Weekday, days_off: Set<Weekday>, seed: u32 }
 
 data Setup {
-  months: Months,
-  week_start: Weekday,
-  days_off: Set<Weekday>,
+  plan: Plan,
   since: Offset,
   days_open: Offset,
   history: Int where 1 <= it <= 3,
@@ -26,105 +33,157 @@ data Setup {
 // `number` is the month's position in its year, from 0.
 data MonthStart { date: Date, number: Int }
 
-data Model {
-  setup: Setup,
+data ModelCalendar {
+  plan: Plan,
   month_starts: List<MonthStart>,
   holidays: Set<Date>,
+  extra_days: Set<Date>,
+}
+
+data Model {
+  calendar: ModelCalendar,
+  history: Int,
   amounts: Map<Date, List<Int>>,
   first_day: Date,
   today: Date,
+}
+
+fn ModelCalendar.new(take plan: Plan, first_day: Date, today: Date) -> ModelCalendar {
+  var rng = random.new(plan.seed)
+  holidays = List.filled_by(100, _ => shifted(first_day, rng.below(1500)))
+  extra_days = List.filled_by(100, _ => shifted(first_day, rng.below(1500)))
+  closed = shifted(today, -rng.below(40))
+  shutdown = closed.through(shifted(closed, rng.below(20)))
+  month_starts = match plan.months {
+    :monthly(rule) => monthly_starts(rule)
+    :weekly(rule) => weekly_starts(rule, plan.week_start)
+    :listed(listed) => listed_starts(listed, first_day, today)
+  }
+
+  ModelCalendar {
+    plan,
+    month_starts,
+    holidays: Set.of(holidays + shutdown),
+    extra_days: Set.of(extra_days),
+  }
 }
 
 fn date_of(year: Int, month: Int, day: Int) -> Date {
   Date.of(year, month, day) else panic("no such date")
 }
 
-fn starts_week(date: Date, setup: Setup) -> Bool { date.weekday() == Int(setup.week_start) + 1 }
+fn falls_on(date: Date, weekday: Weekday) -> Bool { date.weekday() == Int(weekday) + 1 }
 
-fn month_starts(setup: Setup) -> List<MonthStart> {
+fn monthly_starts(rule: Monthly) -> List<MonthStart> {
+  first = date_of(2015, rule.first_month, rule.start_day)
+  List.filled_by(50 * 12, month => MonthStart {
+    date: first.plus_months(month) else panic("too late"),
+    number: month % 12,
+  })
+}
+
+fn weekly_starts(rule: Weekly, week_start: Weekday) -> List<MonthStart> {
+  earliest = match rule.year_start {
+    :on_or_before => -6
+    :nearest => -3
+    :on_or_after => 0
+  }
+
+  weeks: List<Int> = match rule.pattern {
+    :four_four_five => [4, 4, 5, 4, 4, 5, 4, 4, 5, 4, 4, 5]
+    :four_five_four => [4, 5, 4, 4, 5, 4, 4, 5, 4, 4, 5, 4]
+    :five_four_four => [5, 4, 4, 5, 4, 4, 5, 4, 4, 5, 4, 4]
+    :thirteen_fours => List.filled(13, 4)
+  }
+
   var starts = List<MonthStart>()
   for year in 2015..2065 {
-    match setup.months {
-      :monthly(rule) => for number in 0..12 {
-        date =
-          date_of(year, rule.first_month, rule.start_day).plus_months(number) else panic("too late")
-        starts.push(MonthStart { date, number })
-      }
-      :weekly(rule) => {
-        earliest = match rule.year_start {
-          :on_or_before => -6
-          :nearest => -3
-          :on_or_after => 0
-        }
-
-        var date = shifted(date_of(year, rule.first_month, 1), earliest)
-        while not starts_week(date, setup) { date = shifted(date, 1) }
-        weeks: List<Int> = match rule.pattern {
-          :four_four_five => [4, 4, 5, 4, 4, 5, 4, 4, 5, 4, 4, 5]
-          :four_five_four => [4, 5, 4, 4, 5, 4, 4, 5, 4, 4, 5, 4]
-          :five_four_four => [5, 4, 4, 5, 4, 4, 5, 4, 4, 5, 4, 4]
-          :thirteen_fours => List.filled(13, 4)
-        }
-
-        for number in 0..weeks.size {
-          starts.push(MonthStart { date: shifted(date, 7 * weeks[..number].sum()), number })
-        }
-      }
-      :listed(lengths) => for number in 0..12 {
-        date = shifted(starts.last()?.date else on("2015-01-01"), lengths[starts.size % 5])
-        starts.push(MonthStart { date, number })
-      }
+    var date = shifted(date_of(year, rule.first_month, 1), earliest)
+    while not falls_on(date, week_start) { date = shifted(date, 1) }
+    for number in 0..weeks.size {
+      starts.push(MonthStart { date: shifted(date, 7 * weeks[..number].sum()), number })
     }
   }
 
   starts
 }
 
-fn Model.rules(self) -> Rules {
-  layout: Layout = match @setup.months {
-    :monthly(rule) => :monthly(rule)
-    :weekly(rule) => :weekly(rule)
-    :listed(_) => :listed(@month_starts[..46 * 12 + 1].map(start => start.date))
+fn listed_starts(listed: Listed, first_day: Date, today: Date) -> List<MonthStart> {
+  var starts = List<MonthStart>(), date = shifted(first_day, -listed.lead)
+  while starts.is_empty() or date <= shifted(today, listed.reach) {
+    for number in 0..12 {
+      starts.push(MonthStart { date, number })
+      date = shifted(date, listed.lengths[starts.size % 5])
+    }
   }
 
-  weekdays = Weekday.all.filter(weekday => not @setup.days_off.has(weekday))
-  Rules {
-    layout,
-    week_start: @setup.week_start,
-    working_days: WorkingDays { weekdays, holidays: @holidays },
+  starts + [MonthStart { date, number: 0 }]
+}
+
+fn ModelCalendar.build(self) -> Calendar {
+  layout: Layout = match @plan.months {
+    :monthly(rule) => :monthly(rule)
+    :weekly(rule) => :weekly(rule)
+    :listed(_) => :listed(@month_starts.map(start => start.date))
   }
+
+  weekdays = Weekday.all.filter(weekday => not @plan.days_off.has(weekday))
+  Calendar.new(Rules {
+    layout,
+    week_start: @plan.week_start,
+    working_days: WorkingDays { weekdays, holidays: @holidays, extra_days: @extra_days },
+  })
+}
+
+fn ModelCalendar.covers(self, date: Date) -> Bool {
+  @month_starts[0].date <= date < @month_starts[@month_starts.size - 1].date
 }
 
 // Lists the days of the period that the date is in.
 fn Model.period(self, kind: Kind, date: Date) -> List<Date> {
   if kind is :week {
     var first = date
-    while not starts_week(first, @setup) { first = shifted(first, -1) }
+    while not falls_on(first, @calendar.plan.week_start) { first = shifted(first, -1) }
     return first.through(shifted(first, 6))
   }
 
-  starts = @month_starts.filter(
+  starts = @calendar.month_starts.filter(
     start => kind is :month or start.number == 0 or (kind is :quarter and start.number is 3 | 6 | 9)
   )
   next = starts.find_where(start => start.date > date) else panic("the model has too few years")
   starts[next - 1].date.through(shifted(starts[next].date, -1))
 }
 
+// Goes back this many periods. It's none if that one began before the days that are kept.
+fn Model.period_before(self, kind: Kind, date: Date, count: Int) -> List<Date>? {
+  var period = @period(kind, date)
+  for _ in 0..count {
+    if period[0] <= @first_day { return none }
+    period = @period(kind, shifted(period[0], -1))
+  }
+
+  if period[0] < @first_day { none } else { period }
+}
+
 fn Model.total(self, days: [Date]) -> Int { days.sum(date => @amounts.get(date)?.sum() else 0) }
 
 fn Model.works(self, date: Date) -> Bool {
-  not @holidays.has(date) and not @setup.days_off.any(off => Int(off) + 1 == date.weekday())
+  if @calendar.holidays.has(date) { return false }
+  @calendar.extra_days.has(date) or not @calendar.plan.days_off.any(off => falls_on(date, off))
 }
 
-fn Model.advance(edit self, days: Int) {
-  @today = shifted(@today, days)
-  var oldest = @period(:year, @today)[0]
-  for _ in 0..=@setup.history { oldest = @period(:year, shifted(oldest, -1))[0] }
-  if oldest > @first_day { @first_day = oldest }
+fn Model.advance_to(edit self, today: Date) {
+  @today = today
+  if @period_before(:year, today, @history + 1) is some(oldest) { @first_day = oldest[0] }
 }
 
 fn Model.earlier(self, kind: Kind, date: Date, baseline: Baseline) -> List<List<Date>> {
-  months = if @setup.months is :weekly(Weekly { pattern: :thirteen_fours, .. }) { 13 } else { 12 }
+  months = if @calendar.plan.months is :weekly(Weekly { pattern: :thirteen_fours, .. }) {
+    13
+  } else {
+    12
+  }
+
   per_year = match kind {
     :week => 52
     :month => months
@@ -132,13 +191,10 @@ fn Model.earlier(self, kind: Kind, date: Date, baseline: Baseline) -> List<List<
     :year => 1
   }
 
-  var found = List<List<Date>>(), period = @period(kind, date)
-  for _ in 0..@setup.history {
-    for _ in 0..(if baseline is :previous_years { per_year } else { 1 }) {
-      period = @period(kind, shifted(period[0], -1))
-    }
-
-    if period[0] < @first_day { break }
+  step = if baseline is :previous_years { per_year } else { 1 }
+  var found = List<List<Date>>(), later = date
+  while found.size < @history and @period_before(kind, later, step) is some(period) {
+    later = period[0]
     found.push(period)
   }
 
@@ -148,11 +204,16 @@ fn Model.earlier(self, kind: Kind, date: Date, baseline: Baseline) -> List<List<
 // Names each day as a person would: "the second month's 10th", "the third Tuesday" or "the ninth
 // working day". A day off has no name among working days.
 fn Model.names(self, kind: Kind, days: [Date], alignment: Alignment) -> List<Text?> {
-  begins_month = Set.of(@month_starts.map(start => start.date))
+  begins_month = Set.of(@calendar.month_starts.map(start => start.date))
   var names = List<Text?>(), seen = Map<Int, Int>(), month = 0, day = 0, worked = 0
   for date in days {
     if kind is not :week and begins_month.has(date) { (month, day) = (month + 1, 0) }
-    day = if kind is not :week and @setup.months is :monthly(_) { date.day } else { day + 1 }
+    day = if kind is not :week and @calendar.plan.months is :monthly(_) {
+      date.day
+    } else {
+      day + 1
+    }
+
     seen.increment(date.weekday())
     if @works(date) { worked += 1 }
     names.push(match alignment {
@@ -286,16 +347,17 @@ data Question {
 fn check(tracker: Tracker, model: Model, question: Question) {
   Question { kind, baseline, alignment, .. } = question
   date = shifted(model.today, -Int(question.days_ago))
-  period = model.period(kind, date)
   progress = (if question.has_ended {
     tracker.through(kind, date, baseline)
   } else {
     tracker.before(kind, date, baseline)
   }) catch e {
-    expect e is :before_records and period[0] < model.first_day
+    expect e is :before_records
+      and (date < model.first_day or model.period(kind, date)[0] < model.first_day)
     return
   }
 
+  period = model.period(kind, date)
   count = period.count(day => day < date or (day == date and question.has_ended))
   (elapsed, left) = (period[..count], period[count..])
   expect period[0] >= model.first_day
@@ -358,50 +420,93 @@ fn check_pace(progress: Progress, target: Int, over: Days, days: Int) {
 }
 
 type DaysAgo = Int where -3 <= it <= 1500
-type Step = add(days_ago: DaysAgo, amount: i16) | advance(Offset) | ask(Question)
+
+type Step =
+  | add(days_ago: DaysAgo, amount: i16)
+  | advance(Offset)
+  | set_calendar(Plan)
+  | restore
+  | ask(Question)
+
 type Steps = List<Step> where it.size <= 8
+
+// A tracker, and a model that has been told the same things.
+data Pair { tracker: Tracker, model: Model }
+
+fn Pair.new(setup: Setup) -> Pair {
+  first_day = shifted(on("2023-06-01"), setup.since)
+  today = shifted(first_day, 2 * setup.days_open)
+
+  // The first calendar has to cover the records, whatever its margins are.
+  calendar = ModelCalendar.new(setup.plan, shifted(first_day, -2), shifted(today, 2))
+  var pair = Pair {
+    tracker: Tracker.new(calendar.build(), first_day, today, setup.history),
+    model: Model { calendar, history: setup.history, amounts: Map(), first_day, today },
+  }
+
+  var rng = random.new(setup.seed)
+  for date in first_day.through(today) { pair.add(date, rng.below(1000) - 200) }
+  pair
+}
+
+fn Pair.add(edit self, date: Date, amount: Int) {
+  if date < @model.first_day {
+    expect @tracker.add(date, amount) fails :before_records
+  } else if date > @model.today {
+    expect @tracker.add(date, amount) fails :after_today
+  } else {
+    @tracker.add(date, amount)
+    @model.amounts.get_or_insert(date, []).push(amount)
+  }
+}
+
+fn Pair.advance_to(edit self, today: Date) {
+  if @model.calendar.covers(today) {
+    @tracker.advance_to(today)
+    @model.advance_to(today)
+  } else {
+    expect @tracker.advance_to(today) fails :outside_calendar
+  }
+}
+
+fn Pair.set_calendar(edit self, take plan: Plan) {
+  calendar = ModelCalendar.new(plan, @model.first_day, @model.today)
+  if calendar.covers(@model.first_day) and calendar.covers(@model.today) {
+    @tracker.set_calendar(calendar.build())
+    @model.calendar = calendar
+  } else {
+    expect @tracker.set_calendar(calendar.build()) fails :outside_calendar
+  }
+}
+
+// Carries on with a new tracker that's made from the saved totals, as after a restart.
+fn Pair.restore(edit self) {
+  var restored =
+    Tracker.new(@model.calendar.build(), @tracker.first_day(), @tracker.today(), @model.history)
+  for (date, total) in @tracker.daily_totals() { restored.add(date, total) }
+  expect restored == @tracker
+  @tracker = restored
+}
 
 test "a tracker agrees with a plain model" (setup: Setup, steps: Steps, last: Question) {
   set_time_limit(120s)
-  var rng = random.new(setup.seed)
-  first_day = shifted(on("2023-06-01"), setup.since)
-  var model = Model {
-    setup,
-    month_starts: month_starts(setup),
-    holidays: Set.of(List.filled_by(100, _ => shifted(first_day, rng.below(1500)))),
-    amounts: Map(),
-    first_day,
-    today: shifted(first_day, 2 * setup.days_open),
-  }
-
-  var tracker = Tracker.new(Calendar.new(model.rules()), first_day, model.today, setup.history)
-  for date in first_day.through(model.today) {
-    amount = rng.below(1000) - 200
-    tracker.add(date, amount)
-    model.amounts[date] = [amount]
-  }
-
+  var pair = Pair.new(setup)
   for step in steps {
     match step {
-      :add(days_ago, amount) => {
-        date = shifted(model.today, -days_ago)
-        if model.first_day <= date <= model.today {
-          tracker.add(date, amount)
-          model.amounts.get_or_insert(date, []).push(amount)
-        } else {
-          expect tracker.add(date, amount) fails _
-        }
-      }
-      :advance(days) => {
-        model.advance(days)
-        tracker.advance_to(model.today)
-      }
-      :ask(question) => check(tracker, model, question)
+      :add(days_ago, amount) => pair.add(shifted(pair.model.today, -days_ago), amount)
+      :advance(days) => pair.advance_to(shifted(pair.model.today, days))
+      :set_calendar(plan) => pair.set_calendar(plan)
+      :restore => pair.restore()
+      :ask(question) => check(pair.tracker, pair.model, question)
     }
 
-    expect (tracker.first_day(), tracker.today()) == (model.first_day, model.today)
+    expect pair.tracker.first_day() == pair.model.first_day
+    expect pair.tracker.today() == pair.model.today
   }
 
+  Pair { tracker, model } = pair
   check(tracker, model, last)
-  expect tracker.daily_totals().all(((date, total)) => total == model.total([date]))
+  kept = model.first_day.through(model.today)
+  expect tracker.daily_totals() == kept.map(date => (date, model.total([date])))
+  expect tracker.total_between(model.first_day, model.today) == model.total(kept)
 }
