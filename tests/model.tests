@@ -22,8 +22,12 @@ type Months = monthly(Monthly) | weekly(Weekly) | listed(Listed)
 // What's drawn of a calendar. The seed picks its holidays and extra days.
 data Plan { months: Months, week_start: Weekday, days_off: Set<Weekday>, seed: u32 }
 
+// The amounts that a tracker starts with.
+type Trade = busy | losing | sparse | tiny | huge | huge_lately
+
 data Setup {
   plan: Plan,
+  trade: Trade,
   since: Offset,
   days_open: Offset,
   history: Int where 1 <= it <= 3,
@@ -166,6 +170,20 @@ fn Model.period_before(self, kind: Kind, date: Date, count: Int) -> List<Date>? 
 }
 
 fn Model.total(self, days: [Date]) -> Int { days.sum(date => @amounts.get(date)?.sum() else 0) }
+
+fn without_sign(total: i128) -> i128 {
+  if total < 0 { -total } else { total }
+}
+
+// The largest total that the date could have, given the other days that are kept.
+fn Model.room_on(self, date: Date) -> i128 {
+  var room = i128(Int.max_value())
+  for other, amounts in @amounts {
+    if other != date and other >= @first_day { room -= without_sign(amounts.sum()) }
+  }
+
+  room
+}
 
 fn Model.works(self, date: Date) -> Bool {
   if @calendar.holidays.has(date) { return false }
@@ -423,6 +441,8 @@ type DaysAgo = Int where -3 <= it <= 1500
 
 type Step =
   | add(days_ago: DaysAgo, amount: i16)
+  | add_any(days_ago: u8, amount: Int)
+  | fill_up(days_ago: u8, is_loss: Bool)
   | advance(Offset)
   | set_calendar(Plan)
   | restore
@@ -445,8 +465,31 @@ fn Pair.new(setup: Setup) -> Pair {
   }
 
   var rng = random.new(setup.seed)
-  for date in first_day.through(today) { pair.add(date, rng.below(1000) - 200) }
+  days = first_day.through(today)
+  for at, date in days {
+    pair.add(date, draw_amount(setup.trade, at, days.size, edit rng))
+  }
+
   pair
+}
+
+// The amount for the day at this position, of `days` in all.
+fn draw_amount(trade: Trade, at: Int, days: Int, edit rng: random.Rng) -> Int {
+  match trade {
+    :busy => rng.below(1000) - 200
+    :losing => 200 - rng.below(1000)
+    // These two give totals of 0, exact halves and exact tenths.
+    :sparse => if rng.below(12) == 0 { rng.below(12) - 2 } else { 0 }
+    :tiny => rng.below(4) - 1
+    // These use up the room about two thirds of the way through.
+    :huge => Int.max_value() / max(days, 4) / 1000 * (rng.below(4000) - 500)
+    // These fit, but a projection from them may not.
+    :huge_lately => if at >= days - 3 {
+      Int.max_value() / 4 - rng.below(1000)
+    } else {
+      rng.below(1000)
+    }
+  }
 }
 
 fn Pair.add(edit self, date: Date, amount: Int) {
@@ -454,10 +497,20 @@ fn Pair.add(edit self, date: Date, amount: Int) {
     expect @tracker.add(date, amount) fails :before_records
   } else if date > @model.today {
     expect @tracker.add(date, amount) fails :after_today
+  } else if without_sign(i128(@model.total([date])) + amount) > @model.room_on(date) {
+    expect @tracker.add(date, amount) fails :too_large
   } else {
     @tracker.add(date, amount)
     @model.amounts.get_or_insert(date, []).push(amount)
   }
+}
+
+// Gives the date the largest total that there's room for, and then tries one more.
+fn Pair.fill_up(edit self, date: Date, is_loss: Bool) {
+  sign = if is_loss { -1 } else { 1 }
+  @add(date, -@model.total([date]))
+  @add(date, sign * Int(@model.room_on(date)))
+  @add(date, sign)
 }
 
 fn Pair.advance_to(edit self, today: Date) {
@@ -494,6 +547,9 @@ test "a tracker agrees with a plain model" (setup: Setup, steps: Steps, last: Qu
   for step in steps {
     match step {
       :add(days_ago, amount) => pair.add(shifted(pair.model.today, -days_ago), amount)
+      :add_any(days_ago, amount) => pair.add(shifted(pair.model.today, -Int(days_ago)), amount)
+      :fill_up(days_ago, is_loss) =>
+        pair.fill_up(shifted(pair.model.today, -Int(days_ago)), is_loss)
       :advance(days) => pair.advance_to(shifted(pair.model.today, days))
       :set_calendar(plan) => pair.set_calendar(plan)
       :restore => pair.restore()
@@ -509,4 +565,24 @@ test "a tracker agrees with a plain model" (setup: Setup, steps: Steps, last: Qu
   kept = model.first_day.through(model.today)
   expect tracker.daily_totals() == kept.map(date => (date, model.total([date])))
   expect tracker.total_between(model.first_day, model.today) == model.total(kept)
+}
+
+// Drawn questions are often about a period that has no earlier one, so this asks all of them.
+test "every report on a day agrees with the model" (setup: Setup, has_ended: Bool, target: Int) {
+  set_time_limit(120s)
+  Pair { tracker, model } = Pair.new(setup)
+  for kind in Kind.all {
+    for baseline in Baseline.all {
+      for alignment in Alignment.all {
+        check(tracker, model, Question {
+          kind,
+          days_ago: 0,
+          has_ended,
+          baseline,
+          alignment,
+          target,
+        })
+      }
+    }
+  }
 }
