@@ -10,7 +10,11 @@ import time { Date }
 import ./helpers { on, shifted }
 
 type Offset = Int where 0 <= it <= 500
-type MonthLength = Int where 1 <= it <= 45
+type ShortLength = Int where 1 <= it <= 19
+type UsualLength = Int where 20 <= it <= 45
+
+// Drawn numbers lean small, so one range would seldom give months of a usual length.
+type MonthLength = short(ShortLength) | usual(UsualLength)
 type Margin = Int where -2 <= it <= 1000
 
 // The months begin `lead` days before the records, and their last year has the day that's `reach`
@@ -117,7 +121,10 @@ fn listed_starts(listed: Listed, first_day: Date, today: Date) -> List<MonthStar
   while starts.is_empty() or date <= shifted(today, listed.reach) {
     for number in 0..12 {
       starts.push(MonthStart { date, number })
-      date = shifted(date, listed.lengths[starts.size % 5])
+      date = match listed.lengths[starts.size % 5] {
+        :short(days) => shifted(date, days)
+        :usual(days) => shifted(date, days)
+      }
     }
   }
 
@@ -444,7 +451,7 @@ type Step =
   | add_any(days_ago: u8, amount: Int)
   | fill_up(days_ago: u8, is_loss: Bool)
   | advance(Offset)
-  | set_calendar(Plan)
+  | set_calendar(plan: Plan, days_short: Offset)
   | restore
   | ask(Question)
 
@@ -522,8 +529,9 @@ fn Pair.advance_to(edit self, today: Date) {
   }
 }
 
-fn Pair.set_calendar(edit self, take plan: Plan) {
-  calendar = ModelCalendar.new(plan, @model.first_day, @model.today)
+// Listed months are made for a today that's `days_short` too early, so some end too soon.
+fn Pair.set_calendar(edit self, take plan: Plan, days_short: Int) {
+  calendar = ModelCalendar.new(plan, @model.first_day, shifted(@model.today, -days_short))
   if calendar.covers(@model.first_day) and calendar.covers(@model.today) {
     @tracker.set_calendar(calendar.build())
     @model.calendar = calendar
@@ -551,7 +559,7 @@ test "a tracker agrees with a plain model" (setup: Setup, steps: Steps, last: Qu
       :fill_up(days_ago, is_loss) =>
         pair.fill_up(shifted(pair.model.today, -Int(days_ago)), is_loss)
       :advance(days) => pair.advance_to(shifted(pair.model.today, days))
-      :set_calendar(plan) => pair.set_calendar(plan)
+      :set_calendar(plan, days_short) => pair.set_calendar(plan, days_short)
       :restore => pair.restore()
       :ask(question) => check(pair.tracker, pair.model, question)
     }

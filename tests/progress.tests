@@ -56,3 +56,13 @@ test "a new calendar's holidays apply to past days too" {
   month = sales.through(:month, sales.today())
   expect (month.total(), month.current.working_days_elapsed()) == (8, 5)
 }
+
+test "the shortest calendar has months of one day, and a last week that outlasts it" {
+  rules = Rules { layout: :listed(on("2027-01-04").through(on("2027-01-16"))) }
+  sales = filled("2027-01-04", "2027-01-15", _ => 10, rules)
+  expect Kind.all.map(kind => sales.through(kind, sales.today()).total()) == [50, 10, 30, 120]
+  expect earlier_starts(sales.through(:month, sales.today()))
+    == ["2027-01-14", "2027-01-13", "2027-01-12"]
+  expect sales.through(:month, sales.today()).compare(:by_weekday).is_empty()
+  expect sales.through(:week, sales.today()).project(:by_date)?.total == 70
+}

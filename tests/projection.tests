@@ -48,6 +48,17 @@ test "a projection that's too large for an Int is refused" {
   expect april("2027-04-15", _ => 1, Int.max_value() / 16) fails :too_large
 }
 
+test "a projection is rounded once, with a half going away from 0" {
+  // March's last 16 days bring 8 or 7 in all, so April's last 15 bring 7.5 or 6.5625.
+  sign = each(1, -1)
+  expect april("2027-04-15", day => if day == 31 { 8 * sign } else { 0 }, 0) == unscaled(8 * sign)
+  expect april("2027-04-15", day => if day == 31 { 7 * sign } else { 0 }, 0) == unscaled(7 * sign)
+
+  // 30 less 7.5 is 22.5. Rounding the 7.5 first would give 22.
+  expect april("2027-04-15", day => if day == 31 { -8 * sign } else { 0 }, 2 * sign)
+    == unscaled(23 * sign)
+}
+
 test "a finished period projects its own total" {
   expect april("2027-04-30", day => day * day, 7) == scaled(210)
 }
