@@ -266,7 +266,6 @@ proof fn number_of_start(calendar: Calendar, kind: Kind, number: Int) {
   claim calendar.has_day(calendar.start(kind, number))
   claim calendar.number_of(kind, calendar.start(kind, number)) == number
 
-  if number > 0 { starts_rise(calendar, kind, 0, number) }
   starts_rise(calendar, kind, number, calendar.count(kind))
   starts_rise(calendar, kind, number, number + 1)
   numbers_follow_starts(calendar, kind, number, calendar.start(kind, number))

@@ -38,13 +38,9 @@ fn part(shape: Shape, positions: [Int]) -> Part {
   claim if every i, at in positions { at == i } { result.starts_period() }
 
   days = positions.map(at => shape.days[at].date).sorted()
-  prove every i in 0..days.size {
-    time.epoch_day(days[0]) + i
-      <= time.epoch_day(days[i])
-      <= time.epoch_day(days[days.size - 1]) - (days.size - 1 - i)
-  } by {
-    rise_by_a_day_or_more(days, 0, i)
-    rise_by_a_day_or_more(days, i, days.size - 1)
+  proof sorted_dates_add_up(shape, positions, days)
+  proof if every i, at in positions { at == i } {
+    rising_dates_have_no_gap(days, time.epoch_day(shape.period.first))
   }
 
   Part { period: shape.period, days, total: positions.sum(at => shape.total_on(at)) }
@@ -93,6 +89,23 @@ internal spec fn Part.is_of(self, shape: Shape) -> Bool {
 // The days run unbroken from the period's first.
 internal spec fn Part.starts_period(self) -> Bool {
   every i, date in @days { time.epoch_day(date) == time.epoch_day(@period.first) + i }
+}
+
+proof fn sorted_dates_add_up(shape: Shape, positions: [Int], days: [Date]) {
+  require every at in positions { 0 <= at < shape.days.size }
+  require is_permutation(days, positions.map(at => shape.days[at].date))
+  claim days.sum(date => shape.amount_at(shape.position_of(date)))
+    == positions.sum(at => shape.amount_at(at))
+}
+
+// Rising dates that span only as many days as there are dates can have no gap.
+proof fn rising_dates_have_no_gap(days: [Date], first: Int) {
+  require every i in 1..days.size { time.epoch_day(days[i - 1]) < time.epoch_day(days[i]) }
+  require every date in days { first <= time.epoch_day(date) < first + days.size }
+  claim every i, date in days { time.epoch_day(date) == first + i } by {
+    rise_by_a_day_or_more(days, 0, i)
+    rise_by_a_day_or_more(days, i, days.size - 1)
+  }
 }
 
 proof fn rise_by_a_day_or_more(days: [Date], a: Int, b: Int) {

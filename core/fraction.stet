@@ -124,7 +124,6 @@ proof fn rounds_alike(whole: Int, top: Int, bottom: Int, same: Ratio) {
   require big.is_rounded_quotient(whole, top, bottom, :half_up)
   claim whole == same.nearest()
 
-  compares_alike(top, bottom, same, 0)
   compares_alike(top, bottom, same, 2 * whole - 1)
   compares_alike(top, bottom, same, 2 * whole + 1)
 }
@@ -134,7 +133,4 @@ proof fn compares_alike(top: Int, bottom: Int, same: Ratio, halves: Int) {
   require bottom > 0, same.bottom > 0, top * same.bottom == same.top * bottom
   claim (2 * top < halves * bottom) == (2 * same.top < halves * same.bottom)
   claim (2 * top > halves * bottom) == (2 * same.top > halves * same.bottom)
-
-  scaling_keeps_order(2 * top, halves * bottom, same.bottom)
-  scaling_keeps_order(2 * same.top, halves * same.bottom, bottom)
 }

@@ -69,6 +69,8 @@ internal fn Layout.month_count(self) -> Int { @year_count() * @months_per_year()
 // The number after the last month's gives the day after the calendar ends.
 internal fn Layout.month_start(self, month: Int, week_start: Weekday) -> DayNumber {
   require 0 <= month <= @month_count()
+  proved require @fault() is none
+  claim never panics
 
   match self {
     :monthly(monthly) => monthly.month_start(month)

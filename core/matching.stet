@@ -95,6 +95,7 @@ fn days_to_work(days: [Day], working_days: Size) -> Int {
 
   var taken = 0, worked = 0
   while worked < working_days {
+    // `worked` counts the working days among those that are taken.
     invariant worked == days[..taken].count(day => day.is_working)
     decreases days.size - taken
 

@@ -44,29 +44,16 @@ internal fn project(current: Shape, earlier: [Shape], alignment: Alignment) -> P
     likes_are_sampled(basis, day)
   }
 
-  prove current.days == current.elapsed() + current.left()
-
   usual_so_far = try usual_total(current.elapsed(), alignment, before, after)
   usual_rest = try usual_total(current.left(), alignment, after, before)
-  spec usual = basis.usual()
-  proof samples_give_usual(basis, current.elapsed(), true, Sides {
-    alignment,
-    this_side: before,
-    other_side: after,
-  })
-
-  proof samples_give_usual(basis, current.left(), false, Sides {
-    alignment,
-    this_side: after,
-    other_side: before,
-  })
-
-  prove usual_so_far.equals(usual.so_far) and usual_rest.equals(usual.rest)
+  spec sides_so_far = Sides { alignment, this_side: before, other_side: after }
+  spec sides_left = Sides { alignment, this_side: after, other_side: before }
+  proof samples_give_usual(basis, current.elapsed(), true, sides_so_far)
+  proof samples_give_usual(basis, current.left(), false, sides_left)
 
   (rest, method) = expected_rest(current.total(), usual_so_far, usual_rest)
   so_far = Fraction(current.total())
-  spec expected = usual.expected_rest(current.total())
-  prove rest.equals(expected)
+  spec expected = basis.usual().expected_rest(current.total())
   prove so_far.equals(Ratio { top: current.total() * expected.bottom, bottom: expected.bottom })
 
   total = rest.plus(so_far).rounded() else fail Refusal.too_large

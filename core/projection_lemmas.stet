@@ -127,17 +127,7 @@ proof fn divides_factorial(count: Int, n: Int) {
   require count <= n
   claim divides(count, factorial(n))
 
-  if 0 < count < n {
-    divides_factorial(count, n - 1)
-    divides_multiple(count, n * (factorial(n - 1) / count), factorial(n))
-  } else if 0 < count {
-    divides_multiple(count, factorial(n - 1), factorial(n))
-  }
-}
-
-proof fn divides_multiple(count: Int, times: Int, product: Int) {
-  require product == times * count
-  claim divides(count, product)
+  if 0 < count < n { divides_factorial(count, n - 1) }
 }
 
 proof fn usual_total_is_a_gain(basis: Basis, days: [Day], is_matched: Bool) {

@@ -121,6 +121,8 @@ pub proof fn projection_never_falls(current: Shape, earlier: [Shape], alignment:
 
   basis = Basis { current, earlier, alignment }
   usual_total_is_a_gain(basis, current.elapsed(), true)
+
+  // The days left can only add to the total, whether or not they're scaled.
   usual_total_is_a_gain(basis, current.left(), false)
 }
 

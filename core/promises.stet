@@ -219,15 +219,12 @@ proof fn twins_are_listed(shape: Shape, part: Part, other_shape: Shape, other: P
     has_weekday(part, weeks_into(other, wanted), time.weekday_of(wanted))
   } by {
     at = other_shape.position_of(wanted)
-    time.epoch_day_round_trip(wanted)
     time.epoch_day_round_trip(others[at].date)
-    prove matching.has_twin(others, at, days)
     prove every twin in 0..days.size {
       if matching.are_twins(others, at, days, twin) {
         has_weekday(part, weeks_into(other, wanted), time.weekday_of(wanted))
       }
     } by {
-      prove matching.are_twins(days, twin, others, at)
       prove part.days.has(days[twin].date)
     }
   }
@@ -239,10 +236,5 @@ proof fn part_has_shapes_dates(tracker: Tracker, shape: Shape, part: Part) {
   claim if part.starts_period() {
     part.days.size <= shape.days_elapsed()
       and tracker.working_days_in(part) == shape.days[..part.days.size].count(day => day.is_working)
-  }
-
-  prove every date in part.days { shape.days[shape.position_of(date)].date == date } by {
-    time.epoch_day_round_trip(date)
-    time.epoch_day_round_trip(shape.days[shape.position_of(date)].date)
   }
 }

@@ -195,6 +195,8 @@ fn Tracker.progress(self, kind: Kind, date: Date, end: Int, baseline: Baseline) 
   while earlier.size < @history and @has_start_of(kind, past) {
     invariant past < number and past == number - (earlier.size + 1) * step
     invariant earlier.size <= @history and @count_back(earlier, kind, number, step)
+
+    // Each one so far is complete, and ended before this period began.
     invariant every shape in earlier { @is_complete(shape, kind, @calendar.start(kind, number)) }
     decreases past
 
