@@ -54,6 +54,8 @@ test "periods meet with no gap or overlap" (layout: Layout, week_start: Weekday,
     }
 
     day_after = shifted(period.last, 1)
+    expect period.has(period.first) and period.has(period.last)
+    expect not period.has(shifted(period.first, -1)) and not period.has(day_after)
     if calendar.period_of(kind, day_after) is some(next) { expect next.first == day_after }
   }
 }

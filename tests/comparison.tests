@@ -1,5 +1,5 @@
 import so_far { Alignment, Comparison, Kind, Monthly, Part, Rules, Weekly, WorkingDays }
-import ./helpers { filled, on }
+import ./helpers { filled, on, shifted }
 
 // Compares the period through this date with the one before. Each day's amount is its day of the
 // month.
@@ -52,6 +52,12 @@ test "months that begin on the 26th still line up by date" {
     == "2027-02-26..2027-03-10 with 2027-01-26..2027-02-10"
   expect spans(:month, "2027-03-30", :by_date, rules)
     == "2027-03-26..2027-03-28 with 2027-02-26..2027-02-28"
+}
+
+test "long listed months line up by how far into them a day is" {
+  rules = Rules { layout: :listed(List.filled_by(37, i => shifted(on("2024-01-01"), 45 * i))) }
+  expect spans(:month, "2027-01-27", :by_date, rules)
+    == "2026-12-16..2027-01-27 with 2026-11-01..2026-12-13"
 }
 
 test "a 53rd week has no match" {
