@@ -23,6 +23,7 @@
 ## Other rules
 - A calendar that follows a rule covers the years that begin in 1 to 9997. Listed months cover just
   their own years, and their dates must be in 1 to 9998.
+- A week that runs past a calendar's end still has seven days, which its projection and pace count.
 - A month's fixed start day is from 1 to 28. Other cycles can be listed.
 - A 53rd week goes in the year's last month, and a 13th month in its last quarter.
 - A date that's both a holiday and an extra working day is a holiday.

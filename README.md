@@ -88,26 +88,60 @@ Only by weekday do both sides always have the same number of days.
 
 **`project(alignment)`** is none until there's a complete earlier period. It takes what days like
 the ones left have brought in earlier periods, and scales that by how this period is doing. Days are
-alike if they share a weekday, or a working status, as the alignment says. Until a tenth of the usual
-total is in, or if gains and losses are mixed, it doesn't scale, and its `method` says so.
+alike if they share a weekday, or a working status, as the alignment says. Until the days so far would
+usually have brought a tenth of the total, or if gains and losses are mixed, it doesn't scale, and its
+`method` says so.
 
 **`pace(target, over)`** spreads the shortfall over the `:working_days` or `:all_days` that are left.
 It returns `:needs(needed)`, `:reached` or `:out_of_days(shortfall)`.
 
 ## What's proved
-The proofs cover every call that returns. Indexes and arithmetic are also checked at run time.
+The proofs cover every call that returns.
 
+**Recording**
 - Every date that a tracker accepts is in exactly one period of each kind.
+- A new tracker has just the days from `since` to `today`, all at 0. It's refused only if those dates
+  are out of order or outside the calendar.
 - An accepted amount changes its own day by just that much, and no other day. An amount is refused
   only for its date or for overflow, and then nothing changes.
-- A period's total so far is the exact sum of its days. Advancing never changes a day that's kept.
-- Only complete earlier periods are used, and with none there's no projection.
-- The days chosen for a comparison end on the same date, pair up by weekday, or have the same number
-  of working days. Labeling each day with its date in the period and its working status, and adding up
-  the chosen days, are only tested.
-- A pace reaches the target in the days left, and one less a day wouldn't. Which days are working
-  days is only tested.
+- Advancing forgets just the days that are older than last year and the `history` years before that,
+  and never changes a day that's kept.
+- A new calendar is accepted just when it covers the days that are kept, and it changes none of them.
+- `daily_totals()` lists every day that's kept, in order, with its total.
 
-Also only tested: where each layout puts its boundaries, which earlier periods are picked, which years
-are forgotten, and the projected number. Those are checked by examples, and against a plain model on
-generated calendars and amounts.
+**A period so far**
+- Its total, and every running total of it and of the earlier periods, is the exact sum of its days.
+- The earlier periods are complete, and are the ones that the baseline names, most recent first and
+  none twice. There are `history` of them, unless the next would begin before the days that are kept.
+- Each day's working status, and its date in the period, are the calendar's.
+
+**Comparisons**
+- There's one for each earlier period that has a match for some day so far, in the same order.
+- Each side lists days of its own period, each once, and none that's still to come. Its total is the
+  exact sum of the recorded amounts on those dates, and `change` is the difference.
+- By date, both sides run unbroken to the latest date that they share, and by working days, to the
+  last working day that they share. By weekday, each has just the days that pair with one of the other's.
+
+**Projections and pace**
+- There's no projection without a complete earlier period. With one, there's always a projection,
+  unless it doesn't fit in an Int, or some day has no like in the earlier periods. By working days, a
+  day off needs none.
+- Its total and `method` follow the rule above, in exact arithmetic that's rounded once.
+  core/projection_rule.stet gives that rule in full. Nothing says how good a forecast it is.
+- If no earlier day's total is negative, a projection is never below the total so far. A finished
+  period's projection is its total.
+- A pace reaches the target in the days left, or the calendar's working days among them, and one less
+  a day wouldn't.
+
+## What isn't proved
+Indexes and arithmetic are checked at run time. That those checks never fail is only tested, with
+amounts up to the largest that's accepted. These are only tested too:
+- Where each layout puts its boundaries, which dates it covers, and which lists of months are refused.
+  The proofs take the calendar's periods as they are.
+- Which `Refusal` a refused call gives.
+- That adding `daily_totals()` to a new tracker restores the old one.
+- `percent_change()`.
+
+Besides examples, tests/model.tests runs the package beside a plain model. It draws every layout,
+listed months of 1 to 45 days, holidays, shutdowns, extra days, changes of calendar, and busy, sparse,
+losing and very large amounts.
