@@ -103,6 +103,7 @@ proof fn rising_dates_have_no_gap(days: [Date], first: Int) {
   require every i in 1..days.size { time.epoch_day(days[i - 1]) < time.epoch_day(days[i]) }
   require every date in days { first <= time.epoch_day(date) < first + days.size }
   claim every i, date in days { time.epoch_day(date) == first + i } by {
+    // A date has to leave room for those before it, and for those after it.
     rise_by_a_day_or_more(days, 0, i)
     rise_by_a_day_or_more(days, i, days.size - 1)
   }

@@ -120,7 +120,6 @@ pub proof fn projection_never_falls(current: Shape, earlier: [Shape], alignment:
   claim Basis { current, earlier, alignment }.finish() >= current.total()
 
   basis = Basis { current, earlier, alignment }
-  usual_total_is_a_gain(basis, current.elapsed(), true)
 
   // The days left can only add to the total, whether or not they're scaled.
   usual_total_is_a_gain(basis, current.left(), false)
