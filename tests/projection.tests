@@ -96,6 +96,21 @@ test "a shop's first day off is expected to bring nothing" {
   expect sales.through(:month, sales.today()).project(:by_working_days) == scaled(3000)
 }
 
+test "a week that opens with a holiday isn't written off" {
+  holiday = on("2027-05-03")
+  working_days = WorkingDays { holidays: Set.of([holiday]) }
+  var sales = filled(
+    "2027-04-05",
+    "2027-05-04",
+    date => if date.weekday() <= 5 { 100 } else { 60 },
+    Rules { working_days },
+  )
+
+  // It was closed on the holiday. Four working days and a weekend are still to come.
+  sales.add(holiday, -100)
+  expect sales.before(:week, sales.today()).project(:by_working_days) == unscaled(520)
+}
+
 test "a week's shutdown says nothing about working days" {
   working_days = WorkingDays { holidays: Set.of(on("2026-12-28").through(on("2027-01-01"))) }
   sales = filled("2026-12-28", "2027-01-05", _ => 100, Rules { working_days })
