@@ -48,6 +48,13 @@ pub fn Progress.project(self, alignment: Alignment) -> Projection? fails Refusal
     found.total == basis.finish() and found.method == basis.method()
   }
 
+  // I'm only said to be ahead or behind if there's a matching part to be ahead of or behind.
+  claim if succeeds and result is some(found) and found.method is :scaled {
+    any shape in @earlier {
+      matching.has_match(@current.elapsed(), shape.days, alignment)
+    }
+  }
+
   projection.project(@current, @earlier, alignment)
 }
 

@@ -1,6 +1,6 @@
-import so_far { Alignment, Kind, Projection, Rules, Weekday, WorkingDays }
+import so_far { Alignment, Calendar, Kind, Projection, Rules, Weekday, WorkingDays }
 import time { Date }
-import ./helpers { filled, on }
+import ./helpers { filled, on, shifted }
 
 fn scaled(total: Int) -> Projection { Projection { total, method: :scaled } }
 
@@ -109,6 +109,39 @@ test "a week that opens with a holiday isn't written off" {
   // It was closed on the holiday. Four working days and a weekend are still to come.
   sales.add(holiday, -100)
   expect sales.before(:week, sales.today()).project(:by_working_days) == unscaled(520)
+}
+
+data Rates { working_day: u16, day_off: u16, shutdown_day: u16 }
+
+type ShutdownLength = Int where 1 <= it <= 12
+
+test "until its first working day, a period's days left are expected to bring their usual" (
+  rates: Rates,
+  length: ShutdownLength,
+  week_start: Weekday,
+  kind: Kind,
+) {
+  period =
+    Calendar.new(Rules { week_start }).period_of(kind, on("2027-01-01")) else panic("covered")
+  shutdown = period.first.through(min(shifted(period.first, length - 1), period.last))
+  working_days = WorkingDays { holidays: Set.of(shutdown) }
+  sales = filled(
+    "2026-01-01",
+    "{shutdown[shutdown.size - 1]}",
+    date => if shutdown.has(date) {
+      rates.shutdown_day
+    } else if working_days.has(date) {
+      rates.working_day
+    } else {
+      rates.day_off
+    },
+    Rules { week_start, working_days },
+  )
+
+  progress = sales.through(kind, sales.today())
+  to_work = progress.current.working_days_left()
+  rest = to_work * rates.working_day + (progress.current.days_left() - to_work) * rates.day_off
+  expect progress.project(:by_working_days)?.total == progress.total() + rest
 }
 
 test "a week's shutdown says nothing about working days" {
