@@ -88,9 +88,11 @@ Only by weekday do both sides always have the same number of days.
 
 **`project(alignment)`** is none until there's a complete earlier period. It takes what days like
 the ones left have brought in earlier periods, and scales that by how this period is doing. Days are
-alike if they share a weekday, or a working status, as the alignment says. Until the days so far would
-usually have brought a tenth of the total, or if gains and losses are mixed, it doesn't scale, and its
-`method` says so.
+alike if they share a weekday, or a working status, as the alignment says. It doesn't scale, and its
+`method` says so:
+- until there's something to compare, so by working days, not before the first working day
+- until the days so far would usually have brought a tenth of the total
+- if gains and losses are mixed
 
 **`pace(target, over)`** spreads the shortfall over the `:working_days` or `:all_days` that are left.
 It returns `:needs(needed)`, `:reached` or `:out_of_days(shortfall)`.
@@ -128,6 +130,7 @@ The proofs cover every call that returns.
   day off needs none.
 - Its total and `method` follow the rule above, in exact arithmetic that's rounded once.
   core/projection_rule.stet gives that rule in full. Nothing says how good a forecast it is.
+- It's only scaled if some day so far has a match in an earlier period.
 - If no earlier day's total is negative, a projection is never below the total so far. A finished
   period's projection is its total.
 - A pace reaches the target in the days left, or the calendar's working days among them, and one less

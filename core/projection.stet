@@ -51,7 +51,13 @@ internal fn project(current: Shape, earlier: [Shape], alignment: Alignment) -> P
   proof samples_give_usual(basis, current.elapsed(), true, sides_so_far)
   proof samples_give_usual(basis, current.left(), false, sides_left)
 
-  (rest, method) = expected_rest(current.total(), usual_so_far, usual_rest)
+  // With no matching part, as after an opening holiday, nothing shows how the period is doing.
+  (rest, method) = if has_matching_part(current, earlier, alignment) {
+    expected_rest(current.total(), usual_so_far, usual_rest)
+  } else {
+    (usual_rest, :unscaled)
+  }
+
   so_far = Fraction(current.total())
   spec expected = basis.usual().expected_rest(current.total())
   prove so_far.equals(Ratio { top: current.total() * expected.bottom, bottom: expected.bottom })
@@ -60,9 +66,16 @@ internal fn project(current: Shape, earlier: [Shape], alignment: Alignment) -> P
   Projection { total, method }
 }
 
+fn has_matching_part(current: Shape, earlier: [Shape], alignment: Alignment) -> Bool {
+  claim result == Basis { current, earlier, alignment }.has_match()
+
+  earlier.any(shape => matching.line_up(current.elapsed(), shape.days, alignment).current.size > 0)
+}
+
 fn expected_rest(so_far: Int, usual_so_far: Fraction, usual_rest: Fraction) -> (Fraction, Method) {
   claim every usual: Usual {
-    if usual_so_far.equals(usual.so_far)
+    if usual.has_match
+        and usual_so_far.equals(usual.so_far)
         and usual_rest.equals(usual.rest)
         and usual.so_far.bottom == usual.rest.bottom {
       result.0.equals(usual.expected_rest(so_far)) and result.1 == usual.method(so_far)

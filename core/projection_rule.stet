@@ -21,14 +21,15 @@ internal spec fn Basis.finish(self) -> Int {
 internal spec fn Basis.method(self) -> Method { @usual().method(@current.total()) }
 
 // What the days so far and the days left would usually bring. Both have the same `bottom`.
-spec data Usual { so_far: Ratio, rest: Ratio }
+spec data Usual { so_far: Ratio, rest: Ratio, has_match: Bool }
 
-// It scales if the days so far usually bring a tenth or more, and gains don't meet losses.
+// It scales if the days so far have a matching part and usually bring a tenth or more, and gains
+// don't meet losses.
 spec fn Usual.method(self, total: Int) -> Method {
   (part, whole) = (@so_far.top, @so_far.top + @rest.top)
   are_gains = part > 0 and total >= 0 and part <= whole <= 10 * part
   are_losses = part < 0 and total <= 0 and 10 * part <= whole <= part
-  if are_gains or are_losses { :scaled } else { :unscaled }
+  if @has_match and (are_gains or are_losses) { :scaled } else { :unscaled }
 }
 
 spec fn Usual.expected_rest(self, total: Int) -> Ratio {
@@ -43,6 +44,13 @@ spec fn Basis.usual(self) -> Usual {
   Usual {
     so_far: @usual_total(@current.elapsed(), true),
     rest: @usual_total(@current.left(), false),
+    has_match: @has_match(),
+  }
+}
+
+spec fn Basis.has_match(self) -> Bool {
+  any shape in @earlier {
+    matching.has_match(@current.elapsed(), shape.days, @alignment)
   }
 }
 

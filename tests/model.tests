@@ -344,7 +344,7 @@ fn Model.projection(
   usual_so_far = try @usual(elapsed, before, after, alignment)
   usual_rest = try @usual(left, after, before, alignment)
   usual = usual_so_far.plus(usual_rest)
-  if usual.sign() != 0 and so_far.sign() != -usual.sign() {
+  if not before.is_empty() and usual.sign() != 0 and so_far.sign() != -usual.sign() {
     share = usual_so_far.over(usual)
     is_a_tenth_or_more = share.times(10).plus(exactly(-1)).sign() >= 0
     is_all_or_less = share.plus(exactly(-1)).sign() <= 0
