@@ -102,6 +102,7 @@ The proofs cover every call that returns.
 
 **Recording**
 - Every date that a tracker accepts is in exactly one period of each kind.
+- A week has seven days, and begins on `week_start`.
 - A new tracker has just the days from `since` to `today`, all at 0. It's refused only if those dates
   are out of order or outside the calendar.
 - An accepted amount changes its own day by just that much, and no other day. An amount is refused
@@ -139,8 +140,8 @@ The proofs cover every call that returns.
 ## What isn't proved
 Indexes and arithmetic are checked at run time. That those checks never fail is only tested, with
 amounts up to the largest that's accepted. These are only tested too:
-- Where each layout puts its boundaries, which dates it covers, and which lists of months are refused.
-  The proofs take the calendar's periods as they are.
+- Where months, quarters and years begin, which dates a calendar covers, and which lists of months are
+  refused. The proofs take those periods as they are.
 - Which `Refusal` a refused call gives.
 - That adding `daily_totals()` to a new tracker restores the old one.
 - `percent_change()`.

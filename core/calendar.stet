@@ -272,6 +272,14 @@ proof fn number_of_start(calendar: Calendar, kind: Kind, number: Int) {
   numbers_follow_starts(calendar, kind, number + 1, calendar.start(kind, number))
 }
 
+// A week is seven days long, and begins on the day that I chose.
+pub proof fn weeks_begin_on_the_chosen_day(calendar: Calendar, date: Date) {
+  claim if calendar.period_of(:week, date) is some(week) {
+    time.weekday_of(week.first) == Int(calendar.week_start) + 1
+      and time.epoch_day(week.last) == time.epoch_day(week.first) + 6
+  }
+}
+
 // No date is in two periods of one kind.
 pub proof fn periods_never_overlap(
   calendar: Calendar,

@@ -13,6 +13,9 @@ internal fn Weekday.of(date: Date) -> Weekday {
 // Returns the latest day that falls on this weekday and isn't after `day`. Both are day numbers.
 internal fn Weekday.on_or_before(self, day: Int) -> Int {
   claim day - 7 < result <= day
+  claim every date: Date {
+    if time.epoch_day(date) == result { time.weekday_of(date) == Int(self) + 1 }
+  }
 
   // Day 0 was a Thursday.
   day - (day + Int(Weekday.thursday) - Int(self)).floor_mod(7)
