@@ -98,7 +98,7 @@ alike if they share a weekday, or a working status, as the alignment says. It do
 It returns `:needs(needed)`, `:reached` or `:out_of_days(shortfall)`.
 
 ## What's proved
-The proofs cover every call that returns.
+The proofs cover every call that doesn't panic. A refused call's `Refusal` is a true reason for it.
 
 **Recording**
 - Every date that a tracker accepts is in exactly one period of each kind.
@@ -142,7 +142,6 @@ Indexes and arithmetic are checked at run time. That those checks never fail is 
 amounts up to the largest that's accepted. These are only tested too:
 - Where months, quarters and years begin, which dates a calendar covers, and which lists of months are
   refused. The proofs take those periods as they are.
-- Which `Refusal` a refused call gives.
 - That adding `daily_totals()` to a new tracker restores the old one.
 - `percent_change()`.
 

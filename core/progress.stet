@@ -44,6 +44,7 @@ pub fn Progress.project(self, alignment: Alignment) -> Projection? fails Refusal
   claim (succeeds and result is none) == not basis.can_project()
   claim fails
     == (basis.can_project() and not (Int.min_value() <= basis.finish() <= Int.max_value()))
+  claim if fails { fails :too_large }
   claim if succeeds and result is some(found) {
     found.total == basis.finish() and found.method == basis.method()
   }
@@ -63,6 +64,7 @@ pub fn Progress.pace(self, target: Int, over: Days) -> Pace fails Refusal {
   spec days = if over is :all_days { @current.days_left() } else { @current.working_days_left() }
 
   claim fails == (target - @total() > Int.max_value())
+  claim if fails { fails :too_large }
   claim if succeeds {
     match result {
       :reached => @total() >= target

@@ -31,6 +31,7 @@ internal fn project(current: Shape, earlier: [Shape], alignment: Alignment) -> P
   claim (succeeds and result is none) == not basis.can_project()
   claim fails
     == (basis.can_project() and not (Int.min_value() <= basis.finish() <= Int.max_value()))
+  claim if fails { fails :too_large }
   claim if succeeds and result is some(found) {
     found.total == basis.finish() and found.method == basis.method()
   }

@@ -33,6 +33,10 @@ pub fn Tracker.new(
   spec is_covered = (old calendar).covers(since) and (old calendar).covers(today)
 
   claim succeeds == (is_covered and since.day_number() <= today.day_number())
+  claim if fails {
+    if is_covered { fails :after_today } else { fails :outside_calendar }
+  }
+
   claim if succeeds {
     identical(result.calendar, calendar)
       and result.history == history
@@ -64,6 +68,9 @@ pub fn Tracker.add(edit self, date: Date, amount: Int) fails Refusal {
   spec day = date.day_number()
 
   claim succeeds == (old @ledger.has(day) and old @ledger.has_room(day, amount))
+  claim (fails :before_records) == (day < old @ledger.first_day)
+  claim (fails :after_today) == (day > old @ledger.last_day())
+  claim if fails and old @ledger.has(day) { fails :too_large }
   claim if fails { identical(self, old self) }
   claim @ledger.first_day == old @ledger.first_day and @ledger.last_day() == old @ledger.last_day()
   claim if succeeds {
@@ -81,6 +88,14 @@ pub fn Tracker.add(edit self, date: Date, amount: Int) fails Refusal {
 // so an amount with a mistyped date can't push the history out.
 pub fn Tracker.advance_to(edit self, today: Date) fails Refusal {
   claim succeeds == (today.day_number() >= old @ledger.last_day() and @calendar.covers(today))
+  claim if fails {
+    if today.day_number() < old @ledger.last_day() {
+      fails :before_today
+    } else {
+      fails :outside_calendar
+    }
+  }
+
   claim if succeeds { @ledger.last_day() == today.day_number() } else { identical(self, old self) }
   claim every day: Int {
     if @ledger.has(day) { @ledger.total_on(day) == (old self).ledger.total_on(day) }
@@ -116,6 +131,7 @@ pub fn Tracker.set_calendar(edit self, take calendar: Calendar) fails Refusal {
   claim succeeds == (calendar.has_day(@ledger.first_day) and calendar.has_day(@ledger.last_day()))
   claim identical(@calendar, if succeeds { calendar } else { old @calendar })
   claim identical(@ledger, old @ledger)
+  claim if fails { fails :outside_calendar }
 
   if not calendar.covers(@first_day()) or not calendar.covers(@today()) { fail :outside_calendar }
   @calendar = calendar
@@ -138,6 +154,15 @@ pub fn Tracker.daily_totals(self) -> List<(Date, Int)> {
 // Adds up the days from `first` to `last`, including both. It's 0 if `last` comes before `first`.
 pub fn Tracker.total_between(self, first: Date, last: Date) -> Int fails Refusal {
   claim succeeds == (@ledger.has(first.day_number()) and @ledger.has(last.day_number()))
+  claim if fails :before_records {
+    min(first.day_number(), last.day_number()) < @ledger.first_day
+  }
+
+  claim if fails :after_today {
+    max(first.day_number(), last.day_number()) > @ledger.last_day()
+  }
+
+  claim if fails { fails :before_records or fails :after_today }
   claim if succeeds {
     result == @ledger.sum(first.day_number(), last.day_number() + 1)
   }
@@ -156,6 +181,10 @@ pub fn Tracker.through(
   baseline: Baseline = :previous_periods,
 ) -> Progress fails Refusal {
   claim succeeds == @has_period_so_far(kind, date)
+  claim if fails {
+    if date > @today() { fails :after_today } else { fails :before_records }
+  }
+
   claim if succeeds { @is_reported_by(result, kind, date, date.day_number() + 1) }
   claim if succeeds { @are_latest(result.earlier, kind, date, baseline) }
 
@@ -171,6 +200,10 @@ pub fn Tracker.before(
   baseline: Baseline = :previous_periods,
 ) -> Progress fails Refusal {
   claim succeeds == @has_period_so_far(kind, date)
+  claim if fails {
+    if date > @today() { fails :after_today } else { fails :before_records }
+  }
+
   claim if succeeds { @is_reported_by(result, kind, date, date.day_number()) }
   claim if succeeds { @are_latest(result.earlier, kind, date, baseline) }
 
@@ -181,6 +214,10 @@ pub fn Tracker.before(
 fn Tracker.progress(self, kind: Kind, date: Date, end: Int, baseline: Baseline) -> Progress {
   require date.day_number() <= end <= date.day_number() + 1
   claim succeeds == @has_period_so_far(kind, date)
+  claim if fails {
+    if date > @today() { fails :after_today } else { fails :before_records }
+  }
+
   claim if succeeds { @is_reported_by(result, kind, date, end) }
   claim if succeeds { @are_latest(result.earlier, kind, date, baseline) }
 
