@@ -110,3 +110,12 @@ test "a change is a percentage of the earlier total's size" {
   expect percent(-40, -30) == 25.0
   expect percent(0, 50) is none
 }
+
+test "a percentage gives back the change that it came from" (before: i32, change: i32) {
+  found = percent(before, Int(before) + change) else {
+    expect before == 0
+    return
+  }
+
+  expect before != 0 and (found / 100.0 * F64(before).abs()).round() == F64(change)
+}
