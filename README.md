@@ -57,7 +57,7 @@ Amounts are whole numbers, so count money in cents. A day with no amounts counts
 |-|-|
 | `Tracker.new(calendar, since, today, history: 3)` | `history` is how many earlier periods to compare with. |
 | `add(date, amount)` | Adds to any day from `first_day()` to `today()`, in any order. Refunds are negative. |
-| `advance_to(today)` | Call this as each day begins. It forgets all but this year, last year and `history` years before that. |
+| `advance_to(today)` | Call this as each day begins. It forgets all but this year, last year and `history` years before that. It can't be undone, so check the date, and save `daily_totals()` first. |
 | `before(kind, date)`, `through(kind, date)` | Returns the period's `Progress` at the start or the end of that date. Add `:previous_years` to measure it against the same period in earlier years. |
 | `total_between(first, last)` | Adds up any days that are kept. |
 | `set_calendar(calendar)` | Changes the holidays or the periods, for past days too. |
@@ -74,7 +74,7 @@ recent first, with `change` and `percent_change()`.
 
 | Alignment | What's compared |
 |-|-|
-| `:by_date` | Both run to the same date, such as the 15th of a quarter's second month. |
+| `:by_date` | Both run to the same date, such as the 15th of a quarter's second month. In weekly or listed months, that's the month's 15th day. |
 | `:by_weekday` | The first Monday with the first Monday, the second with the second, and so on. |
 | `:by_working_days` | Both run to the end of the same working day, such as the tenth. Only this one allows for holidays. |
 
@@ -84,7 +84,8 @@ is compared by date with February, so show `found.current.total` beside it, and 
 By date or by working days, every day up to the matching point counts, on both sides, so one side can
 have more days than the other. With 100 on every day, the quarter through 1 June 2027 gives 6200
 against 6000 by date: 1 April to 1 June is 62 days, with 29 to 31 May, and 1 January to 1 March is 60.
-Only by weekday do both sides always have the same number of days.
+The gap is widest where months begin late: from the 26th, the month through 1 April gives 700 against
+400. Only by weekday do both sides always have the same number of days.
 
 **`project(alignment)`** is none until there's a complete earlier period. It takes what days like
 the ones left have brought in earlier periods, and scales that by how this period is doing. Days are
@@ -92,7 +93,10 @@ alike if they share a weekday, or a working status, as the alignment says. It do
 `method` says so:
 - until there's something to compare, so by working days, not before the first working day
 - until the days so far would usually have brought a tenth of the total
-- if gains and losses are mixed
+- if there's both a gain and a loss among the total so far, the usual total so far and the usual rest
+
+A holiday counts as any other day off. So if your weekends bring something and a holiday brings nothing,
+the projection will be too low.
 
 **`pace(target, over)`** spreads the shortfall over the `:working_days` or `:all_days` that are left.
 It returns `:needs(needed)`, `:reached` or `:out_of_days(shortfall)`.
@@ -130,7 +134,8 @@ The proofs cover every call that doesn't panic. A refused call's `Refusal` is a 
   unless it doesn't fit in an Int, or some day has no like in the earlier periods. By working days, a
   day off needs none.
 - Its total and `method` follow the rule above, in exact arithmetic that's rounded once.
-  core/projection_rule.stet gives that rule in full. Nothing says how good a forecast it is.
+  core/projection_rule.stet gives that rule in full. Nothing says how good a forecast it is, and
+  NOTES.md has cases where it's poor.
 - It's only scaled if some day so far has a match in an earlier period.
 - If no earlier day's total is negative, a projection is never below the total so far. A finished
   period's projection is its total.

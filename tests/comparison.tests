@@ -54,6 +54,13 @@ test "months that begin on the 26th still line up by date" {
     == "2027-03-26..2027-03-28 with 2027-02-26..2027-02-28"
 }
 
+test "by date, a month that begins late can have many more days so far than the last" {
+  rules = Rules { layout: :monthly(Monthly { start_day: 26 }) }
+  sales = filled("2027-02-26", "2027-04-01", _ => 100, rules)
+  found = sales.through(:month, sales.today()).compare(:by_date)[0]
+  expect (found.current.total, found.earlier.total) == (700, 400)
+}
+
 test "long listed months line up by how far into them a day is" {
   rules = Rules { layout: :listed(List.filled_by(37, i => shifted(on("2024-01-01"), 45 * i))) }
   expect spans(:month, "2027-01-27", :by_date, rules)
