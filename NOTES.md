@@ -1,21 +1,38 @@
 # Notes
 
 ## Open questions about the spec
-- **Are fractional amounts wanted?** The spec only promises exactness for whole numbers. Amounts are
-  whole numbers of the caller's smallest unit, such as cents, and there are no floats.
-- **What's the matching part when the earlier period is too short,** as February is on 30 March?
-  Both sides stop at the last point that they share, so 1 to 28 March is compared with February.
-- **By date, should a day with no match count if a later day has one?** It does, on either side, since
-  both run unbroken to the same date. So the quarter through 1 June counts 29 to 31 May, though
-  February has no such days, and a year to date counts 29 February from 1 March on.
+- **Should a day with no match count if a later day has one?** By date and by working days it does, on
+  either side, since both run unbroken to the same point. With 100 on every day, that shows:
+  - +3.3% by date for the quarter through 1 June, and +75% on 1 April if months begin on the 26th
+  - +200% by working days on Monday 3 May 2027, since May's first weekend counts and April had none
+
+  Leaving such days out would show 0%, but their amounts would never be compared.
+- **Should `advance_to` refuse a long jump?** It takes any later date that the calendar covers. So 2072
+  for 2027 forgets every amount, and today can't move back. It could refuse to forget every day that's
+  kept, and then a tracker that had been idle for years would have to be made anew.
 - **What makes an earlier period complete?** Amounts can't show that, since a quiet day has none.
   The caller says on which day the records begin, and a period is complete if it began no earlier.
+  So days that `advance_to` skips count as 0. And a shop that opens in July, but says 1 January to get a
+  year to date, is projected from empty months to take nothing more. Those could count as incomplete.
+- **Is a holiday like a weekend?** A projection takes it to be. With 100 on working days, 60 on weekend
+  days and 0 on a Monday holiday, Tuesday's projection for the week is 363, and the week ends at 520.
+  Expecting nothing of holidays would mend that, and be too high for a business that trades on them.
+- **Should each earlier period's shape be taken on its own?** Their days are pooled, so a long period's
+  level leaks into the shape. In 4-4-5 months with 100 a day, but 300 in December, day 28 of March
+  projects 4060, and it ends at 3500. Scaling by each period in turn would give 3500.
+- **What's the matching part when the earlier period is too short,** as February is on 30 March?
+  Both sides stop at the last point that they share, so 1 to 28 March is compared with February. That
+  misleads if you bill on a month's last day. With 100 a day and 10,000 on the last, 30 March shows -78%,
+  and 29 April projects 5248 where it ends at 12,900. Last days could be matched with each other.
+- **Are fractional amounts wanted?** The spec only promises exactness for whole numbers. Amounts are
+  whole numbers of the caller's smallest unit, such as cents, and there are no floats.
 
 ## Rules that must always hold
 1. Every amount that's accepted counts in exactly one week, one month, one quarter and one year.
 2. My totals are exact. An amount that's refused changes nothing.
 3. A period so far is only compared with the matching part of an earlier one.
-4. I'm never shown a projection unless a complete earlier period is behind it.
+4. I'm never shown a projection unless a complete earlier period is behind it, and it's only scaled
+   if that has a matching part.
 5. If I keep the pace that I'm given, I reach my target, and no slower pace would.
 6. Time passing never changes a day that's still kept, and a mistyped date on an amount can't wipe
    out my history.
@@ -30,7 +47,8 @@
 - An amount is refused as too large if the kept days' totals, without their signs, would add up to
   more than an Int holds. So is a projection or a shortfall that doesn't fit in an Int.
 - A new tracker keeps everything from `since`, until it's first advanced. Today never moves back.
-- With `:previous_years`, a week is measured against those 52, 104 and so on weeks before it.
+- With `:previous_years`, a week is measured against those 52, 104 and so on weeks before it. So after
+  a 53-week year, week 1 meets last year's week 2, while months and quarters still meet their own.
 - A finished period is compared by the same rules as a partial one, so all of February meets 1 to 28
   January.
 - An earlier period that matches none of the days so far gives no comparison.
