@@ -84,8 +84,8 @@ is compared by date with February, so show `found.current.total` beside it, and 
 By date or by working days, every day up to the matching point counts, on both sides, so one side can
 have more days than the other. With 100 on every day, the quarter through 1 June 2027 gives 6200
 against 6000 by date: 1 April to 1 June is 62 days, with 29 to 31 May, and 1 January to 1 March is 60.
-The gap is widest where months begin late: from the 26th, the month through 1 April gives 700 against
-400. Only by weekday do both sides always have the same number of days.
+If months begin on the 26th, the month through 1 April gives 700 against 400.
+Only by weekday do both sides always have the same number of days.
 
 **`project(alignment)`** is none until there's a complete earlier period. It takes what days like
 the ones left have brought in earlier periods, and scales that by how this period is doing. Days are
@@ -95,8 +95,8 @@ alike if they share a weekday, or a working status, as the alignment says. It do
 - until the days so far would usually have brought a tenth of the total
 - if there's both a gain and a loss among the total so far, the usual total so far and the usual rest
 
-A holiday counts as any other day off. So if your weekends bring something and a holiday brings nothing,
-the projection will be too low.
+By working days, a holiday is like any other day off. So if your weekends bring something, a holiday
+that has brought nothing makes a scaled projection too low.
 
 **`pace(target, over)`** spreads the shortfall over the `:working_days` or `:all_days` that are left.
 It returns `:needs(needed)`, `:reached` or `:out_of_days(shortfall)`.
