@@ -1,4 +1,4 @@
-import so_far { Alignment, Comparison, Kind, Monthly, Part, Rules, Weekly, WorkingDays }
+import so_far { Alignment, Comparison, Kind, Monthly, Part, Progress, Rules, Weekly, WorkingDays }
 import ./helpers { filled, on, shifted }
 
 // Compares the period through this date with the one before. Each day's amount is its day of the
@@ -98,6 +98,29 @@ test same_working_days {
   "2027-05-04" => "2027-05-01..2027-05-04 with 2027-04-01..2027-04-01"
   "2027-05-09" => "2027-05-01..2027-05-07 with 2027-04-01..2027-04-06"
   "2027-03-31" => "2027-03-01..2027-03-26 with 2027-02-01..2027-02-26"
+}
+
+// The period through this date, with 100 on every day.
+fn steady(kind: Kind, date: Str, take rules: Rules = Rules {}) -> Progress {
+  filled("2026-01-01", date, _ => 100, rules).through(kind, on(date))
+}
+
+fn totals(found: Comparison) -> (Int, Int) { (found.current.total, found.earlier.total) }
+
+test "by date, a day with no partner is left out, though a later day has one" {
+  month = steady(:month, "2027-04-01", Rules { layout: :monthly(Monthly { start_day: 26 }) })
+  expect totals(month.compare(:by_date)[0]) == (400, 400)
+  expect month.total() == 700
+
+  quarter = steady(:quarter, "2027-06-01")
+  expect totals(quarter.compare(:by_date)[0]) == (5900, 5900)
+  expect quarter.total() == 6200
+}
+
+test "by working days, a day off is never compared" {
+  found = steady(:month, "2027-05-03").compare(:by_working_days)[0]
+  expect totals(found) == (100, 100)
+  expect found.current.days == [on("2027-05-03")] and found.earlier.days == [on("2027-04-01")]
 }
 
 test "there's nothing to compare on the first morning, or with no complete period" {
