@@ -32,6 +32,9 @@ pub fn Progress.compare(self, alignment: Alignment) -> List<Comparison> {
   claim result.size == matched.size
   claim every i, found in result { found.is_of(@current, matched[i], alignment) }
 
+  // Neither side ever has more days than the other, whatever the alignment.
+  claim every found in result { found.current.days.size == found.earlier.days.size }
+
   @earlier.filter_map(shape => comparison.compare(@current, shape, alignment))
 }
 

@@ -594,3 +594,39 @@ test "every report on a day agrees with the model" (setup: Setup, has_ended: Boo
     }
   }
 }
+
+// The tests below use the model's calendars and none of its rules, so they would catch a wrong rule
+// that the model shared.
+
+// Two years or more of records under a drawn calendar, with no amounts yet.
+fn empty_records(take plan: Plan, later: Offset) -> Tracker {
+  (since, today) = (on("2025-01-01"), shifted(on("2027-01-01"), later))
+  Tracker.new(ModelCalendar.new(plan, shifted(since, -2), shifted(today, 2)).build(), since, today)
+}
+
+// The period so far on each of the last 45 days, unless it began before the records.
+fn recent_reports(tracker: Tracker, kind: Kind, baseline: Baseline) -> List<Progress> {
+  var reports = List<Progress>()
+  for date in shifted(tracker.today(), -44).through(tracker.today()) {
+    reports.push(tracker.through(kind, date, baseline) catch :before_records { continue })
+  }
+
+  reports
+}
+
+test "if I take the same amount every day, I see no change" (
+  plan: Plan,
+  later: Offset,
+  kind: Kind,
+  baseline: Baseline,
+  alignment: Alignment,
+  amount: i32,
+) {
+  var sales = empty_records(plan, later)
+  for date in sales.first_day().through(sales.today()) { sales.add(date, amount) }
+  for progress in recent_reports(sales, kind, baseline) {
+    for found in progress.compare(alignment) {
+      expect found.current.days.size == found.earlier.days.size and found.change == 0
+    }
+  }
+}
