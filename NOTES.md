@@ -1,12 +1,6 @@
 # Notes
 
 ## Open questions about the spec
-- **Should a day with no match count if a later day has one?** By date and by working days it does, on
-  either side, since both run unbroken to the same point. With 100 on every day, that shows:
-  - +3.3% by date for the quarter through 1 June, and +75% on 1 April if months begin on the 26th
-  - +200% by working days on Monday 3 May 2027, since May's first weekend counts and April had none
-
-  Leaving such days out would show 0%, but their amounts would never be compared.
 - **Should `advance_to` refuse a long jump?** It takes any later date that the calendar covers. So 2072
   for 2027 forgets every amount, and today can't move back. It could refuse to forget every day that's
   kept, and then a tracker that had been idle for years would have to be made anew.
@@ -30,7 +24,8 @@
 ## Rules that must always hold
 1. Every amount that's accepted counts in exactly one week, one month, one quarter and one year.
 2. My totals are exact. An amount that's refused changes nothing.
-3. A period so far is only compared with the matching part of an earlier one.
+3. A period so far is only compared with the matching part of an earlier one. Both sides have the
+   same number of days, so if I take the same amount every day, I see no change.
 4. I'm never shown a projection unless a complete earlier period is behind it, and it's only scaled
    if that has a matching part.
 5. If I keep the pace that I'm given, I reach my target, and no slower pace would.
@@ -52,7 +47,6 @@
 - A finished period is compared by the same rules as a partial one, so all of February meets 1 to 28
   January.
 - An earlier period that matches none of the days so far gives no comparison.
-- By working days, a day off is left out of a comparison until the next working day has been counted.
 - A projection is exact until it's rounded to the nearest whole number, with a half going away from 0.
 - There's no projection if some day of the period has no like in the earlier ones, such as a working
   day after a week's shutdown. The exception is a day off, which is expected to bring nothing.

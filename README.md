@@ -72,20 +72,15 @@ begin in July, asking for that year so far fails with `:before_records`.
 **`compare(alignment)`** gives both sides' days and totals for each complete earlier period, most
 recent first, with `change` and `percent_change()`.
 
-| Alignment | What's compared |
+| Alignment | Which days are partners |
 |-|-|
-| `:by_date` | Both run to the same date, such as the 15th of a quarter's second month. In weekly or listed months, that's the month's 15th day. |
-| `:by_weekday` | The first Monday with the first Monday, the second with the second, and so on. |
-| `:by_working_days` | Both run to the end of the same working day, such as the tenth. Only this one allows for holidays. |
+| `:by_date` | Those with the same date, such as the 15th of a quarter's second month. In weekly or listed months, that's the month's 15th day. |
+| `:by_weekday` | The first Monday and the first Monday, the second and the second, and so on. |
+| `:by_working_days` | The nth working day and the nth. Only this one allows for holidays. |
 
-Days at the end that the earlier period has no match for are left out. On 30 March, only 1 to 28 March
-is compared by date with February, so show `found.current.total` beside it, and not `total()`.
-
-By date or by working days, every day up to the matching point counts, on both sides, so one side can
-have more days than the other. With 100 on every day, the quarter through 1 June 2027 gives 6200
-against 6000 by date: 1 April to 1 June is 62 days, with 29 to 31 May, and 1 January to 1 March is 60.
-If months begin on the 26th, the month through 1 April gives 700 against 400.
-Only by weekday do both sides always have the same number of days.
+Days with no partner are left out on both sides, wherever they fall, so both sides have the same number
+of days. On 30 March, only 1 to 28 March is compared by date with February, so show
+`found.current.total` beside it, and not `total()`.
 
 **`project(alignment)`** is none until there's a complete earlier period. It takes what days like
 the ones left have brought in earlier periods, and scales that by how this period is doing. Days are
@@ -126,8 +121,7 @@ The proofs cover every call that doesn't panic. A refused call's `Refusal` is a 
 - There's one for each earlier period that has a match for some day so far, in the same order.
 - Each side lists days of its own period, each once, and none that's still to come. Its total is the
   exact sum of the recorded amounts on those dates, and `change` is the difference.
-- By date, both sides run unbroken to the latest date that they share, and by working days, to the
-  last working day that they share. By weekday, each has just the days that pair with one of the other's.
+- Each side has just the days that have a partner on the other, and both have the same number of days.
 
 **Projections and pace**
 - There's no projection without a complete earlier period. With one, there's always a projection,

@@ -26,6 +26,13 @@ internal spec fn are_consecutive(days: [Day]) -> Bool {
   }
 }
 
+// No two of the days have the same place, so by date none can have two partners.
+internal spec fn have_own_places(days: [Day]) -> Bool {
+  every a in 0..days.size {
+    every b in 0..a { days[a].place != days[b].place }
+  }
+}
+
 // These are all of the period's days, in order.
 internal spec fn Period.is_made_of(self, days: [Day]) -> Bool {
   days.size == time.epoch_day(@last) - time.epoch_day(@first) + 1
@@ -106,6 +113,7 @@ internal fn Calendar.days_of(self, kind: Kind, number: Int) -> List<Day> {
   claim result.size == @start(kind, number + 1) - @start(kind, number)
   claim every at, day in result { time.epoch_day(day.date) == @start(kind, number) + at }
   claim @has_labeled(result, kind, @start(kind, number))
+  claim have_own_places(result)
 
   first = @start(kind, number)
   List.filled_by(@start(kind, number + 1) - first, i => @day(kind, number, first + i))

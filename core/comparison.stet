@@ -8,8 +8,8 @@ import ./shape { Shape }
 // Some of a period's days, in order, and their total.
 pub data Part { period: Period, days: List<Date>, total: Int }
 
-// `current` leaves out the days at the end that `earlier` has no match for, so its total isn't
-// always the period's total so far. `change` is its total less the earlier one.
+// Each side has just the days that have a partner on the other, so `current`'s total isn't always
+// the period's total so far. `change` is its total less the earlier one.
 pub data Comparison { current: Part, earlier: Part, change: Int }
 
 // The change as a percentage of the earlier total's size, so a smaller loss is a rise. It's none if
@@ -35,14 +35,10 @@ fn part(shape: Shape, positions: [Int]) -> Part {
   proved require positions.all_distinct(at => at)
   claim result.is_of(shape) and result.days.size == positions.size
   claim every at, day in shape.days { result.days.has(day.date) == positions.has(at) }
-  claim if every i, at in positions { at == i } { result.starts_period() }
 
   days = positions.map(at => shape.days[at].date).sorted()
   proof sorted_dates_add_up(shape, positions, days)
-  proof if every i, at in positions { at == i } {
-    rising_dates_have_no_gap(days, time.epoch_day(shape.period.first))
-  }
-
+  proof sorted_dates_rise(shape, positions, days)
   Part { period: shape.period, days, total: positions.sum(at => shape.total_on(at)) }
 }
 
@@ -55,27 +51,25 @@ internal spec fn Comparison.is_of(
   earlier: Shape,
   alignment: Alignment,
 ) -> Bool {
-  (now, then) = (@current.days.size, @earlier.days.size)
-  start_together = @current.starts_period() and @earlier.starts_period()
   @current.is_of(current)
     and @earlier.is_of(earlier)
-    and now > 0
-    and then > 0
+    and @current.days.size > 0
+    and @current.days.size == @earlier.days.size
     and @change == @current.total - @earlier.total
-    and match alignment {
-      :by_date =>
-        start_together and matching.end_on_same_date(current.elapsed(), now, earlier.days, then)
-      :by_weekday => now == then
-        and @current.lists_twins(current.elapsed(), earlier.days)
-        and @earlier.lists_twins(earlier.days, current.elapsed())
-      :by_working_days => start_together
-        and matching.end_on_same_working_day(current.elapsed(), now, earlier.days, then)
-    }
+    and @current.lists_partners(current.elapsed(), earlier.days, alignment)
+    and @earlier.lists_partners(earlier.days, current.elapsed(), alignment)
 }
 
-// Of these days, the part lists just those that have a twin among the others.
-internal spec fn Part.lists_twins(self, days: [Day], others: [Day]) -> Bool {
-  every at, day in days { @days.has(day.date) == matching.has_twin(days, at, others) }
+// Of these days, the part lists just those that have a partner among the others.
+internal spec fn Part.lists_partners(
+  self,
+  days: [Day],
+  others: [Day],
+  alignment: Alignment,
+) -> Bool {
+  every at, day in days {
+    @days.has(day.date) == matching.has_partner(days, at, others, alignment)
+  }
 }
 
 // The part lists days that the shape has counted, each once and in order, and has their total.
@@ -86,11 +80,6 @@ internal spec fn Part.is_of(self, shape: Shape) -> Bool {
     and @total == @days.sum(date => shape.amount_at(shape.position_of(date)))
 }
 
-// The days run unbroken from the period's first.
-internal spec fn Part.starts_period(self) -> Bool {
-  every i, date in @days { time.epoch_day(date) == time.epoch_day(@period.first) + i }
-}
-
 proof fn sorted_dates_add_up(shape: Shape, positions: [Int], days: [Date]) {
   require every at in positions { 0 <= at < shape.days.size }
   require is_permutation(days, positions.map(at => shape.days[at].date))
@@ -98,19 +87,20 @@ proof fn sorted_dates_add_up(shape: Shape, positions: [Int], days: [Date]) {
     == positions.sum(at => shape.amount_at(at))
 }
 
-// Rising dates that span only as many days as there are dates can have no gap.
-proof fn rising_dates_have_no_gap(days: [Date], first: Int) {
-  require every i in 1..days.size { time.epoch_day(days[i - 1]) < time.epoch_day(days[i]) }
-  require every date in days { first <= time.epoch_day(date) < first + days.size }
-  claim every i, date in days { time.epoch_day(date) == first + i } by {
-    // A date has to leave room for those before it, and for those after it.
-    rise_by_a_day_or_more(days, 0, i)
-    rise_by_a_day_or_more(days, i, days.size - 1)
-  }
-}
+proof fn sorted_dates_rise(shape: Shape, positions: [Int], days: [Date]) {
+  require positions.all_distinct(at => at), every at in positions { 0 <= at < shape.days.size }
+  require is_permutation(days, positions.map(at => shape.days[at].date))
+  require every i in 1..days.size { days[i - 1] <= days[i] }
+  claim every i in 1..days.size { time.epoch_day(days[i - 1]) < time.epoch_day(days[i]) }
+  claim every at, day in shape.days { days.has(day.date) == positions.has(at) }
 
-proof fn rise_by_a_day_or_more(days: [Date], a: Int, b: Int) {
-  require every i in 1..days.size { time.epoch_day(days[i - 1]) < time.epoch_day(days[i]) }
-  require 0 <= a <= b < days.size
-  claim time.epoch_day(days[b]) - time.epoch_day(days[a]) >= b - a
+  dates = positions.map(at => shape.days[at].date)
+  prove every i, date in dates { shape.position_of(date) == positions[i] }
+  prove dates.all_distinct(date => time.epoch_day(date))
+  permutation_distinct(days, dates, date => time.epoch_day(date))
+  prove every i in 1..days.size { time.epoch_day(days[i - 1]) < time.epoch_day(days[i]) } by {
+    time.epoch_day_is_monotonic(days[i], days[i - 1])
+  }
+
+  prove every at, day in shape.days { dates.has(day.date) == positions.has(at) }
 }

@@ -131,7 +131,7 @@ fn split(current: Shape, earlier: [Shape], alignment: Alignment) -> (Samples, Sa
       holds(after, group_of(like, alignment), basis.samples_of(earlier[..done], like, false))
     }
 
-    matched = Set.of(matching.line_up(current.elapsed(), shape.days, alignment).earlier)
+    matched = before_split(current, shape, alignment)
     for at, day in shape.days {
       invariant every like: Day {
         holds(
@@ -155,6 +155,19 @@ fn split(current: Shape, earlier: [Shape], alignment: Alignment) -> (Samples, Sa
   }
 
   (before, after)
+}
+
+// The positions of the earlier period's days that stand for the days so far.
+fn before_split(current: Shape, earlier: Shape, alignment: Alignment) -> Set<Int> {
+  claim every at in 0..earlier.days.size {
+    result.has(at) == is_before_split(current.elapsed(), earlier.days, at, alignment)
+  }
+
+  partnered = matching.line_up(current.elapsed(), earlier.days, alignment).earlier
+  if alignment is :by_weekday { return Set.of(partnered) }
+  last = partnered.max() else return Set()
+  prove matching.has_partner(earlier.days, last, current.elapsed(), alignment)
+  Set.of(List.filled_by(last + 1, at => at))
 }
 
 // What these days would bring if each were its group's average. A group that this side of the

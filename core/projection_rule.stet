@@ -112,7 +112,14 @@ spec fn Basis.samples_in(self, shape: Shape, count: Int, like: Day, is_matched: 
 spec fn Basis.is_sample(self, shape: Shape, at: Int, like: Day, is_matched: Bool) -> Bool {
   shape.days.get(at) is some(day)
     and @are_alike(like, day)
-    and is_matched == matching.is_matched(@current.elapsed(), shape.days, at, @alignment)
+    and is_matched == is_before_split(@current.elapsed(), shape.days, at, @alignment)
+}
+
+// By weekday, the days with partners stand for the days so far. Otherwise an earlier period splits
+// just after the last of those.
+spec fn is_before_split(elapsed: [Day], earlier: [Day], at: Int, alignment: Alignment) -> Bool {
+  if alignment is :by_weekday { return matching.has_partner(earlier, at, elapsed, alignment) }
+  any later in at..earlier.size { matching.has_partner(earlier, later, elapsed, alignment) }
 }
 
 spec fn holds(samples: Samples, group: Group, totals: [Int]) -> Bool {

@@ -150,43 +150,55 @@ pub proof fn comparisons_are_like_for_like(
 
 spec fn Tracker.is_like_for_like(self, found: Comparison, alignment: Alignment) -> Bool {
   (now, then) = (found.current, found.earlier)
-  last_now = now.days.last() else return false
-  last_then = then.days.last() else return false
-  start_together = now.starts_period() and then.starts_period()
-  now.period.kind == then.period.kind and match alignment {
-    :by_date => start_together and @place_in(now, last_now) == @place_in(then, last_then)
-    :by_weekday =>
-      now.days.size == then.days.size and has_weekdays_of(now, then) and has_weekdays_of(then, now)
-    :by_working_days => start_together
-      and @calendar.works_on(last_now)
-      and @calendar.works_on(last_then)
-      and @working_days_in(now) == @working_days_in(then)
+  now.period.kind == then.period.kind
+    and now.days.size == then.days.size
+    and @has_partners_of(now, then, alignment)
+    and @has_partners_of(then, now, alignment)
+}
+
+// For each date that `other` lists, `part` lists a partner.
+spec fn Tracker.has_partners_of(self, part: Part, other: Part, alignment: Alignment) -> Bool {
+  every wanted in other.days { @lists_partner(part, other.period, wanted, alignment) }
+}
+
+spec fn Tracker.lists_partner(
+  self,
+  part: Part,
+  period: Period,
+  wanted: Date,
+  alignment: Alignment,
+) -> Bool {
+  any date in part.days { @are_partners(part.period, date, period, wanted, alignment) }
+}
+
+spec fn Tracker.are_partners(
+  self,
+  period: Period,
+  date: Date,
+  other_period: Period,
+  other: Date,
+  alignment: Alignment,
+) -> Bool {
+  match alignment {
+    :by_date => @place_in(period, date) == @place_in(other_period, other)
+    :by_weekday => time.weekday_of(date) == time.weekday_of(other)
+      and weeks_into(period, date) == weeks_into(other_period, other)
+    :by_working_days => @calendar.works_on(date)
+      and @calendar.works_on(other)
+      and @worked_before(period, date) == @worked_before(other_period, other)
   }
 }
 
-spec fn Tracker.place_in(self, part: Part, date: Date) -> (Int, Int) {
-  @calendar.place_of(date, part.period.kind, part.period.first.day_number())
+spec fn Tracker.place_in(self, period: Period, date: Date) -> (Int, Int) {
+  @calendar.place_of(date, period.kind, period.first.day_number())
 }
 
-spec fn Tracker.working_days_in(self, part: Part) -> Int {
-  part.days.count(date => @calendar.works_on(date))
+spec fn weeks_into(period: Period, date: Date) -> Int {
+  (time.epoch_day(date) - time.epoch_day(period.first)) / 7
 }
 
-// If `other` lists its period's second Tuesday, then `part` lists its own, and so on.
-spec fn has_weekdays_of(part: Part, other: Part) -> Bool {
-  every date in other.days {
-    has_weekday(part, weeks_into(other, date), time.weekday_of(date))
-  }
-}
-
-spec fn has_weekday(part: Part, week: Int, weekday: Int) -> Bool {
-  any date in part.days {
-    weeks_into(part, date) == week and time.weekday_of(date) == weekday
-  }
-}
-
-spec fn weeks_into(part: Part, date: Date) -> Int {
-  (time.epoch_day(date) - time.epoch_day(part.period.first)) / 7
+spec fn Tracker.worked_before(self, period: Period, date: Date) -> Int {
+  @working_days(time.epoch_day(period.first), time.epoch_day(date))
 }
 
 proof fn comparison_is_like_for_like(
@@ -201,40 +213,43 @@ proof fn comparison_is_like_for_like(
   require found.is_of(current, earlier, alignment)
   claim tracker.is_like_for_like(found, alignment)
 
-  part_has_shapes_dates(tracker, current, found.current)
-  part_has_shapes_dates(tracker, earlier, found.earlier)
-  if alignment is :by_weekday {
-    twins_are_listed(current, found.current, earlier, found.earlier)
-    twins_are_listed(earlier, found.earlier, current, found.current)
-  }
+  partners_are_listed(tracker, current, found.current, earlier, found.earlier, alignment)
+  partners_are_listed(tracker, earlier, found.earlier, current, found.current, alignment)
 }
 
-proof fn twins_are_listed(shape: Shape, part: Part, other_shape: Shape, other: Part) {
-  require part.is_of(shape), part.lists_twins(shape.elapsed(), other_shape.elapsed())
-  require other.is_of(other_shape), other.lists_twins(other_shape.elapsed(), shape.elapsed())
-  claim has_weekdays_of(part, other)
+proof fn partners_are_listed(
+  tracker: Tracker,
+  shape: Shape,
+  part: Part,
+  other_shape: Shape,
+  other: Part,
+  alignment: Alignment,
+) {
+  require tracker.has_labels_of(shape), tracker.has_labels_of(other_shape)
+  require part.is_of(shape), part.lists_partners(shape.elapsed(), other_shape.elapsed(), alignment)
+  require other.is_of(other_shape)
+  require other.lists_partners(other_shape.elapsed(), shape.elapsed(), alignment)
+  claim tracker.has_partners_of(part, other, alignment)
 
   (days, others) = (shape.elapsed(), other_shape.elapsed())
   prove every wanted in other.days {
-    has_weekday(part, weeks_into(other, wanted), time.weekday_of(wanted))
+    tracker.lists_partner(part, other.period, wanted, alignment)
   } by {
     at = other_shape.position_of(wanted)
     time.epoch_day_round_trip(others[at].date)
-    prove every twin in 0..days.size {
-      if matching.are_twins(others, at, days, twin) {
-        has_weekday(part, weeks_into(other, wanted), time.weekday_of(wanted))
+    time.epoch_day_round_trip(wanted)
+    prove others[at].date == wanted
+    prove matching.has_partner(others, at, days, alignment)
+    prove every partner in 0..days.size {
+      if matching.are_partners(others, at, days, partner, alignment) {
+        tracker.lists_partner(part, other.period, wanted, alignment)
       }
     } by {
-      prove part.days.has(days[twin].date)
+      labels_count_working_days(tracker, shape, 0, partner)
+      labels_count_working_days(tracker, other_shape, 0, at)
+      prove matching.are_partners(days, partner, others, at, alignment)
+      prove part.days.has(days[partner].date)
+      prove tracker.are_partners(part.period, days[partner].date, other.period, wanted, alignment)
     }
-  }
-}
-
-proof fn part_has_shapes_dates(tracker: Tracker, shape: Shape, part: Part) {
-  require tracker.has_labels_of(shape), part.is_of(shape)
-  claim every date in part.days { shape.days[shape.position_of(date)].date == date }
-  claim if part.starts_period() {
-    part.days.size <= shape.days_elapsed()
-      and tracker.working_days_in(part) == shape.days[..part.days.size].count(day => day.is_working)
   }
 }

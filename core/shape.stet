@@ -12,12 +12,13 @@ pub type Shape {
 }
   claim @running_totals.size <= @days.size
   claim calendar.are_consecutive(@days)
+  claim calendar.have_own_places(@days)
   claim @period.is_made_of(@days)
 
 // `totals` has one total for each day that has been counted.
 internal fn Shape.new(period: Period, take days: List<Day>, totals: [Int]) -> Shape {
   require totals.size <= days.size
-  proved require period.is_made_of(days)
+  proved require period.is_made_of(days), calendar.have_own_places(days)
   claim result.period == period and result.days == days
   claim result.days_elapsed() == totals.size and result.total() == totals.sum()
   claim every at, total in totals { result.amount_at(at) == total }

@@ -3,7 +3,7 @@
 part promises
 
 import time { Date }
-import ./calendar { Calendar, Kind }
+import ./calendar { Calendar, Kind, Period }
 import ./comparison { Comparison, Part }
 import ./ledger { Ledger }
 import ./matching { Alignment }

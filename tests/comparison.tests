@@ -38,12 +38,12 @@ fn steady_totals(kind: Kind, date: Str) -> (Int, Int) {
   (found.current.total, found.earlier.total)
 }
 
-test "by date, a day with no match counts once a later day has one" {
-  expect steady_totals(:quarter, each("2027-05-28", "2027-05-31")) == (5800, 5900)
-  expect steady_totals(:quarter, "2027-06-01") == (6200, 6000)
+test "by date, a day with no partner is left out on either side" {
+  expect steady_totals(:quarter, each("2027-05-28", "2027-05-31")) == (5800, 5800)
+  expect steady_totals(:quarter, "2027-06-01") == (5900, 5900)
   expect steady_totals(:year, "2028-02-29") == (5900, 5900)
-  expect steady_totals(:year, "2028-03-01") == (6100, 6000)
-  expect steady_totals(:year, "2029-03-01") == (6000, 6100)
+  expect steady_totals(:year, "2028-03-01") == (6000, 6000)
+  expect steady_totals(:year, "2029-03-01") == (6000, 6000)
 }
 
 test "months that begin on the 26th still line up by date" {
@@ -52,13 +52,6 @@ test "months that begin on the 26th still line up by date" {
     == "2027-02-26..2027-03-10 with 2027-01-26..2027-02-10"
   expect spans(:month, "2027-03-30", :by_date, rules)
     == "2027-03-26..2027-03-28 with 2027-02-26..2027-02-28"
-}
-
-test "by date, a month that begins late can have many more days so far than the last" {
-  rules = Rules { layout: :monthly(Monthly { start_day: 26 }) }
-  sales = filled("2027-02-26", "2027-04-01", _ => 100, rules)
-  found = sales.through(:month, sales.today()).compare(:by_date)[0]
-  expect (found.current.total, found.earlier.total) == (700, 400)
 }
 
 test "long listed months line up by how far into them a day is" {
@@ -95,8 +88,8 @@ fn same_working_days(date: Str) -> Text {
 
 test same_working_days {
   "2027-05-03" => "none"
-  "2027-05-04" => "2027-05-01..2027-05-04 with 2027-04-01..2027-04-01"
-  "2027-05-09" => "2027-05-01..2027-05-07 with 2027-04-01..2027-04-06"
+  "2027-05-04" => "2027-05-04..2027-05-04 with 2027-04-01..2027-04-01"
+  "2027-05-09" => "2027-05-04..2027-05-07 with 2027-04-01..2027-04-06"
   "2027-03-31" => "2027-03-01..2027-03-26 with 2027-02-01..2027-02-26"
 }
 

@@ -267,8 +267,19 @@ fn Model.matched(
     then.push(earlier[twin])
   }
 
-  if alignment is :by_weekday or now.is_empty() { return (now, then.sorted()) }
-  (elapsed[0].through(now[now.size - 1]), earlier[0].through(then[then.size - 1]))
+  (now, then.sorted())
+}
+
+fn Model.before_split(
+  self,
+  kind: Kind,
+  elapsed: [Date],
+  earlier: [Date],
+  alignment: Alignment,
+) -> List<Date> {
+  (_, partnered) = @matched(kind, elapsed, earlier, alignment)
+  if alignment is :by_weekday or partnered.is_empty() { return partnered }
+  earlier[0].through(partnered[partnered.size - 1])
 }
 
 fn Model.is_alike(self, a: Date, b: Date, alignment: Alignment) -> Bool {
@@ -412,7 +423,7 @@ fn check(tracker: Tracker, model: Model, question: Question) {
     expect found.change == found.current.total - found.earlier.total
   }
 
-  before = Set.of(pairs.flat_map(pair => pair.1))
+  before = Set.of(earlier.flat_map(days => model.before_split(kind, elapsed, days, alignment)))
   after = earlier.flat_map(days => days.filter(day => not before.has(day)))
   expected = model.projection(elapsed, left, before.keys(), after, alignment)
   (finish, method) = expected else {
