@@ -1,5 +1,5 @@
 import so_far { Alignment, Comparison, Kind, Monthly, Part, Progress, Rules, Weekly, WorkingDays }
-import ./helpers { filled, on, shifted }
+import ./helpers { filled, month_end_billing, on, shifted }
 
 // Compares the period through this date with the one before. Each day's amount is its day of the
 // month.
@@ -108,6 +108,27 @@ test "by date, a day with no partner is left out, though a later day has one" {
   quarter = steady(:quarter, "2027-06-01")
   expect totals(quarter.compare(:by_date)[0]) == (5900, 5900)
   expect quarter.total() == 6200
+}
+
+test "by date, a bill on a month's last day is only compared with another" {
+  sales = filled("2026-01-01", "2027-03-31", month_end_billing)
+  found = sales.through(:month, on("2027-03-30")).compare(:by_date)[0]
+  expect totals(found) == (2700, 2700)
+  expect ends(found.current) == "2027-03-01..2027-03-27"
+  expect ends(found.earlier) == "2027-02-01..2027-02-27"
+  expect totals(sales.through(:month, on("2027-03-31")).compare(:by_date)[0]) == (12_700, 12_700)
+}
+
+test "where months begin on the 26th, a last day is still the ordinary calendar's" {
+  rules = Rules { layout: :monthly(Monthly { start_day: 26 }) }
+  march = steady(:month, "2027-03-01", rules).compare(:by_date)[0]
+  expect totals(march) == (400, 400)
+  expect days_of_month(march.current) == [26, 27, 28, 1]
+  expect days_of_month(march.earlier) == [26, 27, 31, 1]
+
+  april = steady(:month, "2027-04-01", rules).compare(:by_date)[0]
+  expect days_of_month(april.current) == [26, 27, 31, 1]
+  expect days_of_month(april.earlier) == [26, 27, 28, 1]
 }
 
 test "by working days, a day off is never compared" {

@@ -18,3 +18,8 @@ pub fn filled(
   for date in on(since).through(on(today)) { tracker.add(date, amount_on(date)) }
   tracker
 }
+
+// What a business takes if it bills on each month's last day.
+pub fn month_end_billing(date: Date) -> Int {
+  if shifted(date, 1).day == 1 { 10_000 } else { 100 }
+}

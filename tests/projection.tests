@@ -1,6 +1,6 @@
 import so_far { Alignment, Calendar, Kind, Projection, Rules, Weekday, WorkingDays }
 import time { Date }
-import ./helpers { filled, on, shifted }
+import ./helpers { filled, month_end_billing, on, shifted }
 
 fn scaled(total: Int) -> Projection { Projection { total, method: :scaled } }
 
@@ -61,6 +61,12 @@ test "a projection is rounded once, with a half going away from 0" {
 
 test "a finished period projects its own total" {
   expect april("2027-04-30", day => day * day, 7) == scaled(210)
+}
+
+test "by date, a bill on a month's last day is expected on this month's" {
+  sales = filled("2026-01-01", "2027-04-29", month_end_billing)
+  expect sales.through(:month, on("2027-04-29")).project(:by_date) == scaled(12_900)
+  expect sales.through(:month, on("2027-03-30")).project(:by_date) == scaled(13_000)
 }
 
 // What a steady business takes in a day, where the alignment explains all of the variation.
