@@ -160,6 +160,14 @@ internal spec fn Calendar.place_of(self, date: Date, kind: Kind, first: DayNumbe
   (month - @number_of(:month, first), day_of_month)
 }
 
+// Whether the date is a last day in a period of this kind. Weeks have none.
+internal spec fn Calendar.is_last_day(self, date: Date, kind: Kind) -> Bool {
+  kind is not :week and match @layout {
+    :monthly(_) => time.date_of_epoch_day(time.epoch_day(date) + 1).day == 1
+    :weekly(_) | :listed(_) => @period_of(:month, date) is some(month) and month.last == date
+  }
+}
+
 // Each day has the working status and the place that this calendar gives its date.
 internal spec fn Calendar.has_labeled(self, days: [Day], kind: Kind, first: DayNumber) -> Bool {
   every day in days {

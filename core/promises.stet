@@ -181,6 +181,8 @@ spec fn Tracker.are_partners(
 ) -> Bool {
   match alignment {
     :by_date => @place_in(period, date) == @place_in(other_period, other)
+      and @calendar.is_last_day(date, period.kind)
+        == @calendar.is_last_day(other, other_period.kind)
     :by_weekday => time.weekday_of(date) == time.weekday_of(other)
       and weeks_into(period, date) == weeks_into(other_period, other)
     :by_working_days => @calendar.works_on(date)

@@ -150,6 +150,15 @@ fn ModelCalendar.covers(self, date: Date) -> Bool {
   @month_starts[0].date <= date < @month_starts[@month_starts.size - 1].date
 }
 
+fn ModelCalendar.is_last_day(self, date: Date) -> Bool {
+  next = shifted(date, 1)
+  if @plan.months is :monthly(_) {
+    next.day == 1
+  } else {
+    @month_starts.any(start => start.date == next)
+  }
+}
+
 // Lists the days of the period that the date is in.
 fn Model.period(self, kind: Kind, date: Date) -> List<Date> {
   if kind is :week {
@@ -609,10 +618,13 @@ test "every report on a day agrees with the model" (setup: Setup, has_ended: Boo
 // The tests below use the model's calendars and none of its rules, so they would catch a wrong rule
 // that the model shared.
 
-// Two years or more of records under a drawn calendar, with no amounts yet.
-fn empty_records(take plan: Plan, later: Offset) -> Tracker {
+// Two years or more of records under a drawn calendar.
+fn records(take plan: Plan, later: Offset, amount_on: fn(ModelCalendar, Date) -> Int) -> Tracker {
   (since, today) = (on("2025-01-01"), shifted(on("2027-01-01"), later))
-  Tracker.new(ModelCalendar.new(plan, shifted(since, -2), shifted(today, 2)).build(), since, today)
+  calendar = ModelCalendar.new(plan, shifted(since, -2), shifted(today, 2))
+  var tracker = Tracker.new(calendar.build(), since, today)
+  for date in since.through(today) { tracker.add(date, amount_on(calendar, date)) }
+  tracker
 }
 
 // The period so far on each of the last 45 days, unless it began before the records.
@@ -633,11 +645,32 @@ test "if I take the same amount every day, I see no change" (
   alignment: Alignment,
   amount: i32,
 ) {
-  var sales = empty_records(plan, later)
-  for date in sales.first_day().through(sales.today()) { sales.add(date, amount) }
+  sales = records(plan, later, (_, _) => amount)
   for progress in recent_reports(sales, kind, baseline) {
     for found in progress.compare(alignment) {
       expect found.current.days.size == found.earlier.days.size and found.change == 0
+    }
+  }
+}
+
+test "by date, if I bill on last days, I see no change and my projections are exact" (
+  plan: Plan,
+  later: Offset,
+  baseline: Baseline,
+  daily: i32,
+  bill: i32,
+) {
+  sales =
+    records(plan, later, (calendar, date) => if calendar.is_last_day(date) { bill } else { daily })
+  for kind in [Kind.month, :quarter, :year] {
+    for progress in recent_reports(sales, kind, baseline) {
+      expect progress.compare(:by_date).all(found => found.change == 0)
+
+      // A period of more than 12 days has days of both sorts, so it can be projected from.
+      period = progress.current.period
+      if period.last <= sales.today() and progress.earlier.any(shape => shape.days_elapsed() > 12) {
+        expect progress.project(:by_date)?.total == sales.total_between(period.first, period.last)
+      }
     }
   }
 }
