@@ -14,10 +14,6 @@
 - **Should each earlier period's shape be taken on its own?** Their days are pooled, so a long period's
   level leaks into the shape. In 4-4-5 months with 100 a day, but 300 in December, day 28 of March
   projects 4060, and it ends at 3500. Scaling by each period in turn would give 3500.
-- **What's the matching part when the earlier period is too short,** as February is on 30 March?
-  Both sides stop at the last point that they share, so 1 to 28 March is compared with February. That
-  misleads if you bill on a month's last day. With 100 a day and 10,000 on the last, 30 March shows -78%,
-  and 29 April projects 5248 where it ends at 12,900. Last days could be matched with each other.
 - **Are fractional amounts wanted?** The spec only promises exactness for whole numbers. Amounts are
   whole numbers of the caller's smallest unit, such as cents, and there are no floats.
 
@@ -44,8 +40,8 @@
 - A new tracker keeps everything from `since`, until it's first advanced. Today never moves back.
 - With `:previous_years`, a week is measured against those 52, 104 and so on weeks before it. So after
   a 53-week year, week 1 meets last year's week 2, while months and quarters still meet their own.
-- A finished period is compared by the same rules as a partial one, so all of February meets 1 to 28
-  January.
+- A finished period is compared by the same rules as a partial one, so by date all of February 2027
+  meets 1 to 27 and 31 January.
 - An earlier period that matches none of the days so far gives no comparison.
 - A projection is exact until it's rounded to the nearest whole number, with a half going away from 0.
 - There's no projection if some day of the period has no like in the earlier ones, such as a working

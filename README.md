@@ -74,18 +74,21 @@ recent first, with `change` and `percent_change()`.
 
 | Alignment | Which days are partners |
 |-|-|
-| `:by_date` | Those with the same date, such as the 15th of a quarter's second month. In weekly or listed months, that's the month's 15th day. |
+| `:by_date` | Those with the same date, such as the 15th of a quarter's second month. In weekly or listed months, that's the month's 15th day. A last day pairs only with the corresponding month's last day. |
 | `:by_weekday` | The first Monday and the first Monday, the second and the second, and so on. |
 | `:by_working_days` | The nth working day and the nth. Only this one allows for holidays. |
 
 Days with no partner are left out on both sides, wherever they fall, so both sides have the same number
-of days. On 30 March, only 1 to 28 March is compared by date with February, so show
+of days. On 30 March 2027, only 1 to 27 March is compared by date with February, so show
 `found.current.total` beside it, and not `total()`.
+
+In the monthly layout, whatever its start day, a last day is the ordinary calendar's, such as 31 March.
+In weekly and listed layouts, it's the month's own. Weeks have no last days.
 
 **`project(alignment)`** is none until there's a complete earlier period. It takes what days like
 the ones left have brought in earlier periods, and scales that by how this period is doing. Days are
-alike if they share a weekday, or a working status, as the alignment says. It doesn't scale, and its
-`method` says so:
+alike if they share a weekday, or a working status, as the alignment says. By date, last days are like
+only last days, and other days like other days. It doesn't scale, and its `method` says so:
 - until there's something to compare, so by working days, not before the first working day
 - until the days so far would usually have brought a tenth of the total
 - if there's both a gain and a loss among the total so far, the usual total so far and the usual rest
@@ -115,7 +118,7 @@ The proofs cover every call that doesn't panic. A refused call's `Refusal` is a 
 - Its total, and every running total of it and of the earlier periods, is the exact sum of its days.
 - The earlier periods are complete, and are the ones that the baseline names, most recent first and
   none twice. There are `history` of them, unless the next would begin before the days that are kept.
-- Each day's working status, and its date in the period, are the calendar's.
+- Each day's working status, its date in the period, and whether it's a last day, are the calendar's.
 
 **Comparisons**
 - There's one for each earlier period that has a match for some day so far, in the same order.

@@ -42,7 +42,10 @@ internal spec fn Period.is_made_of(self, days: [Day]) -> Bool {
 
 // Days of two periods have "the same date" if they have the same place. `month` counts from the
 // period's first month, and is always 0 in a week.
-internal data Place { month: Int, day: Int }
+internal data Place { month: Int, day: DayName }
+
+// A last day goes by that name alone, so the 28th of a short month isn't the 28th of a long one.
+internal type DayName = numbered(Int) | last
 
 // What a calendar is made from. The defaults give ordinary months, and weeks that begin on Monday.
 pub data Rules {
@@ -123,7 +126,7 @@ fn Calendar.day(self, kind: Kind, number: Int, day: DayNumber) -> Day {
   proved require 0 <= number < @count(kind)
   claim time.epoch_day(result.date) == day
   claim result.is_working == @works_on(result.date)
-  claim (result.place.month, result.place.day) == @place_of(result.date, kind, @start(kind, number))
+  claim @is_place_of(result.place, result.date, kind, @start(kind, number))
 
   date = Date.from_day_number(day)
   Day { date, place: @place(kind, number, date), is_working: @is_working_day(date) }
@@ -131,24 +134,51 @@ fn Calendar.day(self, kind: Kind, number: Int, day: DayNumber) -> Day {
 
 fn Calendar.place(self, kind: Kind, number: Int, date: Date) -> Place {
   proved require 0 <= number < @count(kind)
-  claim (result.month, result.day) == @place_of(date, kind, @start(kind, number))
+  claim @is_place_of(result, date, kind, @start(kind, number))
 
   day = date.day_number()
   if kind is :week {
-    return Place { month: 0, day: day - @start(:week, number) + 1 }
+    return Place { month: 0, day: :numbered(day - @start(:week, number) + 1) }
   }
 
-  // Where months begin on a fixed date, the 10th is the 10th, however long the month before was.
   month = @number_of(:month, day)
   proof number_of_start(self, :month, @first_month(kind, number))
+
+  // Where months begin on a fixed date, the 10th is the 10th, however long the month before was,
+  // and 31 March is a last day, wherever it falls in its month.
+  (nth, is_last) = if @layout is :monthly(_) {
+    (Int(date.day), date.day == time.days_in_month(date.year, date.month))
+  } else {
+    (day - @month_start(month) + 1, day + 1 == @month_start(month + 1))
+  }
+
   Place {
     month: month - @first_month(kind, number),
-    day: if @layout is :monthly(_) { date.day } else { day - @month_start(month) + 1 },
+    day: if is_last { :last } else { :numbered(nth) },
   }
 }
 
-// A date's place, as a month and a day, in the period of this kind that begins on the day `first`.
-internal spec fn Calendar.place_of(self, date: Date, kind: Kind, first: DayNumber) -> (Int, Int) {
+// The date has this place in the period of this kind that begins on the day `first`.
+internal spec fn Calendar.is_place_of(
+  self,
+  place: Place,
+  date: Date,
+  kind: Kind,
+  first: DayNumber,
+) -> Bool {
+  (month, day) = @month_and_day(date, kind, first)
+  place.month == month and match place.day {
+    :numbered(nth) => nth == day and not @is_last_day(date, kind)
+    :last => @is_last_day(date, kind)
+  }
+}
+
+internal spec fn Calendar.month_and_day(
+  self,
+  date: Date,
+  kind: Kind,
+  first: DayNumber,
+) -> (Int, Int) {
   day = time.epoch_day(date)
   if kind is :week or not @has_day(first) or not @has_day(day) { return (0, day - first + 1) }
   month = @number_of(:month, day)
@@ -171,8 +201,7 @@ internal spec fn Calendar.is_last_day(self, date: Date, kind: Kind) -> Bool {
 // Each day has the working status and the place that this calendar gives its date.
 internal spec fn Calendar.has_labeled(self, days: [Day], kind: Kind, first: DayNumber) -> Bool {
   every day in days {
-    day.is_working == @works_on(day.date)
-      and (day.place.month, day.place.day) == @place_of(day.date, kind, first)
+    day.is_working == @works_on(day.date) and @is_place_of(day.place, day.date, kind, first)
   }
 }
 

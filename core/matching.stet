@@ -4,7 +4,8 @@ import time
 import ./calendar { Day, Place }
 
 // Which two days are partners:
-// - `by_date`: those with the same date, such as the 15th of a quarter's second month.
+// - `by_date`: those with the same date, such as the 15th of a quarter's second month. A month's
+//   last day pairs only with the corresponding month's last day.
 // - `by_weekday`: those with the same weekday and number, such as the period's second Tuesday.
 // - `by_working_days`: the same working day, such as the tenth. A day off has no partner.
 pub type Alignment = by_date | by_weekday | by_working_days

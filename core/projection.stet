@@ -95,11 +95,11 @@ fn expected_rest(so_far: Int, usual_so_far: Fraction, usual_rest: Fraction) -> (
 }
 
 // A day is only averaged with others of its group.
-type Group = any_day | weekday(Int) | working_day | day_off
+type Group = last_day | other_day | weekday(Int) | working_day | day_off
 
 fn group_of(day: Day, alignment: Alignment) -> Group {
   match alignment {
-    :by_date => :any_day
+    :by_date => if day.place.day is :last { :last_day } else { :other_day }
     :by_weekday => :weekday(day.date.weekday())
     :by_working_days => if day.is_working { :working_day } else { :day_off }
   }

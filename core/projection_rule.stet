@@ -87,7 +87,7 @@ spec fn Basis.has_like(self, day: Day) -> Bool {
 
 spec fn Basis.are_alike(self, a: Day, b: Day) -> Bool {
   match @alignment {
-    :by_date => true
+    :by_date => (a.place.day is :last) == (b.place.day is :last)
     :by_weekday => time.weekday_of(a.date) == time.weekday_of(b.date)
     :by_working_days => a.is_working == b.is_working
   }

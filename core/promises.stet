@@ -180,9 +180,7 @@ spec fn Tracker.are_partners(
   alignment: Alignment,
 ) -> Bool {
   match alignment {
-    :by_date => @place_in(period, date) == @place_in(other_period, other)
-      and @calendar.is_last_day(date, period.kind)
-        == @calendar.is_last_day(other, other_period.kind)
+    :by_date => @have_same_date(period, date, other_period, other)
     :by_weekday => time.weekday_of(date) == time.weekday_of(other)
       and weeks_into(period, date) == weeks_into(other_period, other)
     :by_working_days => @calendar.works_on(date)
@@ -191,8 +189,22 @@ spec fn Tracker.are_partners(
   }
 }
 
-spec fn Tracker.place_in(self, period: Period, date: Date) -> (Int, Int) {
-  @calendar.place_of(date, period.kind, period.first.day_number())
+// They're in corresponding months. Either both are last days, or neither is and their numbers
+// agree.
+spec fn Tracker.have_same_date(
+  self,
+  period: Period,
+  date: Date,
+  other_period: Period,
+  other: Date,
+) -> Bool {
+  (month, day) = @calendar.month_and_day(date, period.kind, period.first.day_number())
+  (other_month, other_day) =
+    @calendar.month_and_day(other, other_period.kind, other_period.first.day_number())
+  is_last = @calendar.is_last_day(date, period.kind)
+  month == other_month
+    and is_last == @calendar.is_last_day(other, other_period.kind)
+    and (is_last or day == other_day)
 }
 
 spec fn weeks_into(period: Period, date: Date) -> Int {

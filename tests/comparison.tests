@@ -24,11 +24,12 @@ fn same_dates(kind: Kind, date: Str) -> Text { spans(kind, date, :by_date) }
 
 test same_dates {
   :week, "2027-03-17"    => "2027-03-15..2027-03-17 with 2027-03-08..2027-03-10"
+  :week, "2027-03-31"    => "2027-03-29..2027-03-31 with 2027-03-22..2027-03-24"
   :month, "2027-03-15"   => "2027-03-01..2027-03-15 with 2027-02-01..2027-02-15"
-  :month, "2027-03-30"   => "2027-03-01..2027-03-28 with 2027-02-01..2027-02-28"
-  :month, "2027-02-28"   => "2027-02-01..2027-02-28 with 2027-01-01..2027-01-28"
+  :month, "2027-03-30"   => "2027-03-01..2027-03-27 with 2027-02-01..2027-02-27"
+  :month, "2027-02-28"   => "2027-02-01..2027-02-28 with 2027-01-01..2027-01-31"
   :quarter, "2027-05-15" => "2027-04-01..2027-05-15 with 2027-01-01..2027-02-15"
-  :year, "2028-02-29"    => "2028-01-01..2028-02-28 with 2027-01-01..2027-02-28"
+  :year, "2028-02-29"    => "2028-01-01..2028-02-29 with 2027-01-01..2027-02-28"
   :year, "2028-03-01"    => "2028-01-01..2028-03-01 with 2027-01-01..2027-03-01"
 }
 
@@ -39,7 +40,8 @@ fn steady_totals(kind: Kind, date: Str) -> (Int, Int) {
 }
 
 test "by date, a day with no partner is left out on either side" {
-  expect steady_totals(:quarter, each("2027-05-28", "2027-05-31")) == (5800, 5800)
+  expect steady_totals(:quarter, each("2027-05-28", "2027-05-30")) == (5700, 5700)
+  expect steady_totals(:quarter, "2027-05-31") == (5800, 5800)
   expect steady_totals(:quarter, "2027-06-01") == (5900, 5900)
   expect steady_totals(:year, "2028-02-29") == (5900, 5900)
   expect steady_totals(:year, "2028-03-01") == (6000, 6000)
@@ -51,7 +53,7 @@ test "months that begin on the 26th still line up by date" {
   expect spans(:month, "2027-03-10", :by_date, rules)
     == "2027-02-26..2027-03-10 with 2027-01-26..2027-02-10"
   expect spans(:month, "2027-03-30", :by_date, rules)
-    == "2027-03-26..2027-03-28 with 2027-02-26..2027-02-28"
+    == "2027-03-26..2027-03-27 with 2027-02-26..2027-02-27"
 }
 
 test "long listed months line up by how far into them a day is" {
@@ -60,10 +62,14 @@ test "long listed months line up by how far into them a day is" {
     == "2026-12-16..2027-01-27 with 2026-11-01..2026-12-13"
 }
 
-test "a 53rd week has no match" {
+test "a 53rd week has no match, except for its last day by date" {
   rules = Rules { layout: :weekly(Weekly { pattern: :four_four_five }) }
-  expect spans(:year, "2027-01-01", each(:by_date, :by_weekday), rules)
+  expect spans(:year, "2027-01-01", :by_weekday, rules)
     == "2025-12-29..2026-12-27 with 2024-12-30..2025-12-28"
+  expect spans(:year, "2027-01-01", :by_date, rules)
+    == "2025-12-29..2026-12-26 with 2024-12-30..2025-12-27"
+  expect spans(:year, "2027-01-03", :by_date, rules)
+    == "2025-12-29..2027-01-03 with 2024-12-30..2025-12-28"
 }
 
 fn days_of_month(part: Part) -> List<Int> { part.days.map(date => Int(date.day)) }

@@ -44,6 +44,7 @@ data MonthStart { date: Date, number: Int }
 data ModelCalendar {
   plan: Plan,
   month_starts: List<MonthStart>,
+  begins_month: Set<Date>,
   holidays: Set<Date>,
   extra_days: Set<Date>,
 }
@@ -70,6 +71,7 @@ fn ModelCalendar.new(take plan: Plan, first_day: Date, today: Date) -> ModelCale
 
   ModelCalendar {
     plan,
+    begins_month: Set.of(month_starts.map(start => start.date)),
     month_starts,
     holidays: Set.of(holidays + shutdown),
     extra_days: Set.of(extra_days),
@@ -152,11 +154,7 @@ fn ModelCalendar.covers(self, date: Date) -> Bool {
 
 fn ModelCalendar.is_last_day(self, date: Date) -> Bool {
   next = shifted(date, 1)
-  if @plan.months is :monthly(_) {
-    next.day == 1
-  } else {
-    @month_starts.any(start => start.date == next)
-  }
+  if @plan.months is :monthly(_) { next.day == 1 } else { @begins_month.has(next) }
 }
 
 // Lists the days of the period that the date is in.
@@ -238,10 +236,9 @@ fn Model.earlier(self, kind: Kind, date: Date, baseline: Baseline) -> List<List<
 // Names each day as a person would: "the second month's 10th", "the third Tuesday" or "the ninth
 // working day". A day off has no name among working days.
 fn Model.names(self, kind: Kind, days: [Date], alignment: Alignment) -> List<Text?> {
-  begins_month = Set.of(@calendar.month_starts.map(start => start.date))
   var names = List<Text?>(), seen = Map<Int, Int>(), month = 0, day = 0, worked = 0
   for date in days {
-    if kind is not :week and begins_month.has(date) { (month, day) = (month + 1, 0) }
+    if kind is not :week and @calendar.begins_month.has(date) { (month, day) = (month + 1, 0) }
     day = if kind is not :week and @calendar.plan.months is :monthly(_) {
       date.day
     } else {
@@ -251,6 +248,7 @@ fn Model.names(self, kind: Kind, days: [Date], alignment: Alignment) -> List<Tex
     seen.increment(date.weekday())
     if @works(date) { worked += 1 }
     names.push(match alignment {
+      :by_date if kind is not :week and @calendar.is_last_day(date) => some("{month}/last")
       :by_date => some("{month}/{day}")
       :by_weekday => some("{seen[date.weekday()]}/{date.weekday()}")
       :by_working_days => if @works(date) { some("{worked}") } else { none }
@@ -291,9 +289,9 @@ fn Model.before_split(
   earlier[0].through(partnered[partnered.size - 1])
 }
 
-fn Model.is_alike(self, a: Date, b: Date, alignment: Alignment) -> Bool {
+fn Model.is_alike(self, kind: Kind, a: Date, b: Date, alignment: Alignment) -> Bool {
   match alignment {
-    :by_date => true
+    :by_date => kind is :week or @calendar.is_last_day(a) == @calendar.is_last_day(b)
     :by_weekday => a.weekday() == b.weekday()
     :by_working_days => @works(a) == @works(b)
   }
@@ -331,21 +329,28 @@ fn Exactly.nearest(self) -> Int? {
 }
 
 // Adds up, for each day, the average of the earlier days that are like it.
-fn Model.usual(self, days: [Date], near: [Date], far: [Date], alignment: Alignment) -> Exactly? {
+fn Model.usual(
+  self,
+  kind: Kind,
+  days: [Date],
+  near: [Date],
+  far: [Date],
+  alignment: Alignment,
+) -> Exactly? {
   var total = exactly(0), left = copy days
   while left.first() is some(date) {
-    var alike = near.filter(other => @is_alike(date, other, alignment))
+    var alike = near.filter(other => @is_alike(kind, date, other, alignment))
     if alike.is_empty() {
-      alike = far.filter(other => @is_alike(date, other, alignment))
+      alike = far.filter(other => @is_alike(kind, date, other, alignment))
     }
 
     if alike.is_empty() and (alignment is not :by_working_days or @works(date)) { return none }
-    count = left.count(other => @is_alike(date, other, alignment))
+    count = left.count(other => @is_alike(kind, date, other, alignment))
     if not alike.is_empty() {
       total = total.plus(exactly(@total(alike)).times(count).over(exactly(alike.size)))
     }
 
-    left = left.filter(other => not @is_alike(date, other, alignment))
+    left = left.filter(other => not @is_alike(kind, date, other, alignment))
   }
 
   total
@@ -353,6 +358,7 @@ fn Model.usual(self, days: [Date], near: [Date], far: [Date], alignment: Alignme
 
 fn Model.projection(
   self,
+  kind: Kind,
   elapsed: [Date],
   left: [Date],
   before: [Date],
@@ -361,8 +367,8 @@ fn Model.projection(
 ) -> (Exactly, Method)? {
   if before.is_empty() and after.is_empty() { return none }
   so_far = exactly(@total(elapsed))
-  usual_so_far = try @usual(elapsed, before, after, alignment)
-  usual_rest = try @usual(left, after, before, alignment)
+  usual_so_far = try @usual(kind, elapsed, before, after, alignment)
+  usual_rest = try @usual(kind, left, after, before, alignment)
   usual = usual_so_far.plus(usual_rest)
   if not before.is_empty() and usual.sign() != 0 and so_far.sign() != -usual.sign() {
     share = usual_so_far.over(usual)
@@ -434,7 +440,7 @@ fn check(tracker: Tracker, model: Model, question: Question) {
 
   before = Set.of(earlier.flat_map(days => model.before_split(kind, elapsed, days, alignment)))
   after = earlier.flat_map(days => days.filter(day => not before.has(day)))
-  expected = model.projection(elapsed, left, before.keys(), after, alignment)
+  expected = model.projection(kind, elapsed, left, before.keys(), after, alignment)
   (finish, method) = expected else {
     expect progress.project(alignment) is none
     return

@@ -35,7 +35,7 @@ test "nothing is scaled until a tenth of the usual total is in" {
   expect april("2027-04-01", _ => 100, 0) == unscaled(2900)
   expect april("2027-04-02", _ => 100, 500) == unscaled(3800)
   expect april("2027-04-03", _ => 100, 500) == scaled(15_000)
-  expect april("2027-04-15", day => if day == 31 { 1600 } else { 0 }, 2) == unscaled(1530)
+  expect april("2027-04-15", day => if day == 31 { 1600 } else { 0 }, 2) == unscaled(1630)
 }
 
 test "losses scale as gains do, but a mix of the two doesn't" {
@@ -49,14 +49,14 @@ test "a projection that's too large for an Int is refused" {
 }
 
 test "a projection is rounded once, with a half going away from 0" {
-  // March's last 16 days bring 8 or 7 in all, so April's last 15 bring 7.5 or 6.5625.
+  // 15 to 30 March bring 8 or 7 in all, so 15 to 29 April bring 7.5 or 6.5625.
   sign = each(1, -1)
-  expect april("2027-04-15", day => if day == 31 { 8 * sign } else { 0 }, 0) == unscaled(8 * sign)
-  expect april("2027-04-15", day => if day == 31 { 7 * sign } else { 0 }, 0) == unscaled(7 * sign)
+  expect april("2027-04-14", day => if day == 30 { 8 * sign } else { 0 }, 0) == unscaled(8 * sign)
+  expect april("2027-04-14", day => if day == 30 { 7 * sign } else { 0 }, 0) == unscaled(7 * sign)
 
-  // 30 less 7.5 is 22.5. Rounding the 7.5 first would give 22.
-  expect april("2027-04-15", day => if day == 31 { -8 * sign } else { 0 }, 2 * sign)
-    == unscaled(23 * sign)
+  // 28 less 7.5 is 20.5. Rounding the 7.5 first would give 20.
+  expect april("2027-04-14", day => if day == 30 { -8 * sign } else { 0 }, 2 * sign)
+    == unscaled(21 * sign)
 }
 
 test "a finished period projects its own total" {
