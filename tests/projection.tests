@@ -1,4 +1,4 @@
-import so_far { Alignment, Calendar, Kind, Projection, Rules, Weekday, WorkingDays }
+import so_far { Alignment, Calendar, Kind, Projection, Rules, Weekday, Weekly, WorkingDays }
 import time { Date }
 import ./helpers { filled, month_end_billing, on, shifted }
 
@@ -154,6 +154,33 @@ test "a week's shutdown says nothing about working days" {
   working_days = WorkingDays { holidays: Set.of(on("2026-12-28").through(on("2027-01-01"))) }
   sales = filled("2026-12-28", "2027-01-05", _ => 100, Rules { working_days })
   expect sales.through(:week, sales.today()).project(:by_working_days) is none
+}
+
+test "an earlier week that was shut down is passed over" {
+  working_days = WorkingDays { holidays: Set.of(on("2027-03-08").through(on("2027-03-12"))) }
+  sales = filled(
+    "2026-01-01",
+    "2027-03-22",
+    date => if working_days.has(date) { 100 } else { 0 },
+    Rules { working_days },
+  )
+  expect sales.before(:week, sales.today()).project(:by_working_days) == unscaled(500)
+}
+
+test "a busy December doesn't inflate March's projection" {
+  sales = filled(
+    "2026-01-01",
+    "2027-03-28",
+    date => if on("2026-11-23") <= date <= on("2027-01-03") { 300 } else { 100 },
+    Rules { layout: :weekly(Weekly { pattern: :four_four_five }) },
+  )
+
+  march = sales.through(:month, sales.today())
+  expect march.project(each(Alignment.all)) == scaled(3500)
+
+  // 28 February is a last day, and 28 March isn't.
+  found = march.compare(:by_date)[0]
+  expect (found.current.total, found.earlier.total) == (2700, 2700)
 }
 
 test "the largest totals of either sign can be compared and projected" {
