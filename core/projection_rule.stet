@@ -149,3 +149,25 @@ pub proof fn finished_period_projects_itself(
   require current.days_left() == 0
   claim Basis { current, earlier, alignment }.finish() == current.total()
 }
+
+// If each period takes its own fixed amount every day, a scaled projection is exactly where
+// this one ends, however busy the others were. By working days, that needs it to have no day off.
+pub proof fn steady_period_is_projected_exactly(
+  current: Shape,
+  earlier: [Shape],
+  alignment: Alignment,
+  amount: Int,
+) {
+  require current.is_steady_at(amount)
+  require every shape in earlier {
+    shape.days_left() == 0 and shape.is_steady_at(shape.amount_at(0))
+  }
+
+  require alignment is not :by_working_days or every day in current.days { day.is_working }
+
+  spec basis = Basis { current, earlier, alignment }
+
+  claim if basis.can_project() and basis.method() is :scaled {
+    basis.finish() == amount * current.days.size
+  }
+}

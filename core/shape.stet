@@ -65,3 +65,8 @@ internal spec fn Shape.amount_at(self, at: Int) -> Int {
   if not (0 <= at < @running_totals.size) { return 0 }
   @running_totals[at] - (@running_totals[..at].last() else 0)
 }
+
+// Each day that has been counted has this total.
+internal spec fn Shape.is_steady_at(self, amount: Int) -> Bool {
+  every at in 0..@running_totals.size { @amount_at(at) == amount }
+}

@@ -624,12 +624,15 @@ test "every report on a day agrees with the model" (setup: Setup, has_ended: Boo
 // The tests below use the model's calendars and none of its rules, so they would catch a wrong rule
 // that the model shared.
 
-// Two years or more of records under a drawn calendar.
-fn records(take plan: Plan, later: Offset, amount_on: fn(ModelCalendar, Date) -> Int) -> Tracker {
+fn drawn_calendar(take plan: Plan) -> ModelCalendar {
+  ModelCalendar.new(plan, on("2024-12-01"), on("2028-07-01"))
+}
+
+// Two years or more of records.
+fn records(take calendar: Calendar, later: Offset, amount_on: fn(Date) -> Int) -> Tracker {
   (since, today) = (on("2025-01-01"), shifted(on("2027-01-01"), later))
-  calendar = ModelCalendar.new(plan, shifted(since, -2), shifted(today, 2))
-  var tracker = Tracker.new(calendar.build(), since, today)
-  for date in since.through(today) { tracker.add(date, amount_on(calendar, date)) }
+  var tracker = Tracker.new(calendar, since, today)
+  for date in since.through(today) { tracker.add(date, amount_on(date)) }
   tracker
 }
 
@@ -651,7 +654,7 @@ test "if I take the same amount every day, I see no change" (
   alignment: Alignment,
   amount: i32,
 ) {
-  sales = records(plan, later, (_, _) => amount)
+  sales = records(drawn_calendar(plan).build(), later, _ => amount)
   for progress in recent_reports(sales, kind, baseline) {
     for found in progress.compare(alignment) {
       expect found.current.days.size == found.earlier.days.size and found.change == 0
@@ -666,8 +669,9 @@ test "by date, if I bill on last days, I see no change and my projections are ex
   daily: i32,
   bill: i32,
 ) {
+  calendar = drawn_calendar(plan)
   sales =
-    records(plan, later, (calendar, date) => if calendar.is_last_day(date) { bill } else { daily })
+    records(calendar.build(), later, date => if calendar.is_last_day(date) { bill } else { daily })
   for kind in [Kind.month, :quarter, :year] {
     for progress in recent_reports(sales, kind, baseline) {
       expect progress.compare(:by_date).all(found => found.change == 0)
@@ -677,6 +681,30 @@ test "by date, if I bill on last days, I see no change and my projections are ex
       if period.last <= sales.today() and progress.earlier.any(shape => shape.days_elapsed() > 12) {
         expect progress.project(:by_date)?.total == sales.total_between(period.first, period.last)
       }
+    }
+  }
+}
+
+test "if each period has its own steady level, a scaled projection is exact" (
+  plan: Plan,
+  later: Offset,
+  kind: Kind,
+  baseline: Baseline,
+  alignment: Alignment,
+  seed: u32,
+) {
+  always_open = Plan { ..plan, days_off: Set() }
+  calendar = ModelCalendar { ..drawn_calendar(always_open), holidays: Set() }.build()
+  var rng = random.new(seed), level = 1
+  sales = records(calendar, later, date => {
+    if calendar.period_of(kind, date)?.first == date { level = 1 + rng.below(1000) }
+    level
+  })
+
+  for progress in recent_reports(sales, kind, baseline) {
+    if progress.project(alignment) is some(found) and found.method is :scaled {
+      current = progress.current
+      expect found.total == current.total() + current.days_left() * current.running_totals[0]
     }
   }
 }
