@@ -11,9 +11,6 @@
 - **Is a holiday like a weekend?** A projection takes it to be. With 100 on working days, 60 on weekend
   days and 0 on a Monday holiday, Tuesday's projection for the week is 363, and the week ends at 520.
   Expecting nothing of holidays would mend that, and be too high for a business that trades on them.
-- **Should each earlier period's shape be taken on its own?** Their days are pooled, so a long period's
-  level leaks into the shape. In 4-4-5 months with 100 a day, but 300 in December, day 28 of March
-  projects 4060, and it ends at 3500. Scaling by each period in turn would give 3500.
 - **Are fractional amounts wanted?** The spec only promises exactness for whole numbers. Amounts are
   whole numbers of the caller's smallest unit, such as cents, and there are no floats.
 
@@ -23,10 +20,12 @@
 3. A period so far is only compared with the matching part of an earlier one. Both sides have the
    same number of days, so if I take the same amount every day, I see no change.
 4. I'm never shown a projection unless a complete earlier period is behind it, and it's only scaled
-   if that has a matching part.
+   if a period that's used has a matching part.
 5. If I keep the pace that I'm given, I reach my target, and no slower pace would.
 6. Time passing never changes a day that's still kept, and a mistyped date on an amount can't wipe
    out my history.
+7. If each period, including this one, takes its own fixed positive amount every day, and no day is a
+   day off, a scaled projection is exactly where this one ends.
 
 ## Other rules
 - A calendar that follows a rule covers the years that begin in 1 to 9997. Listed months cover just
@@ -44,7 +43,6 @@
   meets 1 to 27 and 31 January.
 - An earlier period that matches none of the days so far gives no comparison.
 - A projection is exact until it's rounded to the nearest whole number, with a half going away from 0.
-- There's no projection if some day of the period has no like in the earlier ones, such as a working
-  day after a week's shutdown. The exception is a day off, which is expected to bring nothing.
+- By working days, an earlier period that had no day off expects this one's to bring nothing.
 - A percentage is of the earlier total's size, so a smaller loss is a rise. There's none against 0.
 - A target is a floor: it's reached once the total is at least that much.

@@ -85,11 +85,21 @@ of days. On 30 March 2027, only 1 to 27 March is compared by date with February,
 In the monthly layout, whatever its start day, a last day is the ordinary calendar's, such as 31 March.
 In weekly and listed layouts, it's the month's own. Weeks have no last days.
 
-**`project(alignment)`** is none until there's a complete earlier period. It takes what days like
-the ones left have brought in earlier periods, and scales that by how this period is doing. Days are
-alike if they share a weekday, or a working status, as the alignment says. By date, last days are like
-only last days, and other days like other days. It doesn't scale, and its `method` says so:
-- until there's something to compare, so by working days, not before the first working day
+**`project(alignment)`** is none until there's a complete earlier period. From each of those alone, it
+works out what the days so far and the days left would usually bring. It averages each over those
+periods, and scales the usual rest by how this period is doing.
+
+By date or working days, an earlier period splits just after its last partnered day, and is all "rest"
+if it has none. By weekday, it splits into its partnered days and the others. Each day of this period
+would usually bring the average of its likes on its own side of the split, or failing those, on the
+other. Days are alike if they share a weekday, or a working status, as the alignment says. By date,
+last days are like only last days, and other days like other days.
+
+An earlier period is passed over if it has no like for some day of this one, though by working days a
+day off needs none. If all are passed over, there's no projection.
+
+It doesn't scale, and its `method` says so:
+- until a period that's used has something to compare, so by working days, not before the first working day
 - until the days so far would usually have brought a tenth of the total
 - if there's both a gain and a loss among the total so far, the usual total so far and the usual rest
 
@@ -128,12 +138,13 @@ The proofs cover every call that doesn't panic. A refused call's `Refusal` is a 
 
 **Projections and pace**
 - There's no projection without a complete earlier period. With one, there's always a projection,
-  unless it doesn't fit in an Int, or some day has no like in the earlier periods. By working days, a
-  day off needs none.
+  unless it doesn't fit in an Int, or every earlier period is passed over.
 - Its total and `method` follow the rule above, in exact arithmetic that's rounded once.
   core/projection_rule.stet gives that rule in full. Nothing says how good a forecast it is, and
   NOTES.md has cases where it's poor.
-- It's only scaled if some day so far has a match in an earlier period.
+- It's only scaled if some day so far has a partner in an earlier period that's used.
+- If each period, including this one, takes its own fixed amount every day, a scaled projection is
+  exactly where this one ends. By working days, that's only proved if this one has no day off.
 - If no earlier day's total is negative, a projection is never below the total so far. A finished
   period's projection is its total.
 - A pace reaches the target in the days left, or the calendar's working days among them, and one less

@@ -2,7 +2,7 @@
 
 import big { Integer }
 
-// Fractions aren't reduced, since only a few are ever added up.
+// Fractions aren't reduced to their lowest terms.
 internal type Fraction { numerator: Integer, denominator: Integer }
   claim @denominator.value() > 0
 
@@ -24,6 +24,16 @@ internal fn Fraction.plus(self, other: Fraction) -> Fraction {
     }
   }
 
+  // A long history adds up many fractions that have few denominators. Keeping one that already
+  // serves stops it from growing with each of them.
+  if @denominator.div_rem_floor(other.denominator) is some(division)
+      and division.remainder.is_zero() {
+    return Fraction {
+      numerator: @numerator.add(other.numerator.mul(division.quotient)),
+      denominator: copy @denominator,
+    }
+  }
+
   Fraction {
     numerator: @numerator.mul(other.denominator).add(other.numerator.mul(@denominator)),
     denominator: @denominator.mul(other.denominator),
@@ -38,6 +48,17 @@ internal fn Fraction.times(self, factor: Int) -> Fraction {
   }
 
   Fraction { numerator: @numerator.mul_int(factor), denominator: @denominator }
+}
+
+internal fn Fraction.per(self, count: Int) -> Fraction {
+  require count >= 1
+  claim every a: Ratio {
+    if @equals(a) {
+      result.equals(Ratio { top: a.top, bottom: a.bottom * count })
+    }
+  }
+
+  Fraction { numerator: @numerator, denominator: @denominator.mul_int(count) }
 }
 
 // Returns none if the divisor is 0.
@@ -117,6 +138,11 @@ internal spec fn Ratio.nearest(self) -> Int {
 internal spec fn Fraction.equals(self, ratio: Ratio) -> Bool {
   opaque
   ratio.bottom > 0 and @numerator.value() * ratio.bottom == ratio.top * @denominator.value()
+}
+
+internal proof fn whole_rounds_to_itself(whole: Int, bottom: Int) {
+  require bottom > 0
+  claim Ratio { top: whole * bottom, bottom }.nearest() == whole
 }
 
 proof fn rounds_alike(whole: Int, top: Int, bottom: Int, same: Ratio) {

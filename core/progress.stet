@@ -38,8 +38,8 @@ pub fn Progress.compare(self, alignment: Alignment) -> List<Comparison> {
   @earlier.filter_map(shape => comparison.compare(@current, shape, alignment))
 }
 
-// Projects the final total. It's none if there's no complete earlier period, or if those have no
-// day like one of this period's, as when they had no working days.
+// Projects the final total. An earlier period is passed over if it has no like for one of this
+// period's days, as when it had no working days. It's none if that leaves no earlier period.
 pub fn Progress.project(self, alignment: Alignment) -> Projection? fails Refusal {
   spec basis = projection.Basis { current: @current, earlier: @earlier, alignment }
 
@@ -54,7 +54,7 @@ pub fn Progress.project(self, alignment: Alignment) -> Projection? fails Refusal
 
   // I'm only said to be ahead or behind if there's a matching part to be ahead of or behind.
   claim if succeeds and result is some(found) and found.method is :scaled {
-    any shape in @earlier {
+    any shape in basis.used() {
       matching.has_match(@current.elapsed(), shape.days, alignment)
     }
   }

@@ -1,7 +1,7 @@
 // Projects a period's final total from the shapes of earlier periods.
 //
-// The earlier periods are split at the matching point. Their average day before it says what the
-// days so far would usually bring, and their average day after it says the same for the days left.
+// Each earlier period is split at the matching point. Its average day before that says what the
+// days so far would usually bring, and its average day after it says the same for the days left.
 // Going by averages, and not by totals, allows for periods that have different numbers of days.
 
 part projection_lemmas, projection_rule
@@ -23,7 +23,7 @@ pub data Projection { total: Int, method: Method }
 // be multiplied many times over.
 const most_to_multiply = 9
 
-// Returns none if there's no earlier period, or if one of the period's days has no like in them.
+// Returns none if there's no earlier period, or if all of them are passed over.
 internal fn project(current: Shape, earlier: [Shape], alignment: Alignment) -> Projection? {
   require every shape in earlier { shape.days_left() == 0 }
   spec basis = Basis { current, earlier, alignment }
@@ -36,27 +36,13 @@ internal fn project(current: Shape, earlier: [Shape], alignment: Alignment) -> P
     found.total == basis.finish() and found.method == basis.method()
   }
 
-  if earlier.is_empty() { return none }
-  (before, after) = split(current, earlier, alignment)
-  prove every day in current.days {
-    basis.has_like(day)
-      == (before.has(group_of(day, alignment)) or after.has(group_of(day, alignment)))
-  } by {
-    likes_are_sampled(basis, day)
-  }
-
-  usual_so_far = try usual_total(current.elapsed(), alignment, before, after)
-  usual_rest = try usual_total(current.left(), alignment, after, before)
-  spec sides_so_far = Sides { alignment, this_side: before, other_side: after }
-  spec sides_left = Sides { alignment, this_side: after, other_side: before }
-  proof samples_give_usual(basis, current.elapsed(), true, sides_so_far)
-  proof samples_give_usual(basis, current.left(), false, sides_left)
+  usual = try average_estimate(current, earlier, alignment)
 
   // With no matching part, as after an opening holiday, nothing shows how the period is doing.
-  (rest, method) = if has_matching_part(current, earlier, alignment) {
-    expected_rest(current.total(), usual_so_far, usual_rest)
+  (rest, method) = if usual.has_match {
+    expected_rest(current.total(), usual.so_far, usual.rest)
   } else {
-    (usual_rest, :unscaled)
+    (usual.rest, :unscaled)
   }
 
   so_far = Fraction(current.total())
@@ -67,10 +53,76 @@ internal fn project(current: Shape, earlier: [Shape], alignment: Alignment) -> P
   Projection { total, method }
 }
 
-fn has_matching_part(current: Shape, earlier: [Shape], alignment: Alignment) -> Bool {
-  claim result == Basis { current, earlier, alignment }.has_match()
+// What the days so far and the days left would usually bring.
+data Estimate { so_far: Fraction, rest: Fraction, has_match: Bool }
 
-  earlier.any(shape => matching.line_up(current.elapsed(), shape.days, alignment).current.size > 0)
+// Each earlier period gives an estimate of its own. If their days were pooled, a long period would
+// supply most of the days left, and its level would be taken for the shape of them all.
+fn average_estimate(current: Shape, earlier: [Shape], alignment: Alignment) -> Estimate? {
+  proved require every shape in earlier { shape.days_left() == 0 }
+  spec basis = Basis { current, earlier, alignment }
+
+  claim (result is not none) == basis.can_project()
+  claim if result is some(found) { found.equals(basis.usual()) }
+
+  var sum = Estimate { so_far: Fraction(0), rest: Fraction(0), has_match: false }, used = 0
+  for done, shape in earlier {
+    invariant used == basis.used_of(earlier[..done]).size
+    invariant sum.equals(basis.added_up(basis.used_of(earlier[..done])))
+
+    proof averages_are_exact(basis, done)
+    proof one_more_period(basis, done)
+    estimate = estimate_from(current, shape, alignment) else continue
+    prove estimate.equals(basis.precedent(shape).usual(basis.unit()))
+    sum = Estimate {
+      so_far: sum.so_far.plus(estimate.so_far),
+      rest: sum.rest.plus(estimate.rest),
+      has_match: sum.has_match or estimate.has_match,
+    }
+
+    used += 1
+  }
+
+  if used == 0 { return none }
+  Estimate { so_far: sum.so_far.per(used), rest: sum.rest.per(used), has_match: sum.has_match }
+}
+
+// Returns none if the earlier period is passed over, since it has no like for one of this one's
+// days.
+fn estimate_from(current: Shape, earlier: Shape, alignment: Alignment) -> Estimate? {
+  proved require earlier.days_left() == 0
+  spec precedent = Precedent { current, earlier, alignment }
+
+  claim (result is not none) == precedent.is_used()
+  claim every unit: Unit {
+    if result is some(found) and precedent.is_unit(unit.parts) {
+      found.equals(precedent.usual(unit.parts))
+    }
+  }
+
+  (before, after) = split(current, earlier, alignment)
+  spec sides_so_far = Sides { alignment, this_side: before, other_side: after }
+  spec sides_left = Sides { alignment, this_side: after, other_side: before }
+  prove every day in current.days {
+    precedent.has_like(day)
+      == (before.has(group_of(day, alignment)) or after.has(group_of(day, alignment)))
+  } by {
+    likes_are_sampled(precedent, day)
+  }
+
+  so_far = try usual_total(current.elapsed(), alignment, before, after)
+  rest = try usual_total(current.left(), alignment, after, before)
+  prove every unit: Unit {
+    if precedent.is_unit(unit.parts) {
+      so_far.equals(precedent.usual(unit.parts).so_far)
+        and rest.equals(precedent.usual(unit.parts).rest)
+    }
+  } by {
+    samples_give_usual(precedent, current.elapsed(), true, sides_so_far, unit.parts)
+    samples_give_usual(precedent, current.left(), false, sides_left, unit.parts)
+  }
+
+  Estimate { so_far, rest, has_match: not before.is_empty() }
 }
 
 fn expected_rest(so_far: Int, usual_so_far: Fraction, usual_rest: Fraction) -> (Fraction, Method) {
@@ -108,52 +160,39 @@ fn group_of(day: Day, alignment: Alignment) -> Group {
 // The daily totals of some earlier days.
 type Samples = Map<Group, List<Int>>
 
-// Returns the earlier days that match the days so far, and then all the others.
-fn split(current: Shape, earlier: [Shape], alignment: Alignment) -> (Samples, Samples) {
-  proved require every shape in earlier { shape.days_left() == 0 }
-  spec basis = Basis { current, earlier, alignment }
+// Returns the earlier days that stand for the days so far, and then all the others.
+fn split(current: Shape, earlier: Shape, alignment: Alignment) -> (Samples, Samples) {
+  proved require earlier.days_left() == 0
+  spec precedent = Precedent { current, earlier, alignment }
 
   claim every like: Day {
-    holds(result.0, group_of(like, alignment), basis.samples(like, true))
+    holds(result.0, group_of(like, alignment), precedent.samples(like, true))
   }
 
   claim every like: Day {
-    holds(result.1, group_of(like, alignment), basis.samples(like, false))
+    holds(result.1, group_of(like, alignment), precedent.samples(like, false))
   }
+
+  claim result.0.is_empty() == not precedent.has_match()
 
   var before = Samples(), after = Samples()
-  for done, shape in earlier {
+  matched = before_split(current, earlier, alignment)
+  for at, day in earlier.days {
     invariant every like: Day {
-      holds(before, group_of(like, alignment), basis.samples_of(earlier[..done], like, true))
+      holds(before, group_of(like, alignment), precedent.samples_in(at, like, true))
     }
 
     invariant every like: Day {
-      holds(after, group_of(like, alignment), basis.samples_of(earlier[..done], like, false))
+      holds(after, group_of(like, alignment), precedent.samples_in(at, like, false))
     }
 
-    matched = before_split(current, shape, alignment)
-    for at, day in shape.days {
-      invariant every like: Day {
-        holds(
-          before,
-          group_of(like, alignment),
-          basis.samples_of(earlier[..done], like, true) + basis.samples_in(shape, at, like, true),
-        )
-      }
+    invariant before.is_empty() == every seen in 0..at { not matched.has(seen) }
 
-      invariant every like: Day {
-        holds(
-          after,
-          group_of(like, alignment),
-          basis.samples_of(earlier[..done], like, false) + basis.samples_in(shape, at, like, false),
-        )
-      }
-
-      edit samples = if matched.has(at) { before } else { after }
-      samples.get_or_insert(group_of(day, alignment), []).push(shape.total_on(at))
-    }
+    edit samples = if matched.has(at) { before } else { after }
+    samples.get_or_insert(group_of(day, alignment), []).push(earlier.total_on(at))
   }
 
+  proof a_match_is_before_the_split(precedent)
   (before, after)
 }
 

@@ -2,33 +2,81 @@
 
 part of projection
 
-proof fn likes_are_sampled(basis: Basis, day: Day) {
-  claim basis.has_like(day) == (basis.samples(day, true).size + basis.samples(day, false).size > 0)
-
-  likes_are_sampled_from(basis, basis.earlier, day)
+spec fn Estimate.equals(self, usual: Usual) -> Bool {
+  @so_far.equals(usual.so_far) and @rest.equals(usual.rest) and @has_match == usual.has_match
 }
 
-proof fn likes_are_sampled_from(basis: Basis, shapes: [Shape], day: Day) {
-  claim (any shape in shapes {
-    any other in shape.days { basis.are_alike(day, other) }
-  }) == (basis.samples_of(shapes, day, true).size + basis.samples_of(shapes, day, false).size > 0)
-
-  claim basis.samples_of(shapes, day, true).size + basis.samples_of(shapes, day, false).size
-    <= shapes.sum(shape => shape.days.size)
-
-  if shapes.last() is some(shape) {
-    likes_are_sampled_from(basis, shapes[..shapes.size - 1], day)
-    likes_are_sampled_in(basis, shape, shape.days.size, day)
+// What one earlier period says, over the denominator `unit`.
+spec fn Precedent.usual(self, unit: Int) -> Usual {
+  Usual {
+    so_far: Ratio { top: @usual_total(@current.elapsed(), true, unit), bottom: unit },
+    rest: Ratio { top: @usual_total(@current.left(), false, unit), bottom: unit },
+    has_match: @has_match(),
   }
 }
 
-proof fn likes_are_sampled_in(basis: Basis, shape: Shape, count: Int, day: Day) {
-  require 0 <= count <= shape.days.size
-  claim shape.days[..count].count(other => basis.are_alike(day, other))
-    == basis.samples_in(shape, count, day, true).size
-      + basis.samples_in(shape, count, day, false).size
+// Any number of the earlier period's days divides it.
+spec fn Precedent.is_unit(self, unit: Int) -> Bool {
+  unit > 0 and every count in 0..=@earlier.days.size { divides(count, unit) }
+}
 
-  if count > 0 { likes_are_sampled_in(basis, shape, count - 1, day) }
+proof fn one_more_period(basis: Basis, done: Int) {
+  require 0 <= done < basis.earlier.size
+
+  spec precedent = basis.precedent(basis.earlier[done])
+  spec before = basis.used_of(basis.earlier[..done])
+  spec after = basis.used_of(basis.earlier[..done + 1])
+  spec own = precedent.usual(basis.unit())
+
+  claim if precedent.is_used() {
+    after.size == before.size + 1
+      and basis.added_up(after).so_far.top == basis.added_up(before).so_far.top + own.so_far.top
+      and basis.added_up(after).rest.top == basis.added_up(before).rest.top + own.rest.top
+      and basis.added_up(after).has_match == (basis.added_up(before).has_match or own.has_match)
+  } else {
+    identical(after, before)
+  }
+
+  prove if precedent.is_used() { identical(after, before + [basis.earlier[done]]) }
+}
+
+proof fn a_match_is_before_the_split(precedent: Precedent) {
+  spec elapsed = precedent.current.elapsed()
+  spec days = precedent.earlier.days
+
+  claim precedent.has_match()
+    == any at in 0..days.size { is_before_split(elapsed, days, at, precedent.alignment) }
+
+  prove every at in 0..elapsed.size {
+    every other in 0..days.size {
+      matching.are_partners(elapsed, at, days, other, precedent.alignment)
+        == matching.are_partners(days, other, elapsed, at, precedent.alignment)
+    }
+  }
+
+  prove precedent.has_match() == matching.has_match(days, elapsed, precedent.alignment)
+  prove every at in 0..days.size {
+    if matching.has_partner(days, at, elapsed, precedent.alignment) {
+      is_before_split(elapsed, days, at, precedent.alignment)
+    }
+  }
+}
+
+proof fn likes_are_sampled(precedent: Precedent, day: Day) {
+  spec sampled = precedent.samples(day, true).size + precedent.samples(day, false).size
+
+  claim precedent.has_like(day) == (sampled > 0)
+  claim sampled <= precedent.earlier.days.size
+
+  likes_are_sampled_in(precedent, precedent.earlier.days.size, day)
+}
+
+proof fn likes_are_sampled_in(precedent: Precedent, count: Int, day: Day) {
+  require 0 <= count <= precedent.earlier.days.size
+  claim precedent.earlier.days[..count].count(other => precedent.are_alike(day, other))
+    == precedent.samples_in(count, day, true).size + precedent.samples_in(count, day, false).size
+
+  if count > 0 { likes_are_sampled_in(precedent, count - 1, day) }
 }
 
 // What `usual_total` is given.
@@ -97,30 +145,42 @@ proof fn adds_up_one_group(sides: Sides, alike: [Day], group: Group, unit: Int) 
     == average(sides.totals(group), unit) * alike.size
 }
 
-proof fn samples_give_usual(basis: Basis, days: [Day], is_matched: Bool, sides: Sides) {
-  require sides.alignment == basis.alignment
+proof fn samples_give_usual(
+  precedent: Precedent,
+  days: [Day],
+  is_matched: Bool,
+  sides: Sides,
+  unit: Int,
+) {
+  require sides.alignment == precedent.alignment, precedent.is_unit(unit)
   require every like: Day {
-    holds(sides.this_side, group_of(like, basis.alignment), basis.samples(like, is_matched))
+    holds(sides.this_side, group_of(like, sides.alignment), precedent.samples(like, is_matched))
   }
 
   require every like: Day {
-    holds(sides.other_side, group_of(like, basis.alignment), basis.samples(like, not is_matched))
+    holds(
+      sides.other_side,
+      group_of(like, sides.alignment),
+      precedent.samples(like, not is_matched),
+    )
   }
 
-  claim sides.is_unit(basis.unit(), days)
-  claim basis.usual_total(days, is_matched) == sides.total(days, basis.unit())
+  claim sides.is_unit(unit, days)
+  claim precedent.usual_total(days, is_matched, unit) == sides.total(days, unit).top
 
-  prove every day in days { sides.likes(day) == basis.likes(day, is_matched) }
-  prove every day in days { divides(basis.likes(day, is_matched).size, basis.unit()) } by {
-    averages_are_exact(basis, day, is_matched)
+  prove every day in days { sides.likes(day) == precedent.likes(day, is_matched) }
+  prove every day in days { divides(precedent.likes(day, is_matched).size, unit) } by {
+    likes_are_sampled(precedent, day)
   }
 }
 
-proof fn averages_are_exact(basis: Basis, day: Day, is_matched: Bool) {
-  claim divides(basis.likes(day, is_matched).size, basis.unit())
+proof fn averages_are_exact(basis: Basis, at: Int) {
+  require 0 <= at < basis.earlier.size
+  claim basis.precedent(basis.earlier[at]).is_unit(basis.unit())
 
-  likes_are_sampled_from(basis, basis.earlier, day)
-  divides_factorial(basis.likes(day, is_matched).size, basis.earlier.sum(shape => shape.days.size))
+  prove every count in 0..=basis.earlier[at].days.size { divides(count, basis.unit()) } by {
+    divides_factorial(count, basis.earlier.sum(shape => shape.days.size))
+  }
 }
 
 proof fn divides_factorial(count: Int, n: Int) {
@@ -130,16 +190,111 @@ proof fn divides_factorial(count: Int, n: Int) {
   if 0 < count < n { divides_factorial(count, n - 1) }
 }
 
-proof fn usual_total_is_a_gain(basis: Basis, days: [Day], is_matched: Bool) {
+proof fn usual_total_is_a_gain(precedent: Precedent, days: [Day], is_matched: Bool, unit: Int) {
+  require unit > 0
+  require every at in 0..precedent.earlier.days.size { precedent.earlier.amount_at(at) >= 0 }
+  claim precedent.usual_total(days, is_matched, unit) >= 0
+
+  prove every day in days { average(precedent.likes(day, is_matched), unit) >= 0 } by {
+    prove every total in precedent.samples(day, true) { total >= 0 }
+    prove every total in precedent.samples(day, false) { total >= 0 }
+    prove precedent.likes(day, is_matched).sum() >= 0
+  }
+}
+
+// One day's total from each period that's used, added up, times the unit.
+spec fn Basis.usual_day(self) -> Int { @used().sum(shape => shape.amount_at(0) * @unit()) }
+
+proof fn usual_totals_are_steady(basis: Basis, days: [Day], is_matched: Bool) {
   require every shape in basis.earlier {
-    every at in 0..shape.days.size { shape.amount_at(at) >= 0 }
+    shape.days_left() == 0 and shape.is_steady_at(shape.amount_at(0))
   }
 
-  claim basis.usual_total(days, is_matched).top >= 0
+  require every day in days {
+    basis.current.days.has(day) and (basis.alignment is not :by_working_days or day.is_working)
+  }
 
-  prove every day in days { average(basis.likes(day, is_matched), basis.unit()) >= 0 } by {
-    prove every total in basis.samples(day, true) { total >= 0 }
-    prove every total in basis.samples(day, false) { total >= 0 }
-    prove basis.likes(day, is_matched).sum() >= 0
+  claim basis.usual_totals(basis.used(), days, is_matched) == days.size * basis.usual_day()
+
+  prove every at, shape in basis.earlier { basis.precedent(shape).is_unit(basis.unit()) } by {
+    averages_are_exact(basis, at)
+  }
+
+  prove every shape in basis.used() {
+    basis.precedent(shape).usual_total(days, is_matched, basis.unit())
+      == days.size * (shape.amount_at(0) * basis.unit())
+  } by {
+    usual_total_is_steady(
+      basis.precedent(shape),
+      days,
+      is_matched,
+      basis.unit(),
+      shape.amount_at(0),
+    )
+  }
+
+  sum_scaled(
+    basis.used(),
+    days.size,
+    shape => shape.amount_at(0) * basis.unit(),
+    shape => basis.precedent(shape).usual_total(days, is_matched, basis.unit()),
+  )
+}
+
+proof fn usual_total_is_steady(
+  precedent: Precedent,
+  days: [Day],
+  is_matched: Bool,
+  unit: Int,
+  amount: Int,
+) {
+  require precedent.earlier.days_left() == 0, precedent.earlier.is_steady_at(amount)
+  require precedent.is_unit(unit), every day in days { precedent.has_like(day) }
+  claim precedent.usual_total(days, is_matched, unit) == days.size * (amount * unit)
+
+  prove every day in days {
+    average(precedent.likes(day, is_matched), unit) == amount * unit
+  } by {
+    likes_are_sampled(precedent, day)
+    prove every total in precedent.samples(day, true) { total == amount }
+    prove every total in precedent.samples(day, false) { total == amount }
+    equal_totals_average_alike(precedent.likes(day, is_matched), unit, amount)
+  }
+
+  sum_bounds(
+    days,
+    day => average(precedent.likes(day, is_matched), unit),
+    amount * unit,
+    amount * unit,
+  )
+}
+
+proof fn equal_totals_average_alike(totals: [Int], unit: Int, amount: Int) {
+  require totals.size > 0, divides(totals.size, unit), every total in totals { total == amount }
+  claim average(totals, unit) == amount * unit
+
+  prove totals.sum() == amount * totals.size
+}
+
+proof fn steady_days_add_up(shape: Shape, amount: Int, count: Int) {
+  require shape.is_steady_at(amount), 0 <= count <= shape.days_elapsed()
+  claim (shape.running_totals[..count].last() else 0) == amount * count
+
+  if count > 0 {
+    steady_days_add_up(shape, amount, count - 1)
+    prove shape.amount_at(count - 1) == amount
+  }
+}
+
+proof fn steady_totals_scale(usual: Usual, usual_day: Int, amount: Int, elapsed: Int, left: Int) {
+  require usual.so_far.top == elapsed * usual_day, usual.rest.top == left * usual_day
+  claim if usual.method(amount * elapsed) is :scaled {
+    usual.finish(amount * elapsed) == amount * (elapsed + left)
+  }
+
+  if usual.method(amount * elapsed) is :scaled {
+    rest = usual.expected_rest(amount * elapsed)
+    prove rest.bottom > 0 and rest.top == amount * left * rest.bottom
+    fraction.whole_rounds_to_itself(amount * (elapsed + left), rest.bottom)
   }
 }

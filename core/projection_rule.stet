@@ -5,18 +5,16 @@ part of projection
 // What a projection is made from.
 internal spec data Basis { current: Shape, earlier: List<Shape>, alignment: Alignment }
 
-// There's an earlier period, and each day of this one has a like in them, unless it's a day off.
-internal spec fn Basis.can_project(self) -> Bool {
-  @earlier.size > 0 and every day in @current.days {
-    @has_like(day) or (@alignment is :by_working_days and not day.is_working)
-  }
+// There's an earlier period that isn't passed over.
+internal spec fn Basis.can_project(self) -> Bool { @used().size > 0 }
+
+internal spec fn Basis.used(self) -> List<Shape> { @used_of(@earlier) }
+
+spec fn Basis.used_of(self, shapes: [Shape]) -> List<Shape> {
+  shapes.filter(shape => @precedent(shape).is_used())
 }
 
-// The total so far and what's expected of the days left, rounded once.
-internal spec fn Basis.finish(self) -> Int {
-  rest = @usual().expected_rest(@current.total())
-  Ratio { top: rest.top + @current.total() * rest.bottom, bottom: rest.bottom }.nearest()
-}
+internal spec fn Basis.finish(self) -> Int { @usual().finish(@current.total()) }
 
 internal spec fn Basis.method(self) -> Method { @usual().method(@current.total()) }
 
@@ -40,23 +38,32 @@ spec fn Usual.expected_rest(self, total: Int) -> Ratio {
   }
 }
 
+// The total so far and what's expected of the days left, rounded once.
+spec fn Usual.finish(self, total: Int) -> Int {
+  rest = @expected_rest(total)
+  Ratio { top: rest.top + total * rest.bottom, bottom: rest.bottom }.nearest()
+}
+
+// The average of what the periods that are used say, each on its own.
 spec fn Basis.usual(self) -> Usual {
+  (sum, bottom) = (@added_up(@used()), @unit() * @used().size)
   Usual {
-    so_far: @usual_total(@current.elapsed(), true),
-    rest: @usual_total(@current.left(), false),
-    has_match: @has_match(),
+    so_far: Ratio { top: sum.so_far.top, bottom },
+    rest: Ratio { top: sum.rest.top, bottom },
+    has_match: sum.has_match,
   }
 }
 
-spec fn Basis.has_match(self) -> Bool {
-  any shape in @earlier {
-    matching.has_match(@current.elapsed(), shape.days, @alignment)
+spec fn Basis.added_up(self, shapes: [Shape]) -> Usual {
+  Usual {
+    so_far: Ratio { top: @usual_totals(shapes, @current.elapsed(), true), bottom: @unit() },
+    rest: Ratio { top: @usual_totals(shapes, @current.left(), false), bottom: @unit() },
+    has_match: any shape in shapes { @precedent(shape).has_match() },
   }
 }
 
-// Adds up, for each day, the average of the earlier days that are like it.
-spec fn Basis.usual_total(self, days: [Day], is_matched: Bool) -> Ratio {
-  Ratio { top: days.sum(day => average(@likes(day, is_matched), @unit())), bottom: @unit() }
+spec fn Basis.usual_totals(self, shapes: [Shape], days: [Day], is_matched: Bool) -> Int {
+  shapes.sum(shape => @precedent(shape).usual_total(days, is_matched, @unit()))
 }
 
 // A common denominator for every average, since any number of the earlier days divides it.
@@ -73,19 +80,40 @@ spec fn average(totals: [Int], unit: Int) -> Int {
   if totals.size == 0 { 0 } else { totals.sum() * (unit / totals.size) }
 }
 
+// One earlier period, as a guide to the current one.
+spec data Precedent { current: Shape, earlier: Shape, alignment: Alignment }
+
+spec fn Basis.precedent(self, earlier: Shape) -> Precedent {
+  Precedent { current: @current, earlier, alignment: @alignment }
+}
+
+// It has a like for each day of the current period. By working days, a day off needs none.
+spec fn Precedent.is_used(self) -> Bool {
+  every day in @current.days {
+    @has_like(day) or (@alignment is :by_working_days and not day.is_working)
+  }
+}
+
+spec fn Precedent.has_match(self) -> Bool {
+  matching.has_match(@current.elapsed(), @earlier.days, @alignment)
+}
+
+// Adds up, for each day, the average of the earlier days that are like it, times `unit`.
+spec fn Precedent.usual_total(self, days: [Day], is_matched: Bool, unit: Int) -> Int {
+  days.sum(day => average(@likes(day, is_matched), unit))
+}
+
 // The samples from the day's own side of the matching point, or else those from the other.
-spec fn Basis.likes(self, day: Day, is_matched: Bool) -> List<Int> {
+spec fn Precedent.likes(self, day: Day, is_matched: Bool) -> List<Int> {
   own = @samples(day, is_matched)
   if own.size > 0 { own } else { @samples(day, not is_matched) }
 }
 
-spec fn Basis.has_like(self, day: Day) -> Bool {
-  any shape in @earlier {
-    any other in shape.days { @are_alike(day, other) }
-  }
+spec fn Precedent.has_like(self, day: Day) -> Bool {
+  any other in @earlier.days { @are_alike(day, other) }
 }
 
-spec fn Basis.are_alike(self, a: Day, b: Day) -> Bool {
+spec fn Precedent.are_alike(self, a: Day, b: Day) -> Bool {
   match @alignment {
     :by_date => (a.place.day is :last) == (b.place.day is :last)
     :by_weekday => time.weekday_of(a.date) == time.weekday_of(b.date)
@@ -94,25 +122,21 @@ spec fn Basis.are_alike(self, a: Day, b: Day) -> Bool {
 }
 
 // The totals of the earlier days that are like this one, on one side of the matching point.
-spec fn Basis.samples(self, like: Day, is_matched: Bool) -> List<Int> {
-  @samples_of(@earlier, like, is_matched)
+spec fn Precedent.samples(self, like: Day, is_matched: Bool) -> List<Int> {
+  @samples_in(@earlier.days.size, like, is_matched)
 }
 
-spec fn Basis.samples_of(self, shapes: [Shape], like: Day, is_matched: Bool) -> List<Int> {
-  shapes.flat_map(shape => @samples_in(shape, shape.days.size, like, is_matched))
-}
-
-// The same, among a shape's first `count` days.
-spec fn Basis.samples_in(self, shape: Shape, count: Int, like: Day, is_matched: Bool) -> List<Int> {
+// The same, among the first `count` days.
+spec fn Precedent.samples_in(self, count: Int, like: Day, is_matched: Bool) -> List<Int> {
   range_list(0, count)
-    .filter(at => @is_sample(shape, at, like, is_matched))
-    .map(at => shape.amount_at(at))
+    .filter(at => @is_sample(at, like, is_matched))
+    .map(at => @earlier.amount_at(at))
 }
 
-spec fn Basis.is_sample(self, shape: Shape, at: Int, like: Day, is_matched: Bool) -> Bool {
-  shape.days.get(at) is some(day)
+spec fn Precedent.is_sample(self, at: Int, like: Day, is_matched: Bool) -> Bool {
+  @earlier.days.get(at) is some(day)
     and @are_alike(like, day)
-    and is_matched == is_before_split(@current.elapsed(), shape.days, at, @alignment)
+    and is_matched == is_before_split(@current.elapsed(), @earlier.days, at, @alignment)
 }
 
 // By weekday, the days with partners stand for the days so far. Otherwise an earlier period splits
@@ -132,12 +156,18 @@ pub proof fn projection_never_falls(current: Shape, earlier: [Shape], alignment:
     every at in 0..shape.days.size { shape.amount_at(at) >= 0 }
   }
 
-  claim Basis { current, earlier, alignment }.finish() >= current.total()
+  spec basis = Basis { current, earlier, alignment }
 
-  basis = Basis { current, earlier, alignment }
+  claim if basis.can_project() { basis.finish() >= current.total() }
 
   // The days left can only add to the total, whether or not they're scaled.
-  usual_total_is_a_gain(basis, current.left(), false)
+  prove every shape in basis.used() {
+    basis.precedent(shape).usual_total(current.left(), false, basis.unit()) >= 0
+  } by {
+    usual_total_is_a_gain(basis.precedent(shape), current.left(), false, basis.unit())
+  }
+
+  prove basis.usual().rest.top >= 0 and if basis.can_project() { basis.usual().rest.bottom > 0 }
 }
 
 // Once a period is over, its projection is just its total.
@@ -147,7 +177,12 @@ pub proof fn finished_period_projects_itself(
   alignment: Alignment,
 ) {
   require current.days_left() == 0
-  claim Basis { current, earlier, alignment }.finish() == current.total()
+
+  spec basis = Basis { current, earlier, alignment }
+
+  claim if basis.can_project() { basis.finish() == current.total() }
+
+  prove basis.usual_totals(basis.used(), current.left(), false) == 0
 }
 
 // If each period takes its own fixed amount every day, a scaled projection is exactly where
@@ -169,5 +204,18 @@ pub proof fn steady_period_is_projected_exactly(
 
   claim if basis.can_project() and basis.method() is :scaled {
     basis.finish() == amount * current.days.size
+  }
+
+  if basis.can_project() {
+    usual_totals_are_steady(basis, current.elapsed(), true)
+    usual_totals_are_steady(basis, current.left(), false)
+    steady_days_add_up(current, amount, current.days_elapsed())
+    steady_totals_scale(
+      basis.usual(),
+      basis.usual_day(),
+      amount,
+      current.days_elapsed(),
+      current.days_left(),
+    )
   }
 }

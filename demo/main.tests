@@ -10,7 +10,7 @@ test "the report covers each kind of period" {
     This month (2027-05-01 to 2027-05-31): 24,556 so far
       24,556 against 24,079 from 2027-04-01: 2.0%
       24,556 against 23,105 from 2027-03-01: 6.3%
-      heading for 37,977
+      heading for 37,973
       the target of 42,000 needs 1,939 a day for 9 working days
     """)
 }

@@ -361,16 +361,25 @@ fn Model.projection(
   kind: Kind,
   elapsed: [Date],
   left: [Date],
-  before: [Date],
-  after: [Date],
+  earlier: [List<Date>],
   alignment: Alignment,
 ) -> (Exactly, Method)? {
-  if before.is_empty() and after.is_empty() { return none }
+  var all_so_far = exactly(0), all_rest = exactly(0), used = 0, has_match = false
+  for days in earlier {
+    before = @before_split(kind, elapsed, days, alignment)
+    after = Set.of(days).difference(Set.of(before)).keys()
+    own_so_far = @usual(kind, elapsed, before, after, alignment) else continue
+    own_rest = @usual(kind, left, after, before, alignment) else continue
+    (all_so_far, all_rest) = (all_so_far.plus(own_so_far), all_rest.plus(own_rest))
+    used += 1
+    if not before.is_empty() { has_match = true }
+  }
+
+  if used == 0 { return none }
   so_far = exactly(@total(elapsed))
-  usual_so_far = try @usual(kind, elapsed, before, after, alignment)
-  usual_rest = try @usual(kind, left, after, before, alignment)
+  (usual_so_far, usual_rest) = (all_so_far.over(exactly(used)), all_rest.over(exactly(used)))
   usual = usual_so_far.plus(usual_rest)
-  if not before.is_empty() and usual.sign() != 0 and so_far.sign() != -usual.sign() {
+  if has_match and usual.sign() != 0 and so_far.sign() != -usual.sign() {
     share = usual_so_far.over(usual)
     is_a_tenth_or_more = share.times(10).plus(exactly(-1)).sign() >= 0
     is_all_or_less = share.plus(exactly(-1)).sign() <= 0
@@ -438,9 +447,7 @@ fn check(tracker: Tracker, model: Model, question: Question) {
     expect found.change == found.current.total - found.earlier.total
   }
 
-  before = Set.of(earlier.flat_map(days => model.before_split(kind, elapsed, days, alignment)))
-  after = earlier.flat_map(days => days.filter(day => not before.has(day)))
-  expected = model.projection(kind, elapsed, left, before.keys(), after, alignment)
+  expected = model.projection(kind, elapsed, left, earlier, alignment)
   (finish, method) = expected else {
     expect progress.project(alignment) is none
     return
