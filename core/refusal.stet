@@ -1,5 +1,11 @@
 // Why a call was refused. A call that's refused changes nothing.
-pub type Refusal = outside_calendar | before_records | after_today | before_today | too_large
+pub type Refusal =
+  | outside_calendar
+  | before_records
+  | after_today
+  | before_today
+  | too_large
+  | too_far_ahead
 
 Refusal is Shown {
   fn text(self) -> Text {
@@ -9,6 +15,7 @@ Refusal is Shown {
       :after_today => "that date is after the tracker's today"
       :before_today => "the tracker's today can't move back"
       :too_large => "the amounts are too large to work with exactly"
+      :too_far_ahead => "that date is 365 or more days after the tracker's today"
     }
   }
 }

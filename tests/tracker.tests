@@ -1,5 +1,5 @@
 import so_far { Calendar, Rules, Tracker }
-import ./helpers { on, shifted }
+import ./helpers { filled, on, shifted }
 
 fn january() -> Tracker {
   Tracker.new(Calendar.new(), on("2027-01-01"), on("2027-01-31"))
@@ -82,6 +82,17 @@ test "today can stand still, but can't go back or leave the calendar" {
   expect sales.advance_to(on("2027-01-30")) fails :before_today
   expect sales.advance_to(on("9999-01-01")) fails :outside_calendar
   expect sales == january()
+}
+
+test "advancing by 365 days or more is refused, and changes nothing" {
+  var sales = filled("2026-01-01", "2027-01-08", date => date.day)
+  saved = sales.daily_totals()
+  expect sales.advance_to(on(each("2072-01-09", "2028-01-08"))) fails :too_far_ahead
+  expect sales.advance_to(on("9999-01-01")) fails :outside_calendar
+  expect sales.today() == on("2027-01-08") and sales.daily_totals() == saved
+
+  sales.advance_to(on("2028-01-07"))
+  expect sales.today() == on("2028-01-07")
 }
 
 test "a new calendar has to cover the days that are kept" {
