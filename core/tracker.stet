@@ -101,6 +101,15 @@ pub fn Tracker.advance_to(edit self, today: Date) fails Refusal {
     if @ledger.has(day) { @ledger.total_on(day) == (old self).ledger.total_on(day) }
   }
 
+  // If I mean any date from today on, but type a later year, nothing changes.
+  claim every meant: Date {
+    if meant.day_number() >= old @ledger.last_day()
+        and (today.month, today.day) == (meant.month, meant.day)
+        and today.year > meant.year {
+      fails and identical(self, old self)
+    }
+  }
+
   // A day is forgotten just when it's older than last year and the `history` years before that.
   claim @ledger.first_day >= old @ledger.first_day
   claim if succeeds {

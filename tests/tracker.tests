@@ -1,4 +1,5 @@
 import so_far { Calendar, Rules, Tracker }
+import time { Date }
 import ./helpers { filled, on, shifted }
 
 fn january() -> Tracker {
@@ -93,6 +94,25 @@ test "advancing by 365 days or more is refused, and changes nothing" {
 
   sales.advance_to(on("2028-01-07"))
   expect sales.today() == on("2028-01-07")
+}
+
+type DaysOpen = Int where 0 <= it <= 2500
+type DaysIdle = Int where 0 <= it <= 364
+type YearsOut = Int where -2000 <= it <= 7900
+
+test "a mistyped year forgets no day that the right one would keep" (
+  days_open: DaysOpen,
+  days_idle: DaysIdle,
+  years_out: YearsOut,
+) {
+  today = shifted(on("2026-01-01"), days_open)
+  var right = filled("2026-01-01", "{today}", _ => 1), wrong = copy right
+  meant = shifted(today, days_idle)
+  right.advance_to(meant)
+  wrong.advance_to(
+    meant.plus_months(12 * years_out) else panic("a Date can have that year")
+  ) catch _ {}
+  expect wrong.total_between(right.first_day(), today) == everything(right)
 }
 
 test "a new calendar has to cover the days that are kept" {
