@@ -1,9 +1,6 @@
 # Notes
 
 ## Open questions about the spec
-- **Should `advance_to` refuse a long jump?** It takes any later date that the calendar covers. So 2072
-  for 2027 forgets every amount, and today can't move back. It could refuse to forget every day that's
-  kept, and then a tracker that had been idle for years would have to be made anew.
 - **What makes an earlier period complete?** Amounts can't show that, since a quiet day has none.
   The caller says on which day the records begin, and a period is complete if it began no earlier.
   So days that `advance_to` skips count as 0. And a shop that opens in July, but says 1 January to get a
@@ -22,8 +19,8 @@
 4. I'm never shown a projection unless a complete earlier period is behind it, and it's only scaled
    if a period that's used has a matching part.
 5. If I keep the pace that I'm given, I reach my target, and no slower pace would.
-6. Time passing never changes a day that's still kept, and a mistyped date on an amount can't wipe
-   out my history.
+6. Time passing never changes a day that's still kept. A mistyped year can't wipe out my history,
+   and nor can any mistyped date on an amount.
 7. If each period, including this one, takes its own fixed positive amount every day, and no day is a
    day off, a scaled projection is exactly where this one ends.
 

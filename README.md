@@ -57,7 +57,7 @@ Amounts are whole numbers, so count money in cents. A day with no amounts counts
 |-|-|
 | `Tracker.new(calendar, since, today, history: 3)` | `history` is how many earlier periods to compare with. |
 | `add(date, amount)` | Adds to any day from `first_day()` to `today()`, in any order. Refunds are negative. |
-| `advance_to(today)` | Call this as each day begins. It forgets all but this year, last year and `history` years before that. It can't be undone, so check the date, and save `daily_totals()` first. |
+| `advance_to(today)` | Call this as each day begins. It forgets all but this year, last year and `history` years before that. It can't be undone, so a date 365 or more days after today is refused with `:too_far_ahead`. A tracker that was idle for longer advances in steps. |
 | `before(kind, date)`, `through(kind, date)` | Returns the period's `Progress` at the start or the end of that date. Add `:previous_years` to measure it against the same period in earlier years. |
 | `total_between(first, last)` | Adds up any days that are kept. |
 | `set_calendar(calendar)` | Changes the holidays or the periods, for past days too. |
@@ -121,6 +121,8 @@ The proofs cover every call that doesn't panic. A refused call's `Refusal` is a 
   only for its date or for overflow, and then nothing changes.
 - Advancing forgets just the days that are older than last year and the `history` years before that,
   and never changes a day that's kept.
+- Advancing is refused just when the date is before today, outside the calendar, or 365 or more days
+  ahead, in that order. So if you mean today or a later date, but type a later year, nothing changes.
 - A new calendar is accepted just when it covers the days that are kept, and it changes none of them.
 - `daily_totals()` lists every day that's kept, in order, with its total.
 

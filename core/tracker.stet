@@ -84,15 +84,22 @@ pub fn Tracker.add(edit self, date: Date, amount: Int) fails Refusal {
   if not @ledger.add(date.day_number(), amount) { fail :too_large }
 }
 
+// The same date in a later year is always further ahead than this.
+const most_days_to_advance = 364
+
 // Moves today forward, and forgets the years that are no longer needed. Only this call moves time,
-// so an amount with a mistyped date can't push the history out.
+// and by less than 365 days, so a mistyped year can't push the history out.
 pub fn Tracker.advance_to(edit self, today: Date) fails Refusal {
-  claim succeeds == (today.day_number() >= old @ledger.last_day() and @calendar.covers(today))
+  spec ahead = today.day_number() - old @ledger.last_day()
+
+  claim succeeds == (0 <= ahead < 365 and @calendar.covers(today))
   claim if fails {
-    if today.day_number() < old @ledger.last_day() {
+    if ahead < 0 {
       fails :before_today
-    } else {
+    } else if not @calendar.covers(today) {
       fails :outside_calendar
+    } else {
+      fails :too_far_ahead
     }
   }
 
@@ -108,6 +115,8 @@ pub fn Tracker.advance_to(edit self, today: Date) fails Refusal {
         and today.year > meant.year {
       fails and identical(self, old self)
     }
+  } by {
+    a_year_has_365_days_or_more(meant, today)
   }
 
   // A day is forgotten just when it's older than last year and the `history` years before that.
@@ -122,6 +131,7 @@ pub fn Tracker.advance_to(edit self, today: Date) fails Refusal {
 
   if today.day_number() < @ledger.last_day() { fail :before_today }
   if not @calendar.covers(today) { fail :outside_calendar }
+  if today.day_number() - @ledger.last_day() > most_days_to_advance { fail :too_far_ahead }
 
   // Last year keeps its full history too, since its reports are run after it has ended.
   last_year = @calendar.number_of(:year, today.day_number()) - 1
@@ -348,5 +358,11 @@ spec fn Tracker.are_latest(
 spec fn Tracker.count_back(self, earlier: [Shape], kind: Kind, number: Int, step: Int) -> Bool {
   every i, shape in earlier {
     @calendar.is_numbered(shape.period, kind, number - (i + 1) * step)
+  }
+}
+
+proof fn a_year_has_365_days_or_more(date: Date, later: Date) {
+  claim if (later.month, later.day) == (date.month, date.day) and later.year > date.year {
+    time.epoch_day(later) - time.epoch_day(date) >= 365
   }
 }

@@ -23,3 +23,9 @@ pub fn filled(
 pub fn month_end_billing(date: Date) -> Int {
   if shifted(date, 1).day == 1 { 10_000 } else { 100 }
 }
+
+pub fn advance_in_steps(edit tracker: Tracker, today: Date) {
+  while tracker.today() < today {
+    tracker.advance_to(min(shifted(tracker.today(), 364), today))
+  }
+}

@@ -7,7 +7,7 @@ import so_far {
   Weekday, Weekly, WorkingDays,
 }
 import time { Date }
-import ./helpers { on, shifted }
+import ./helpers { advance_in_steps, on, shifted }
 
 type Offset = Int where 0 <= it <= 500
 type ShortLength = Int where 1 <= it <= 19
@@ -555,7 +555,14 @@ fn Pair.fill_up(edit self, date: Date, is_loss: Bool) {
 
 fn Pair.advance_to(edit self, today: Date) {
   if @model.calendar.covers(today) {
-    @tracker.advance_to(today)
+    if today < shifted(@model.today, 365) {
+      @tracker.advance_to(today)
+    } else {
+      expect @tracker.advance_to(today) fails :too_far_ahead
+      expect @tracker.today() == @model.today
+      advance_in_steps(edit @tracker, today)
+    }
+
     @model.advance_to(today)
   } else {
     expect @tracker.advance_to(today) fails :outside_calendar

@@ -1,6 +1,6 @@
 import so_far { Calendar, Rules, Tracker }
 import time { Date }
-import ./helpers { filled, on, shifted }
+import ./helpers { advance_in_steps, filled, on, shifted }
 
 fn january() -> Tracker {
   Tracker.new(Calendar.new(), on("2027-01-01"), on("2027-01-31"))
@@ -54,7 +54,7 @@ test "last year and its history are kept, and older years are forgotten" {
   var sales = Tracker.new(Calendar.new(), on("2024-06-01"), on("2025-01-01"), history: 1)
   sales.add(on("2024-12-31"), 1)
   sales.add(on("2025-01-01"), 10)
-  sales.advance_to(on("2026-12-31"))
+  advance_in_steps(edit sales, on("2026-12-31"))
   sales.add(on("2026-12-31"), 100)
   expect (sales.first_day(), everything(sales)) == (on("2024-06-01"), 111)
 
@@ -66,14 +66,14 @@ test "last year and its history are kept, and older years are forgotten" {
 test "a long gap forgets everything, and makes room for new amounts" {
   var sales = january()
   sales.add(on("2027-01-05"), Int.max_value())
-  sales.advance_to(on("9000-05-05"))
+  advance_in_steps(edit sales, on("9000-05-05"))
   sales.add(on("9000-05-05"), Int.max_value())
   expect (sales.first_day(), everything(sales)) == (on("8996-01-01"), Int.max_value())
 }
 
 test "the longest history forgets nothing" {
   var sales = Tracker.new(Calendar.new(), on("0001-01-01"), on("0001-01-01"), Int.max_value())
-  sales.advance_to(on(each("0001-01-02", "0030-01-01")))
+  advance_in_steps(edit sales, on(each("0001-01-02", "0030-01-01")))
   expect sales.first_day() == on("0001-01-01")
 }
 
