@@ -1,15 +1,7 @@
 # Notes
 
 ## Open questions about the spec
-- **What makes an earlier period complete?** Amounts can't show that, since a quiet day has none.
-  The caller says on which day the records begin, and a period is complete if it began no earlier.
-  So days that `advance_to` skips count as 0. And a shop that opens in July, but says 1 January to get a
-  year to date, is projected from empty months to take nothing more. Those could count as incomplete.
-- **Is a holiday like a weekend?** A projection takes it to be. With 100 on working days, 60 on weekend
-  days and 0 on a Monday holiday, Tuesday's projection for the week is 363, and the week ends at 520.
-  Expecting nothing of holidays would mend that, and be too high for a business that trades on them.
-- **Are fractional amounts wanted?** The spec only promises exactness for whole numbers. Amounts are
-  whole numbers of the caller's smallest unit, such as cents, and there are no floats.
+None.
 
 ## Rules that must always hold
 1. Every amount that's accepted counts in exactly one week, one month, one quarter and one year.
@@ -33,6 +25,7 @@
 - A date that's both a holiday and an extra working day is a holiday.
 - An amount is refused as too large if the kept days' totals, without their signs, would add up to
   more than an Int holds. So is a projection or a shortfall that doesn't fit in an Int.
+- Days that `advance_to` skips count as 0.
 - A new tracker keeps everything from `since`, until it's first advanced. Today never moves back.
 - With `:previous_years`, a week is measured against those 52, 104 and so on weeks before it. So after
   a 53-week year, week 1 meets last year's week 2, while months and quarters still meet their own.

@@ -51,7 +51,8 @@ change those, pass it `Rules { layout, week_start, working_days }`, with any of 
 `calendar.period_of(kind, date)` finds a date's `:week`, `:month`, `:quarter` or `:year`.
 
 ## Recording
-Amounts are whole numbers, so count money in cents. A day with no amounts counts as 0.
+Amounts are whole numbers, so count money in cents. A day with no amounts counts as 0, and an earlier
+period is complete if it began no earlier than the records, however empty it is.
 
 | Call | What it does |
 |-|-|
@@ -103,11 +104,17 @@ It doesn't scale, and its `method` says so:
 - until the days so far would usually have brought a tenth of the total
 - if there's both a gain and a loss among the total so far, the usual total so far and the usual rest
 
-By working days, a holiday is like any other day off. So if your weekends bring something, a holiday
-that has brought nothing makes a scaled projection too low.
-
 **`pace(target, over)`** spreads the shortfall over the `:working_days` or `:all_days` that are left.
 It returns `:needs(needed)`, `:reached` or `:out_of_days(shortfall)`.
+
+## Limits
+- By date, a bill on a fixed 28th, 29th or 30th can miss its partner, since in some months that date is
+  a last day, or doesn't exist.
+- By working days, what days off bring isn't compared.
+- By working days, a holiday is a day off like any other. So if your weekends bring something, a holiday
+  that has brought nothing makes a scaled projection too low.
+- Records that are said to begin before a business opened make its projections too low, since the empty
+  periods count as complete.
 
 ## What's proved
 The proofs cover every call that doesn't panic. A refused call's `Refusal` is a true reason for it.
@@ -143,7 +150,7 @@ The proofs cover every call that doesn't panic. A refused call's `Refusal` is a 
   unless it doesn't fit in an Int, or every earlier period is passed over.
 - Its total and `method` follow the rule above, in exact arithmetic that's rounded once.
   core/projection_rule.stet gives that rule in full. Nothing says how good a forecast it is, and
-  NOTES.md has cases where it's poor.
+  Limits, above, has cases where it's poor.
 - It's only scaled if some day so far has a partner in an earlier period that's used.
 - If each period, including this one, takes its own fixed amount every day, a scaled projection is
   exactly where this one ends. By working days, that's only proved if this one has no day off.
@@ -162,4 +169,5 @@ amounts up to the largest that's accepted. These are only tested too:
 
 Besides examples, tests/model.tests runs the package beside a plain model. It draws every layout,
 listed months of 1 to 45 days, holidays, shutdowns, extra days, changes of calendar, and busy, sparse,
-losing and very large amounts.
+losing and very large amounts. On the same calendars, and without the model's rules, it tests that a
+steady business sees no change, and that by date one that bills on last days is projected exactly.
