@@ -100,7 +100,8 @@ An earlier period is passed over if it has no like for some day of this one, tho
 day off needs none. If all are passed over, there's no projection.
 
 It doesn't scale, and its `method` says so:
-- until a period that's used has something to compare, so by working days, not before the first working day
+- until a period that's used has something to compare, so by working days, not before the first
+  working day
 - until the days so far would usually have brought a tenth of the total
 - if there's both a gain and a loss among the total so far, the usual total so far and the usual rest
 

@@ -95,12 +95,6 @@ proof fn sorted_dates_rise(shape: Shape, positions: [Int], days: [Date]) {
   claim every at, day in shape.days { days.has(day.date) == positions.has(at) }
 
   dates = positions.map(at => shape.days[at].date)
-  prove every i, date in dates { shape.position_of(date) == positions[i] }
   prove dates.all_distinct(date => time.epoch_day(date))
-  permutation_distinct(days, dates, date => time.epoch_day(date))
-  prove every i in 1..days.size { time.epoch_day(days[i - 1]) < time.epoch_day(days[i]) } by {
-    time.epoch_day_is_monotonic(days[i], days[i - 1])
-  }
-
   prove every at, day in shape.days { dates.has(day.date) == positions.has(at) }
 }

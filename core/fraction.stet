@@ -140,11 +140,6 @@ internal spec fn Fraction.equals(self, ratio: Ratio) -> Bool {
   ratio.bottom > 0 and @numerator.value() * ratio.bottom == ratio.top * @denominator.value()
 }
 
-internal proof fn whole_rounds_to_itself(whole: Int, bottom: Int) {
-  require bottom > 0
-  claim Ratio { top: whole * bottom, bottom }.nearest() == whole
-}
-
 proof fn rounds_alike(whole: Int, top: Int, bottom: Int, same: Ratio) {
   require bottom > 0, same.bottom > 0, top * same.bottom == same.top * bottom
   require big.is_rounded_quotient(whole, top, bottom, :half_up)

@@ -87,7 +87,6 @@ fn by_weekday(elapsed: [Day], earlier: [Day]) -> Matched {
   for at, day in elapsed {
     invariant has_only_pairs(matched, elapsed[..at], earlier, :by_weekday)
     invariant has_every_pair(matched, elapsed[..at], earlier, :by_weekday)
-    invariant matched.current.size >= min(at, earlier.size / 7 * 7)
 
     partner = at / 7 * 7 + (day.date.weekday() - start.date.weekday()).floor_mod(7)
     if partner < earlier.size {
@@ -110,12 +109,10 @@ fn by_working_days(elapsed: [Day], earlier: [Day]) -> Matched {
 }
 
 fn working_positions(days: [Day]) -> List<Int> {
-  claim lists_working_days(result, days, days.size)
+  claim lists_working_days(result, days)
 
   var positions = List<Int>()
   for at, day in days {
-    invariant lists_working_days(positions, days, at)
-
     if day.is_working { positions.push(at) }
   }
 
@@ -142,7 +139,7 @@ internal spec fn are_partners(
 }
 
 // How many of the days before this position are working days.
-internal spec fn worked_before(days: [Day], at: Int) -> Int {
+spec fn worked_before(days: [Day], at: Int) -> Int {
   if 0 <= at <= days.size { days[..at].count(day => day.is_working) } else { 0 }
 }
 
@@ -184,15 +181,14 @@ spec fn has_every_pair(
   }
 }
 
-// The nth position is that of the nth working day, for each one that's before `end`.
-spec fn lists_working_days(positions: [Int], days: [Day], end: Int) -> Bool {
-  end <= days.size
-    and positions.size == worked_before(days, end)
+// The nth position is that of the nth working day.
+spec fn lists_working_days(positions: [Int], days: [Day]) -> Bool {
+  positions.size == worked_before(days, days.size)
     and (every i, at in positions {
-      0 <= at < end and days[at].is_working and worked_before(days, at) == i
+      0 <= at < days.size and days[at].is_working and worked_before(days, at) == i
     })
     and (every i in 1..positions.size { positions[i - 1] < positions[i] })
-    and every at in 0..end {
+    and every at in 0..days.size {
       if days[at].is_working { positions.get(worked_before(days, at)) == at }
     }
 }

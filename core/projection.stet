@@ -87,8 +87,7 @@ fn average_estimate(current: Shape, earlier: [Shape], alignment: Alignment) -> E
   Estimate { so_far: sum.so_far.per(used), rest: sum.rest.per(used), has_match: sum.has_match }
 }
 
-// Returns none if the earlier period is passed over, since it has no like for one of this one's
-// days.
+// Returns none if the earlier period is passed over, for having no like for some day.
 fn estimate_from(current: Shape, earlier: Shape, alignment: Alignment) -> Estimate? {
   proved require earlier.days_left() == 0
   spec precedent = Precedent { current, earlier, alignment }

@@ -46,20 +46,6 @@ proof fn a_match_is_before_the_split(precedent: Precedent) {
 
   claim precedent.has_match()
     == any at in 0..days.size { is_before_split(elapsed, days, at, precedent.alignment) }
-
-  prove every at in 0..elapsed.size {
-    every other in 0..days.size {
-      matching.are_partners(elapsed, at, days, other, precedent.alignment)
-        == matching.are_partners(days, other, elapsed, at, precedent.alignment)
-    }
-  }
-
-  prove precedent.has_match() == matching.has_match(days, elapsed, precedent.alignment)
-  prove every at in 0..days.size {
-    if matching.has_partner(days, at, elapsed, precedent.alignment) {
-      is_before_split(elapsed, days, at, precedent.alignment)
-    }
-  }
 }
 
 proof fn likes_are_sampled(precedent: Precedent, day: Day) {
@@ -169,9 +155,6 @@ proof fn samples_give_usual(
   claim precedent.usual_total(days, is_matched, unit) == sides.total(days, unit).top
 
   prove every day in days { sides.likes(day) == precedent.likes(day, is_matched) }
-  prove every day in days { divides(precedent.likes(day, is_matched).size, unit) } by {
-    likes_are_sampled(precedent, day)
-  }
 }
 
 proof fn averages_are_exact(basis: Basis, at: Int) {
@@ -194,12 +177,6 @@ proof fn usual_total_is_a_gain(precedent: Precedent, days: [Day], is_matched: Bo
   require unit > 0
   require every at in 0..precedent.earlier.days.size { precedent.earlier.amount_at(at) >= 0 }
   claim precedent.usual_total(days, is_matched, unit) >= 0
-
-  prove every day in days { average(precedent.likes(day, is_matched), unit) >= 0 } by {
-    prove every total in precedent.samples(day, true) { total >= 0 }
-    prove every total in precedent.samples(day, false) { total >= 0 }
-    prove precedent.likes(day, is_matched).sum() >= 0
-  }
 }
 
 // One day's total from each period that's used, added up, times the unit.
@@ -256,8 +233,6 @@ proof fn usual_total_is_steady(
     average(precedent.likes(day, is_matched), unit) == amount * unit
   } by {
     likes_are_sampled(precedent, day)
-    prove every total in precedent.samples(day, true) { total == amount }
-    prove every total in precedent.samples(day, false) { total == amount }
     equal_totals_average_alike(precedent.likes(day, is_matched), unit, amount)
   }
 
@@ -272,18 +247,13 @@ proof fn usual_total_is_steady(
 proof fn equal_totals_average_alike(totals: [Int], unit: Int, amount: Int) {
   require totals.size > 0, divides(totals.size, unit), every total in totals { total == amount }
   claim average(totals, unit) == amount * unit
-
-  prove totals.sum() == amount * totals.size
 }
 
 proof fn steady_days_add_up(shape: Shape, amount: Int, count: Int) {
   require shape.is_steady_at(amount), 0 <= count <= shape.days_elapsed()
   claim (shape.running_totals[..count].last() else 0) == amount * count
 
-  if count > 0 {
-    steady_days_add_up(shape, amount, count - 1)
-    prove shape.amount_at(count - 1) == amount
-  }
+  if count > 0 { steady_days_add_up(shape, amount, count - 1) }
 }
 
 proof fn steady_totals_scale(usual: Usual, usual_day: Int, amount: Int, elapsed: Int, left: Int) {
@@ -295,6 +265,5 @@ proof fn steady_totals_scale(usual: Usual, usual_day: Int, amount: Int, elapsed:
   if usual.method(amount * elapsed) is :scaled {
     rest = usual.expected_rest(amount * elapsed)
     prove rest.bottom > 0 and rest.top == amount * left * rest.bottom
-    fraction.whole_rounds_to_itself(amount * (elapsed + left), rest.bottom)
   }
 }

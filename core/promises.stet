@@ -189,8 +189,7 @@ spec fn Tracker.are_partners(
   }
 }
 
-// They're in corresponding months. Either both are last days, or neither is and their numbers
-// agree.
+// In corresponding months, they're both last days, or both other days with the same number.
 spec fn Tracker.have_same_date(
   self,
   period: Period,
