@@ -9,12 +9,16 @@ None.
 3. A period so far is only compared with the matching part of an earlier one. Both sides have the
    same number of days, so if I take the same amount every day, I see no change.
 4. I'm never shown a projection unless a complete earlier period is behind it, and it's only scaled
-   if a period that's used has a matching part.
+   if a period that's used has a pair of ordinary days with this one.
 5. If I keep the pace that I'm given, I reach my target, and no slower pace would.
 6. Time passing never changes a day that's still kept. A mistyped year can't wipe out my history,
    and nor can any mistyped date on an amount.
-7. If each period, including this one, takes its own fixed positive amount every day, and no day is a
-   day off, a scaled projection is exactly where this one ends.
+7. If each period, including this one, takes its own fixed positive amount every day, no day is a day
+   off, and no occasion is left, a scaled projection is exactly where this one ends.
+8. A projection is never below the total so far, if no day that it draws on is negative.
+9. What an occasion brought is only compared with a day of the same name, and never changes what's
+   expected of an ordinary day.
+10. A report never depends on the amounts of its days left, or of later days.
 
 ## Other rules
 - A calendar that follows a rule covers the years that begin in 1 to 9997. Listed months cover just
@@ -23,6 +27,7 @@ None.
 - A month's fixed start day is from 1 to 28. Other cycles can be listed.
 - A 53rd week goes in the year's last month, and a 13th month in its last quarter.
 - A date that's both a holiday and an extra working day is a holiday.
+- Even an empty text is a name. Case and spaces count, and so does how an accent is encoded.
 - An amount is refused as too large if the kept days' totals, without their signs, would add up to
   more than an Int holds. So is a projection or a shortfall that doesn't fit in an Int.
 - Days that `advance_to` skips count as 0.
@@ -33,6 +38,9 @@ None.
   meets 1 to 27 and 31 January.
 - An earlier period that matches none of the days so far gives no comparison.
 - A projection is exact until it's rounded to the nearest whole number, with a half going away from 0.
-- By working days, an earlier period that had no day off expects this one's to bring nothing.
+- By working days, an earlier period that had no ordinary day off expects this one's ordinary days off
+  to bring nothing.
+- A kept occasion with no amounts brought 0, so the next with its name is expected to bring 0.
+- An occasion is never expected from another that's left, even in a report on a past date.
 - A percentage is of the earlier total's size, so a smaller loss is a rise. There's none against 0.
 - A target is a floor: it's reached once the total is at least that much.
