@@ -52,9 +52,16 @@ pub data Rules {
   layout: Layout = :monthly(Monthly {}),
   week_start: Weekday = :monday,
   working_days: WorkingDays = WorkingDays {},
+  // A date with a name is an occasion, and any other is ordinary. Only identical names match.
+  occasions: Map<Date, Text> = Map(),
 }
 
-pub type Calendar { layout: Layout, week_start: Weekday, working_days: WorkingDays }
+pub type Calendar {
+  layout: Layout,
+  week_start: Weekday,
+  working_days: WorkingDays,
+  occasions: Map<Date, Text>,
+}
   claim @layout.fault() is none
 
 pub fn Calendar.new(take rules: Rules = Rules {}) -> Calendar fails InvalidLayout {
@@ -63,10 +70,16 @@ pub fn Calendar.new(take rules: Rules = Rules {}) -> Calendar fails InvalidLayou
     result.layout == rules.layout
       and result.week_start == rules.week_start
       and identical(result.working_days, rules.working_days)
+      and identical(result.occasions, rules.occasions)
   }
 
   if rules.layout.fault() is some(fault) { fail fault }
-  Calendar { layout: rules.layout, week_start: rules.week_start, working_days: rules.working_days }
+  Calendar {
+    layout: rules.layout,
+    week_start: rules.week_start,
+    working_days: rules.working_days,
+    occasions: rules.occasions,
+  }
 }
 
 // Whether the date is in one of the calendar's years.
@@ -81,6 +94,15 @@ pub fn Calendar.is_working_day(self, date: Date) -> Bool {
 }
 
 internal spec fn Calendar.works_on(self, date: Date) -> Bool { @working_days.works_on(date) }
+
+// Returns an occasion's name, or none for an ordinary day. The calendar needn't cover the date.
+pub fn Calendar.name_of(self, date: Date) -> Text? {
+  claim result == @name_on(date)
+
+  @occasions.get(date)
+}
+
+internal spec fn Calendar.name_on(self, date: Date) -> Text? { @occasions.get(date) }
 
 // Returns the period that the date is in, or none if the calendar doesn't cover the date.
 pub fn Calendar.period_of(self, kind: Kind, date: Date) -> Period? {

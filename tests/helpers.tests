@@ -7,6 +7,13 @@ pub fn shifted(date: Date, days: Int) -> Date {
   date.plus_days(days) else panic("that's past the ends of time")
 }
 
+// The default rules, with these dates and names.
+pub fn naming(names: [(Str, Str)]) -> Rules {
+  var occasions = Map<Date, Text>()
+  for (date, name) in names { occasions[on(date)] = name }
+  Rules { occasions }
+}
+
 // A tracker that has an amount for each day from `since` to `today`.
 pub fn filled(
   since: Str,
