@@ -17,8 +17,8 @@ pub fn Period.has(self, date: Date) -> Bool {
   @first.day_number() <= date.day_number() <= @last.day_number()
 }
 
-// What a calendar knows about one day of a period.
-internal data Day { date: Date, place: Place, is_working: Bool }
+// What a calendar knows about one day of a period. An ordinary day has no name.
+internal data Day { date: Date, place: Place, is_working: Bool, name: Text? }
 
 internal spec fn are_consecutive(days: [Day]) -> Bool {
   every at, day in days {
@@ -148,10 +148,16 @@ fn Calendar.day(self, kind: Kind, number: Int, day: DayNumber) -> Day {
   proved require 0 <= number < @count(kind)
   claim time.epoch_day(result.date) == day
   claim result.is_working == @works_on(result.date)
+  claim result.name == @name_on(result.date)
   claim @is_place_of(result.place, result.date, kind, @start(kind, number))
 
   date = Date.from_day_number(day)
-  Day { date, place: @place(kind, number, date), is_working: @is_working_day(date) }
+  Day {
+    date,
+    place: @place(kind, number, date),
+    is_working: @is_working_day(date),
+    name: @name_of(date),
+  }
 }
 
 fn Calendar.place(self, kind: Kind, number: Int, date: Date) -> Place {
@@ -220,10 +226,12 @@ internal spec fn Calendar.is_last_day(self, date: Date, kind: Kind) -> Bool {
   }
 }
 
-// Each day has the working status and the place that this calendar gives its date.
+// Each day has the working status, the name and the place that this calendar gives its date.
 internal spec fn Calendar.has_labeled(self, days: [Day], kind: Kind, first: DayNumber) -> Bool {
   every day in days {
-    day.is_working == @works_on(day.date) and @is_place_of(day.place, day.date, kind, first)
+    day.is_working == @works_on(day.date)
+      and day.name == @name_on(day.date)
+      and @is_place_of(day.place, day.date, kind, first)
   }
 }
 

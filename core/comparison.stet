@@ -24,7 +24,7 @@ internal fn compare(current: Shape, earlier: Shape, alignment: Alignment) -> Com
   claim (result is not none) == matching.has_match(current.elapsed(), earlier.days, alignment)
   claim if result is some(found) { found.is_of(current, earlier, alignment) }
 
-  matched = matching.line_up(current.elapsed(), earlier.days, alignment)
+  matched = matching.pair_up(current.elapsed(), earlier.days, alignment)
   if matched.current.is_empty() { return none }
   (now, then) = (part(current, matched.current), part(earlier, matched.earlier))
   Comparison { current: now, earlier: then, change: now.total - then.total }

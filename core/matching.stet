@@ -1,21 +1,25 @@
 // Lines up a period so far with a complete earlier one.
 
+part pairing
+
 import time
 import ./calendar { Day, Place }
 
-// Which two days are partners:
+// Which two ordinary days are partners:
 // - `by_date`: those with the same date, such as the 15th of a quarter's second month. A month's
 //   last day pairs only with the corresponding month's last day.
 // - `by_weekday`: those with the same weekday and number, such as the period's second Tuesday.
 // - `by_working_days`: the same working day, such as the tenth. A day off has no partner.
+//
+// Occasions count in that numbering, but pair only by their names.
 pub type Alignment = by_date | by_weekday | by_working_days
 
-// The days of each period that are compared, by their positions in it. The nth of one list is the
-// partner of the nth of the other.
+// Pairs of days, by their positions in their periods. The nth of one list goes with the nth of the
+// other.
 internal data Matched { current: List<Int>, earlier: List<Int> }
 
-// `elapsed` has the current period's days so far, and `earlier` has all of the other's. Days with
-// no partner are left out on both sides.
+// Finds the counterparts, which are the days that would be partners if no day had a name. `elapsed`
+// has the current period's days so far, and `earlier` has all of the other's.
 internal fn line_up(elapsed: [Day], earlier: [Day], alignment: Alignment) -> Matched {
   proved require calendar.are_consecutive(elapsed), calendar.are_consecutive(earlier)
   proved require calendar.have_own_places(elapsed), calendar.have_own_places(earlier)
@@ -25,17 +29,16 @@ internal fn line_up(elapsed: [Day], earlier: [Day], alignment: Alignment) -> Mat
   claim every at in result.current { 0 <= at < elapsed.size }
   claim every at in result.earlier { 0 <= at < earlier.size }
 
-  // No day is counted twice, and there's something to compare whenever a day has a match.
+  // No day is counted twice.
   claim result.current.all_distinct(at => at) and result.earlier.all_distinct(at => at)
-  claim result.current.is_empty() == not has_match(elapsed, earlier, alignment)
 
-  // Each side has just the days that have a partner on the other.
+  // Each side has just the days that have a counterpart on the other.
   claim every at in 0..elapsed.size {
-    result.current.has(at) == has_partner(elapsed, at, earlier, alignment)
+    result.current.has(at) == has_counterpart(elapsed, at, earlier, alignment)
   }
 
   claim every at in 0..earlier.size {
-    result.earlier.has(at) == has_partner(earlier, at, elapsed, alignment)
+    result.earlier.has(at) == has_counterpart(earlier, at, elapsed, alignment)
   }
 
   match alignment {
@@ -121,7 +124,7 @@ fn working_positions(days: [Day]) -> List<Int> {
 
 // What each alignment means.
 
-internal spec fn are_partners(
+internal spec fn are_counterparts(
   days: [Day],
   at: Int,
   others: [Day],
@@ -143,16 +146,16 @@ spec fn worked_before(days: [Day], at: Int) -> Int {
   if 0 <= at <= days.size { days[..at].count(day => day.is_working) } else { 0 }
 }
 
-internal spec fn has_partner(days: [Day], at: Int, others: [Day], alignment: Alignment) -> Bool {
-  any other in 0..others.size { are_partners(days, at, others, other, alignment) }
+internal spec fn has_counterpart(
+  days: [Day],
+  at: Int,
+  others: [Day],
+  alignment: Alignment,
+) -> Bool {
+  any other in 0..others.size { are_counterparts(days, at, others, other, alignment) }
 }
 
-// Whether any day so far has a partner.
-internal spec fn has_match(elapsed: [Day], earlier: [Day], alignment: Alignment) -> Bool {
-  any at in 0..elapsed.size { has_partner(elapsed, at, earlier, alignment) }
-}
-
-// The lists hold partners, in the order of the days so far.
+// The lists hold counterparts, in the order of the days so far.
 spec fn has_only_pairs(
   matched: Matched,
   elapsed: [Day],
@@ -161,7 +164,7 @@ spec fn has_only_pairs(
 ) -> Bool {
   matched.current.size == matched.earlier.size
     and (every i, at in matched.current {
-      are_partners(elapsed, at, earlier, matched.earlier[i], alignment)
+      are_counterparts(elapsed, at, earlier, matched.earlier[i], alignment)
     })
     and every i in 1..matched.current.size { matched.current[i - 1] < matched.current[i] }
 }
@@ -174,7 +177,7 @@ spec fn has_every_pair(
 ) -> Bool {
   every at in 0..elapsed.size {
     every other in 0..earlier.size {
-      if are_partners(elapsed, at, earlier, other, alignment) {
+      if are_counterparts(elapsed, at, earlier, other, alignment) {
         matched.current.has(at) and matched.earlier.has(other)
       }
     }

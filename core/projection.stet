@@ -204,7 +204,7 @@ fn before_split(current: Shape, earlier: Shape, alignment: Alignment) -> Set<Int
   partnered = matching.line_up(current.elapsed(), earlier.days, alignment).earlier
   if alignment is :by_weekday { return Set.of(partnered) }
   last = partnered.max() else return Set()
-  prove matching.has_partner(earlier.days, last, current.elapsed(), alignment)
+  prove matching.has_counterpart(earlier.days, last, current.elapsed(), alignment)
   Set.of(List.filled_by(last + 1, at => at))
 }
 

@@ -142,8 +142,11 @@ spec fn Precedent.is_sample(self, at: Int, like: Day, is_matched: Bool) -> Bool 
 // By weekday, the days with partners stand for the days so far. Otherwise an earlier period splits
 // just after the last of those.
 spec fn is_before_split(elapsed: [Day], earlier: [Day], at: Int, alignment: Alignment) -> Bool {
-  if alignment is :by_weekday { return matching.has_partner(earlier, at, elapsed, alignment) }
-  any later in at..earlier.size { matching.has_partner(earlier, later, elapsed, alignment) }
+  if alignment is :by_weekday {
+    return matching.has_counterpart(earlier, at, elapsed, alignment)
+  }
+
+  any later in at..earlier.size { matching.has_counterpart(earlier, later, elapsed, alignment) }
 }
 
 spec fn holds(samples: Samples, group: Group, totals: [Int]) -> Bool {

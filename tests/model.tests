@@ -23,8 +23,16 @@ data Listed { lengths: [MonthLength; 5], lead: Margin, reach: Margin }
 
 type Months = monthly(Monthly) | weekly(Weekly) | listed(Listed)
 
-// What's drawn of a calendar. The seed picks its holidays and extra days.
-data Plan { months: Months, week_start: Weekday, days_off: Set<Weekday>, seed: u32 }
+// How many of a calendar's dates are occasions.
+table Naming | percent: Int {
+  unnamed    | 0
+  rare       | 2
+  common     | 15
+  most       | 80
+}
+
+// What's drawn of a calendar. The seed picks its holidays, extra days and occasions.
+data Plan { months: Months, week_start: Weekday, days_off: Set<Weekday>, naming: Naming, seed: u32 }
 
 // The amounts that a tracker starts with.
 type Trade = busy | losing | sparse | tiny | huge | huge_lately
@@ -47,6 +55,7 @@ data ModelCalendar {
   begins_month: Set<Date>,
   holidays: Set<Date>,
   extra_days: Set<Date>,
+  occasions: Map<Date, Text>,
 }
 
 data Model {
@@ -63,6 +72,7 @@ fn ModelCalendar.new(take plan: Plan, first_day: Date, today: Date) -> ModelCale
   extra_days = List.filled_by(100, _ => shifted(first_day, rng.below(1500)))
   closed = shifted(today, -rng.below(40))
   shutdown = closed.through(shifted(closed, rng.below(20)))
+  occasions = draw_occasions(plan.naming, first_day, edit rng)
   month_starts = match plan.months {
     :monthly(rule) => monthly_starts(rule)
     :weekly(rule) => weekly_starts(rule, plan.week_start)
@@ -75,7 +85,26 @@ fn ModelCalendar.new(take plan: Plan, first_day: Date, today: Date) -> ModelCale
     month_starts,
     holidays: Set.of(holidays + shutdown),
     extra_days: Set.of(extra_days),
+    occasions,
   }
+}
+
+// Some names recur often, and some seldom or never. The dates begin before the records, and are in
+// no order.
+fn draw_occasions(naming: Naming, first_day: Date, edit rng: random.Rng) -> Map<Date, Text> {
+  var dates = shifted(first_day, -30).through(shifted(first_day, 1500))
+  rng.shuffle(edit dates)
+  var occasions = Map<Date, Text>()
+  for date in dates[..dates.size * naming.percent / 100] {
+    occasions[date] = match rng.below(4) {
+      0 => "Sale"
+      1 => "sale"
+      2 => ""
+      else => "Event {rng.below(100)}"
+    }
+  }
+
+  occasions
 }
 
 fn date_of(year: Int, month: Int, day: Int) -> Date {
@@ -145,6 +174,7 @@ fn ModelCalendar.build(self) -> Calendar {
     layout,
     week_start: @plan.week_start,
     working_days: WorkingDays { weekdays, holidays: @holidays, extra_days: @extra_days },
+    occasions: @occasions,
   })
 }
 
@@ -204,6 +234,12 @@ fn Model.works(self, date: Date) -> Bool {
   @calendar.extra_days.has(date) or not @calendar.plan.days_off.any(off => falls_on(date, off))
 }
 
+fn Model.is_ordinary(self, date: Date) -> Bool { not @calendar.occasions.has(date) }
+
+fn Model.called(self, name: Str, days: [Date]) -> List<Date> {
+  days.filter(date => @calendar.occasions.get(date) == name)
+}
+
 fn Model.advance_to(edit self, today: Date) {
   @today = today
   if @period_before(:year, today, @history + 1) is some(oldest) { @first_day = oldest[0] }
@@ -258,6 +294,25 @@ fn Model.names(self, kind: Kind, days: [Date], alignment: Alignment) -> List<Tex
   names
 }
 
+// The pairs that there would be with no occasions.
+fn Model.lined_up(
+  self,
+  kind: Kind,
+  elapsed: [Date],
+  earlier: [Date],
+  alignment: Alignment,
+) -> List<(Date, Date)> {
+  theirs = @names(kind, earlier, alignment)
+  var pairs = List<(Date, Date)>()
+  for at, name in @names(kind, elapsed, alignment) {
+    if name is none { continue }
+    twin = theirs.find(name) else continue
+    pairs.push((elapsed[at], earlier[twin]))
+  }
+
+  pairs
+}
+
 fn Model.matched(
   self,
   kind: Kind,
@@ -265,16 +320,16 @@ fn Model.matched(
   earlier: [Date],
   alignment: Alignment,
 ) -> (List<Date>, List<Date>) {
-  theirs = @names(kind, earlier, alignment)
-  var now = List<Date>(), then = List<Date>()
-  for at, name in @names(kind, elapsed, alignment) {
-    if name is none { continue }
-    twin = theirs.find(name) else continue
-    now.push(elapsed[at])
-    then.push(earlier[twin])
+  var pairs = @lined_up(kind, elapsed, earlier, alignment)
+  pairs.retain(((now, then)) => @is_ordinary(now) and @is_ordinary(then))
+  for name in Set.of(elapsed.filter_map(date => copy @calendar.occasions.get(date))) {
+    theirs = @called(name, earlier)
+    for nth, date in @called(name, elapsed) {
+      if nth < theirs.size { pairs.push((date, theirs[nth])) }
+    }
   }
 
-  (now, then.sorted())
+  (pairs.map(pair => pair.0).sorted(), pairs.map(pair => pair.1).sorted())
 }
 
 fn Model.before_split(
@@ -284,7 +339,7 @@ fn Model.before_split(
   earlier: [Date],
   alignment: Alignment,
 ) -> List<Date> {
-  (_, partnered) = @matched(kind, elapsed, earlier, alignment)
+  partnered = @lined_up(kind, elapsed, earlier, alignment).map(pair => pair.1).sorted()
   if alignment is :by_weekday or partnered.is_empty() { return partnered }
   earlier[0].through(partnered[partnered.size - 1])
 }
@@ -683,7 +738,8 @@ test "by date, if I bill on last days, I see no change and my projections are ex
   daily: i32,
   bill: i32,
 ) {
-  calendar = drawn_calendar(plan)
+  // A name could pair a last day with another day.
+  calendar = drawn_calendar(Plan { ..plan, naming: :unnamed })
   sales =
     records(calendar.build(), later, date => if calendar.is_last_day(date) { bill } else { daily })
   for kind in [Kind.month, :quarter, :year] {
@@ -720,5 +776,25 @@ test "if each period has its own steady level, a scaled projection is exact" (
       current = progress.current
       expect found.total == current.total() + current.days_left() * current.running_totals[0]
     }
+  }
+}
+
+test "if each name always brings its own amount, and other days are steady, I see no change" (
+  plan: Plan,
+  later: Offset,
+  kind: Kind,
+  baseline: Baseline,
+  daily: i32,
+) {
+  calendar = drawn_calendar(plan).build()
+  var amounts = Map<Text, Int>(), rng = random.new(plan.seed)
+  sales = records(calendar, later, date => {
+    name = calendar.name_of(date) else return daily
+    amounts.get_or_insert(name, rng.below(1_000_000))
+  })
+
+  progress = sales.through(kind, sales.today(), baseline)
+  for alignment in Alignment.all {
+    expect progress.compare(alignment).all(found => found.change == 0)
   }
 }

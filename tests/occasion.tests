@@ -1,4 +1,5 @@
-import so_far { Calendar, Days, Kind, Rules }
+import so_far { Alignment, Calendar, Days, Kind, Progress, Rules, Tracker }
+import time { Date }
 import ./helpers { filled, naming, on }
 
 test "a calendar gives a date's name, which can be any text" {
@@ -25,4 +26,130 @@ test "a name changes no working status, period, total, shape or pace" {
   expect named.earlier.map(shape => shape.running_totals)
     == plain.earlier.map(shape => shape.running_totals)
   expect named.pace(100_000, over) == plain.pace(100_000, over)
+}
+
+// Records up to 30 June 2027. Each occasion has its date, its name and its amount.
+fn records(
+  occasions: [(Str, Str, Int)],
+  otherwise: fn(Date) -> Int,
+  since: Str = "2026-01-01",
+  history: Int = 3,
+) -> Tracker {
+  calendar = Calendar.new(naming(occasions.map(((date, name, _)) => (date, name))))
+  amounts = Map.of(occasions, ((date, _, amount)) => (on(date), amount))
+  var sales = Tracker.new(calendar, on(since), on("2027-06-30"), history)
+  for date in on(since).through(sales.today()) {
+    sales.add(date, amounts.get(date) else otherwise(date))
+  }
+
+  sales
+}
+
+fn spring_holidays() -> Tracker {
+  records(
+    [("2026-05-25", "Spring holiday", 20), ("2027-05-31", "Spring holiday", 20)],
+    date => if date.weekday() == 6 { 300 } else { 100 },
+  )
+}
+
+fn fairs() -> Tracker {
+  records([("2026-03-20", "Fair", 900), ("2027-03-05", "Fair", 1200)], _ => 100)
+}
+
+fn big_order() -> Tracker {
+  records([("2027-03-03", "Big order", 9100)], date => if date.year == 2027 and date.month == 3 {
+    120
+  } else {
+    100
+  })
+}
+
+// Each month's last working day is a "Close".
+fn closes() -> Tracker {
+  calendar = Calendar.new()
+  worked = on("2026-01-01").through(on("2027-06-30")).filter(date => calendar.is_working_day(date))
+  dates = worked.chunks_by(date => date.month).map(month => "{month[month.size - 1]}")
+  records(
+    dates.map(date => (date[..], "Close", if date == "2027-02-26" { 7000 } else { 6000 })),
+    date => if calendar.is_working_day(date) { 1000 } else { 0 },
+  )
+}
+
+fn monday_sales(history: Int = 3) -> Tracker {
+  records([("2027-03-01", "Sale", 400), ("2027-03-08", "Sale", 500)], _ => 100, history: history)
+}
+
+fn refit() -> Tracker {
+  february = on("2027-02-01").through(on("2027-02-28")).map(date => "{date}")
+  records(february.map(date => (date[..], "Refit", 0)), _ => 100)
+}
+
+// Both sides' totals in the most recent comparison.
+fn against(progress: Progress, alignment: Alignment) -> (Int, Int) {
+  found = progress.compare(alignment)[0]
+  (found.current.total, found.earlier.total)
+}
+
+test "a holiday isn't compared with an ordinary day" {
+  week = spring_holidays().through(:week, on("2027-06-01"))
+  found = week.compare(:by_weekday)[0]
+  expect (week.total(), found.current.total, found.earlier.total) == (120, 100, 100)
+  expect found.current.days == [on("2027-06-01")] and found.earlier.days == [on("2027-05-25")]
+}
+
+test "a fair that moves meets last year's" {
+  early = fairs().through(:month, on("2027-03-10"), :previous_years)
+  expect against(early, :by_date) == (2100, 1800)
+  expect early.compare(:by_date)[0].earlier.days
+    == [1, 2, 3, 4, 6, 7, 8, 9, 10, 20].map(day => on("2026-03-01").with_day(day))
+
+  found = fairs().through(:month, on("2027-03-25"), :previous_years).compare(:by_date)[0]
+  expect (found.current.total, found.earlier.total) == (3500, 3200)
+  expect (found.current.days.size, found.earlier.days.size) == (24, 24)
+}
+
+test "a new calendar renames past days, and only identical names match" {
+  var sales = fairs()
+  date = on("2027-03-10")
+  name = each("fair", "Fair ", "")
+  sales.set_calendar(Calendar.new(naming([("2026-03-20", "Fair"), ("2027-03-05", name)])))
+  expect against(sales.through(:month, date, :previous_years), :by_date) == (900, 900)
+  sales.set_calendar(Calendar.new())
+  expect against(sales.through(:month, date, :previous_years), :by_date) == (2100, 1000)
+}
+
+test "a pair is dropped whichever of its days is an occasion" {
+  expect against(big_order().through(:month, on("2027-03-10")), :by_date) == (1080, 900)
+  expect against(big_order().through(:month, on("2027-04-10")), :by_date) == (900, 1080)
+}
+
+test "a month's close meets the last one, however many working days came before" {
+  expect against(closes().through(:month, on("2027-03-30")), :by_working_days) == (19_000, 19_000)
+  expect against(closes().through(:month, on("2027-03-31")), :by_working_days) == (25_000, 26_000)
+}
+
+test "a pair of occasions is enough for a comparison" {
+  expect against(monday_sales().through(:week, on("2027-03-08")), each(Alignment.all)) == (500, 400)
+}
+
+test "the nth day with a name meets the nth, even on a day off" {
+  sales = records(
+    [
+      ("2027-02-20", "Sale", 1),
+      ("2027-02-23", "Sale", 2),
+      ("2027-03-02", "Sale", 10),
+      ("2027-03-07", "Sale", 20),
+      ("2027-03-09", "Sale", 40),
+    ],
+    _ => 0,
+  )
+
+  alignment = each(Alignment.all)
+  expect against(sales.through(:month, on("2027-03-06")), alignment) == (10, 1)
+  expect against(sales.through(:month, on("2027-03-10")), alignment) == (30, 3)
+}
+
+test "an earlier period with no pair gives no comparison" {
+  found = refit().through(:month, on("2027-03-10")).compare(:by_date)
+  expect found.map(one => one.earlier.period.first) == [on("2027-01-01"), on("2026-12-01")]
 }

@@ -1,0 +1,120 @@
+// Finds the days that are compared: occasions by their names, and ordinary days as they line up.
+
+part of matching
+
+// Days with no partner are left out on both sides.
+internal fn pair_up(elapsed: [Day], earlier: [Day], alignment: Alignment) -> Matched {
+  proved require calendar.are_consecutive(elapsed), calendar.are_consecutive(earlier)
+  proved require calendar.have_own_places(elapsed), calendar.have_own_places(earlier)
+
+  // Both sides have as many days, and a day that's still to come is never counted.
+  claim result.current.size == result.earlier.size
+  claim every at in result.current { 0 <= at < elapsed.size }
+  claim every at in result.earlier { 0 <= at < earlier.size }
+
+  // No day is counted twice, and there's something to compare whenever a day has a match.
+  claim result.current.all_distinct(at => at) and result.earlier.all_distinct(at => at)
+  claim result.current.is_empty() == not has_match(elapsed, earlier, alignment)
+
+  // Each side has just the days that have a partner on the other.
+  claim every at in 0..elapsed.size {
+    result.current.has(at) == has_partner(elapsed, at, earlier, alignment)
+  }
+
+  claim every at in 0..earlier.size {
+    result.earlier.has(at) == has_partner(earlier, at, elapsed, alignment)
+  }
+
+  ordinary = without_occasions(line_up(elapsed, earlier, alignment), elapsed, earlier)
+  named = by_name(elapsed, earlier)
+  Matched { current: ordinary.current + named.current, earlier: ordinary.earlier + named.earlier }
+}
+
+// Drops a pair if either of its days is an occasion.
+fn without_occasions(pairs: Matched, elapsed: [Day], earlier: [Day]) -> Matched {
+  var kept = Matched { current: [], earlier: [] }
+  for i, at in pairs.current {
+    other = pairs.earlier[i]
+    if elapsed[at].name is none and earlier[other].name is none {
+      kept.current.push(at)
+      kept.earlier.push(other)
+    }
+  }
+
+  kept
+}
+
+fn by_name(elapsed: [Day], earlier: [Day]) -> Matched {
+  positions = occasion_positions(earlier)
+  var matched = Matched { current: [], earlier: [] }
+  for occurrence, at in occasion_positions(elapsed) {
+    if positions.get(occurrence) is some(partner) {
+      matched.current.push(at)
+      matched.earlier.push(partner)
+    }
+  }
+
+  matched
+}
+
+// A period's nth day with this name, counting from 0.
+data Occurrence { name: Text, nth: Int }
+
+fn occasion_positions(days: [Day]) -> Map<Occurrence, Int> {
+  var positions = Map<Occurrence, Int>(), counts = Map<Text, Int>()
+  for at, day in days {
+    name = day.name else continue
+    positions[Occurrence { name, nth: counts.get(name) else 0 }] = at
+    counts.increment(name)
+  }
+
+  positions
+}
+
+// The claims above are written in these terms.
+
+internal spec fn are_partners(
+  days: [Day],
+  at: Int,
+  others: [Day],
+  other: Int,
+  alignment: Alignment,
+) -> Bool {
+  are_ordinary_partners(days, at, others, other, alignment)
+    or are_namesakes(days, at, others, other)
+}
+
+spec fn are_ordinary_partners(
+  days: [Day],
+  at: Int,
+  others: [Day],
+  other: Int,
+  alignment: Alignment,
+) -> Bool {
+  are_counterparts(days, at, others, other, alignment)
+    and days[at].name is none
+    and others[other].name is none
+}
+
+// Each is its period's nth day with the same name.
+spec fn are_namesakes(days: [Day], at: Int, others: [Day], other: Int) -> Bool {
+  0 <= at < days.size
+    and 0 <= other < others.size
+    and days[at].name is some(name)
+    and others[other].name == name
+    and named_before(days, at, name) == named_before(others, other, name)
+}
+
+// How many of the days before this position have this name.
+spec fn named_before(days: [Day], at: Int, name: Text) -> Int {
+  if 0 <= at <= days.size { days[..at].count(day => day.name == name) } else { 0 }
+}
+
+internal spec fn has_partner(days: [Day], at: Int, others: [Day], alignment: Alignment) -> Bool {
+  any other in 0..others.size { are_partners(days, at, others, other, alignment) }
+}
+
+// Whether any day so far has a partner.
+internal spec fn has_match(elapsed: [Day], earlier: [Day], alignment: Alignment) -> Bool {
+  any at in 0..elapsed.size { has_partner(elapsed, at, earlier, alignment) }
+}
