@@ -7,6 +7,7 @@ import ./core/calendar
 import ./core/comparison
 import ./core/layout
 import ./core/matching
+import ./core/occasion
 import ./core/pace
 import ./core/progress
 import ./core/projection
@@ -46,6 +47,8 @@ pub type Comparison = comparison.Comparison
 pub type Part = comparison.Part
 pub type Projection = projection.Projection
 pub type Method = projection.Method
+pub type Occasion = occasion.Occasion
+pub type Source = occasion.Source
 pub type Days = pace.Days
 pub type Pace = pace.Pace
 pub type Needed = pace.Needed

@@ -104,6 +104,32 @@ pub fn Calendar.name_of(self, date: Date) -> Text? {
 
 internal spec fn Calendar.name_on(self, date: Date) -> Text? { @occasions.get(date) }
 
+// Finds each name's latest date from the day `first` up to `end`, which is left out.
+internal fn Calendar.latest_dates(self, first: Int, end: Int) -> Map<Text, Date> {
+  claim every name: Text { @is_latest(result.get(name), name, first, end) }
+
+  var latest = Map<Text, Date>()
+  for date, name in @occasions {
+    if not (first <= date.day_number() < end) { continue }
+    if latest.get(name) is some(later) and later.day_number() > date.day_number() { continue }
+    latest[name] = date
+  }
+
+  latest
+}
+
+// Of the days from `first` up to `end`, this is the last with the name, or none if none has it.
+internal spec fn Calendar.is_latest(self, found: Date?, name: Text, first: Int, end: Int) -> Bool {
+  (if found is some(date) {
+    @name_on(date) == name and first <= time.epoch_day(date) < end
+  })
+    and every other: Date {
+      if @name_on(other) == name and first <= time.epoch_day(other) < end {
+        found is some(date) and time.epoch_day(other) <= time.epoch_day(date)
+      }
+    }
+}
+
 // Returns the period that the date is in, or none if the calendar doesn't cover the date.
 pub fn Calendar.period_of(self, kind: Kind, date: Date) -> Period? {
   claim (result is not none) == @covers(date)

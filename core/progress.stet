@@ -2,6 +2,7 @@
 
 import ./comparison { Comparison }
 import ./matching { Alignment }
+import ./occasion { Occasion }
 import ./pace { Days, Pace }
 import ./projection { Projection }
 import ./refusal { Refusal }
@@ -12,13 +13,18 @@ pub type Progress {
   pub readonly current: Shape,
   // Complete periods only, with the most recent first.
   pub readonly earlier: List<Shape>,
+  internal readonly occasions_left: List<Occasion>,
 }
   claim every shape in @earlier { shape.days_left() == 0 }
 
-internal fn Progress.new(take current: Shape, take earlier: List<Shape>) -> Progress {
+internal fn Progress.new(
+  take current: Shape,
+  take earlier: List<Shape>,
+  take occasions_left: List<Occasion>,
+) -> Progress {
   proved require every shape in earlier { shape.days_left() == 0 }
 
-  Progress { current, earlier }
+  Progress { current, earlier, occasions_left }
 }
 
 pub fn Progress.total(self) -> Int { @current.total() }
@@ -49,7 +55,9 @@ pub fn Progress.project(self, alignment: Alignment) -> Projection? fails Refusal
     == (basis.can_project() and not (Int.min_value() <= basis.finish() <= Int.max_value()))
   claim if fails { fails :too_large }
   claim if succeeds and result is some(found) {
-    found.total == basis.finish() and found.method == basis.method()
+    found.total == basis.finish()
+      and found.method == basis.method()
+      and found.occasions_left == @occasions_left
   }
 
   // I'm only said to be ahead or behind if there's a matching part to be ahead of or behind.
@@ -59,7 +67,7 @@ pub fn Progress.project(self, alignment: Alignment) -> Projection? fails Refusal
     }
   }
 
-  projection.project(@current, @earlier, alignment)
+  projection.project(@current, @earlier, @occasions_left, alignment)
 }
 
 // Says what each of the days left has to bring for the total to reach the target.

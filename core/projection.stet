@@ -10,6 +10,7 @@ import time
 import ./calendar { Day }
 import ./fraction { Fraction, Ratio }
 import ./matching { Alignment }
+import ./occasion { Occasion }
 import ./refusal { Refusal }
 import ./shape { Shape }
 
@@ -17,14 +18,20 @@ import ./shape { Shape }
 // - `unscaled`: the days left will bring what they usually do.
 pub type Method = scaled | unscaled
 
-pub data Projection { total: Int, method: Method }
+// `occasions_left` is in date order.
+pub data Projection { total: Int, method: Method, occasions_left: List<Occasion> = [] }
 
 // Scaling waits until a tenth of the usual total is in. Before that, one early or late order would
 // be multiplied many times over.
 const most_to_multiply = 9
 
 // Returns none if there's no earlier period, or if all of them are passed over.
-internal fn project(current: Shape, earlier: [Shape], alignment: Alignment) -> Projection? {
+internal fn project(
+  current: Shape,
+  earlier: [Shape],
+  occasions_left: [Occasion],
+  alignment: Alignment,
+) -> Projection? {
   require every shape in earlier { shape.days_left() == 0 }
   spec basis = Basis { current, earlier, alignment }
 
@@ -33,7 +40,9 @@ internal fn project(current: Shape, earlier: [Shape], alignment: Alignment) -> P
     == (basis.can_project() and not (Int.min_value() <= basis.finish() <= Int.max_value()))
   claim if fails { fails :too_large }
   claim if succeeds and result is some(found) {
-    found.total == basis.finish() and found.method == basis.method()
+    found.total == basis.finish()
+      and found.method == basis.method()
+      and found.occasions_left == occasions_left
   }
 
   usual = try average_estimate(current, earlier, alignment)
@@ -50,7 +59,7 @@ internal fn project(current: Shape, earlier: [Shape], alignment: Alignment) -> P
   prove so_far.equals(Ratio { top: current.total() * expected.bottom, bottom: expected.bottom })
 
   total = rest.plus(so_far).rounded() else fail Refusal.too_large
-  Projection { total, method }
+  Projection { total, method, occasions_left }
 }
 
 // What the days so far and the days left would usually bring.

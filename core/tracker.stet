@@ -3,10 +3,11 @@
 part promises
 
 import time { Date }
-import ./calendar { Calendar, Kind, Period }
+import ./calendar { Calendar, Day, Kind, Period }
 import ./comparison { Comparison, Part }
 import ./ledger { Ledger }
 import ./matching { Alignment }
+import ./occasion { Occasion, Source }
 import ./progress { Progress }
 import ./refusal { Refusal }
 import ./shape { Shape }
@@ -263,7 +264,24 @@ fn Tracker.progress(self, kind: Kind, date: Date, end: Int, baseline: Baseline) 
     past -= step
   }
 
-  Progress.new(@shape(kind, number, end), earlier)
+  current = @shape(kind, number, end)
+  occasions = @occasions_among(current.left(), end)
+  Progress.new(current, earlier, occasions)
+}
+
+// Looks only before `end`, so that a report on a past date can't see what its days left brought.
+fn Tracker.occasions_among(self, left: [Day], end: Int) -> List<Occasion> {
+  claim @are_occasions_among(result, left, end)
+
+  if left.all(day => day.name is none) { return [] }
+  first = @ledger.first_day
+  (latest, totals) = (@calendar.latest_dates(first, end), @ledger.days(first, end))
+  left.filter_map(day => {
+    name = try day.name
+    source =
+      latest.get(name).map(date => Source { date, amount: totals[date.day_number() - first] })
+    Occasion { date: day.date, name, expected_from: source }
+  })
 }
 
 fn Tracker.has_start_of(self, kind: Kind, number: Int) -> Bool {
@@ -306,7 +324,24 @@ spec fn Tracker.is_reported_by(self, progress: Progress, kind: Kind, date: Date,
     and @has_totals_of(progress.current)
     and @has_labels_of(progress.current)
     and progress.current.days_left() == progress.current.period.last.day_number() + 1 - end
+    and @are_occasions_among(progress.occasions_left, progress.current.left(), end)
     and every shape in progress.earlier { @is_complete(shape, kind, first) }
+}
+
+// There's one for each of these days that has a name, in the same order.
+spec fn Tracker.are_occasions_among(self, occasions: [Occasion], left: [Day], end: Int) -> Bool {
+  named = left.filter(day => day.name is not none)
+  occasions.size == named.size and every i, found in occasions {
+    found.date == named[i].date and named[i].name == found.name and @has_source_of(found, end)
+  }
+}
+
+// It's expected from the latest kept day before `end` that has its name, if there is one.
+spec fn Tracker.has_source_of(self, found: Occasion, end: Int) -> Bool {
+  source =
+    found.expected_from else return @calendar.is_latest(none, found.name, @ledger.first_day, end)
+  @calendar.is_latest(source.date, found.name, @ledger.first_day, end)
+    and source.amount == @ledger.total_on(time.epoch_day(source.date))
 }
 
 // The shape's period ended before the day `limit`, and all of its days are kept and counted.

@@ -3,8 +3,8 @@
 import big { Integer }
 import random
 import so_far {
-  Alignment, Baseline, Calendar, Days, Kind, Layout, Method, Monthly, Progress, Rules, Tracker,
-  Weekday, Weekly, WorkingDays,
+  Alignment, Baseline, Calendar, Days, Kind, Layout, Method, Monthly, Occasion, Progress, Rules,
+  Source, Tracker, Weekday, Weekly, WorkingDays,
 }
 import time { Date }
 import ./helpers { advance_in_steps, on, shifted }
@@ -352,6 +352,17 @@ fn Model.is_alike(self, kind: Kind, a: Date, b: Date, alignment: Alignment) -> B
   }
 }
 
+// Walks back from the first of the days left, until it meets the name.
+fn Model.occasions_left(self, left: [Date]) -> List<Occasion> {
+  left.filter_map(date => {
+    name = try @calendar.occasions.get(date)
+    var past = shifted(left[0], -1)
+    while past >= @first_day and @calendar.occasions.get(past) != name { past = shifted(past, -1) }
+    source = Source { date: past, amount: @total([past]) }
+    Occasion { date, name, expected_from: if past < @first_day { none } else { source } }
+  })
+}
+
 // The model's own fractions, so that it shares no arithmetic with the package. `bottom` isn't 0.
 data Exactly { top: Integer, bottom: Integer }
 
@@ -502,6 +513,7 @@ fn check(tracker: Tracker, model: Model, question: Question) {
     expect found.change == found.current.total - found.earlier.total
   }
 
+  occasions_left = model.occasions_left(left)
   expected = model.projection(kind, elapsed, left, earlier, alignment)
   (finish, method) = expected else {
     expect progress.project(alignment) is none
@@ -509,7 +521,7 @@ fn check(tracker: Tracker, model: Model, question: Question) {
   }
 
   if finish.nearest() is some(total) {
-    expect progress.project(alignment) == so_far.Projection { total, method }
+    expect progress.project(alignment) == so_far.Projection { total, method, occasions_left }
   } else {
     expect progress.project(alignment) fails :too_large
   }

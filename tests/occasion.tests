@@ -153,3 +153,49 @@ test "an earlier period with no pair gives no comparison" {
   found = refit().through(:month, on("2027-03-10")).compare(:by_date)
   expect found.map(one => one.earlier.period.first) == [on("2027-01-01"), on("2026-12-01")]
 }
+
+fn listed(progress: Progress) -> List<Text> {
+  found = progress.project(each(Alignment.all)) else panic("there's no projection")
+  found.occasions_left.map(left => if left.expected_from is some(source) {
+    "{left.date} {left.name}: {source.amount} on {source.date}"
+  } else {
+    "{left.date} {left.name}: none"
+  })
+}
+
+fn march_sales(since: Str) -> Tracker {
+  records([("2027-03-03", "Sale", 500), ("2027-03-20", "Sale", 500)], _ => 100, since)
+}
+
+fn big_order_and_launch() -> Tracker {
+  var sales = big_order()
+  sales.set_calendar(Calendar.new(naming([("2027-03-03", "Big order"), ("2027-03-20", "Launch")])))
+  sales
+}
+
+test "an occasion can be expected from a period that isn't compared, or from its own" {
+  expect listed(spring_holidays().through(:month, on("2027-05-15")))
+    == ["2027-05-31 Spring holiday: 20 on 2026-05-25"]
+  expect listed(march_sales("2027-02-01").through(:month, on("2027-03-10")))
+    == ["2027-03-20 Sale: 500 on 2027-03-03"]
+}
+
+test "an occasion is expected from the latest with its name, before the days left" {
+  expect listed(closes().before(:quarter, on("2027-02-26")))
+    == ["2027-02-26 Close: 6000 on 2027-01-29", "2027-03-31 Close: 6000 on 2027-01-29"]
+  expect listed(closes().through(:quarter, on("2027-02-26")))
+    == ["2027-03-31 Close: 7000 on 2027-02-26"]
+}
+
+test "a new name has nothing to be expected from" {
+  expect listed(big_order_and_launch().through(:month, on("2027-03-10")))
+    == ["2027-03-20 Launch: none"]
+}
+
+test "an occasion isn't expected from a day that has been forgotten" {
+  rules = naming([("2022-01-01", "Jubilee"), ("2027-03-20", "Jubilee")])
+  var sales = filled("2022-01-01", "2027-03-10", _ => 0, rules)
+  expect listed(sales.through(:month, sales.today())) == ["2027-03-20 Jubilee: 0 on 2022-01-01"]
+  sales.advance_to(on("2027-03-11"))
+  expect listed(sales.through(:month, sales.today())) == ["2027-03-20 Jubilee: none"]
+}
