@@ -140,6 +140,10 @@ internal spec fn Fraction.equals(self, ratio: Ratio) -> Bool {
   ratio.bottom > 0 and @numerator.value() * ratio.bottom == ratio.top * @denominator.value()
 }
 
+internal spec fn Fraction.is_whole(self, whole: Int) -> Bool {
+  @equals(Ratio { top: whole, bottom: 1 })
+}
+
 proof fn rounds_alike(whole: Int, top: Int, bottom: Int, same: Ratio) {
   require bottom > 0, same.bottom > 0, top * same.bottom == same.top * bottom
   require big.is_rounded_quotient(whole, top, bottom, :half_up)

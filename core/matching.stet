@@ -155,6 +155,18 @@ internal spec fn has_counterpart(
   any other in 0..others.size { are_counterparts(days, at, others, other, alignment) }
 }
 
+// These are the positions of just those days that have a counterpart among the others.
+internal spec fn lists_counterparts(
+  positions: [Int],
+  days: [Day],
+  others: [Day],
+  alignment: Alignment,
+) -> Bool {
+  (every at in positions { 0 <= at < days.size }) and every at in 0..days.size {
+    positions.has(at) == has_counterpart(days, at, others, alignment)
+  }
+}
+
 // The lists hold counterparts, in the order of the days so far.
 spec fn has_only_pairs(
   matched: Matched,

@@ -44,6 +44,13 @@ fn without_occasions(pairs: Matched, elapsed: [Day], earlier: [Day]) -> Matched 
   kept
 }
 
+// Whether any of the pairs is of two ordinary days.
+internal fn Matched.has_ordinary_pair(self, elapsed: [Day], earlier: [Day]) -> Bool {
+  any i, at in @current {
+    elapsed[at].name is none and earlier[@earlier[i]].name is none
+  }
+}
+
 fn by_name(elapsed: [Day], earlier: [Day]) -> Matched {
   positions = occasion_positions(earlier)
   var matched = Matched { current: [], earlier: [] }
@@ -117,4 +124,11 @@ internal spec fn has_partner(days: [Day], at: Int, others: [Day], alignment: Ali
 // Whether any day so far has a partner.
 internal spec fn has_match(elapsed: [Day], earlier: [Day], alignment: Alignment) -> Bool {
   any at in 0..elapsed.size { has_partner(elapsed, at, earlier, alignment) }
+}
+
+// Whether any ordinary day so far has a partner.
+internal spec fn has_ordinary_match(elapsed: [Day], earlier: [Day], alignment: Alignment) -> Bool {
+  any at, day in elapsed {
+    day.name is none and has_partner(elapsed, at, earlier, alignment)
+  }
 }

@@ -44,10 +44,16 @@ pub fn Progress.compare(self, alignment: Alignment) -> List<Comparison> {
   @earlier.filter_map(shape => comparison.compare(@current, shape, alignment))
 }
 
-// Projects the final total. An earlier period is passed over if it has no like for one of this
-// period's days, as when it had no working days. It's none if that leaves no earlier period.
+// Projects the final total. An earlier period is passed over if it has no like for a day that's
+// projected as ordinary, as when it had no working days. It's none if that leaves no earlier
+// period.
 pub fn Progress.project(self, alignment: Alignment) -> Projection? fails Refusal {
-  spec basis = projection.Basis { current: @current, earlier: @earlier, alignment }
+  spec basis = projection.Basis {
+    current: @current,
+    earlier: @earlier,
+    occasions_left: @occasions_left,
+    alignment,
+  }
 
   claim if @earlier.is_empty() { succeeds and result is none }
   claim (succeeds and result is none) == not basis.can_project()
@@ -60,10 +66,10 @@ pub fn Progress.project(self, alignment: Alignment) -> Projection? fails Refusal
       and found.occasions_left == @occasions_left
   }
 
-  // I'm only said to be ahead or behind if there's a matching part to be ahead of or behind.
+  // I'm only said to be ahead or behind if an ordinary day has a partner to be ahead of or behind.
   claim if succeeds and result is some(found) and found.method is :scaled {
     any shape in basis.used() {
-      matching.has_match(@current.elapsed(), shape.days, alignment)
+      matching.has_ordinary_match(@current.elapsed(), shape.days, alignment)
     }
   }
 

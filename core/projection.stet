@@ -3,19 +3,24 @@
 // Each earlier period is split at the matching point. Its average day before that says what the
 // days so far would usually bring, and its average day after it says the same for the days left.
 // Going by averages, and not by totals, allows for periods that have different numbers of days.
+//
+// Occasions are left out of all that. One that's left is expected to repeat its last amount, or if
+// it has none, is projected as an ordinary day.
 
 part projection_lemmas, projection_rule
 
 import time
 import ./calendar { Day }
 import ./fraction { Fraction, Ratio }
-import ./matching { Alignment }
+import ./matching { Alignment, Matched }
 import ./occasion { Occasion }
 import ./refusal { Refusal }
 import ./shape { Shape }
 
 // - `scaled`: the days left will be as far above or below the usual as the days so far were.
 // - `unscaled`: the days left will bring what they usually do.
+//
+// Both are only about the days that are projected as ordinary.
 pub type Method = scaled | unscaled
 
 // `occasions_left` is in date order.
@@ -33,7 +38,7 @@ internal fn project(
   alignment: Alignment,
 ) -> Projection? {
   require every shape in earlier { shape.days_left() == 0 }
-  spec basis = Basis { current, earlier, alignment }
+  spec basis = Basis { current, earlier, occasions_left, alignment }
 
   claim (succeeds and result is none) == not basis.can_project()
   claim fails
@@ -45,21 +50,45 @@ internal fn project(
       and found.occasions_left == occasions_left
   }
 
-  usual = try average_estimate(current, earlier, alignment)
+  usual = try average_estimate(current, earlier, occasions_left, alignment)
 
-  // With no matching part, as after an opening holiday, nothing shows how the period is doing.
+  // With no pair of ordinary days, as after an opening holiday, nothing shows how it's doing.
   (rest, method) = if usual.has_match {
-    expected_rest(current.total(), usual.so_far, usual.rest)
+    expected_rest(current.ordinary_total(), usual.so_far, usual.rest)
   } else {
     (usual.rest, :unscaled)
   }
 
-  so_far = Fraction(current.total())
-  spec expected = basis.usual().expected_rest(current.total())
-  prove so_far.equals(Ratio { top: current.total() * expected.bottom, bottom: expected.bottom })
+  known = with_repeats(current.total(), occasions_left)
+  spec bottom = basis.expected_rest().bottom
+  prove rest.equals(basis.expected_rest())
+  prove known.equals(Ratio { top: basis.known() * bottom, bottom })
 
-  total = rest.plus(so_far).rounded() else fail Refusal.too_large
+  total = rest.plus(known).rounded() else fail Refusal.too_large
   Projection { total, method, occasions_left }
+}
+
+// Adds what the occasions left are expected to repeat. That may not fit in an Int, even if the
+// whole projection does.
+fn with_repeats(total: Int, occasions_left: [Occasion]) -> Fraction {
+  claim result.is_whole(total + repeats(occasions_left))
+
+  var sum = Fraction(total)
+  for done, left in occasions_left {
+    invariant sum.is_whole(total + repeats(occasions_left[..done]))
+
+    if left.expected_from is some(source) { sum = sum.plus(Fraction(source.amount)) }
+  }
+
+  sum
+}
+
+// The days left that are projected as ordinary.
+fn ordinary_left(left: [Day], occasions_left: [Occasion]) -> List<Day> {
+  claim identical(result, left.filter(day => not is_repeat(day, occasions_left)))
+
+  repeating = Set.of(occasions_left.filter_map(found => found.expected_from.map(_ => found.date)))
+  left.filter(day => not repeating.has(day.date))
 }
 
 // What the days so far and the days left would usually bring.
@@ -67,13 +96,20 @@ data Estimate { so_far: Fraction, rest: Fraction, has_match: Bool }
 
 // Each earlier period gives an estimate of its own. If their days were pooled, a long period would
 // supply most of the days left, and its level would be taken for the shape of them all.
-fn average_estimate(current: Shape, earlier: [Shape], alignment: Alignment) -> Estimate? {
+fn average_estimate(
+  current: Shape,
+  earlier: [Shape],
+  occasions_left: [Occasion],
+  alignment: Alignment,
+) -> Estimate? {
   proved require every shape in earlier { shape.days_left() == 0 }
-  spec basis = Basis { current, earlier, alignment }
+  spec basis = Basis { current, earlier, occasions_left, alignment }
 
   claim (result is not none) == basis.can_project()
   claim if result is some(found) { found.equals(basis.usual()) }
 
+  days_so_far = current.elapsed().filter(day => day.name is none)
+  days_left = ordinary_left(current.left(), occasions_left)
   var sum = Estimate { so_far: Fraction(0), rest: Fraction(0), has_match: false }, used = 0
   for done, shape in earlier {
     invariant used == basis.used_of(earlier[..done]).size
@@ -81,8 +117,8 @@ fn average_estimate(current: Shape, earlier: [Shape], alignment: Alignment) -> E
 
     proof averages_are_exact(basis, done)
     proof one_more_period(basis, done)
-    estimate = estimate_from(current, shape, alignment) else continue
-    prove estimate.equals(basis.precedent(shape).usual(basis.unit()))
+    estimate = estimate_from(current, shape, days_so_far, days_left, alignment) else continue
+    prove estimate.equals(basis.usual_from(shape))
     sum = Estimate {
       so_far: sum.so_far.plus(estimate.so_far),
       rest: sum.rest.plus(estimate.rest),
@@ -96,41 +132,49 @@ fn average_estimate(current: Shape, earlier: [Shape], alignment: Alignment) -> E
   Estimate { so_far: sum.so_far.per(used), rest: sum.rest.per(used), has_match: sum.has_match }
 }
 
-// Returns none if the earlier period is passed over, for having no like for some day.
-fn estimate_from(current: Shape, earlier: Shape, alignment: Alignment) -> Estimate? {
+// Returns none if the earlier period is passed over, for having no like for one of these days.
+fn estimate_from(
+  current: Shape,
+  earlier: Shape,
+  days_so_far: [Day],
+  days_left: [Day],
+  alignment: Alignment,
+) -> Estimate? {
   proved require earlier.days_left() == 0
   spec precedent = Precedent { current, earlier, alignment }
 
-  claim (result is not none) == precedent.is_used()
+  claim (result is not none)
+    == (precedent.has_likes_for(days_so_far) and precedent.has_likes_for(days_left))
   claim every unit: Unit {
     if result is some(found) and precedent.is_unit(unit.parts) {
-      found.equals(precedent.usual(unit.parts))
+      found.equals(precedent.usual(days_so_far, days_left, unit.parts))
     }
   }
 
-  (before, after) = split(current, earlier, alignment)
+  pairs = matching.line_up(current.elapsed(), earlier.days, alignment)
+  (before, after) = split(current, earlier, pairs, alignment)
   spec sides_so_far = Sides { alignment, this_side: before, other_side: after }
   spec sides_left = Sides { alignment, this_side: after, other_side: before }
-  prove every day in current.days {
+  prove every day: Day {
     precedent.has_like(day)
       == (before.has(group_of(day, alignment)) or after.has(group_of(day, alignment)))
   } by {
     likes_are_sampled(precedent, day)
   }
 
-  so_far = try usual_total(current.elapsed(), alignment, before, after)
-  rest = try usual_total(current.left(), alignment, after, before)
+  so_far = try usual_total(days_so_far, alignment, before, after)
+  rest = try usual_total(days_left, alignment, after, before)
   prove every unit: Unit {
     if precedent.is_unit(unit.parts) {
-      so_far.equals(precedent.usual(unit.parts).so_far)
-        and rest.equals(precedent.usual(unit.parts).rest)
+      so_far.equals(precedent.usual(days_so_far, days_left, unit.parts).so_far)
+        and rest.equals(precedent.usual(days_so_far, days_left, unit.parts).rest)
     }
   } by {
-    samples_give_usual(precedent, current.elapsed(), true, sides_so_far, unit.parts)
-    samples_give_usual(precedent, current.left(), false, sides_left, unit.parts)
+    samples_give_usual(precedent, days_so_far, true, sides_so_far, unit.parts)
+    samples_give_usual(precedent, days_left, false, sides_left, unit.parts)
   }
 
-  Estimate { so_far, rest, has_match: not before.is_empty() }
+  Estimate { so_far, rest, has_match: pairs.has_ordinary_pair(current.elapsed(), earlier.days) }
 }
 
 fn expected_rest(so_far: Int, usual_so_far: Fraction, usual_rest: Fraction) -> (Fraction, Method) {
@@ -168,8 +212,19 @@ fn group_of(day: Day, alignment: Alignment) -> Group {
 // The daily totals of some earlier days.
 type Samples = Map<Group, List<Int>>
 
-// Returns the earlier days that stand for the days so far, and then all the others.
-fn split(current: Shape, earlier: Shape, alignment: Alignment) -> (Samples, Samples) {
+// Returns the earlier ordinary days that stand for the days so far, and then all the others.
+fn split(
+  current: Shape,
+  earlier: Shape,
+  pairs: Matched,
+  alignment: Alignment,
+) -> (Samples, Samples) {
+  proved require matching.lists_counterparts(
+    pairs.earlier,
+    earlier.days,
+    current.elapsed(),
+    alignment,
+  )
   proved require earlier.days_left() == 0
   spec precedent = Precedent { current, earlier, alignment }
 
@@ -181,10 +236,8 @@ fn split(current: Shape, earlier: Shape, alignment: Alignment) -> (Samples, Samp
     holds(result.1, group_of(like, alignment), precedent.samples(like, false))
   }
 
-  claim result.0.is_empty() == not precedent.has_match()
-
   var before = Samples(), after = Samples()
-  matched = before_split(current, earlier, alignment)
+  matched = before_split(current, earlier, pairs, alignment)
   for at, day in earlier.days {
     invariant every like: Day {
       holds(before, group_of(like, alignment), precedent.samples_in(at, like, true))
@@ -194,25 +247,28 @@ fn split(current: Shape, earlier: Shape, alignment: Alignment) -> (Samples, Samp
       holds(after, group_of(like, alignment), precedent.samples_in(at, like, false))
     }
 
-    invariant before.is_empty() == every seen in 0..at { not matched.has(seen) }
-
+    if day.name is not none { continue }
     edit samples = if matched.has(at) { before } else { after }
     samples.get_or_insert(group_of(day, alignment), []).push(earlier.total_on(at))
   }
 
-  proof a_match_is_before_the_split(precedent)
   (before, after)
 }
 
 // The positions of the earlier period's days that stand for the days so far.
-fn before_split(current: Shape, earlier: Shape, alignment: Alignment) -> Set<Int> {
+fn before_split(current: Shape, earlier: Shape, pairs: Matched, alignment: Alignment) -> Set<Int> {
+  proved require matching.lists_counterparts(
+    pairs.earlier,
+    earlier.days,
+    current.elapsed(),
+    alignment,
+  )
   claim every at in 0..earlier.days.size {
     result.has(at) == is_before_split(current.elapsed(), earlier.days, at, alignment)
   }
 
-  partnered = matching.line_up(current.elapsed(), earlier.days, alignment).earlier
-  if alignment is :by_weekday { return Set.of(partnered) }
-  last = partnered.max() else return Set()
+  if alignment is :by_weekday { return Set.of(pairs.earlier) }
+  last = pairs.earlier.max() else return Set()
   prove matching.has_counterpart(earlier.days, last, current.elapsed(), alignment)
   Set.of(List.filled_by(last + 1, at => at))
 }

@@ -7,12 +7,16 @@ spec fn Estimate.equals(self, usual: Usual) -> Bool {
 }
 
 // What one earlier period says, over the denominator `unit`.
-spec fn Precedent.usual(self, unit: Int) -> Usual {
+spec fn Precedent.usual(self, days_so_far: [Day], days_left: [Day], unit: Int) -> Usual {
   Usual {
-    so_far: Ratio { top: @usual_total(@current.elapsed(), true, unit), bottom: unit },
-    rest: Ratio { top: @usual_total(@current.left(), false, unit), bottom: unit },
+    so_far: Ratio { top: @usual_total(days_so_far, true, unit), bottom: unit },
+    rest: Ratio { top: @usual_total(days_left, false, unit), bottom: unit },
     has_match: @has_match(),
   }
+}
+
+spec fn Basis.usual_from(self, shape: Shape) -> Usual {
+  @precedent(shape).usual(@days_so_far(), @days_left(), @unit())
 }
 
 // Any number of the earlier period's days divides it.
@@ -23,12 +27,11 @@ spec fn Precedent.is_unit(self, unit: Int) -> Bool {
 proof fn one_more_period(basis: Basis, done: Int) {
   require 0 <= done < basis.earlier.size
 
-  spec precedent = basis.precedent(basis.earlier[done])
   spec before = basis.used_of(basis.earlier[..done])
   spec after = basis.used_of(basis.earlier[..done + 1])
-  spec own = precedent.usual(basis.unit())
+  spec own = basis.usual_from(basis.earlier[done])
 
-  claim if precedent.is_used() {
+  claim if basis.can_use(basis.earlier[done]) {
     after.size == before.size + 1
       and basis.added_up(after).so_far.top == basis.added_up(before).so_far.top + own.so_far.top
       and basis.added_up(after).rest.top == basis.added_up(before).rest.top + own.rest.top
@@ -37,15 +40,7 @@ proof fn one_more_period(basis: Basis, done: Int) {
     identical(after, before)
   }
 
-  prove if precedent.is_used() { identical(after, before + [basis.earlier[done]]) }
-}
-
-proof fn a_match_is_before_the_split(precedent: Precedent) {
-  spec elapsed = precedent.current.elapsed()
-  spec days = precedent.earlier.days
-
-  claim precedent.has_match()
-    == any at in 0..days.size { is_before_split(elapsed, days, at, precedent.alignment) }
+  prove if basis.can_use(basis.earlier[done]) { identical(after, before + [basis.earlier[done]]) }
 }
 
 proof fn likes_are_sampled(precedent: Precedent, day: Day) {
@@ -59,8 +54,9 @@ proof fn likes_are_sampled(precedent: Precedent, day: Day) {
 
 proof fn likes_are_sampled_in(precedent: Precedent, count: Int, day: Day) {
   require 0 <= count <= precedent.earlier.days.size
-  claim precedent.earlier.days[..count].count(other => precedent.are_alike(day, other))
-    == precedent.samples_in(count, day, true).size + precedent.samples_in(count, day, false).size
+  claim precedent.earlier.days[..count].count(
+    other => other.name is none and precedent.are_alike(day, other)
+  ) == precedent.samples_in(count, day, true).size + precedent.samples_in(count, day, false).size
 
   if count > 0 { likes_are_sampled_in(precedent, count - 1, day) }
 }
@@ -175,7 +171,7 @@ proof fn divides_factorial(count: Int, n: Int) {
 
 proof fn usual_total_is_a_gain(precedent: Precedent, days: [Day], is_matched: Bool, unit: Int) {
   require unit > 0
-  require every at in 0..precedent.earlier.days.size { precedent.earlier.amount_at(at) >= 0 }
+  require has_no_ordinary_loss(precedent.earlier)
   claim precedent.usual_total(days, is_matched, unit) >= 0
 }
 
@@ -256,10 +252,24 @@ proof fn steady_days_add_up(shape: Shape, amount: Int, count: Int) {
   if count > 0 { steady_days_add_up(shape, amount, count - 1) }
 }
 
-proof fn steady_totals_scale(usual: Usual, usual_day: Int, amount: Int, elapsed: Int, left: Int) {
+proof fn steady_ordinary_days_add_up(shape: Shape, amount: Int, count: Int) {
+  require shape.is_steady_at(amount), 0 <= count <= shape.days_elapsed()
+  claim shape.ordinary_sum(count) == amount * shape.days[..count].count(day => day.name is none)
+
+  if count > 0 { steady_ordinary_days_add_up(shape, amount, count - 1) }
+}
+
+proof fn steady_totals_scale(
+  usual: Usual,
+  usual_day: Int,
+  amount: Int,
+  elapsed: Int,
+  left: Int,
+  known: Int,
+) {
   require usual.so_far.top == elapsed * usual_day, usual.rest.top == left * usual_day
   claim if usual.method(amount * elapsed) is :scaled {
-    usual.finish(amount * elapsed) == amount * (elapsed + left)
+    rounded_sum(known, usual.expected_rest(amount * elapsed)) == known + amount * left
   }
 
   if usual.method(amount * elapsed) is :scaled {

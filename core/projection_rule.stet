@@ -3,7 +3,12 @@
 part of projection
 
 // What a projection is made from.
-internal spec data Basis { current: Shape, earlier: List<Shape>, alignment: Alignment }
+internal spec data Basis {
+  current: Shape,
+  earlier: List<Shape>,
+  occasions_left: List<Occasion>,
+  alignment: Alignment,
+}
 
 // There's an earlier period that isn't passed over.
 internal spec fn Basis.can_project(self) -> Bool { @used().size > 0 }
@@ -11,18 +16,47 @@ internal spec fn Basis.can_project(self) -> Bool { @used().size > 0 }
 internal spec fn Basis.used(self) -> List<Shape> { @used_of(@earlier) }
 
 spec fn Basis.used_of(self, shapes: [Shape]) -> List<Shape> {
-  shapes.filter(shape => @precedent(shape).is_used())
+  shapes.filter(shape => @can_use(shape))
 }
 
-internal spec fn Basis.finish(self) -> Int { @usual().finish(@current.total()) }
+// The earlier period has a like for each day that's projected as ordinary.
+spec fn Basis.can_use(self, shape: Shape) -> Bool {
+  @precedent(shape).has_likes_for(@days_so_far()) and @precedent(shape).has_likes_for(@days_left())
+}
 
-internal spec fn Basis.method(self) -> Method { @usual().method(@current.total()) }
+// These two list the days that are projected as ordinary.
+spec fn Basis.days_so_far(self) -> List<Day> { @current.elapsed().filter(day => day.name is none) }
+
+spec fn Basis.days_left(self) -> List<Day> {
+  @current.left().filter(day => not is_repeat(day, @occasions_left))
+}
+
+// The day is an occasion that has an earlier one to be expected from.
+spec fn is_repeat(day: Day, occasions_left: [Occasion]) -> Bool {
+  any left in occasions_left { left.date == day.date and left.expected_from is not none }
+}
+
+spec fn repeats(occasions_left: [Occasion]) -> Int {
+  occasions_left.sum(left => left.expected_from?.amount else 0)
+}
+
+// What's never scaled: the whole total so far, and what the occasions left are expected to repeat.
+spec fn Basis.known(self) -> Int { @current.total() + repeats(@occasions_left) }
+
+spec fn Basis.ordinary_total(self) -> Int { @current.ordinary_sum(@current.days_elapsed()) }
+
+// What's expected of the days left that are projected as ordinary.
+spec fn Basis.expected_rest(self) -> Ratio { @usual().expected_rest(@ordinary_total()) }
+
+internal spec fn Basis.finish(self) -> Int { rounded_sum(@known(), @expected_rest()) }
+
+internal spec fn Basis.method(self) -> Method { @usual().method(@ordinary_total()) }
 
 // What the days so far and the days left would usually bring. Both have the same `bottom`.
 spec data Usual { so_far: Ratio, rest: Ratio, has_match: Bool }
 
-// It scales if the days so far have a matching part and usually bring a tenth or more, and gains
-// don't meet losses.
+// It scales if there's a pair of ordinary days, the days so far usually bring a tenth or more, and
+// gains don't meet losses.
 spec fn Usual.method(self, total: Int) -> Method {
   (part, whole) = (@so_far.top, @so_far.top + @rest.top)
   are_gains = part > 0 and total >= 0 and part <= whole <= 10 * part
@@ -38,10 +72,8 @@ spec fn Usual.expected_rest(self, total: Int) -> Ratio {
   }
 }
 
-// The total so far and what's expected of the days left, rounded once.
-spec fn Usual.finish(self, total: Int) -> Int {
-  rest = @expected_rest(total)
-  Ratio { top: rest.top + total * rest.bottom, bottom: rest.bottom }.nearest()
+spec fn rounded_sum(known: Int, rest: Ratio) -> Int {
+  Ratio { top: rest.top + known * rest.bottom, bottom: rest.bottom }.nearest()
 }
 
 // The average of what the periods that are used say, each on its own.
@@ -56,8 +88,8 @@ spec fn Basis.usual(self) -> Usual {
 
 spec fn Basis.added_up(self, shapes: [Shape]) -> Usual {
   Usual {
-    so_far: Ratio { top: @usual_totals(shapes, @current.elapsed(), true), bottom: @unit() },
-    rest: Ratio { top: @usual_totals(shapes, @current.left(), false), bottom: @unit() },
+    so_far: Ratio { top: @usual_totals(shapes, @days_so_far(), true), bottom: @unit() },
+    rest: Ratio { top: @usual_totals(shapes, @days_left(), false), bottom: @unit() },
     has_match: any shape in shapes { @precedent(shape).has_match() },
   }
 }
@@ -87,15 +119,15 @@ spec fn Basis.precedent(self, earlier: Shape) -> Precedent {
   Precedent { current: @current, earlier, alignment: @alignment }
 }
 
-// It has a like for each day of the current period. By working days, a day off needs none.
-spec fn Precedent.is_used(self) -> Bool {
-  every day in @current.days {
+// By working days, a day off needs none.
+spec fn Precedent.has_likes_for(self, days: [Day]) -> Bool {
+  every day in days {
     @has_like(day) or (@alignment is :by_working_days and not day.is_working)
   }
 }
 
 spec fn Precedent.has_match(self) -> Bool {
-  matching.has_match(@current.elapsed(), @earlier.days, @alignment)
+  matching.has_ordinary_match(@current.elapsed(), @earlier.days, @alignment)
 }
 
 // Adds up, for each day, the average of the earlier days that are like it, times `unit`.
@@ -109,8 +141,9 @@ spec fn Precedent.likes(self, day: Day, is_matched: Bool) -> List<Int> {
   if own.size > 0 { own } else { @samples(day, not is_matched) }
 }
 
+// An occasion is nobody's like.
 spec fn Precedent.has_like(self, day: Day) -> Bool {
-  any other in @earlier.days { @are_alike(day, other) }
+  any other in @earlier.days { other.name is none and @are_alike(day, other) }
 }
 
 spec fn Precedent.are_alike(self, a: Day, b: Day) -> Bool {
@@ -135,12 +168,13 @@ spec fn Precedent.samples_in(self, count: Int, like: Day, is_matched: Bool) -> L
 
 spec fn Precedent.is_sample(self, at: Int, like: Day, is_matched: Bool) -> Bool {
   @earlier.days.get(at) is some(day)
+    and day.name is none
     and @are_alike(like, day)
     and is_matched == is_before_split(@current.elapsed(), @earlier.days, at, @alignment)
 }
 
-// By weekday, the days with partners stand for the days so far. Otherwise an earlier period splits
-// just after the last of those.
+// By weekday, the days with counterparts stand for the days so far. Otherwise an earlier period
+// splits just after the last of those. So names don't move the split.
 spec fn is_before_split(elapsed: [Day], earlier: [Day], at: Int, alignment: Alignment) -> Bool {
   if alignment is :by_weekday {
     return matching.has_counterpart(earlier, at, elapsed, alignment)
@@ -153,21 +187,26 @@ spec fn holds(samples: Samples, group: Group, totals: [Int]) -> Bool {
   if samples.get(group) is some(held) { held == totals and held.size > 0 } else { totals.size == 0 }
 }
 
-// With no refunds, I'm never told that I'll finish with less than I already have.
-pub proof fn projection_never_falls(current: Shape, earlier: [Shape], alignment: Alignment) {
-  require every shape in earlier {
-    every at in 0..shape.days.size { shape.amount_at(at) >= 0 }
+spec fn has_no_ordinary_loss(shape: Shape) -> Bool {
+  every at in 0..shape.days.size {
+    if shape.is_ordinary_at(at) { shape.amount_at(at) >= 0 }
+  }
+}
+
+// If no day that it draws on is negative, I'm never told that I'll finish with less than I have.
+pub proof fn projection_never_falls(basis: Basis) {
+  require every shape in basis.used() { has_no_ordinary_loss(shape) }
+  require every left in basis.occasions_left {
+    if left.expected_from is some(source) { source.amount >= 0 }
   }
 
-  spec basis = Basis { current, earlier, alignment }
-
-  claim if basis.can_project() { basis.finish() >= current.total() }
+  claim if basis.can_project() { basis.finish() >= basis.current.total() }
 
   // The days left can only add to the total, whether or not they're scaled.
   prove every shape in basis.used() {
-    basis.precedent(shape).usual_total(current.left(), false, basis.unit()) >= 0
+    basis.precedent(shape).usual_total(basis.days_left(), false, basis.unit()) >= 0
   } by {
-    usual_total_is_a_gain(basis.precedent(shape), current.left(), false, basis.unit())
+    usual_total_is_a_gain(basis.precedent(shape), basis.days_left(), false, basis.unit())
   }
 
   prove basis.usual().rest.top >= 0 and if basis.can_project() { basis.usual().rest.bottom > 0 }
@@ -177,19 +216,21 @@ pub proof fn projection_never_falls(current: Shape, earlier: [Shape], alignment:
 pub proof fn finished_period_projects_itself(
   current: Shape,
   earlier: [Shape],
+  occasions_left: [Occasion],
   alignment: Alignment,
 ) {
-  require current.days_left() == 0
+  require current.days_left() == 0, occasions_left.size <= current.days_left()
 
-  spec basis = Basis { current, earlier, alignment }
+  spec basis = Basis { current, earlier, occasions_left, alignment }
 
   claim if basis.can_project() { basis.finish() == current.total() }
 
-  prove basis.usual_totals(basis.used(), current.left(), false) == 0
+  prove basis.usual_totals(basis.used(), basis.days_left(), false) == 0
 }
 
-// If each period takes its own fixed amount every day, a scaled projection is exactly where
-// this one ends, however busy the others were. By working days, that needs it to have no day off.
+// If each period takes its own fixed amount every day, and no occasion is left, a scaled projection
+// is exactly where this one ends, however busy the others were. By working days, that needs it to
+// have no day off.
 pub proof fn steady_period_is_projected_exactly(
   current: Shape,
   earlier: [Shape],
@@ -203,22 +244,25 @@ pub proof fn steady_period_is_projected_exactly(
 
   require alignment is not :by_working_days or every day in current.days { day.is_working }
 
-  spec basis = Basis { current, earlier, alignment }
+  spec basis = Basis { current, earlier, occasions_left: [], alignment }
 
   claim if basis.can_project() and basis.method() is :scaled {
     basis.finish() == amount * current.days.size
   }
 
   if basis.can_project() {
-    usual_totals_are_steady(basis, current.elapsed(), true)
-    usual_totals_are_steady(basis, current.left(), false)
+    usual_totals_are_steady(basis, basis.days_so_far(), true)
+    usual_totals_are_steady(basis, basis.days_left(), false)
     steady_days_add_up(current, amount, current.days_elapsed())
+    steady_ordinary_days_add_up(current, amount, current.days_elapsed())
+    prove basis.days_left().size == current.days_left()
     steady_totals_scale(
       basis.usual(),
       basis.usual_day(),
       amount,
-      current.days_elapsed(),
+      basis.days_so_far().size,
       current.days_left(),
+      basis.known(),
     )
   }
 }

@@ -56,6 +56,29 @@ internal fn Shape.total_on(self, at: Int) -> Int {
   if at == 0 { @running_totals[0] } else { @running_totals[at] - @running_totals[at - 1] }
 }
 
+// The total of the ordinary days that have been counted.
+internal fn Shape.ordinary_total(self) -> Int {
+  claim result == @ordinary_sum(@days_elapsed())
+
+  var total = 0
+  for at, day in @elapsed() {
+    invariant total == @ordinary_sum(at)
+
+    if day.name is none { total += @total_on(at) }
+  }
+
+  total
+}
+
+internal spec fn Shape.is_ordinary_at(self, at: Int) -> Bool {
+  @days.get(at) is some(day) and day.name is none
+}
+
+// Adds up the ordinary days among the first `count`.
+internal spec fn Shape.ordinary_sum(self, count: Int) -> Int {
+  range_list(0, count).sum(at => if @is_ordinary_at(at) { @amount_at(at) } else { 0 })
+}
+
 internal spec fn Shape.position_of(self, date: Date) -> Int {
   time.epoch_day(date) - time.epoch_day(@period.first)
 }

@@ -236,6 +236,8 @@ fn Model.works(self, date: Date) -> Bool {
 
 fn Model.is_ordinary(self, date: Date) -> Bool { not @calendar.occasions.has(date) }
 
+fn Model.ordinary(self, days: [Date]) -> List<Date> { days.filter(date => @is_ordinary(date)) }
+
 fn Model.called(self, name: Str, days: [Date]) -> List<Date> {
   days.filter(date => @calendar.occasions.get(date) == name)
 }
@@ -430,29 +432,40 @@ fn Model.projection(
   earlier: [List<Date>],
   alignment: Alignment,
 ) -> (Exactly, Method)? {
+  var known = exactly(@total(elapsed)), repeating = Set<Date>()
+  for occasion in @occasions_left(left) {
+    source = occasion.expected_from else continue
+    known = known.plus(exactly(source.amount))
+    repeating.add(occasion.date)
+  }
+
+  days_so_far = @ordinary(elapsed)
+  days_left = left.filter(date => not repeating.has(date))
   var all_so_far = exactly(0), all_rest = exactly(0), used = 0, has_match = false
   for days in earlier {
-    before = @before_split(kind, elapsed, days, alignment)
-    after = Set.of(days).difference(Set.of(before)).keys()
-    own_so_far = @usual(kind, elapsed, before, after, alignment) else continue
-    own_rest = @usual(kind, left, after, before, alignment) else continue
+    before = @ordinary(@before_split(kind, elapsed, days, alignment))
+    after = Set.of(@ordinary(days)).difference(Set.of(before)).keys()
+    own_so_far = @usual(kind, days_so_far, before, after, alignment) else continue
+    own_rest = @usual(kind, days_left, after, before, alignment) else continue
     (all_so_far, all_rest) = (all_so_far.plus(own_so_far), all_rest.plus(own_rest))
     used += 1
-    if not before.is_empty() { has_match = true }
+    if not @ordinary(@matched(kind, elapsed, days, alignment).0).is_empty() { has_match = true }
   }
 
   if used == 0 { return none }
-  so_far = exactly(@total(elapsed))
+  so_far = exactly(@total(days_so_far))
   (usual_so_far, usual_rest) = (all_so_far.over(exactly(used)), all_rest.over(exactly(used)))
   usual = usual_so_far.plus(usual_rest)
   if has_match and usual.sign() != 0 and so_far.sign() != -usual.sign() {
     share = usual_so_far.over(usual)
     is_a_tenth_or_more = share.times(10).plus(exactly(-1)).sign() >= 0
     is_all_or_less = share.plus(exactly(-1)).sign() <= 0
-    if is_a_tenth_or_more and is_all_or_less { return (so_far.over(share), :scaled) }
+    if is_a_tenth_or_more and is_all_or_less {
+      return (known.plus(so_far.over(share)).plus(so_far.times(-1)), :scaled)
+    }
   }
 
-  (so_far.plus(usual_rest), :unscaled)
+  (known.plus(usual_rest), :unscaled)
 }
 
 fn Model.running_totals(self, days: [Date]) -> List<Int> {
@@ -784,7 +797,9 @@ test "if each period has its own steady level, a scaled projection is exact" (
   })
 
   for progress in recent_reports(sales, kind, baseline) {
-    if progress.project(alignment) is some(found) and found.method is :scaled {
+    if progress.project(alignment) is some(found)
+        and found.method is :scaled
+        and found.occasions_left.is_empty() {
       current = progress.current
       expect found.total == current.total() + current.days_left() * current.running_totals[0]
     }

@@ -1,4 +1,4 @@
-import so_far { Alignment, Calendar, Days, Kind, Progress, Rules, Tracker }
+import so_far { Alignment, Calendar, Days, Kind, Method, Progress, Rules, Tracker }
 import time { Date }
 import ./helpers { filled, naming, on }
 
@@ -198,4 +198,70 @@ test "an occasion isn't expected from a day that has been forgotten" {
   expect listed(sales.through(:month, sales.today())) == ["2027-03-20 Jubilee: 0 on 2022-01-01"]
   sales.advance_to(on("2027-03-11"))
   expect listed(sales.through(:month, sales.today())) == ["2027-03-20 Jubilee: none"]
+}
+
+fn finish(progress: Progress, alignment: Alignment) -> (Int, Method)? {
+  progress.project(alignment).map(found => (found.total, found.method))
+}
+
+test "a holiday doesn't lower what's expected of the other days" {
+  expect finish(spring_holidays().through(:week, on("2027-06-01")), :by_weekday) == (820, :scaled)
+  expect finish(spring_holidays().through(:month, on("2027-05-15")), :by_weekday) == (4020, :scaled)
+}
+
+test "a big order is counted once, and isn't expected of the next month" {
+  expect finish(big_order().through(:month, on("2027-03-10")), :by_date) == (12_700, :scaled)
+  expect finish(big_order().through(:month, on("2027-04-10")), :by_date) == (3000, :scaled)
+}
+
+test "an occasion with nothing to be expected from is projected as an ordinary day" {
+  expect finish(big_order_and_launch().through(:month, on("2027-03-10")), :by_date)
+    == (12_700, :scaled)
+}
+
+test "each occasion that's left repeats its last amount" {
+  date = on("2027-02-26")
+  expect finish(closes().before(:quarter, date), :by_working_days) == (79_000, :scaled)
+  expect finish(closes().through(:quarter, date), :by_working_days) == (81_000, :scaled)
+}
+
+test "a pair of occasions isn't enough to scale by" {
+  week = monday_sales().through(:week, on("2027-03-08"))
+  expect finish(week, each(Alignment.by_date, :by_weekday)) == (1100, :unscaled)
+}
+
+test "nor is an ordinary day whose pair was dropped" {
+  sales = records(
+    [("2027-03-01", "Sale", 400)],
+    date => if date == on("2027-03-08") { 200 } else { 100 },
+    history: 1,
+  )
+
+  expect finish(sales.through(:week, on("2027-03-08")), :by_date) == (800, :unscaled)
+}
+
+test "by weekday, an earlier week with an occasion can be passed over" {
+  week = monday_sales(history: 1).through(:week, on("2027-03-16"))
+  expect finish(week, :by_weekday) is none
+  expect finish(week, :by_date) == (700, :scaled)
+}
+
+test "an earlier occasion is no substitute for a complete earlier period" {
+  date = on("2027-03-10")
+  expect finish(march_sales("2027-03-01").through(:month, date), each(Alignment.all)) is none
+  expect finish(march_sales("2027-02-01").through(:month, date), :by_date) == (3900, :scaled)
+}
+
+test "an earlier period with no ordinary day is passed over" {
+  expect finish(refit().before(:month, on("2027-03-01")), :by_date) == (3100, :unscaled)
+}
+
+test "repeated amounts are refused only if the whole projection is too large" {
+  // The three orders come to 2 more than an Int holds, and 28 ordinary days are left.
+  order = Int.max_value() / 3 + 1
+  orders = [("2027-03-01", "Order", order), ("2027-03-20", "Order", 0), ("2027-03-21", "Order", 0)]
+  date = on("2027-03-01")
+  expect finish(records(orders, _ => 0).through(:month, date), :by_date) fails :too_large
+  expect finish(records(orders, _ => -1).through(:month, date), :by_date)
+    == (Int.max_value() - 26, :unscaled)
 }
