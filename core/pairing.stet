@@ -25,7 +25,12 @@ internal fn pair_up(elapsed: [Day], earlier: [Day], alignment: Alignment) -> Mat
     result.earlier.has(at) == has_partner(earlier, at, elapsed, alignment)
   }
 
-  ordinary = without_occasions(line_up(elapsed, earlier, alignment), elapsed, earlier)
+  pairs = line_up(elapsed, earlier, alignment)
+
+  // This only saves time, in periods that have no occasion.
+  if elapsed.all(day => day.name is none) and earlier.all(day => day.name is none) { return pairs }
+
+  ordinary = without_occasions(pairs, elapsed, earlier)
   named = by_name(elapsed, earlier)
   Matched { current: ordinary.current + named.current, earlier: ordinary.earlier + named.earlier }
 }
