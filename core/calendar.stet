@@ -110,6 +110,16 @@ internal fn Calendar.latest_dates(self, first: Int, end: Int) -> Map<Text, Date>
 
   var latest = Map<Text, Date>()
   for date, name in @occasions {
+    invariant every key, found in latest {
+      @name_on(found) == key and first <= time.epoch_day(found) < end
+    }
+
+    invariant every seen, key in @occasions {
+      if not _rest.has(seen) and first <= time.epoch_day(seen) < end {
+        latest.get(key) is some(found) and time.epoch_day(seen) <= time.epoch_day(found)
+      }
+    }
+
     if not (first <= date.day_number() < end) { continue }
     if latest.get(name) is some(later) and later.day_number() > date.day_number() { continue }
     latest[name] = date

@@ -1,6 +1,6 @@
 // Lines up a period so far with a complete earlier one.
 
-part pairing
+part pairing, pairing_lemmas
 
 import time
 import ./calendar { Day, Place }
@@ -40,6 +40,8 @@ internal fn line_up(elapsed: [Day], earlier: [Day], alignment: Alignment) -> Mat
   claim every at in 0..earlier.size {
     result.earlier.has(at) == has_counterpart(earlier, at, elapsed, alignment)
   }
+
+  claim result.is_lined_up(elapsed, earlier, alignment)
 
   match alignment {
     :by_date => by_date(elapsed, earlier)

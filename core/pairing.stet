@@ -25,21 +25,43 @@ internal fn pair_up(elapsed: [Day], earlier: [Day], alignment: Alignment) -> Mat
     result.earlier.has(at) == has_partner(earlier, at, elapsed, alignment)
   }
 
+  var matched = ordinary_pairs(elapsed, earlier, alignment)
+  spec ordinary = matched
+  named = by_name(elapsed, earlier)
+  matched.current.extend(named.current)
+  matched.earlier.extend(named.earlier)
+  proof both_sorts_are_partners(ordinary, named, matched, elapsed, earlier, alignment)
+  proof partners_are_one_to_one(matched, elapsed, earlier, alignment)
+  matched
+}
+
+// Lines the days up, and drops a pair if either of its days is an occasion.
+fn ordinary_pairs(elapsed: [Day], earlier: [Day], alignment: Alignment) -> Matched {
+  proved require calendar.are_consecutive(elapsed), calendar.are_consecutive(earlier)
+  proved require calendar.have_own_places(elapsed), calendar.have_own_places(earlier)
+  claim result.lists_ordinary_pairs(elapsed, earlier, alignment)
+
   pairs = line_up(elapsed, earlier, alignment)
+  proof ordinary_pairs_are_lined_up(pairs, elapsed, earlier, alignment)
 
   // This only saves time, in periods that have no occasion.
   if elapsed.all(day => day.name is none) and earlier.all(day => day.name is none) { return pairs }
 
-  ordinary = without_occasions(pairs, elapsed, earlier)
-  named = by_name(elapsed, earlier)
-  Matched { current: ordinary.current + named.current, earlier: ordinary.earlier + named.earlier }
-}
-
-// Drops a pair if either of its days is an occasion.
-fn without_occasions(pairs: Matched, elapsed: [Day], earlier: [Day]) -> Matched {
   var kept = Matched { current: [], earlier: [] }
-  for i, at in pairs.current {
-    other = pairs.earlier[i]
+  for done, at in pairs.current {
+    invariant kept.current.size == kept.earlier.size and kept.current.all_distinct(seen => seen)
+    invariant every seen in kept.current { pairs.current[..done].has(seen) }
+    invariant every i, seen in kept.current {
+      are_ordinary_partners(elapsed, seen, earlier, kept.earlier[i], alignment)
+    }
+
+    invariant every i in 0..done {
+      if are_ordinary_partners(elapsed, pairs.current[i], earlier, pairs.earlier[i], alignment) {
+        kept.current.has(pairs.current[i])
+      }
+    }
+
+    other = pairs.earlier[done]
     if elapsed[at].name is none and earlier[other].name is none {
       kept.current.push(at)
       kept.earlier.push(other)
@@ -51,16 +73,36 @@ fn without_occasions(pairs: Matched, elapsed: [Day], earlier: [Day]) -> Matched 
 
 // Whether any of the pairs is of two ordinary days.
 internal fn Matched.has_ordinary_pair(self, elapsed: [Day], earlier: [Day]) -> Bool {
+  claim every alignment: Alignment {
+    if @is_lined_up(elapsed, earlier, alignment) {
+      result == has_ordinary_match(elapsed, earlier, alignment)
+    }
+  } by {
+    ordinary_pairs_are_lined_up(self, elapsed, earlier, alignment)
+  }
+
   any i, at in @current {
     elapsed[at].name is none and earlier[@earlier[i]].name is none
   }
 }
 
 fn by_name(elapsed: [Day], earlier: [Day]) -> Matched {
-  positions = occasion_positions(earlier)
+  claim result.lists_namesakes(elapsed, earlier)
+
+  (now, then) = (occasion_positions(elapsed), occasion_positions(earlier))
   var matched = Matched { current: [], earlier: [] }
-  for occurrence, at in occasion_positions(elapsed) {
-    if positions.get(occurrence) is some(partner) {
+  for occurrence, at in now {
+    invariant matched.current.size == matched.earlier.size
+    invariant matched.current.all_distinct(seen => seen)
+    invariant every i, seen in matched.current {
+      are_namesakes(elapsed, seen, earlier, matched.earlier[i])
+    }
+
+    invariant every key, seen in now {
+      matched.current.has(seen) == (then.has(key) and not _rest.has(key))
+    }
+
+    if then.get(occurrence) is some(partner) {
       matched.current.push(at)
       matched.earlier.push(partner)
     }
@@ -73,8 +115,22 @@ fn by_name(elapsed: [Day], earlier: [Day]) -> Matched {
 data Occurrence { name: Text, nth: Int }
 
 fn occasion_positions(days: [Day]) -> Map<Occurrence, Int> {
+  claim every occurrence, at in result { occurrence.is_at(days, at) }
+  claim every at, day in days {
+    day.name is none or any _, found in result { found == at }
+  }
+
   var positions = Map<Occurrence, Int>(), counts = Map<Text, Int>()
   for at, day in days {
+    invariant every name: Text { (counts.get(name) else 0) == named_before(days, at, name) }
+    invariant every key, seen in positions {
+      key.is_at(days, seen) and key.nth < (counts.get(key.name) else 0)
+    }
+
+    invariant every seen in 0..at {
+      days[seen].name is none or any _, found in positions { found == seen }
+    }
+
     name = day.name else continue
     positions[Occurrence { name, nth: counts.get(name) else 0 }] = at
     counts.increment(name)

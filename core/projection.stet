@@ -110,6 +110,8 @@ fn average_estimate(
 
   days_so_far = current.elapsed().filter(day => day.name is none)
   days_left = ordinary_left(current.left(), occasions_left)
+  prove identical(days_so_far, basis.days_so_far()) and identical(days_left, basis.days_left())
+
   var sum = Estimate { so_far: Fraction(0), rest: Fraction(0), has_match: false }, used = 0
   for done, shape in earlier {
     invariant used == basis.used_of(earlier[..done]).size
@@ -118,6 +120,9 @@ fn average_estimate(
     proof averages_are_exact(basis, done)
     proof one_more_period(basis, done)
     estimate = estimate_from(current, shape, days_so_far, days_left, alignment) else continue
+    spec unit = Unit { parts: basis.unit() }
+    prove basis.precedent(shape).is_unit(unit.parts)
+    prove estimate.equals(basis.precedent(shape).usual(days_so_far, days_left, unit.parts))
     prove estimate.equals(basis.usual_from(shape))
     sum = Estimate {
       so_far: sum.so_far.plus(estimate.so_far),

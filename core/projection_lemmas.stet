@@ -184,7 +184,8 @@ proof fn usual_totals_are_steady(basis: Basis, days: [Day], is_matched: Bool) {
   }
 
   require every day in days {
-    basis.current.days.has(day) and (basis.alignment is not :by_working_days or day.is_working)
+    (basis.days_so_far().has(day) or basis.days_left().has(day))
+      and (basis.alignment is not :by_working_days or day.is_working)
   }
 
   claim basis.usual_totals(basis.used(), days, is_matched) == days.size * basis.usual_day()

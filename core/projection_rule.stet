@@ -216,12 +216,11 @@ pub proof fn projection_never_falls(basis: Basis) {
 pub proof fn finished_period_projects_itself(
   current: Shape,
   earlier: [Shape],
-  occasions_left: [Occasion],
   alignment: Alignment,
 ) {
-  require current.days_left() == 0, occasions_left.size <= current.days_left()
+  require current.days_left() == 0
 
-  spec basis = Basis { current, earlier, occasions_left, alignment }
+  spec basis = Basis { current, earlier, occasions_left: [], alignment }
 
   claim if basis.can_project() { basis.finish() == current.total() }
 

@@ -179,6 +179,11 @@ spec fn Tracker.are_partners(
   other: Date,
   alignment: Alignment,
 ) -> Bool {
+  if @calendar.name_on(date) != @calendar.name_on(other) { return false }
+  if @calendar.name_on(date) is some(name) {
+    return @named_before(period, date, name) == @named_before(other_period, other, name)
+  }
+
   match alignment {
     :by_date => @have_same_date(period, date, other_period, other)
     :by_weekday => time.weekday_of(date) == time.weekday_of(other)
@@ -212,6 +217,29 @@ spec fn weeks_into(period: Period, date: Date) -> Int {
 
 spec fn Tracker.worked_before(self, period: Period, date: Date) -> Int {
   @working_days(time.epoch_day(period.first), time.epoch_day(date))
+}
+
+spec fn Tracker.named_before(self, period: Period, date: Date, name: Text) -> Int {
+  @days_named(name, time.epoch_day(period.first), time.epoch_day(date))
+}
+
+// Counts the days with this name from `first` up to `end`, which is left out.
+spec fn Tracker.days_named(self, name: Text, first: Int, end: Int) -> Int {
+  range_list(first, end).count(day => @calendar.name_on(time.date_of_epoch_day(day)) == name)
+}
+
+proof fn labels_count_names(tracker: Tracker, shape: Shape, name: Text, to: Int) {
+  require tracker.has_labels_of(shape), 0 <= to <= shape.days.size
+
+  spec first = time.epoch_day(shape.period.first)
+
+  claim shape.days[..to].count(day => day.name == name)
+    == tracker.days_named(name, first, first + to)
+
+  if to > 0 {
+    labels_count_names(tracker, shape, name, to - 1)
+    time.epoch_day_round_trip(shape.days[to - 1].date)
+  }
 }
 
 proof fn comparison_is_like_for_like(
@@ -260,6 +288,11 @@ proof fn partners_are_listed(
     } by {
       labels_count_working_days(tracker, shape, 0, partner)
       labels_count_working_days(tracker, other_shape, 0, at)
+      if others[at].name is some(name) {
+        labels_count_names(tracker, shape, name, partner)
+        labels_count_names(tracker, other_shape, name, at)
+      }
+
       prove matching.are_partners(days, partner, others, at, alignment)
       prove part.days.has(days[partner].date)
       prove tracker.are_partners(part.period, days[partner].date, other.period, wanted, alignment)

@@ -1,0 +1,161 @@
+// Steps in the proof of `pair_up`.
+
+part of matching
+
+// Each day so far is listed beside its counterpart, if it has one.
+internal spec fn Matched.is_lined_up(
+  self,
+  elapsed: [Day],
+  earlier: [Day],
+  alignment: Alignment,
+) -> Bool {
+  calendar.are_consecutive(earlier)
+    and calendar.have_own_places(earlier)
+    and has_only_pairs(self, elapsed, earlier, alignment)
+    and lists_counterparts(@current, elapsed, earlier, alignment)
+}
+
+spec fn Matched.lists_ordinary_pairs(
+  self,
+  elapsed: [Day],
+  earlier: [Day],
+  alignment: Alignment,
+) -> Bool {
+  @lists(
+    elapsed,
+    earlier,
+    (at, other) => are_ordinary_partners(elapsed, at, earlier, other, alignment),
+  )
+}
+
+spec fn Matched.lists_namesakes(self, elapsed: [Day], earlier: [Day]) -> Bool {
+  @lists(elapsed, earlier, (at, other) => are_namesakes(elapsed, at, earlier, other))
+}
+
+spec fn Matched.lists_partners(self, elapsed: [Day], earlier: [Day], alignment: Alignment) -> Bool {
+  @lists(elapsed, earlier, (at, other) => are_partners(elapsed, at, earlier, other, alignment))
+}
+
+// It has only such pairs, and each day so far that's in one is listed once.
+spec fn Matched.lists(self, elapsed: [Day], earlier: [Day], is_pair: fn(Int, Int) -> Bool) -> Bool {
+  @current.size == @earlier.size
+    and @current.all_distinct(at => at)
+    and (every i, at in @current { is_pair(at, @earlier[i]) })
+    and every at in 0..elapsed.size {
+      every other in 0..earlier.size {
+        if is_pair(at, other) { @current.has(at) }
+      }
+    }
+}
+
+spec fn Occurrence.is_at(self, days: [Day], at: Int) -> Bool {
+  0 <= at < days.size and days[at].name == @name and named_before(days, at, @name) == @nth
+}
+
+proof fn ordinary_pairs_are_lined_up(
+  pairs: Matched,
+  elapsed: [Day],
+  earlier: [Day],
+  alignment: Alignment,
+) {
+  require pairs.is_lined_up(elapsed, earlier, alignment)
+  claim every i, at in pairs.current {
+    every other in 0..earlier.size {
+      if are_counterparts(elapsed, at, earlier, other, alignment) { other == pairs.earlier[i] }
+    }
+  } by {
+    has_one_counterpart(elapsed, at, earlier, other, pairs.earlier[i], alignment)
+  }
+}
+
+proof fn has_one_counterpart(
+  days: [Day],
+  at: Int,
+  others: [Day],
+  a: Int,
+  b: Int,
+  alignment: Alignment,
+) {
+  require calendar.are_consecutive(others), calendar.have_own_places(others)
+  require are_counterparts(days, at, others, a, alignment)
+  require are_counterparts(days, at, others, b, alignment)
+  claim a == b
+}
+
+proof fn has_one_partner(
+  days: [Day],
+  at: Int,
+  others: [Day],
+  a: Int,
+  b: Int,
+  alignment: Alignment,
+) {
+  require calendar.are_consecutive(others), calendar.have_own_places(others)
+  require are_partners(days, at, others, a, alignment), are_partners(days, at, others, b, alignment)
+  claim a == b
+
+  if days[at].name is none { has_one_counterpart(days, at, others, a, b, alignment) }
+}
+
+proof fn both_sorts_are_partners(
+  ordinary: Matched,
+  named: Matched,
+  both: Matched,
+  elapsed: [Day],
+  earlier: [Day],
+  alignment: Alignment,
+) {
+  require ordinary.lists_ordinary_pairs(elapsed, earlier, alignment)
+  require named.lists_namesakes(elapsed, earlier)
+  require both.current == ordinary.current + named.current
+  require both.earlier == ordinary.earlier + named.earlier
+  claim both.lists_partners(elapsed, earlier, alignment)
+
+  prove every at in ordinary.current { 0 <= at < elapsed.size and elapsed[at].name is none }
+  prove every at in named.current { 0 <= at < elapsed.size and elapsed[at].name is not none }
+}
+
+// What's known of the days so far holds of the earlier side too.
+proof fn partners_are_one_to_one(
+  matched: Matched,
+  elapsed: [Day],
+  earlier: [Day],
+  alignment: Alignment,
+) {
+  require calendar.are_consecutive(elapsed), calendar.are_consecutive(earlier)
+  require calendar.have_own_places(elapsed), calendar.have_own_places(earlier)
+  require matched.lists_partners(elapsed, earlier, alignment)
+  claim matched.earlier.all_distinct(at => at)
+  claim every at in 0..earlier.size {
+    matched.earlier.has(at) == has_partner(earlier, at, elapsed, alignment)
+  }
+
+  prove every i, at in matched.earlier {
+    are_partners(earlier, at, elapsed, matched.current[i], alignment)
+  }
+
+  prove every i, at in matched.earlier {
+    every j, other in matched.earlier {
+      if at == other { i == j }
+    }
+  } by {
+    has_one_partner(earlier, at, elapsed, matched.current[i], matched.current[j], alignment)
+  }
+
+  prove every i, at in matched.current {
+    every other in 0..earlier.size {
+      if are_partners(elapsed, at, earlier, other, alignment) { other == matched.earlier[i] }
+    }
+  } by {
+    has_one_partner(elapsed, at, earlier, other, matched.earlier[i], alignment)
+  }
+
+  prove every other in 0..earlier.size {
+    every at in 0..elapsed.size {
+      if are_partners(earlier, other, elapsed, at, alignment) { matched.earlier.has(other) }
+    }
+  } by {
+    prove are_partners(elapsed, at, earlier, other, alignment)
+    prove matched.current.has(at)
+  }
+}
