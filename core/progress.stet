@@ -4,7 +4,7 @@ import ./comparison { Comparison }
 import ./matching { Alignment }
 import ./occasion { Occasion }
 import ./pace { Days, Pace }
-import ./projection { Projection }
+import ./projection { Basis, Projection }
 import ./refusal { Refusal }
 import ./shape { Shape }
 
@@ -48,12 +48,7 @@ pub fn Progress.compare(self, alignment: Alignment) -> List<Comparison> {
 // projected as ordinary, as when it had no working days. It's none if that leaves no earlier
 // period.
 pub fn Progress.project(self, alignment: Alignment) -> Projection? fails Refusal {
-  spec basis = projection.Basis {
-    current: @current,
-    earlier: @earlier,
-    occasions_left: @occasions_left,
-    alignment,
-  }
+  spec basis = @basis(alignment)
 
   claim if @earlier.is_empty() { succeeds and result is none }
   claim (succeeds and result is none) == not basis.can_project()
@@ -74,6 +69,10 @@ pub fn Progress.project(self, alignment: Alignment) -> Projection? fails Refusal
   }
 
   projection.project(@current, @earlier, @occasions_left, alignment)
+}
+
+internal spec fn Progress.basis(self, alignment: Alignment) -> Basis {
+  Basis { current: @current, earlier: @earlier, occasions_left: @occasions_left, alignment }
 }
 
 // Says what each of the days left has to bring for the total to reach the target.

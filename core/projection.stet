@@ -7,7 +7,7 @@
 // Occasions are left out of all that. One that's left is expected to repeat its last amount, or if
 // it has none, is projected as an ordinary day.
 
-part projection_lemmas, projection_rule
+part ordinary_days, projection_lemmas, projection_rule
 
 import time
 import ./calendar { Day }

@@ -93,3 +93,10 @@ internal spec fn Shape.amount_at(self, at: Int) -> Int {
 internal spec fn Shape.is_steady_at(self, amount: Int) -> Bool {
   every at in 0..@running_totals.size { @amount_at(at) == amount }
 }
+
+// They have the same days, as many counted, and differ at most in what their occasions brought.
+internal spec fn Shape.agrees_with(self, other: Shape) -> Bool {
+  @days == other.days and @days_elapsed() == other.days_elapsed() and every at in 0..@days.size {
+    if @is_ordinary_at(at) { @amount_at(at) == other.amount_at(at) }
+  }
+}

@@ -1,6 +1,6 @@
 // Takes in dated amounts, and keeps them by day.
 
-part promises
+part independence, promises
 
 import time { Date }
 import ./calendar { Calendar, Day, Kind, Period }
@@ -9,6 +9,7 @@ import ./ledger { Ledger }
 import ./matching { Alignment }
 import ./occasion { Occasion, Source }
 import ./progress { Progress }
+import ./projection
 import ./refusal { Refusal }
 import ./shape { Shape }
 

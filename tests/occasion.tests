@@ -265,3 +265,20 @@ test "repeated amounts are refused only if the whole projection is too large" {
   expect finish(records(orders, _ => -1).through(:month, date), :by_date)
     == (Int.max_value() - 26, :unscaled)
 }
+
+test "a report is the same whatever its days left and later days brought" {
+  var sales = closes()
+  (kind, date) = (each(Kind.all), on("2027-02-26"))
+  report = sales.before(kind, date)
+  for later in date.through(sales.today()) { sales.add(later, 12_345) }
+  expect sales.before(kind, date) == report
+}
+
+test "a bigger close adds just itself and its repeats to a projection" {
+  var sales = closes()
+  (date, alignment) = (on("2027-02-10"), each(Alignment.all))
+  (total, method) = finish(sales.through(:quarter, date), alignment) else panic("no projection")
+  sales.add(on("2026-10-30"), 50_000)
+  sales.add(on("2027-01-29"), 1000)
+  expect finish(sales.through(:quarter, date), alignment) == (total + 3 * 1000, method)
+}

@@ -1,0 +1,100 @@
+// Shows that a projection's rule expects nothing of an ordinary day from what an occasion brought.
+
+part of projection
+
+// They differ at most in what occasions brought.
+internal spec fn Basis.agrees_with(self, other: Basis) -> Bool {
+  @alignment == other.alignment
+    and @current.agrees_with(other.current)
+    and @earlier.size == other.earlier.size
+    and (every i, shape in @earlier { shape.agrees_with(other.earlier[i]) })
+    and @occasions_left.size == other.occasions_left.size
+    and every i, left in @occasions_left {
+      left.date == other.occasions_left[i].date
+        and (left.expected_from is none) == (other.occasions_left[i].expected_from is none)
+    }
+}
+
+// Both or neither can project, and they expect the same of the days that are projected as ordinary.
+internal spec fn Basis.expects_the_same_as(self, other: Basis) -> Bool {
+  @can_project() == other.can_project()
+    and @method() == other.method()
+    and @expected_rest() == other.expected_rest()
+}
+
+internal proof fn only_ordinary_days_count(a: Basis, b: Basis) {
+  require a.agrees_with(b)
+  claim a.expects_the_same_as(b)
+
+  same_days_are_ordinary(a, b)
+  periods_add_up_alike(a, b, a.earlier.size)
+  ordinary_sums_agree(a.current, b.current, a.current.days_elapsed())
+  prove a.usual() == b.usual()
+}
+
+proof fn same_days_are_ordinary(a: Basis, b: Basis) {
+  require a.agrees_with(b)
+  claim a.days_so_far() == b.days_so_far() and a.days_left() == b.days_left()
+  claim a.unit() == b.unit()
+
+  prove a.earlier.sum(shape => shape.days.size) == b.earlier.sum(shape => shape.days.size)
+
+  filter_same(
+    a.current.left(),
+    day => not is_repeat(day, a.occasions_left),
+    day => not is_repeat(day, b.occasions_left),
+  )
+}
+
+proof fn ordinary_sums_agree(a: Shape, b: Shape, count: Int) {
+  require a.agrees_with(b)
+  claim a.ordinary_sum(count) == b.ordinary_sum(count)
+}
+
+proof fn periods_add_up_alike(a: Basis, b: Basis, count: Int) {
+  require a.agrees_with(b), 0 <= count <= a.earlier.size
+  claim a.used_of(a.earlier[..count]).size == b.used_of(b.earlier[..count]).size
+  claim a.added_up(a.used_of(a.earlier[..count])) == b.added_up(b.used_of(b.earlier[..count]))
+
+  same_days_are_ordinary(a, b)
+  if count > 0 {
+    periods_add_up_alike(a, b, count - 1)
+    one_period_says_the_same(a, b, count - 1)
+    one_more_period(a, count - 1)
+    one_more_period(b, count - 1)
+  }
+}
+
+proof fn one_period_says_the_same(a: Basis, b: Basis, i: Int) {
+  require a.agrees_with(b), 0 <= i < a.earlier.size
+  claim a.can_use(a.earlier[i]) == b.can_use(b.earlier[i])
+  claim a.usual_from(a.earlier[i]) == b.usual_from(b.earlier[i])
+
+  same_days_are_ordinary(a, b)
+  (one, other) = (a.precedent(a.earlier[i]), b.precedent(b.earlier[i]))
+  usual_totals_agree(one, other, a.days_so_far(), true, a.unit())
+  usual_totals_agree(one, other, a.days_left(), false, a.unit())
+}
+
+spec fn Precedent.agrees_with(self, other: Precedent) -> Bool {
+  @alignment == other.alignment
+    and @current.agrees_with(other.current)
+    and @earlier.agrees_with(other.earlier)
+}
+
+proof fn usual_totals_agree(a: Precedent, b: Precedent, days: [Day], is_matched: Bool, unit: Int) {
+  require a.agrees_with(b)
+  claim a.usual_total(days, is_matched, unit) == b.usual_total(days, is_matched, unit)
+
+  prove every day in days { a.likes(day, is_matched) == b.likes(day, is_matched) } by {
+    samples_agree(a, b, a.earlier.days.size, day, true)
+    samples_agree(a, b, a.earlier.days.size, day, false)
+  }
+}
+
+proof fn samples_agree(a: Precedent, b: Precedent, count: Int, like: Day, is_matched: Bool) {
+  require a.agrees_with(b), 0 <= count <= a.earlier.days.size
+  claim a.samples_in(count, like, is_matched) == b.samples_in(count, like, is_matched)
+
+  if count > 0 { samples_agree(a, b, count - 1, like, is_matched) }
+}
