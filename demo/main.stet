@@ -12,15 +12,16 @@ table target_for(kind: Kind) -> Int {
 }
 
 fn main() {
+  var holidays = Map<Date, Text>()
+  holidays[Date { year: 2027, month: 1, day: 1 }] = "New Year's Day"
+  holidays[Date { year: 2027, month: 5, day: 31 }] = "Memorial Day"
   working_days = WorkingDays {
     weekdays: [:monday, :tuesday, :wednesday, :thursday, :friday, :saturday],
-    holidays: Set.of([
-      Date { year: 2027, month: 1, day: 1 },
-      Date { year: 2027, month: 5, day: 31 },
-    ]),
+    holidays: Set.of(holidays.keys()),
   }
 
-  calendar = Calendar.new(Rules { working_days })
+  // A name doesn't make a day off, so the holidays are given as both.
+  calendar = Calendar.new(Rules { working_days, occasions: holidays })
   (since, today) = (Date { year: 2025, month: 1, day: 1 }, Date { year: 2027, month: 5, day: 20 })
   var sales = Tracker.new(calendar, since, today, history: 2)
 
@@ -51,6 +52,10 @@ fn print_report(progress: Progress, target: Int) {
 
   if progress.project(:by_working_days) is some(projection) {
     Console.print("  heading for {projection.total.with_commas()}")
+    for occasion in projection.occasions_left {
+      basis = occasion.expected_from.map(source => "like {source.date}") else "the first on record"
+      Console.print("    with {occasion.name} on {occasion.date}, {basis}")
+    }
   }
 
   outlook = match progress.pace(target, :working_days) {
