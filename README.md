@@ -34,11 +34,11 @@ fn main() {
 }
 ```
 
-demo/main.stet is a longer example, with holidays and all four kinds of period.
+demo/main.stet is a longer example, with named holidays and all four kinds of period.
 
 ## Calendars
 `Calendar.new()` has ordinary months, weeks that begin on Monday, and work from Monday to Friday. To
-change those, pass it `Rules { layout, week_start, working_days }`, with any of them left out.
+change those, pass it `Rules { layout, week_start, working_days, occasions }`, with any left out.
 
 | For | Write |
 |-|-|
@@ -49,6 +49,33 @@ change those, pass it `Rules { layout, week_start, working_days }`, with any of 
 | Other working days | `working_days: WorkingDays { weekdays: [:saturday, :sunday], holidays, extra_days }`, where the last two are Sets of dates |
 
 `calendar.period_of(kind, date)` finds a date's `:week`, `:month`, `:quarter` or `:year`.
+
+## Occasions
+A date with a name is an *occasion*, and other days are *ordinary*. An occasion is only compared with a
+day of the same name, and what it brought never changes what's expected of an ordinary day.
+
+**Name your holidays,** in past years too, as well as sales and one-off days. By date or weekday, a
+holiday with no name looks like a bad day, and spoils weeks of reports.
+
+```stet
+import local/so_far { Calendar, Rules, WorkingDays }
+import time { Date }
+
+fn main() {
+  holidays = [Date { year: 2026, month: 5, day: 25 }, Date { year: 2027, month: 5, day: 31 }]
+  var occasions = Map<Date, Text>()
+  for date in holidays { occasions[date] = "Spring holiday" }
+  occasions[Date { year: 2027, month: 3, day: 3 }] = "Big order"
+
+  // A name doesn't make a day off, so give the holidays as both.
+  working_days = WorkingDays { holidays: Set.of(holidays) }
+  calendar = Calendar.new(Rules { working_days, occasions })
+  Console.print(calendar.name_of(holidays[1]) else "ordinary")  // Spring holiday
+}
+```
+
+Any text is a name, many dates can share one, and only identical names match. Dates outside the
+calendar can have names too. A name changes no working status or period, and no total, shape or pace.
 
 ## Recording
 Amounts are whole numbers, so count money in cents. A day with no amounts counts as 0, and an earlier
@@ -61,7 +88,7 @@ period is complete if it began no earlier than the records, however empty it is.
 | `advance_to(today)` | Call this as each day begins. It forgets all but this year, last year and `history` years before that. It can't be undone, so a date 365 or more days after today is refused with `:too_far_ahead`. A tracker that was idle for longer advances in steps. |
 | `before(kind, date)`, `through(kind, date)` | Returns the period's `Progress` at the start or the end of that date. Add `:previous_years` to measure it against the same period in earlier years. |
 | `total_between(first, last)` | Adds up any days that are kept. |
-| `set_calendar(calendar)` | Changes the holidays or the periods, for past days too. |
+| `set_calendar(calendar)` | Changes the holidays, the names or the periods, for past days too. |
 | `daily_totals()` | Lists what's kept, for you to save and `add` to a new tracker. |
 
 A call that can't be answered exactly fails with a `Refusal`, and changes nothing. So if your records
@@ -73,11 +100,15 @@ begin in July, asking for that year so far fails with `:before_records`.
 **`compare(alignment)`** gives both sides' days and totals for each complete earlier period, most
 recent first, with `change` and `percent_change()`.
 
-| Alignment | Which days are partners |
+| Alignment | Which ordinary days are partners |
 |-|-|
 | `:by_date` | Those with the same date, such as the 15th of a quarter's second month. In weekly or listed months, that's the month's 15th day. A last day pairs only with the corresponding month's last day. |
 | `:by_weekday` | The first Monday and the first Monday, the second and the second, and so on. |
-| `:by_working_days` | The nth working day and the nth. Only this one allows for holidays. |
+| `:by_working_days` | The nth working day and the nth. Only this one allows for holidays that have no name. |
+
+Under every alignment, the nth day so far with a name pairs with the earlier period's nth day with that
+name, wherever that falls, working day or not. An occasion has no other partner. It still counts in
+numbering dates, weekdays and working days, but a pair from the table is dropped if either day is one.
 
 Days with no partner are left out on both sides, wherever they fall, so both sides have the same number
 of days. On 30 March 2027, only 1 to 27 March is compared by date with February, so show
@@ -86,22 +117,32 @@ of days. On 30 March 2027, only 1 to 27 March is compared by date with February,
 In the monthly layout, whatever its start day, a last day is the ordinary calendar's, such as 31 March.
 In weekly and listed layouts, it's the month's own. Weeks have no last days.
 
-**`project(alignment)`** is none until there's a complete earlier period. From each of those alone, it
-works out what the days so far and the days left would usually bring. It averages each over those
-periods, and scales the usual rest by how this period is doing.
+**`project(alignment)`** is none until there's a complete earlier period. It adds up three things:
+1. The whole total so far.
+2. For each occasion that's left, what the latest kept day with its name brought, looking only before
+   the days left. That's never scaled. If there's no such day, it's projected as an ordinary day.
+3. What the days left that are projected as ordinary are expected to bring.
+
+Its `occasions_left` are in date order. Each has a `date`, a `name` and `expected_from`, which is
+that earlier day's `date` and `amount`, or none.
+
+The rest of this rule covers only the days that are projected as ordinary, even in "the total so far".
+From each earlier period alone, it works out what the days so far and the days left would usually bring.
+It averages each over those periods, and scales the usual rest by how this period is doing.
 
 By date or working days, an earlier period splits just after its last partnered day, and is all "rest"
-if it has none. By weekday, it splits into its partnered days and the others. Each day of this period
-would usually bring the average of its likes on its own side of the split, or failing those, on the
-other. Days are alike if they share a weekday, or a working status, as the alignment says. By date,
-last days are like only last days, and other days like other days.
+if it has none. By weekday, it splits into its partnered days and the others. The split goes by the
+partners that there would be with no names. Each day of this period would usually bring the average of
+its likes on its own side of the split, or failing those, on the other. Days are alike if they share a
+weekday, or a working status, as the alignment says. By date, last days are like only last days, and
+other days like other days. An earlier period's occasions are nobody's likes.
 
 An earlier period is passed over if it has no like for some day of this one, though by working days a
 day off needs none. If all are passed over, there's no projection.
 
 It doesn't scale, and its `method` says so:
-- until a period that's used has something to compare, so by working days, not before the first
-  working day
+- until a period that's used has a pair of ordinary days with this one, so by working days, not before
+  the first working day
 - until the days so far would usually have brought a tenth of the total
 - if there's both a gain and a loss among the total so far, the usual total so far and the usual rest
 
@@ -113,7 +154,11 @@ It returns `:needs(needed)`, `:reached` or `:out_of_days(shortfall)`.
   a last day, or doesn't exist.
 - By working days, what days off bring isn't compared.
 - By working days, a holiday is a day off like any other. So if your weekends bring something, a holiday
-  that has brought nothing makes a scaled projection too low.
+  that has brought nothing makes a scaled projection too low, unless you name it.
+- An occasion is expected to repeat its last amount, with no growth. If a sale's days share one name,
+  each that's left repeats just the latest of them, so give days that differ their own names.
+- By weekday, an earlier week with an occasion can be passed over, since it has no like for that
+  weekday. That may leave no projection.
 - Records that are said to begin before a business opened make its projections too low, since the empty
   periods count as complete.
 
@@ -138,13 +183,16 @@ The proofs cover every call that doesn't panic. A refused call's `Refusal` is a 
 - Its total, and every running total of it and of the earlier periods, is the exact sum of its days.
 - The earlier periods are complete, and are the ones that the baseline names, most recent first and
   none twice. There are `history` of them, unless the next would begin before the days that are kept.
-- Each day's working status, its date in the period, and whether it's a last day, are the calendar's.
+- Each day's name, its working status, its date in the period, and whether it's a last day, are the
+  calendar's.
+- A report never depends on the amounts of its days left, or of later days.
 
 **Comparisons**
 - There's one for each earlier period that has a match for some day so far, in the same order.
 - Each side lists days of its own period, each once, and none that's still to come. Its total is the
   exact sum of the recorded amounts on those dates, and `change` is the difference.
 - Each side has just the days that have a partner on the other, and both have the same number of days.
+  An occasion's only partner has its name, and an ordinary day's is ordinary.
 
 **Projections and pace**
 - There's no projection without a complete earlier period. With one, there's always a projection,
@@ -152,10 +200,14 @@ The proofs cover every call that doesn't panic. A refused call's `Refusal` is a 
 - Its total and `method` follow the rule above, in exact arithmetic that's rounded once.
   core/projection_rule.stet gives that rule in full. Nothing says how good a forecast it is, and
   Limits, above, has cases where it's poor.
-- It's only scaled if some day so far has a partner in an earlier period that's used.
-- If each period, including this one, takes its own fixed amount every day, a scaled projection is
-  exactly where this one ends. By working days, that's only proved if this one has no day off.
-- If no earlier day's total is negative, a projection is never below the total so far. A finished
+- It's only scaled if some ordinary day so far has a partner in an earlier period that's used.
+- It lists just the occasions left, in order. Each is expected from the latest kept day with its name
+  before the days left, at the amount that's recorded there, or from none if there's no such day.
+- What occasions brought never changes `method`, or what's expected of the ordinary days left.
+- If each period, including this one, takes its own fixed amount every day, and no occasion is left, a
+  scaled projection is exactly where this one ends. By working days, that's only proved if this one has
+  no day off.
+- If no day that it draws on is negative, a projection is never below the total so far. A finished
   period's projection is its total.
 - A pace reaches the target in the days left, or the calendar's working days among them, and one less
   a day wouldn't.
@@ -167,8 +219,10 @@ amounts up to the largest that's accepted. These are only tested too:
   refused. The proofs take those periods as they are.
 - That adding `daily_totals()` to a new tracker restores the old one.
 - `percent_change()`.
+- That names move no period.
 
 Besides examples, tests/model.tests runs the package beside a plain model. It draws every layout,
-listed months of 1 to 45 days, holidays, shutdowns, extra days, changes of calendar, and busy, sparse,
-losing and very large amounts. On the same calendars, and without the model's rules, it tests that a
-steady business sees no change, and that by date one that bills on last days is projected exactly.
+listed months of 1 to 45 days, holidays, shutdowns, extra days, no names or many, changes of calendar,
+and busy, sparse, losing and very large amounts. On the same calendars, and without the model's rules,
+it tests that a steady business sees no change, even if each name brings an amount of its own. With no
+names, it also tests that by date one that bills on last days is projected exactly.
