@@ -105,12 +105,6 @@ proof fn has_as_many_periods(a: Answer, b: Answer, question: Question) {
 proof fn labels_fix_the_days(tracker: Tracker, a: Shape, b: Shape) {
   require tracker.has_labels_of(a), tracker.has_labels_of(b), a.period == b.period
   claim a.days == b.days
-
-  prove every at, day in a.days { day == b.days[at] } by {
-    time.epoch_day_round_trip(day.date)
-    time.epoch_day_round_trip(b.days[at].date)
-    prove day.date == b.days[at].date
-  }
 }
 
 proof fn twins_have_the_same_occasions(a: Answer, b: Answer, question: Question) {
@@ -142,11 +136,6 @@ proof fn one_date_is_latest(tracker: Tracker, a: Date?, b: Date?, name: Text, en
   require tracker.calendar.is_latest(a, name, tracker.ledger.first_day, end)
   require tracker.calendar.is_latest(b, name, tracker.ledger.first_day, end)
   claim a == b
-
-  if a is some(one) and b is some(other) {
-    time.epoch_day_round_trip(one)
-    time.epoch_day_round_trip(other)
-  }
 }
 
 proof fn shapes_are_equal(a: Tracker, b: Tracker, shape: Shape, other: Shape, end: Int) {
@@ -166,10 +155,7 @@ proof fn sums_are_equal(a: Ledger, b: Ledger, first: Int, end: Int) {
   claim a.sum(first, end) == b.sum(first, end)
   decreases end - first
 
-  if first < end {
-    sums_are_equal(a, b, first, end - 1)
-    prove a.total_on(end - 1) == b.total_on(end - 1)
-  }
+  if first < end { sums_are_equal(a, b, first, end - 1) }
 }
 
 proof fn shapes_agree(a: Tracker, b: Tracker, shape: Shape, other: Shape) {

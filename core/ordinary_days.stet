@@ -26,18 +26,14 @@ internal proof fn only_ordinary_days_count(a: Basis, b: Basis) {
   require a.agrees_with(b)
   claim a.expects_the_same_as(b)
 
-  same_days_are_ordinary(a, b)
   periods_add_up_alike(a, b, a.earlier.size)
   ordinary_sums_agree(a.current, b.current, a.current.days_elapsed())
-  prove a.usual() == b.usual()
 }
 
 proof fn same_days_are_ordinary(a: Basis, b: Basis) {
   require a.agrees_with(b)
   claim a.days_so_far() == b.days_so_far() and a.days_left() == b.days_left()
   claim a.unit() == b.unit()
-
-  prove a.earlier.sum(shape => shape.days.size) == b.earlier.sum(shape => shape.days.size)
 
   filter_same(
     a.current.left(),
@@ -56,7 +52,6 @@ proof fn periods_add_up_alike(a: Basis, b: Basis, count: Int) {
   claim a.used_of(a.earlier[..count]).size == b.used_of(b.earlier[..count]).size
   claim a.added_up(a.used_of(a.earlier[..count])) == b.added_up(b.used_of(b.earlier[..count]))
 
-  same_days_are_ordinary(a, b)
   if count > 0 {
     periods_add_up_alike(a, b, count - 1)
     one_period_says_the_same(a, b, count - 1)
@@ -88,7 +83,6 @@ proof fn usual_totals_agree(a: Precedent, b: Precedent, days: [Day], is_matched:
 
   prove every day in days { a.likes(day, is_matched) == b.likes(day, is_matched) } by {
     samples_agree(a, b, a.earlier.days.size, day, true)
-    samples_agree(a, b, a.earlier.days.size, day, false)
   }
 }
 

@@ -26,11 +26,9 @@ internal fn pair_up(elapsed: [Day], earlier: [Day], alignment: Alignment) -> Mat
   }
 
   var matched = ordinary_pairs(elapsed, earlier, alignment)
-  spec ordinary = matched
   named = by_name(elapsed, earlier)
   matched.current.extend(named.current)
   matched.earlier.extend(named.earlier)
-  proof both_sorts_are_partners(ordinary, named, matched, elapsed, earlier, alignment)
   proof partners_are_one_to_one(matched, elapsed, earlier, alignment)
   matched
 }

@@ -63,23 +63,7 @@ proof fn ordinary_pairs_are_lined_up(
     every other in 0..earlier.size {
       if are_counterparts(elapsed, at, earlier, other, alignment) { other == pairs.earlier[i] }
     }
-  } by {
-    has_one_counterpart(elapsed, at, earlier, other, pairs.earlier[i], alignment)
   }
-}
-
-proof fn has_one_counterpart(
-  days: [Day],
-  at: Int,
-  others: [Day],
-  a: Int,
-  b: Int,
-  alignment: Alignment,
-) {
-  require calendar.are_consecutive(others), calendar.have_own_places(others)
-  require are_counterparts(days, at, others, a, alignment)
-  require are_counterparts(days, at, others, b, alignment)
-  claim a == b
 }
 
 proof fn has_one_partner(
@@ -93,26 +77,6 @@ proof fn has_one_partner(
   require calendar.are_consecutive(others), calendar.have_own_places(others)
   require are_partners(days, at, others, a, alignment), are_partners(days, at, others, b, alignment)
   claim a == b
-
-  if days[at].name is none { has_one_counterpart(days, at, others, a, b, alignment) }
-}
-
-proof fn both_sorts_are_partners(
-  ordinary: Matched,
-  named: Matched,
-  both: Matched,
-  elapsed: [Day],
-  earlier: [Day],
-  alignment: Alignment,
-) {
-  require ordinary.lists_ordinary_pairs(elapsed, earlier, alignment)
-  require named.lists_namesakes(elapsed, earlier)
-  require both.current == ordinary.current + named.current
-  require both.earlier == ordinary.earlier + named.earlier
-  claim both.lists_partners(elapsed, earlier, alignment)
-
-  prove every at in ordinary.current { 0 <= at < elapsed.size and elapsed[at].name is none }
-  prove every at in named.current { 0 <= at < elapsed.size and elapsed[at].name is not none }
 }
 
 // What's known of the days so far holds of the earlier side too.
@@ -131,10 +95,6 @@ proof fn partners_are_one_to_one(
   }
 
   prove every i, at in matched.earlier {
-    are_partners(earlier, at, elapsed, matched.current[i], alignment)
-  }
-
-  prove every i, at in matched.earlier {
     every j, other in matched.earlier {
       if at == other { i == j }
     }
@@ -148,14 +108,5 @@ proof fn partners_are_one_to_one(
     }
   } by {
     has_one_partner(elapsed, at, earlier, other, matched.earlier[i], alignment)
-  }
-
-  prove every other in 0..earlier.size {
-    every at in 0..elapsed.size {
-      if are_partners(earlier, other, elapsed, at, alignment) { matched.earlier.has(other) }
-    }
-  } by {
-    prove are_partners(elapsed, at, earlier, other, alignment)
-    prove matched.current.has(at)
   }
 }

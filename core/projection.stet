@@ -121,9 +121,7 @@ fn average_estimate(
     proof one_more_period(basis, done)
     estimate = estimate_from(current, shape, days_so_far, days_left, alignment) else continue
     spec unit = Unit { parts: basis.unit() }
-    prove basis.precedent(shape).is_unit(unit.parts)
     prove estimate.equals(basis.precedent(shape).usual(days_so_far, days_left, unit.parts))
-    prove estimate.equals(basis.usual_from(shape))
     sum = Estimate {
       so_far: sum.so_far.plus(estimate.so_far),
       rest: sum.rest.plus(estimate.rest),

@@ -62,8 +62,6 @@ internal fn Shape.ordinary_total(self) -> Int {
 
   var total = 0
   for at, day in @elapsed() {
-    invariant total == @ordinary_sum(at)
-
     if day.name is none { total += @total_on(at) }
   }
 
