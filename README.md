@@ -203,7 +203,8 @@ The proofs cover every call that doesn't panic. A refused call's `Refusal` is a 
 - It's only scaled if some ordinary day so far has a partner in an earlier period that's used.
 - It lists just the occasions left, in order. Each is expected from the latest kept day with its name
   before the days left, at the amount that's recorded there, or from none if there's no such day.
-- What occasions brought never changes `method`, or what's expected of the ordinary days left.
+- What occasions brought never changes `method`, or what's expected of the ordinary days left. That's
+  before the total is rounded, where an exact half goes by the sign of the whole.
 - If each period, including this one, takes its own fixed amount every day, and no occasion is left, a
   scaled projection is exactly where this one ends. By working days, that's only proved if this one has
   no day off.
