@@ -1,7 +1,11 @@
 # Notes
 
 ## Open questions about the spec
-None.
+- Should `record` forget old years, as advancing does? Its ticket says that it advances "just as if
+  I'd advanced it myself", but that would break rule 6. On 15 April 2027, a late sale for 10 March that's
+  typed as 2028 is only 330 days ahead, and with a history of 3 it would erase all of 2023. So `record`
+  moves today and forgets nothing, and old years go at the next `advance_to`. For it to forget them,
+  rule 6 would have to say less.
 
 ## Rules that must always hold
 1. Every amount that's accepted counts in exactly one week, one month, one quarter and one year.
@@ -19,6 +23,8 @@ None.
 9. What an occasion brought is only compared with a day of the same name, and never changes what's
    expected of an ordinary day.
 10. A report never depends on the amounts of its days left, or of later days.
+11. Once an amount is recorded, today is the later of its date and the today before, and that date's
+    total has changed by just that amount.
 
 ## Other rules
 - A calendar that follows a rule covers the years that begin in 1 to 9997. Listed months cover just
@@ -30,8 +36,9 @@ None.
 - Even an empty text is a name. Case and spaces count, and so does how an accent is encoded.
 - An amount is refused as too large if the kept days' totals, without their signs, would add up to
   more than an Int holds. So is a projection or a shortfall that doesn't fit in an Int.
-- Days that `advance_to` skips count as 0.
-- A new tracker keeps everything from `since`, until it's first advanced. Today never moves back.
+- `record` judges the date before the amount. If it refuses either, today stays where it is.
+- Days that `advance_to` or `record` skips count as 0.
+- A new tracker keeps everything from `since`, until its first `advance_to`. Today never moves back.
 - With `:previous_years`, a week is measured against those 52, 104 and so on weeks before it. So after
   a 53-week year, week 1 meets last year's week 2, while months and quarters still meet their own.
 - A finished period is compared by the same rules as a partial one, so by date all of February 2027
