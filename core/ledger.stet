@@ -64,6 +64,11 @@ internal fn Ledger.add(edit self, day: DayNumber, amount: Int) -> Bool {
   true
 }
 
+// Whether `add` would accept the amount on a day that has none yet.
+internal fn Ledger.fits_on_new_day(self, amount: Int) -> Bool {
+  @magnitude + without_sign(amount) <= Int.max_value()
+}
+
 // Adds empty days up to `last_day`, and forgets those before `first_day`.
 internal fn Ledger.move_to(edit self, first_day: DayNumber, last_day: DayNumber) {
   require @first_day <= first_day <= last_day, @last_day() <= last_day

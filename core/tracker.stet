@@ -86,11 +86,25 @@ pub fn Tracker.add(edit self, date: Date, amount: Int) fails Refusal {
   if not @ledger.add(date.day_number(), amount) { fail :too_large }
 }
 
+// Adds an amount, after moving today forward to its date if that's later. Unlike `advance_to`, it
+// forgets nothing, since a mistyped date on one amount could then push a year of history out.
+pub fn Tracker.record(edit self, date: Date, amount: Int) fails Refusal {
+  if date.day_number() > @ledger.last_day() {
+    @check_reachable(date)
+
+    // Today can't move back, so the amount has to be known to fit before it moves.
+    if not @ledger.fits_on_new_day(amount) { fail :too_large }
+    @ledger.move_to(@ledger.first_day, date.day_number())
+  }
+
+  @add(date, amount)
+}
+
 // The same date in a later year is always further ahead than this.
 const most_days_to_advance = 364
 
-// Moves today forward, and forgets the years that are no longer needed. Only this call moves time,
-// and by less than 365 days, so a mistyped year can't push the history out.
+// Moves today forward, and forgets the years that are no longer needed. Only this call forgets,
+// and it moves by less than 365 days, so a mistyped year can't push the history out.
 pub fn Tracker.advance_to(edit self, today: Date) fails Refusal {
   spec ahead = today.day_number() - old @ledger.last_day()
 
@@ -131,9 +145,7 @@ pub fn Tracker.advance_to(edit self, today: Date) fails Refusal {
     }
   }
 
-  if today.day_number() < @ledger.last_day() { fail :before_today }
-  if not @calendar.covers(today) { fail :outside_calendar }
-  if today.day_number() - @ledger.last_day() > most_days_to_advance { fail :too_far_ahead }
+  @check_reachable(today)
 
   // Last year keeps its full history too, since its reports are run after it has ended.
   last_year = @calendar.number_of(:year, today.day_number()) - 1
@@ -306,6 +318,12 @@ fn Tracker.shape(self, kind: Kind, number: Int, end: Int) -> Shape {
 fn Tracker.check_kept(self, date: Date) fails Refusal {
   if date.day_number() < @ledger.first_day { fail :before_records }
   if date.day_number() > @ledger.last_day() { fail :after_today }
+}
+
+fn Tracker.check_reachable(self, today: Date) fails Refusal {
+  if today.day_number() < @ledger.last_day() { fail :before_today }
+  if not @calendar.covers(today) { fail :outside_calendar }
+  if today.day_number() - @ledger.last_day() > most_days_to_advance { fail :too_far_ahead }
 }
 
 // The claims above are written in these terms.
