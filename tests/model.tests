@@ -558,11 +558,13 @@ fn check_pace(progress: Progress, target: Int, over: Days, days: Int) {
 }
 
 type DaysAgo = Int where -3 <= it <= 1500
+type DaysAhead = Int where -500 <= it <= 500
 
 type Step =
   | add(days_ago: DaysAgo, amount: i16)
   | add_any(days_ago: u8, amount: Int)
   | fill_up(days_ago: u8, is_loss: Bool)
+  | record(days_ahead: DaysAhead, amount: Int)
   | advance(Offset)
   | set_calendar(plan: Plan, days_short: Offset)
   | restore
@@ -625,6 +627,22 @@ fn Pair.add(edit self, date: Date, amount: Int) {
   }
 }
 
+fn Pair.record(edit self, date: Date, amount: Int) {
+  if date < @model.first_day {
+    expect @tracker.record(date, amount) fails :before_records
+  } else if not @model.calendar.covers(date) {
+    expect @tracker.record(date, amount) fails :outside_calendar
+  } else if date >= shifted(@model.today, 365) {
+    expect @tracker.record(date, amount) fails :too_far_ahead
+  } else if without_sign(i128(@model.total([date])) + amount) > @model.room_on(date) {
+    expect @tracker.record(date, amount) fails :too_large
+  } else {
+    @tracker.record(date, amount)
+    @model.today = max(@model.today, date)
+    @model.amounts.get_or_insert(date, []).push(amount)
+  }
+}
+
 // Gives the date the largest total that there's room for, and then tries one more.
 fn Pair.fill_up(edit self, date: Date, is_loss: Bool) {
   sign = if is_loss { -1 } else { 1 }
@@ -678,6 +696,7 @@ test "a tracker agrees with a plain model" (setup: Setup, steps: Steps, last: Qu
       :add_any(days_ago, amount) => pair.add(shifted(pair.model.today, -Int(days_ago)), amount)
       :fill_up(days_ago, is_loss) =>
         pair.fill_up(shifted(pair.model.today, -Int(days_ago)), is_loss)
+      :record(days_ahead, amount) => pair.record(shifted(pair.model.today, days_ahead), amount)
       :advance(days) => pair.advance_to(shifted(pair.model.today, days))
       :set_calendar(plan, days_short) => pair.set_calendar(plan, days_short)
       :restore => pair.restore()
