@@ -89,6 +89,35 @@ pub fn Tracker.add(edit self, date: Date, amount: Int) fails Refusal {
 // Adds an amount, after moving today forward to its date if that's later. Unlike `advance_to`, it
 // forgets nothing, since a mistyped date on one amount could then push a year of history out.
 pub fn Tracker.record(edit self, date: Date, amount: Int) fails Refusal {
+  spec day = date.day_number()
+  spec ahead = day - old @ledger.last_day()
+  spec is_in_reach = day >= old @ledger.first_day and ahead < 365 and old @calendar.covers(date)
+
+  claim succeeds == (is_in_reach and old @ledger.has_room(day, amount))
+  claim if fails {
+    if day < old @ledger.first_day {
+      fails :before_records
+    } else if not @calendar.covers(date) {
+      fails :outside_calendar
+    } else if ahead >= 365 {
+      fails :too_far_ahead
+    } else {
+      fails :too_large
+    }
+  }
+
+  claim if fails { identical(self, old self) }
+  claim if succeeds { @ledger.last_day() == max(day, old @ledger.last_day()) }
+  claim if succeeds {
+    every other: Int {
+      @ledger.total_on(other)
+        == (old self).ledger.total_on(other) + if other == day { amount } else { 0 }
+    }
+  }
+
+  // However I mistype the date, my history reaches as far back as it did.
+  claim @ledger.first_day == old @ledger.first_day
+
   if date.day_number() > @ledger.last_day() {
     @check_reachable(date)
 
