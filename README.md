@@ -85,7 +85,8 @@ period is complete if it began no earlier than the records, however empty it is.
 |-|-|
 | `Tracker.new(calendar, since, today, history: 3)` | `history` is how many earlier periods to compare with. |
 | `add(date, amount)` | Adds to any day from `first_day()` to `today()`, in any order. Refunds are negative. |
-| `advance_to(today)` | Call this as each day begins. It forgets all but this year, last year and `history` years before that. It can't be undone, so a date 365 or more days after today is refused with `:too_far_ahead`. A tracker that was idle for longer advances in steps. |
+| `record(date, amount)` | Adds too, but first moves today to the date if that's later, even for an amount of 0. Days that it skips count as 0, and can be given amounts later. It refuses a later date just as `advance_to` would, but it forgets nothing. |
+| `advance_to(today)` | Moves today forward, as when a day begins. It forgets all but this year, last year and `history` years before that. It can't be undone, so a date 365 or more days after today is refused with `:too_far_ahead`. A tracker that was idle for longer advances in steps. |
 | `before(kind, date)`, `through(kind, date)` | Returns the period's `Progress` at the start or the end of that date. Add `:previous_years` to measure it against the same period in earlier years. |
 | `total_between(first, last)` | Adds up any days that are kept. |
 | `set_calendar(calendar)` | Changes the holidays, the names or the periods, for past days too. |
@@ -93,6 +94,30 @@ period is complete if it began no earlier than the records, however empty it is.
 
 A call that can't be answered exactly fails with a `Refusal`, and changes nothing. So if your records
 begin in July, asking for that year so far fails with `:before_records`.
+
+Use `record` for a feed of dated amounts. **You still need to advance before you report on a day that
+the feed hasn't reached,** or the report fails with `:after_today`.
+
+```stet
+import local/so_far { Calendar, Tracker }
+import time { Date }
+
+fn april(day: Int) -> Date { Date { year: 2027, month: 4, day } }
+
+fn main() {
+  var sales = Tracker.new(Calendar.new(), april(1), april(1))
+  for (date, amount) in [(april(2), 70), (april(5), 300), (april(3), -50)] {
+    sales.record(date, amount)
+  }
+
+  // Nothing has come in yet on the 6th.
+  sales.advance_to(april(6))
+  Console.print("so far {sales.before(:month, april(6)).total()}")  // so far 320
+}
+```
+
+Only `advance_to` forgets old years, so that a mistyped date in the feed can't erase any. Give it a
+date from your own clock, which may be one that the feed has just reached.
 
 ## Reading a Progress
 `total()` is the total so far. `current` and `earlier` are shapes, whose `running_totals` you can chart.
@@ -150,6 +175,8 @@ It doesn't scale, and its `method` says so:
 It returns `:needs(needed)`, `:reached` or `:out_of_days(shortfall)`.
 
 ## Limits
+- `record` can't tell that a date less than 365 days ahead is mistyped, so today moves there and can't
+  move back. No history is lost. To undo it, `add` the `daily_totals()` up to the right day to a new tracker.
 - By date, a bill on a fixed 28th, 29th or 30th can miss its partner, since in some months that date is
   a last day, or doesn't exist.
 - By working days, what days off bring isn't compared.
@@ -172,6 +199,10 @@ The proofs cover every call that doesn't panic. A refused call's `Refusal` is a 
   are out of order or outside the calendar.
 - An accepted amount changes its own day by just that much, and no other day. An amount is refused
   only for its date or for overflow, and then nothing changes.
+- After `record` accepts an amount, today is the later of its date and the today before, and any days
+  that it skipped are at 0. It never forgets a day, whatever the date.
+- `record` is refused just when the date is before the days that are kept, outside the calendar, or 365
+  or more days ahead, or the amount is too large, in that order. Today doesn't move then.
 - Advancing forgets just the days that are older than last year and the `history` years before that,
   and never changes a day that's kept.
 - Advancing is refused just when the date is before today, outside the calendar, or 365 or more days
