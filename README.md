@@ -176,16 +176,24 @@ It returns `:needs(needed)`, `:reached` or `:out_of_days(shortfall)`.
 
 ## Limits
 - `record` can't tell that a date less than 365 days ahead is mistyped, so today moves there and can't
-  move back. No history is lost. To undo it, `add` the `daily_totals()` up to the right day to a new tracker.
+  move back. No history is lost, unless you then advance to that day. To undo it, `add` the
+  `daily_totals()` up to the right day to a new tracker, and then add that amount on its right date.
+- Nor can `advance_to` tell. A date before the tracker's today, typed with next year, may be accepted and
+  erase the oldest year. That can happen to your own clock's date, if `record` has run ahead of it.
 - By date, a bill on a fixed 28th, 29th or 30th can miss its partner, since in some months that date is
   a last day, or doesn't exist.
+- A large bill late in the month can put a projection far out, since it's averaged over months of
+  different lengths. By date, with 100 a day and 10,000 on each 27th, 26 March 2027 projects 22,900 for
+  a month that ends at 13,000.
 - By working days, what days off bring isn't compared.
 - By working days, a holiday is a day off like any other. So if your weekends bring something, a holiday
   that has brought nothing makes a scaled projection too low, unless you name it.
 - An occasion is expected to repeat its last amount, with no growth. If a sale's days share one name,
   each that's left repeats just the latest of them, so give days that differ their own names.
 - By weekday, an earlier week with an occasion can be passed over, since it has no like for that
-  weekday. That may leave no projection.
+  weekday. By date, so can a month whose last day is an occasion. That may leave no projection.
+- A bill that falls on an occasion counts as what that occasion brought. So it's missing from the
+  projection that time, and is expected again on the next day with that name.
 - Records that are said to begin before a business opened make its projections too low, since the empty
   periods count as complete.
 
@@ -206,14 +214,17 @@ The proofs cover every call that doesn't panic. A refused call's `Refusal` is a 
 - Advancing forgets just the days that are older than last year and the `history` years before that,
   and never changes a day that's kept.
 - Advancing is refused just when the date is before today, outside the calendar, or 365 or more days
-  ahead, in that order. So if you mean today or a later date, but type a later year, nothing changes.
-- A new calendar is accepted just when it covers the days that are kept, and it changes none of them.
+  ahead, in that order. So typing a later year by mistake changes nothing, as long as the date that you
+  meant isn't before the tracker's `today()`. Limits, above, says what can happen if it is.
+- A new calendar is accepted just when it covers the days that are kept, and it changes no day's total.
 - `daily_totals()` lists every day that's kept, in order, with its total.
 
 **A period so far**
 - Its total, and every running total of it and of the earlier periods, is the exact sum of its days.
-- The earlier periods are complete, and are the ones that the baseline names, most recent first and
-  none twice. There are `history` of them, unless the next would begin before the days that are kept.
+- The earlier periods are those just before this one, or with `:previous_years`, this one in earlier
+  years, which for a week is 52 weeks back each time. They're most recent first, with none twice.
+  There are `history` of them, unless the next would begin before the days that are kept.
+- Each earlier period is complete. That means that all its days are kept, even if they got no amounts.
 - Each day's name, its working status, its date in the period, and whether it's a last day, are the
   calendar's.
 - A report never depends on the amounts of its days left, or of later days.
@@ -234,13 +245,13 @@ The proofs cover every call that doesn't panic. A refused call's `Refusal` is a 
 - It's only scaled if some ordinary day so far has a partner in an earlier period that's used.
 - It lists just the occasions left, in order. Each is expected from the latest kept day with its name
   before the days left, at the amount that's recorded there, or from none if there's no such day.
-- What occasions brought never changes `method`, or what's expected of the ordinary days left. That's
-  before the total is rounded, where an exact half goes by the sign of the whole.
+- What occasions brought never changes `method`, or what's expected of the ordinary days left before
+  rounding.
 - If each period, including this one, takes its own fixed amount every day, and no occasion is left, a
   scaled projection is exactly where this one ends. By working days, that's only proved if this one has
   no day off.
 - If no day that it draws on is negative, a projection is never below the total so far. A finished
-  period's projection is its total.
+  period's projection, if it has one, is its total.
 - A pace reaches the target in the days left, or the calendar's working days among them, and one less
   a day wouldn't.
 
