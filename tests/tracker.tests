@@ -1,4 +1,4 @@
-import so_far { Calendar, Rules, Tracker }
+import so_far { Calendar, Monthly, Rules, Tracker }
 import time { Date }
 import ./helpers { advance_in_steps, filled, on, shifted }
 
@@ -94,6 +94,39 @@ test "advancing by 365 days or more is refused, and changes nothing" {
 
   sales.advance_to(on("2028-01-07"))
   expect sales.today() == on("2028-01-07")
+}
+
+test "a mistyped year after a restart loses no history" {
+  today = on("2072-04-16")
+  var sales = Tracker.new(Calendar.new(), on("2023-01-01"), today)
+  for date in on("2023-01-01").through(on("2027-04-15")) { sales.add(date, 100) }
+  sales.record(on("2027-04-16"), 70)
+  sales.advance_to(today)
+  expect sales.first_day() == on("2023-01-01")
+  expect sales.daily_totals().sum(((_, total)) => total) == 156_670
+}
+
+fn earlier_years(tracker: Tracker, date: Str) -> List<Int> {
+  tracker.through(:year, on(date)).earlier.map(shape => shape.period.first.year)
+}
+
+test "a mistyped year loses no history when the feed is ahead of the clock" {
+  var sales = filled("2022-01-01", "2026-04-15", _ => 100)
+  sales.record(on("2026-04-16"), 70)
+  sales.advance_to(on("2027-04-15"))
+  expect (sales.first_day(), everything(sales)) == (on("2022-01-01"), 156_670)
+  expect earlier_years(sales, "2025-12-31") == [2024, 2023, 2022]
+  expect sales.advance_to(on("2072-04-15")) fails :too_far_ahead
+}
+
+test "trying another calendar loses no history, and a report still uses just `history` years" {
+  var sales = filled("2020-01-01", "2027-04-15", _ => 100)
+  layout = so_far.Layout.monthly(Monthly { first_month: 4, start_day: 6 })
+  sales.set_calendar(Calendar.new(Rules { layout }))
+  sales.advance_to(on("2027-04-16"))
+  sales.set_calendar(Calendar.new())
+  expect sales.total_between(on("2020-01-01"), on("2020-12-31")) == 36_600
+  expect earlier_years(sales, "2027-04-15") == [2026, 2025, 2024]
 }
 
 type DaysOpen = Int where 0 <= it <= 2500
