@@ -24,6 +24,15 @@ pub type Tracker { calendar: Calendar, history: History, ledger: Ledger }
   claim every method { @history == old @history }
   claim every method except [set_calendar] { identical(@calendar, old @calendar) }
 
+  // No call forgets a day, and a day's total only changes when I give an amount.
+  claim every method {
+    @ledger.first_day == old @ledger.first_day and @ledger.last_day() >= old @ledger.last_day()
+  }
+
+  claim every method except [add, record] {
+    every day: Int { @ledger.total_on(day) == (old self).ledger.total_on(day) }
+  }
+
 // `since` is the first day for which you have all the amounts. From then on, a day with no amounts
 // counts as a day with a total of 0.
 pub fn Tracker.new(
