@@ -1,11 +1,7 @@
 # Notes
 
 ## Open questions about the spec
-- Should `record` forget old years, as advancing does? Its ticket says that it advances "just as if
-  I'd advanced it myself", but that would break rule 6. On 15 April 2027, a late sale for 10 March that's
-  typed as 2028 is only 330 days ahead, and with a history of 3 it would erase all of 2023. So `record`
-  moves today and forgets nothing, and old years go at the next `advance_to`. For it to forget them,
-  rule 6 would have to say less.
+None.
 
 ## Rules that must always hold
 1. Every amount that's accepted counts in exactly one week, one month, one quarter and one year.
@@ -25,6 +21,7 @@
 10. A report never depends on the amounts of its days left, or of later days.
 11. Once an amount is recorded, today is the later of its date and the today before, and that date's
     total has changed by just that amount.
+12. No call makes a tracker forget a day, whatever date or calendar I give it.
 
 ## Other rules
 - A calendar that follows a rule covers the years that begin in 1 to 9997. Listed months cover just
@@ -38,7 +35,6 @@
   more than an Int holds. So is a projection or a shortfall that doesn't fit in an Int.
 - `record` judges the date before the amount. If it refuses either, today stays where it is.
 - Days that `advance_to` or `record` skips count as 0.
-- A new tracker keeps everything from `since`, until its first `advance_to`. Today never moves back.
 - With `:previous_years`, a week is measured against those 52, 104 and so on weeks before it. So after
   a 53-week year, week 1 meets last year's week 2, while months and quarters still meet their own.
 - A finished period is compared by the same rules as a partial one, so by date all of February 2027

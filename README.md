@@ -83,14 +83,14 @@ period is complete if it began no earlier than the records, however empty it is.
 
 | Call | What it does |
 |-|-|
-| `Tracker.new(calendar, since, today, history: 3)` | `history` is how many earlier periods to compare with. |
+| `Tracker.new(calendar, since, today, history: 3)` | Keeps every day from `since` on. `history` is how many earlier periods a report uses. |
 | `add(date, amount)` | Adds to any day from `first_day()` to `today()`, in any order. Refunds are negative. |
-| `record(date, amount)` | Adds too, but first moves today to the date if that's later, even for an amount of 0. Days that it skips count as 0, and can be given amounts later. It refuses a later date just as `advance_to` would, but it forgets nothing. |
-| `advance_to(today)` | Moves today forward, as when a day begins. It forgets all but this year, last year and `history` years before that. It can't be undone, so a date 365 or more days after today is refused with `:too_far_ahead`. A tracker that was idle for longer advances in steps. |
+| `record(date, amount)` | Adds too, but first moves today to the date if that's later, even for an amount of 0. Days that it skips count as 0, and can be given amounts later. It refuses a later date just as `advance_to` would. |
+| `advance_to(today)` | Moves today forward, as when a day begins. It can't be undone, so a date 365 or more days after today is refused with `:too_far_ahead`. A tracker that was idle for longer advances in steps. |
 | `before(kind, date)`, `through(kind, date)` | Returns the period's `Progress` at the start or the end of that date. Add `:previous_years` to measure it against the same period in earlier years. |
 | `total_between(first, last)` | Adds up any days that are kept. |
 | `set_calendar(calendar)` | Changes the holidays, the names or the periods, for past days too. |
-| `daily_totals()` | Lists what's kept, for you to save and `add` to a new tracker. |
+| `daily_totals()` | Lists every day with its total, for you to save. |
 
 A call that can't be answered exactly fails with a `Refusal`, and changes nothing. So if your records
 begin in July, asking for that year so far fails with `:before_records`.
@@ -116,8 +116,42 @@ fn main() {
 }
 ```
 
-Only `advance_to` forgets old years, so that a mistyped date in the feed can't erase any. Give it a
-date from your own clock, which may be one that the feed has just reached.
+Give `advance_to` a date from your own clock, which may be one that the feed has just reached.
+
+## Saving and restoring
+Save `daily_totals()`, and your calendar's rules. To restore, **give a new tracker the first and last
+saved days as its dates,** and add the totals. Only then advance to your clock's date, so that a
+mistyped year can be refused.
+
+```stet
+import local/so_far { Calendar, Tracker }
+import time { Date }
+
+fn restore(saved: [(Date, Int)]) -> Tracker {
+  (first, last) = (saved[0].0, saved[saved.size - 1].0)
+  var sales = Tracker.new(Calendar.new(), first, last)
+  for (date, total) in saved { sales.add(date, total) }
+  sales
+}
+
+fn main() {
+  (since, today) = (Date { year: 2020, month: 1, day: 1 }, Date { year: 2027, month: 4, day: 15 })
+  var sales = Tracker.new(Calendar.new(), since, today)
+  for date in since.through(today) { sales.add(date, 100) }
+  saved = sales.daily_totals()
+
+  // The next morning, after a restart.
+  var restored = restore(saved)
+  restored.advance_to(Date { year: 2027, month: 4, day: 16 })
+  Console.print("{restored.first_day()} to {restored.today()}")  // 2020-01-01 to 2027-04-16
+
+  recent = restore(saved.filter(((date, _)) => date.year >= 2023))
+  Console.print("{recent.first_day()} to {recent.today()}")  // 2023-01-01 to 2027-04-15
+}
+```
+
+A tracker never forgets a day, so **it grows with its days,** by one Int for each. To shed old years,
+restore from a later day, as `recent` does.
 
 ## Reading a Progress
 `total()` is the total so far. `current` and `earlier` are shapes, whose `running_totals` you can chart.
@@ -175,11 +209,10 @@ It doesn't scale, and its `method` says so:
 It returns `:needs(needed)`, `:reached` or `:out_of_days(shortfall)`.
 
 ## Limits
-- `record` can't tell that a date less than 365 days ahead is mistyped, so today moves there and can't
-  move back. No history is lost, unless you then advance to that day. To undo it, `add` the
-  `daily_totals()` up to the right day to a new tracker, and then add that amount on its right date.
-- Nor can `advance_to` tell. A date before the tracker's today, typed with next year, may be accepted and
-  erase the oldest year. That can happen to your own clock's date, if `record` has run ahead of it.
+- `record` and `advance_to` can't tell that a date less than 365 days ahead is mistyped, and
+  `Tracker.new` takes any today in the calendar. No history is lost, but today can't move back. To undo
+  it, restore from the `daily_totals()` up to the right day, and then add any amount that had the wrong
+  date on its right one.
 - By date, a bill on a fixed 28th, 29th or 30th can miss its partner, since in some months that date is
   a last day, or doesn't exist.
 - A large bill late in the month can put a projection far out, since it's averaged over months of
@@ -205,14 +238,15 @@ The proofs cover every call that doesn't panic. A refused call's `Refusal` is a 
 - A week has seven days, and begins on `week_start`.
 - A new tracker has just the days from `since` to `today`, all at 0. It's refused only if those dates
   are out of order or outside the calendar.
+- No call makes a tracker forget a day, whatever date or calendar it's given. Only `add` and `record`
+  change a day's total.
 - An accepted amount changes its own day by just that much, and no other day. An amount is refused
   only for its date or for overflow, and then nothing changes.
 - After `record` accepts an amount, today is the later of its date and the today before, and any days
-  that it skipped are at 0. It never forgets a day, whatever the date.
+  that it skipped are at 0.
 - `record` is refused just when the date is before the days that are kept, outside the calendar, or 365
   or more days ahead, or the amount is too large, in that order. Today doesn't move then.
-- Advancing forgets just the days that are older than last year and the `history` years before that,
-  and never changes a day that's kept.
+- Advancing moves today to the date, and any days that it skipped are at 0.
 - Advancing is refused just when the date is before today, outside the calendar, or 365 or more days
   ahead, in that order. So typing a later year by mistake changes nothing, as long as the date that you
   meant isn't before the tracker's `today()`. Limits, above, says what can happen if it is.

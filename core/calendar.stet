@@ -358,12 +358,7 @@ internal proof fn starts_rise(calendar: Calendar, kind: Kind, a: Int, b: Int) {
   }
 }
 
-internal proof fn numbers_follow_starts(
-  calendar: Calendar,
-  kind: Kind,
-  number: Int,
-  day: DayNumber,
-) {
+proof fn numbers_follow_starts(calendar: Calendar, kind: Kind, number: Int, day: DayNumber) {
   require 0 <= number <= calendar.count(kind), calendar.has_day(day)
   claim (calendar.number_of(kind, day) >= number) == (day >= calendar.start(kind, number))
 

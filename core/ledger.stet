@@ -69,17 +69,13 @@ internal fn Ledger.fits_on_new_day(self, amount: Int) -> Bool {
   @magnitude + without_sign(amount) <= Int.max_value()
 }
 
-// Adds empty days up to `last_day`, and forgets those before `first_day`.
-internal fn Ledger.move_to(edit self, first_day: DayNumber, last_day: DayNumber) {
-  require @first_day <= first_day <= last_day, @last_day() <= last_day
-  claim @first_day == first_day and @last_day() == last_day
-  claim every day in first_day..=last_day { @total_on(day) == (old self).total_on(day) }
+// Adds empty days up to `last_day`.
+internal fn Ledger.extend_to(edit self, last_day: DayNumber) {
+  require @last_day() <= last_day
+  claim @first_day == old @first_day and @last_day() == last_day
+  claim every day: Int { @total_on(day) == (old self).total_on(day) }
 
-  forgotten = min(first_day - @first_day, @totals.size)
-  @magnitude -= @totals[..forgotten].sum(total => max(total, -total))
-  @totals.remove_range(0, forgotten)
-  @totals.grow_to(last_day - first_day + 1, 0)
-  @first_day = first_day
+  @totals.grow_to(last_day - @first_day + 1, 0)
 }
 
 fn without_sign(total: i128) -> i128 { max(total, -total) }

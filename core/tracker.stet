@@ -95,8 +95,7 @@ pub fn Tracker.add(edit self, date: Date, amount: Int) fails Refusal {
   if not @ledger.add(date.day_number(), amount) { fail :too_large }
 }
 
-// Adds an amount, after moving today forward to its date if that's later. Unlike `advance_to`, it
-// forgets nothing, since a mistyped date on one amount could then push a year of history out.
+// Adds an amount, after moving today forward to its date if that's later.
 pub fn Tracker.record(edit self, date: Date, amount: Int) fails Refusal {
   spec day = date.day_number()
   spec ahead = day - old @ledger.last_day()
@@ -124,15 +123,12 @@ pub fn Tracker.record(edit self, date: Date, amount: Int) fails Refusal {
     }
   }
 
-  // However I mistype the date, my history reaches as far back as it did.
-  claim @ledger.first_day == old @ledger.first_day
-
   if date.day_number() > @ledger.last_day() {
     @check_reachable(date)
 
     // Today can't move back, so the amount has to be known to fit before it moves.
     if not @ledger.fits_on_new_day(amount) { fail :too_large }
-    @ledger.move_to(@ledger.first_day, date.day_number())
+    @ledger.extend_to(date.day_number())
   }
 
   @add(date, amount)
@@ -141,8 +137,8 @@ pub fn Tracker.record(edit self, date: Date, amount: Int) fails Refusal {
 // The same date in a later year is always further ahead than this.
 const most_days_to_advance = 364
 
-// Moves today forward, and forgets the years that are no longer needed. Only this call forgets,
-// and it moves by less than 365 days, so a mistyped year can't push the history out.
+// Moves today forward. That can't be undone, so it moves by less than 365 days, which refuses most
+// mistyped years.
 pub fn Tracker.advance_to(edit self, today: Date) fails Refusal {
   spec ahead = today.day_number() - old @ledger.last_day()
 
@@ -158,9 +154,6 @@ pub fn Tracker.advance_to(edit self, today: Date) fails Refusal {
   }
 
   claim if succeeds { @ledger.last_day() == today.day_number() } else { identical(self, old self) }
-  claim every day: Int {
-    if @ledger.has(day) { @ledger.total_on(day) == (old self).ledger.total_on(day) }
-  }
 
   // If I mean any date from today on, but type a later year, nothing changes.
   claim every meant: Date {
@@ -173,28 +166,8 @@ pub fn Tracker.advance_to(edit self, today: Date) fails Refusal {
     a_year_has_365_days_or_more(meant, today)
   }
 
-  // A day is forgotten just when it's older than last year and the `history` years before that.
-  claim @ledger.first_day >= old @ledger.first_day
-  claim if succeeds {
-    every day in old @ledger.first_day..=today.day_number() {
-      @ledger.has(day)
-        == (@calendar.number_of(:year, today.day_number()) - @calendar.number_of(:year, day)
-          <= @history + 1)
-    }
-  }
-
   @check_reachable(today)
-
-  // Last year keeps its full history too, since its reports are run after it has ended.
-  last_year = @calendar.number_of(:year, today.day_number()) - 1
-  oldest_year = max(last_year - @history, 0)
-  prove every day in @ledger.first_day..=today.day_number() {
-    (@calendar.number_of(:year, day) >= oldest_year) == (day >= @calendar.start(:year, oldest_year))
-  } by {
-    calendar.numbers_follow_starts(@calendar, :year, oldest_year, day)
-  }
-
-  @ledger.move_to(max(@ledger.first_day, @calendar.start(:year, oldest_year)), today.day_number())
+  @ledger.extend_to(today.day_number())
 }
 
 // Changes the calendar, as when next year's holidays are announced. It applies to past days too.
@@ -208,7 +181,8 @@ pub fn Tracker.set_calendar(edit self, take calendar: Calendar) fails Refusal {
   @calendar = calendar
 }
 
-// Returns every day that's kept, in order. Adding them to a new tracker restores this one.
+// Returns every day that's kept, in order. To restore this tracker, add them to a new one whose
+// dates are the first and last of them.
 pub fn Tracker.daily_totals(self) -> List<(Date, Int)> {
   claim result.size == @ledger.last_day() - @ledger.first_day + 1
   claim every at, (date, total) in result {

@@ -223,7 +223,7 @@ fn without_sign(total: i128) -> i128 {
 fn Model.room_on(self, date: Date) -> i128 {
   var room = i128(Int.max_value())
   for other, amounts in @amounts {
-    if other != date and other >= @first_day { room -= without_sign(amounts.sum()) }
+    if other != date { room -= without_sign(amounts.sum()) }
   }
 
   room
@@ -240,11 +240,6 @@ fn Model.ordinary(self, days: [Date]) -> List<Date> { days.filter(date => @is_or
 
 fn Model.called(self, name: Str, days: [Date]) -> List<Date> {
   days.filter(date => @calendar.occasions.get(date) == name)
-}
-
-fn Model.advance_to(edit self, today: Date) {
-  @today = today
-  if @period_before(:year, today, @history + 1) is some(oldest) { @first_day = oldest[0] }
 }
 
 fn Model.earlier(self, kind: Kind, date: Date, baseline: Baseline) -> List<List<Date>> {
@@ -661,7 +656,7 @@ fn Pair.advance_to(edit self, today: Date) {
       advance_in_steps(edit @tracker, today)
     }
 
-    @model.advance_to(today)
+    @model.today = today
   } else {
     expect @tracker.advance_to(today) fails :outside_calendar
   }

@@ -192,12 +192,15 @@ test "a new name has nothing to be expected from" {
     == ["2027-03-20 Launch: none"]
 }
 
-test "an occasion isn't expected from a day that has been forgotten" {
+test "an occasion is expected from any day that's kept, however old, and from no other" {
   rules = naming([("2022-01-01", "Jubilee"), ("2027-03-20", "Jubilee")])
   var sales = filled("2022-01-01", "2027-03-10", _ => 0, rules)
   expect listed(sales.through(:month, sales.today())) == ["2027-03-20 Jubilee: 0 on 2022-01-01"]
   sales.advance_to(on("2027-03-11"))
-  expect listed(sales.through(:month, sales.today())) == ["2027-03-20 Jubilee: none"]
+  expect listed(sales.through(:month, sales.today())) == ["2027-03-20 Jubilee: 0 on 2022-01-01"]
+
+  younger = filled("2022-01-02", "2027-03-11", _ => 0, rules)
+  expect listed(younger.through(:month, younger.today())) == ["2027-03-20 Jubilee: none"]
 }
 
 fn finish(progress: Progress, alignment: Alignment) -> (Int, Method)? {

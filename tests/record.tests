@@ -130,11 +130,7 @@ test "recording a late amount with a mistyped year loses no history" {
 type DaysOpen = Int where 0 <= it <= 1000
 type DaysAhead = Int where 1 <= it <= 364
 
-test "recording is advancing and adding, except that old years wait for the next advance" (
-  days_open: DaysOpen,
-  days_ahead: DaysAhead,
-  amount: i32,
-) {
+test "recording is advancing and adding" (days_open: DaysOpen, days_ahead: DaysAhead, amount: i32) {
   today = shifted(on("2026-12-20"), days_open)
   var recorded = filled("2022-01-01", "{today}", _ => 1), advanced = copy recorded
   date = shifted(today, days_ahead)
@@ -142,8 +138,5 @@ test "recording is advancing and adding, except that old years wait for the next
   advanced.advance_to(date)
   advanced.add(date, amount)
   expect recorded.first_day() == on("2022-01-01")
-  expect (recorded == advanced) == (date.year == 2026)
-
-  recorded.advance_to(date)
   expect recorded == advanced
 }

@@ -50,7 +50,7 @@ test "totals are exact up to the largest Int, and nothing beyond it gets in" {
   expect everything(sales) == 7
 }
 
-test "last year and its history are kept, and older years are forgotten" {
+test "years that are older than the history are kept, and still take amounts" {
   var sales = Tracker.new(Calendar.new(), on("2024-06-01"), on("2025-01-01"), history: 1)
   sales.add(on("2024-12-31"), 1)
   sales.add(on("2025-01-01"), 10)
@@ -59,16 +59,17 @@ test "last year and its history are kept, and older years are forgotten" {
   expect (sales.first_day(), everything(sales)) == (on("2024-06-01"), 111)
 
   sales.advance_to(on("2027-01-01"))
-  expect (sales.first_day(), everything(sales)) == (on("2025-01-01"), 110)
-  expect sales.add(on("2024-12-31"), 1) fails :before_records
+  expect (sales.first_day(), everything(sales)) == (on("2024-06-01"), 111)
+  sales.add(on("2024-12-31"), 1)
+  expect everything(sales) == 112
 }
 
-test "a long gap forgets everything, and makes room for new amounts" {
+test "a long gap forgets nothing, so old amounts still use up the room" {
   var sales = january()
   sales.add(on("2027-01-05"), Int.max_value())
   advance_in_steps(edit sales, on("9000-05-05"))
-  sales.add(on("9000-05-05"), Int.max_value())
-  expect (sales.first_day(), everything(sales)) == (on("8996-01-01"), Int.max_value())
+  expect sales.add(on("9000-05-05"), 1) fails :too_large
+  expect (sales.first_day(), everything(sales)) == (on("2027-01-01"), Int.max_value())
 }
 
 test "the longest history forgets nothing" {
@@ -163,4 +164,13 @@ test "the daily totals restore a tracker" {
   var restored = Tracker.new(Calendar.new(), sales.first_day(), sales.today())
   for (date, total) in sales.daily_totals() { restored.add(date, total) }
   expect restored == sales
+}
+
+test "restoring from a later day sheds the years before it" {
+  sales = filled("2020-01-01", "2027-04-15", date => date.day)
+  saved = sales.daily_totals().filter(((date, _)) => date.year >= 2024)
+  var restored = Tracker.new(Calendar.new(), saved[0].0, saved[saved.size - 1].0)
+  for (date, total) in saved { restored.add(date, total) }
+  expect restored.total_between(on("2023-12-31"), sales.today()) fails :before_records
+  expect restored.through(:year, sales.today()) == sales.through(:year, sales.today())
 }
