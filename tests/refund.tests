@@ -1,0 +1,45 @@
+import so_far { Calendar, Projection, Tracker }
+import time { Date }
+import ./helpers { filled, on }
+
+fn scaled(total: Int) -> Projection { Projection { total, method: :scaled } }
+
+fn project_month(sales: Tracker) -> Projection? {
+  sales.through(:month, sales.today()).project(:by_date)
+}
+
+test "a refund beyond the day's takings counts once" {
+  (refund, finish) = each((100, 2800), (1400, 1500), (1500, 1400), (1501, 1399))
+  var sales = filled("2027-01-01", "2027-04-15", _ => 100)
+  sales.add(sales.today(), -refund)
+  expect project_month(sales) == scaled(finish)
+
+  found = sales.through(:month, sales.today()).compare(:by_date)[0]
+  expect (found.current.total, found.earlier.total) == (1500 - refund, 1500)
+}
+
+test "among losses, a day's gain counts once" {
+  sales =
+    filled("2027-01-01", "2027-04-15", date => if date == on("2027-04-15") { 1300 } else { -100 })
+  expect project_month(sales) == scaled(-1500)
+}
+
+test "last month's refund doesn't make this month look busy" {
+  var sales = Tracker.new(Calendar.new(), on("2027-01-01"), on("2027-04-15"), history: 1)
+  for date in sales.first_day().through(sales.today()) { sales.add(date, 100) }
+  sales.add(on("2027-03-10"), -1100)
+  expect project_month(sales) == scaled(3107)
+}
+
+test "a loss that comes every week isn't part of the scale" {
+  (this_week, finish) = each((100, 400), (150, 700))
+  sales = filled("2027-01-01", "2027-04-16", date => if date.weekday() == 5 {
+    -200
+  } else if date >= on("2027-04-12") {
+    this_week
+  } else {
+    100
+  })
+
+  expect sales.through(:week, sales.today()).project(:by_weekday) == scaled(finish)
+}
