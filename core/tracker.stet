@@ -1,6 +1,6 @@
 // Takes in dated amounts, and keeps them by day.
 
-part independence, promises
+part independence, promises, refunds
 
 import time { Date }
 import ./calendar { Calendar, Day, Kind, Period }

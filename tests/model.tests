@@ -839,3 +839,55 @@ test "if each name always brings its own amount, and other days are steady, I se
     expect progress.compare(alignment).all(found => found.change == 0)
   }
 }
+
+// Projects the period through today, once the date's total has been changed to this one.
+fn project_with(
+  take sales: Tracker,
+  date: Date,
+  total: Int,
+  kind: Kind,
+  alignment: Alignment,
+) -> so_far.Projection? {
+  sales.add(date, total - sales.total_between(date, date))
+  sales.through(kind, sales.today()).project(alignment)
+}
+
+test "what a refund takes beyond its day's takings counts just once, as does a gain among losses" (
+  plan: Plan,
+  later: Offset,
+  kind: Kind,
+  alignment: Alignment,
+  is_losing: Bool,
+  beyond: u32,
+) {
+  // A name that's repeated would repeat the refund too.
+  calendar = drawn_calendar(Plan { ..plan, naming: :unnamed }).build()
+  var rng = random.new(plan.seed)
+  sign = if is_losing { -1 } else { 1 }
+  sales = records(calendar, later, _ => sign * rng.below(1000))
+  elapsed = sales.through(kind, sales.today()).current.days_elapsed()
+  date = shifted(sales.today(), -rng.below(elapsed))
+  empty = project_with(sales, date, 0, kind, alignment) else return
+  refunded = project_with(sales, date, -sign * beyond, kind, alignment) else panic("it had one")
+  expect refunded.method == empty.method
+
+  // A half is rounded away from 0, so it goes the other way if the projection changes sign.
+  change = sign * (empty.total - refunded.total)
+  expect change == beyond or (change == beyond + 1 and empty.total.sign() == -refunded.total.sign())
+}
+
+test "what an earlier refund took beyond its day's takings never raises a scaled projection" (
+  plan: Plan,
+  later: Offset,
+  kind: Kind,
+  alignment: Alignment,
+  beyond: u16,
+) {
+  var rng = random.new(plan.seed)
+  sales = records(drawn_calendar(plan).build(), later, _ => rng.below(1000))
+  last = sales.through(kind, sales.today()).earlier.first() else return
+  date = shifted(last.period.first, rng.below(last.days_elapsed()))
+  empty = project_with(sales, date, 0, kind, alignment) else return
+  refunded = project_with(sales, date, -Int(beyond), kind, alignment) else panic("it had one")
+  expect empty.method is :unscaled or refunded.method is :unscaled or refunded.total <= empty.total
+}
