@@ -13,8 +13,9 @@ None.
 5. If I keep the pace that I'm given, I reach my target, and no slower pace would.
 6. Time passing never changes a day that's still kept. A mistyped year can't wipe out my history,
    and nor can any mistyped date on an amount.
-7. If each period, including this one, takes its own fixed positive amount every day, no day is a day
-   off, and no occasion is left, a scaled projection is exactly where this one ends.
+7. If each period, including this one, takes its own fixed amount every day, no two of those amounts
+   have opposite signs, no day is a day off, and no occasion is left, a scaled projection is exactly
+   where this one ends.
 8. A projection is never below the total so far, if no day that it draws on is negative.
 9. What an occasion brought is only compared with a day of the same name, and never changes what's
    expected of an ordinary day.
@@ -22,6 +23,9 @@ None.
 11. Once an amount is recorded, today is the later of its date and the today before, and that date's
     total has changed by just that amount.
 12. No call makes a tracker forget a day, whatever date or calendar I give it.
+13. A larger refund in this period never raises its projection.
+14. If the days that a projection draws on have no losses, or no gains, all of its ordinary days so far
+    count in its scale.
 
 ## Other rules
 - A calendar that follows a rule covers the years that begin in 1 to 9997. Listed months cover just

@@ -199,11 +199,17 @@ other days like other days. An earlier period's occasions are nobody's likes.
 An earlier period is passed over if it has no like for some day of this one, though by working days a
 day off needs none. If all are passed over, there's no projection.
 
+The scale is the total so far over the usual total so far. If the usual total so far is a gain, each day
+that's a loss counts as 0 in both, and in earlier periods that's before their days are averaged. If it's
+a loss, each day that's a gain counts as 0 instead. Everything else counts every loss and gain. So with
+100 a day, a refund of 1,400 on 15 April takes the month's projection from 3,000 to 1,500: the 100 so
+far, and a usual rest of 1,500 that's scaled by 1,400 over 1,500.
+
 It doesn't scale, and its `method` says so:
 - until a period that's used has a pair of ordinary days with this one, so by working days, not before
   the first working day
 - until the days so far would usually have brought a tenth of the total
-- if there's both a gain and a loss among the total so far, the usual total so far and the usual rest
+- if one of the usual total so far and the usual rest is a gain, and the other a loss
 
 **`pace(target, over)`** spreads the shortfall over the `:working_days` or `:all_days` that are left.
 It returns `:needs(needed)`, `:reached` or `:out_of_days(shortfall)`.
@@ -213,6 +219,9 @@ It returns `:needs(needed)`, `:reached` or `:out_of_days(shortfall)`.
   `Tracker.new` takes any today in the calendar. No history is lost, but today can't move back. To undo
   it, restore from the `daily_totals()` up to the right day, and then add any amount that had the wrong
   date on its right one.
+- Only a day's total is kept, so a refund up to that day's takings looks like a slow day, and lowers the
+  scale. An earlier period's refund can be expected again, as part of the usual rest. Naming a large
+  refund's day keeps it out of what's expected of ordinary days.
 - By date, a bill on a fixed 28th, 29th or 30th can miss its partner, since in some months that date is
   a last day, or doesn't exist.
 - A large bill late in the month can put a projection far out, since it's averaged over months of
@@ -281,9 +290,12 @@ The proofs cover every call that doesn't panic. A refused call's `Refusal` is a 
   before the days left, at the amount that's recorded there, or from none if there's no such day.
 - What occasions brought never changes `method`, or what's expected of the ordinary days left before
   rounding.
-- If each period, including this one, takes its own fixed amount every day, and no occasion is left, a
-  scaled projection is exactly where this one ends. By working days, that's only proved if this one has
-  no day off.
+- A larger refund in this period never raises its projection.
+- If the days that it draws on have no losses, or no gains, the scale is just the ordinary days' total
+  so far over their usual total.
+- If each period, including this one, takes its own fixed amount every day, no two of those amounts have
+  opposite signs, and no occasion is left, a scaled projection is exactly where this one ends. By
+  working days, that's only proved if this one has no day off.
 - If no day that it draws on is negative, a projection is never below the total so far. A finished
   period's projection, if it has one, is its total.
 - A pace reaches the target in the days left, or the calendar's working days among them, and one less
@@ -302,4 +314,5 @@ Besides examples, tests/model.tests runs the package beside a plain model. It dr
 listed months of 1 to 45 days, holidays, shutdowns, extra days, no names or many, changes of calendar,
 and busy, sparse, losing and very large amounts. On the same calendars, and without the model's rules,
 it tests that a steady business sees no change, even if each name brings an amount of its own. With no
-names, it also tests that by date one that bills on last days is projected exactly.
+names, it also tests that by date one that bills on last days is projected exactly, and that what a
+refund takes beyond its day's takings counts just once.

@@ -4,8 +4,13 @@ part of projection
 
 // They differ at most in what occasions brought.
 internal spec fn Basis.agrees_with(self, other: Basis) -> Bool {
+  @has_the_past_of(other) and @current.agrees_with(other.current)
+}
+
+// They differ at most in this period's amounts, and in what occasions brought.
+spec fn Basis.has_the_past_of(self, other: Basis) -> Bool {
   @alignment == other.alignment
-    and @current.agrees_with(other.current)
+    and @current.has_the_days_of(other.current)
     and @earlier.size == other.earlier.size
     and (every i, shape in @earlier { shape.agrees_with(other.earlier[i]) })
     and @occasions_left.size == other.occasions_left.size
@@ -27,11 +32,12 @@ internal proof fn only_ordinary_days_count(a: Basis, b: Basis) {
   claim a.expects_the_same_as(b)
 
   periods_add_up_alike(a, b, a.earlier.size)
-  ordinary_sums_agree(a.current, b.current, a.current.days_elapsed())
+  ordinary_sums_agree(a.current, b.current, a.current.days_elapsed(), :gains)
+  ordinary_sums_agree(a.current, b.current, a.current.days_elapsed(), :losses)
 }
 
 proof fn same_days_are_ordinary(a: Basis, b: Basis) {
-  require a.agrees_with(b)
+  require a.has_the_past_of(b)
   claim a.days_so_far() == b.days_so_far() and a.days_left() == b.days_left()
   claim a.unit() == b.unit()
 
@@ -42,13 +48,13 @@ proof fn same_days_are_ordinary(a: Basis, b: Basis) {
   )
 }
 
-proof fn ordinary_sums_agree(a: Shape, b: Shape, count: Int) {
+proof fn ordinary_sums_agree(a: Shape, b: Shape, count: Int, counted: Counted) {
   require a.agrees_with(b)
-  claim a.ordinary_sum(count) == b.ordinary_sum(count)
+  claim a.ordinary_sum(count, counted) == b.ordinary_sum(count, counted)
 }
 
 proof fn periods_add_up_alike(a: Basis, b: Basis, count: Int) {
-  require a.agrees_with(b), 0 <= count <= a.earlier.size
+  require a.has_the_past_of(b), 0 <= count <= a.earlier.size
   claim a.used_of(a.earlier[..count]).size == b.used_of(b.earlier[..count]).size
   claim a.added_up(a.used_of(a.earlier[..count])) == b.added_up(b.used_of(b.earlier[..count]))
 
@@ -61,25 +67,34 @@ proof fn periods_add_up_alike(a: Basis, b: Basis, count: Int) {
 }
 
 proof fn one_period_says_the_same(a: Basis, b: Basis, i: Int) {
-  require a.agrees_with(b), 0 <= i < a.earlier.size
+  require a.has_the_past_of(b), 0 <= i < a.earlier.size
   claim a.can_use(a.earlier[i]) == b.can_use(b.earlier[i])
   claim a.usual_from(a.earlier[i]) == b.usual_from(b.earlier[i])
 
   same_days_are_ordinary(a, b)
   (one, other) = (a.precedent(a.earlier[i]), b.precedent(b.earlier[i]))
-  usual_totals_agree(one, other, a.days_so_far(), true, a.unit())
-  usual_totals_agree(one, other, a.days_left(), false, a.unit())
+  usual_totals_agree(one, other, a.days_so_far(), true, :gains, a.unit())
+  usual_totals_agree(one, other, a.days_so_far(), true, :losses, a.unit())
+  usual_totals_agree(one, other, a.days_left(), false, :all_days, a.unit())
 }
 
 spec fn Precedent.agrees_with(self, other: Precedent) -> Bool {
   @alignment == other.alignment
-    and @current.agrees_with(other.current)
+    and @current.has_the_days_of(other.current)
     and @earlier.agrees_with(other.earlier)
 }
 
-proof fn usual_totals_agree(a: Precedent, b: Precedent, days: [Day], is_matched: Bool, unit: Int) {
+proof fn usual_totals_agree(
+  a: Precedent,
+  b: Precedent,
+  days: [Day],
+  is_matched: Bool,
+  counted: Counted,
+  unit: Int,
+) {
   require a.agrees_with(b)
-  claim a.usual_total(days, is_matched, unit) == b.usual_total(days, is_matched, unit)
+  claim a.usual_total(days, is_matched, counted, unit)
+    == b.usual_total(days, is_matched, counted, unit)
 
   prove every day in days { a.likes(day, is_matched) == b.likes(day, is_matched) } by {
     samples_agree(a, b, a.earlier.days.size, day, true)

@@ -4,13 +4,17 @@
 // days so far would usually bring, and its average day after it says the same for the days left.
 // Going by averages, and not by totals, allows for periods that have different numbers of days.
 //
+// Only gains set the scale, or only losses if the days so far usually bring a loss. If it went by
+// net totals, one day's refund would be expected again from all the days left.
+//
 // Occasions are left out of all that. One that's left is expected to repeat its last amount, or if
 // it has none, is projected as an ordinary day.
 
-part ordinary_days, projection_lemmas, projection_rule
+part lower_amounts, ordinary_days, projection_lemmas, projection_rule
 
 import time
 import ./calendar { Day }
+import ./counted { Counted }
 import ./fraction { Fraction, Ratio }
 import ./matching { Alignment, Matched }
 import ./occasion { Occasion }
@@ -51,14 +55,7 @@ internal fn project(
   }
 
   usual = try average_estimate(current, earlier, occasions_left, alignment)
-
-  // With no pair of ordinary days, as after an opening holiday, nothing shows how it's doing.
-  (rest, method) = if usual.has_match {
-    expected_rest(current.ordinary_total(), usual.so_far, usual.rest)
-  } else {
-    (usual.rest, :unscaled)
-  }
-
+  (rest, method) = expected_rest(current, usual)
   known = with_repeats(current.total(), occasions_left)
   spec bottom = basis.expected_rest().bottom
   prove rest.equals(basis.expected_rest())
@@ -91,8 +88,8 @@ fn ordinary_left(left: [Day], occasions_left: [Occasion]) -> List<Day> {
   left.filter(day => not repeating.has(day.date))
 }
 
-// What the days so far and the days left would usually bring.
-data Estimate { so_far: Fraction, rest: Fraction, has_match: Bool }
+// The gains and the losses that the days so far would usually bring, and what the days left would.
+data Estimate { gains: Fraction, losses: Fraction, rest: Fraction, has_match: Bool }
 
 // Each earlier period gives an estimate of its own. If their days were pooled, a long period would
 // supply most of the days left, and its level would be taken for the shape of them all.
@@ -112,7 +109,8 @@ fn average_estimate(
   days_left = ordinary_left(current.left(), occasions_left)
   prove identical(days_so_far, basis.days_so_far()) and identical(days_left, basis.days_left())
 
-  var sum = Estimate { so_far: Fraction(0), rest: Fraction(0), has_match: false }, used = 0
+  zero = Fraction(0)
+  var sum = Estimate { gains: zero, losses: zero, rest: zero, has_match: false }, used = 0
   for done, shape in earlier {
     invariant used == basis.used_of(earlier[..done]).size
     invariant sum.equals(basis.added_up(basis.used_of(earlier[..done])))
@@ -123,7 +121,8 @@ fn average_estimate(
     spec unit = Unit { parts: basis.unit() }
     prove estimate.equals(basis.precedent(shape).usual(days_so_far, days_left, unit.parts))
     sum = Estimate {
-      so_far: sum.so_far.plus(estimate.so_far),
+      gains: sum.gains.plus(estimate.gains),
+      losses: sum.losses.plus(estimate.losses),
       rest: sum.rest.plus(estimate.rest),
       has_match: sum.has_match or estimate.has_match,
     }
@@ -132,7 +131,12 @@ fn average_estimate(
   }
 
   if used == 0 { return none }
-  Estimate { so_far: sum.so_far.per(used), rest: sum.rest.per(used), has_match: sum.has_match }
+  Estimate {
+    gains: sum.gains.per(used),
+    losses: sum.losses.per(used),
+    rest: sum.rest.per(used),
+    has_match: sum.has_match,
+  }
 }
 
 // Returns none if the earlier period is passed over, for having no like for one of these days.
@@ -156,8 +160,8 @@ fn estimate_from(
 
   pairs = matching.line_up(current.elapsed(), earlier.days, alignment)
   (before, after) = split(current, earlier, pairs, alignment)
-  spec sides_so_far = Sides { alignment, this_side: before, other_side: after }
-  spec sides_left = Sides { alignment, this_side: after, other_side: before }
+  spec sides_so_far = Sides { alignment, this_side: before, other_side: after, counted: :gains }
+  spec sides_left = Sides { alignment, this_side: after, other_side: before, counted: :all_days }
   prove every day: Day {
     precedent.has_like(day)
       == (before.has(group_of(day, alignment)) or after.has(group_of(day, alignment)))
@@ -165,40 +169,59 @@ fn estimate_from(
     likes_are_sampled(precedent, day)
   }
 
-  so_far = try usual_total(days_so_far, alignment, before, after)
-  rest = try usual_total(days_left, alignment, after, before)
+  gains = try usual_total(days_so_far, alignment, before, after, :gains)
+  losses = try usual_total(days_so_far, alignment, before, after, :losses)
+  rest = try usual_total(days_left, alignment, after, before, :all_days)
   prove every unit: Unit {
     if precedent.is_unit(unit.parts) {
-      so_far.equals(precedent.usual(days_so_far, days_left, unit.parts).so_far)
+      gains.equals(precedent.usual(days_so_far, days_left, unit.parts).gains)
+        and losses.equals(precedent.usual(days_so_far, days_left, unit.parts).losses)
         and rest.equals(precedent.usual(days_so_far, days_left, unit.parts).rest)
     }
   } by {
     samples_give_usual(precedent, days_so_far, true, sides_so_far, unit.parts)
+    samples_give_usual(
+      precedent,
+      days_so_far,
+      true,
+      Sides { ..sides_so_far, counted: :losses },
+      unit.parts,
+    )
     samples_give_usual(precedent, days_left, false, sides_left, unit.parts)
   }
 
-  Estimate { so_far, rest, has_match: pairs.has_ordinary_pair(current.elapsed(), earlier.days) }
+  Estimate {
+    gains,
+    losses,
+    rest,
+    has_match: pairs.has_ordinary_pair(current.elapsed(), earlier.days),
+  }
 }
 
-fn expected_rest(so_far: Int, usual_so_far: Fraction, usual_rest: Fraction) -> (Fraction, Method) {
-  claim every usual: Usual {
-    if usual.has_match
-        and usual_so_far.equals(usual.so_far)
-        and usual_rest.equals(usual.rest)
-        and usual.so_far.bottom == usual.rest.bottom {
-      result.0.equals(usual.expected_rest(so_far)) and result.1 == usual.method(so_far)
+fn expected_rest(current: Shape, usual: Estimate) -> (Fraction, Method) {
+  claim every exact: Usual {
+    if usual.equals(exact) and exact.has_one_bottom() {
+      result.0.equals(exact.expected_rest(current)) and result.1 == exact.method()
     }
   }
 
+  // With no pair of ordinary days, as after an opening holiday, nothing shows how it's doing.
+  if not usual.has_match { return (usual.rest, :unscaled) }
+
   // A ratio means nothing if it mixes gains with losses.
-  if usual_rest.over(usual_so_far) is some(ratio)
-      and ratio.sign() >= 0
-      and so_far.sign() != -usual_so_far.sign()
-      and ratio.is_at_most(most_to_multiply) {
-    return (ratio.times(so_far), :scaled)
+  usual_so_far = usual.gains.plus(usual.losses)
+  ratio = usual.rest.over(usual_so_far) else return (usual.rest, :unscaled)
+  if ratio.sign() < 0 or not ratio.is_at_most(most_to_multiply) { return (usual.rest, :unscaled) }
+
+  (so_far, usual_counted) = if usual_so_far.sign() > 0 {
+    (current.ordinary_total(:gains), usual.gains)
+  } else {
+    (current.ordinary_total(:losses), usual.losses)
   }
 
-  (usual_rest, :unscaled)
+  multiplier =
+    usual.rest.over(usual_counted) else panic("a net gain has gains, and a net loss losses")
+  (multiplier.times(so_far), :scaled)
 }
 
 // A day is only averaged with others of its group.
@@ -283,8 +306,9 @@ fn usual_total(
   alignment: Alignment,
   this_side: Samples,
   other_side: Samples,
+  counted: Counted,
 ) -> Fraction? {
-  spec sides = Sides { alignment, this_side, other_side }
+  spec sides = Sides { alignment, this_side, other_side, counted }
 
   claim (result is not none) == every day in days {
     group = group_of(day, alignment)
@@ -311,15 +335,15 @@ fn usual_total(
     }
 
     if (this_side.get(group) else other_side.get(group)) is some(totals) {
-      mean = Fraction(totals.sum(), totals.size)
+      mean = Fraction(totals.sum(day => counted.part_of(day)), totals.size)
       prove days.has(alike[0]) and sides.likes(alike[0]) == totals and sides.totals(group) == totals
       prove every unit: Unit {
         if sides.is_unit(unit.parts, days) {
-          mean.equals(Ratio { top: average(totals, unit.parts), bottom: unit.parts })
+          mean.equals(Ratio { top: average(totals, counted, unit.parts), bottom: unit.parts })
         }
       } by {
         prove divides(totals.size, unit.parts)
-        prove average(totals, unit.parts) * totals.size == totals.sum() * unit.parts
+        prove average(totals, counted, unit.parts) * totals.size == counted.sum(totals) * unit.parts
       }
 
       total = total.plus(mean.times(alike.size))

@@ -3,14 +3,22 @@
 part of projection
 
 spec fn Estimate.equals(self, usual: Usual) -> Bool {
-  @so_far.equals(usual.so_far) and @rest.equals(usual.rest) and @has_match == usual.has_match
+  @gains.equals(usual.gains)
+    and @losses.equals(usual.losses)
+    and @rest.equals(usual.rest)
+    and @has_match == usual.has_match
+}
+
+spec fn Usual.has_one_bottom(self) -> Bool {
+  @gains.bottom == @rest.bottom and @losses.bottom == @rest.bottom
 }
 
 // What one earlier period says, over the denominator `unit`.
 spec fn Precedent.usual(self, days_so_far: [Day], days_left: [Day], unit: Int) -> Usual {
   Usual {
-    so_far: Ratio { top: @usual_total(days_so_far, true, unit), bottom: unit },
-    rest: Ratio { top: @usual_total(days_left, false, unit), bottom: unit },
+    gains: Ratio { top: @usual_total(days_so_far, true, :gains, unit), bottom: unit },
+    losses: Ratio { top: @usual_total(days_so_far, true, :losses, unit), bottom: unit },
+    rest: Ratio { top: @usual_total(days_left, false, :all_days, unit), bottom: unit },
     has_match: @has_match(),
   }
 }
@@ -33,7 +41,8 @@ proof fn one_more_period(basis: Basis, done: Int) {
 
   claim if basis.can_use(basis.earlier[done]) {
     after.size == before.size + 1
-      and basis.added_up(after).so_far.top == basis.added_up(before).so_far.top + own.so_far.top
+      and basis.added_up(after).gains.top == basis.added_up(before).gains.top + own.gains.top
+      and basis.added_up(after).losses.top == basis.added_up(before).losses.top + own.losses.top
       and basis.added_up(after).rest.top == basis.added_up(before).rest.top + own.rest.top
       and basis.added_up(after).has_match == (basis.added_up(before).has_match or own.has_match)
   } else {
@@ -62,7 +71,7 @@ proof fn likes_are_sampled_in(precedent: Precedent, count: Int, day: Day) {
 }
 
 // What `usual_total` is given.
-spec data Sides { alignment: Alignment, this_side: Samples, other_side: Samples }
+spec data Sides { alignment: Alignment, this_side: Samples, other_side: Samples, counted: Counted }
 
 // A common denominator, which may be too large for an Int.
 spec data Unit { parts: Int }
@@ -78,11 +87,11 @@ spec fn Sides.is_unit(self, unit: Int, days: [Day]) -> Bool {
 }
 
 spec fn Sides.total(self, days: [Day], unit: Int) -> Ratio {
-  Ratio { top: days.sum(day => average(@likes(day), unit)), bottom: unit }
+  Ratio { top: days.sum(day => average(@likes(day), @counted, unit)), bottom: unit }
 }
 
 spec fn Sides.of_groups(self, groups: [MapEntry<Group, List<Day>>], unit: Int) -> Int {
-  groups.sum(group => average(@totals(group.key), unit) * group.value.size)
+  groups.sum(group => average(@totals(group.key), @counted, unit) * group.value.size)
 }
 
 spec fn Sides.total_without(
@@ -111,11 +120,11 @@ proof fn adds_up_by_groups(sides: Sides, days: [Day], groups: Map<Group, List<Da
     days,
     day => group_of(day, sides.alignment),
     groups,
-    day => average(sides.likes(day), unit),
+    day => average(sides.likes(day), sides.counted, unit),
   )
   prove every group in groups.entry_list() {
-    group.value.sum(day => average(sides.likes(day), unit))
-      == average(sides.totals(group.key), unit) * group.value.size
+    group.value.sum(day => average(sides.likes(day), sides.counted, unit))
+      == average(sides.totals(group.key), sides.counted, unit) * group.value.size
   } by {
     adds_up_one_group(sides, group.value, group.key, unit)
   }
@@ -123,8 +132,8 @@ proof fn adds_up_by_groups(sides: Sides, days: [Day], groups: Map<Group, List<Da
 
 proof fn adds_up_one_group(sides: Sides, alike: [Day], group: Group, unit: Int) {
   require every day in alike { group_of(day, sides.alignment) == group }
-  claim alike.sum(day => average(sides.likes(day), unit))
-    == average(sides.totals(group), unit) * alike.size
+  claim alike.sum(day => average(sides.likes(day), sides.counted, unit))
+    == average(sides.totals(group), sides.counted, unit) * alike.size
 }
 
 proof fn samples_give_usual(
@@ -148,7 +157,7 @@ proof fn samples_give_usual(
   }
 
   claim sides.is_unit(unit, days)
-  claim precedent.usual_total(days, is_matched, unit) == sides.total(days, unit).top
+  claim precedent.usual_total(days, is_matched, sides.counted, unit) == sides.total(days, unit).top
 
   prove every day in days { sides.likes(day) == precedent.likes(day, is_matched) }
 }
@@ -172,7 +181,80 @@ proof fn divides_factorial(count: Int, n: Int) {
 proof fn usual_total_is_a_gain(precedent: Precedent, days: [Day], is_matched: Bool, unit: Int) {
   require unit > 0
   require has_no_ordinary_loss(precedent.earlier)
-  claim precedent.usual_total(days, is_matched, unit) >= 0
+  claim precedent.usual_total(days, is_matched, :all_days, unit) >= 0
+}
+
+proof fn usual_total_is_gains_and_losses(basis: Basis) {
+  claim basis.usual().so_far()
+    == basis.usual_totals(basis.used(), basis.days_so_far(), true, :all_days)
+  claim basis.usual().losses.top <= 0 <= basis.usual().gains.top
+
+  usual_totals_split(basis, basis.used(), basis.days_so_far())
+}
+
+proof fn usual_totals_split(basis: Basis, shapes: [Shape], days: [Day]) {
+  spec gains = basis.usual_totals(shapes, days, true, :gains)
+  spec losses = basis.usual_totals(shapes, days, true, :losses)
+
+  claim basis.usual_totals(shapes, days, true, :all_days) == gains + losses and losses <= 0 <= gains
+
+  if shapes.last() is some(last) {
+    usual_totals_split(basis, shapes[..shapes.size - 1], days)
+    usual_total_splits(basis.precedent(last), days, basis.unit())
+  }
+}
+
+proof fn usual_total_splits(precedent: Precedent, days: [Day], unit: Int) {
+  require unit > 0
+
+  spec gains = precedent.usual_total(days, true, :gains, unit)
+  spec losses = precedent.usual_total(days, true, :losses, unit)
+
+  claim precedent.usual_total(days, true, :all_days, unit) == gains + losses
+    and losses <= 0 <= gains
+
+  if days.last() is some(last) {
+    usual_total_splits(precedent, days[..days.size - 1], unit)
+    average_splits(precedent.likes(last, true), unit)
+  }
+}
+
+proof fn average_splits(totals: [Int], unit: Int) {
+  require unit > 0
+
+  spec gains = average(totals, :gains, unit)
+  spec losses = average(totals, :losses, unit)
+
+  claim average(totals, :all_days, unit) == gains + losses and losses <= 0 <= gains
+
+  prove Counted.all_days.sum(totals) == Counted.gains.sum(totals) + Counted.losses.sum(totals)
+}
+
+proof fn expected_rest_follows_the_usual(usual: Usual, current: Shape) {
+  require usual.losses.top <= 0 <= usual.gains.top, usual.rest.bottom > 0
+  claim usual.expected_rest(current).bottom > 0
+  claim if usual.rest.top >= 0 { usual.expected_rest(current).top >= 0 }
+  claim if usual.rest.top == 0 { usual.expected_rest(current).top == 0 }
+
+  prove current.ordinary_sum(current.days_elapsed(), :gains) >= 0
+}
+
+proof fn rounding_keeps_whole_numbers(known: Int, rest: Ratio) {
+  require rest.bottom > 0
+  claim if rest.top >= 0 { rounded_sum(known, rest) >= known }
+  claim if rest.top == 0 { rounded_sum(known, rest) == known }
+}
+
+proof fn usual_total_counts_all(precedent: Precedent, days: [Day], counted: Counted, unit: Int) {
+  require counts_every_ordinary_day(precedent.earlier, counted)
+  claim precedent.usual_total(days, true, counted, unit)
+    == precedent.usual_total(days, true, :all_days, unit)
+
+  prove every day in days {
+    counted.sum(precedent.likes(day, true)) == Counted.all_days.sum(precedent.likes(day, true))
+  } by {
+    prove every total in precedent.likes(day, true) { counted.includes(total) }
+  }
 }
 
 // One day's total from each period that's used, added up, times the unit.
@@ -188,14 +270,15 @@ proof fn usual_totals_are_steady(basis: Basis, days: [Day], is_matched: Bool) {
       and (basis.alignment is not :by_working_days or day.is_working)
   }
 
-  claim basis.usual_totals(basis.used(), days, is_matched) == days.size * basis.usual_day()
+  claim basis.usual_totals(basis.used(), days, is_matched, :all_days)
+    == days.size * basis.usual_day()
 
   prove every at, shape in basis.earlier { basis.precedent(shape).is_unit(basis.unit()) } by {
     averages_are_exact(basis, at)
   }
 
   prove every shape in basis.used() {
-    basis.precedent(shape).usual_total(days, is_matched, basis.unit())
+    basis.precedent(shape).usual_total(days, is_matched, :all_days, basis.unit())
       == days.size * (shape.amount_at(0) * basis.unit())
   } by {
     usual_total_is_steady(
@@ -211,7 +294,7 @@ proof fn usual_totals_are_steady(basis: Basis, days: [Day], is_matched: Bool) {
     basis.used(),
     days.size,
     shape => shape.amount_at(0) * basis.unit(),
-    shape => basis.precedent(shape).usual_total(days, is_matched, basis.unit()),
+    shape => basis.precedent(shape).usual_total(days, is_matched, :all_days, basis.unit()),
   )
 }
 
@@ -224,10 +307,10 @@ proof fn usual_total_is_steady(
 ) {
   require precedent.earlier.days_left() == 0, precedent.earlier.is_steady_at(amount)
   require precedent.is_unit(unit), every day in days { precedent.has_like(day) }
-  claim precedent.usual_total(days, is_matched, unit) == days.size * (amount * unit)
+  claim precedent.usual_total(days, is_matched, :all_days, unit) == days.size * (amount * unit)
 
   prove every day in days {
-    average(precedent.likes(day, is_matched), unit) == amount * unit
+    average(precedent.likes(day, is_matched), :all_days, unit) == amount * unit
   } by {
     likes_are_sampled(precedent, day)
     equal_totals_average_alike(precedent.likes(day, is_matched), unit, amount)
@@ -235,7 +318,7 @@ proof fn usual_total_is_steady(
 
   sum_bounds(
     days,
-    day => average(precedent.likes(day, is_matched), unit),
+    day => average(precedent.likes(day, is_matched), :all_days, unit),
     amount * unit,
     amount * unit,
   )
@@ -243,7 +326,7 @@ proof fn usual_total_is_steady(
 
 proof fn equal_totals_average_alike(totals: [Int], unit: Int, amount: Int) {
   require totals.size > 0, divides(totals.size, unit), every total in totals { total == amount }
-  claim average(totals, unit) == amount * unit
+  claim average(totals, :all_days, unit) == amount * unit
 }
 
 proof fn steady_days_add_up(shape: Shape, amount: Int, count: Int) {
@@ -255,7 +338,8 @@ proof fn steady_days_add_up(shape: Shape, amount: Int, count: Int) {
 
 proof fn steady_ordinary_days_add_up(shape: Shape, amount: Int, count: Int) {
   require shape.is_steady_at(amount), 0 <= count <= shape.days_elapsed()
-  claim shape.ordinary_sum(count) == amount * shape.days[..count].count(day => day.name is none)
+  claim shape.ordinary_sum(count, :all_days)
+    == amount * shape.days[..count].count(day => day.name is none)
 
   if count > 0 { steady_ordinary_days_add_up(shape, amount, count - 1) }
 }
@@ -268,13 +352,12 @@ proof fn steady_totals_scale(
   left: Int,
   known: Int,
 ) {
-  require usual.so_far.top == elapsed * usual_day, usual.rest.top == left * usual_day
-  claim if usual.method(amount * elapsed) is :scaled {
-    rounded_sum(known, usual.expected_rest(amount * elapsed)) == known + amount * left
-  }
+  require usual.so_far() == elapsed * usual_day, usual.rest.top == left * usual_day
+  require usual.so_far() != 0
 
-  if usual.method(amount * elapsed) is :scaled {
-    rest = usual.expected_rest(amount * elapsed)
-    prove rest.bottom > 0 and rest.top == amount * left * rest.bottom
-  }
+  spec rest = usual.scaled_rest(amount * elapsed, usual.so_far())
+
+  claim rounded_sum(known, rest) == known + amount * left
+
+  prove rest.bottom > 0 and rest.top == amount * left * rest.bottom
 }

@@ -43,33 +43,43 @@ spec fn repeats(occasions_left: [Occasion]) -> Int {
 // What's never scaled: the whole total so far, and what the occasions left are expected to repeat.
 spec fn Basis.known(self) -> Int { @current.total() + repeats(@occasions_left) }
 
-spec fn Basis.ordinary_total(self) -> Int { @current.ordinary_sum(@current.days_elapsed()) }
-
 // What's expected of the days left that are projected as ordinary.
-spec fn Basis.expected_rest(self) -> Ratio { @usual().expected_rest(@ordinary_total()) }
+spec fn Basis.expected_rest(self) -> Ratio { @usual().expected_rest(@current) }
 
 internal spec fn Basis.finish(self) -> Int { rounded_sum(@known(), @expected_rest()) }
 
-internal spec fn Basis.method(self) -> Method { @usual().method(@ordinary_total()) }
+internal spec fn Basis.method(self) -> Method { @usual().method() }
 
-// What the days so far and the days left would usually bring. Both have the same `bottom`.
-spec data Usual { so_far: Ratio, rest: Ratio, has_match: Bool }
+// The gains and the losses that the days so far would usually bring, and what the days left would.
+// All three have the same `bottom`.
+spec data Usual { gains: Ratio, losses: Ratio, rest: Ratio, has_match: Bool }
+
+// The usual total so far, times that `bottom`. `usual_total_is_gains_and_losses` shows that it's
+// the average with every day counted.
+spec fn Usual.so_far(self) -> Int { @gains.top + @losses.top }
 
 // It scales if there's a pair of ordinary days, the days so far usually bring a tenth or more, and
-// gains don't meet losses.
-spec fn Usual.method(self, total: Int) -> Method {
-  (part, whole) = (@so_far.top, @so_far.top + @rest.top)
-  are_gains = part > 0 and total >= 0 and part <= whole <= 10 * part
-  are_losses = part < 0 and total <= 0 and 10 * part <= whole <= part
+// the usual total so far and the usual rest aren't a gain and a loss.
+spec fn Usual.method(self) -> Method {
+  (part, whole) = (@so_far(), @so_far() + @rest.top)
+  are_gains = part > 0 and part <= whole <= 10 * part
+  are_losses = part < 0 and 10 * part <= whole <= part
   if @has_match and (are_gains or are_losses) { :scaled } else { :unscaled }
 }
 
-spec fn Usual.expected_rest(self, total: Int) -> Ratio {
-  ratio = fraction.ratio_of(@rest.top, @so_far.top)
-  match @method(total) {
-    :scaled => Ratio { top: ratio.top * total, bottom: ratio.bottom }
-    :unscaled => @rest
+spec fn Usual.expected_rest(self, current: Shape) -> Ratio {
+  if @method() is :unscaled { return @rest }
+  if @so_far() > 0 {
+    @scaled_rest(current.ordinary_sum(current.days_elapsed(), :gains), @gains.top)
+  } else {
+    @scaled_rest(current.ordinary_sum(current.days_elapsed(), :losses), @losses.top)
   }
+}
+
+// The usual rest, times `total` over its usual. That's `usual_top` over the same `bottom`.
+spec fn Usual.scaled_rest(self, total: Int, usual_top: Int) -> Ratio {
+  ratio = fraction.ratio_of(@rest.top, usual_top)
+  Ratio { top: ratio.top * total, bottom: ratio.bottom }
 }
 
 spec fn rounded_sum(known: Int, rest: Ratio) -> Int {
@@ -80,7 +90,8 @@ spec fn rounded_sum(known: Int, rest: Ratio) -> Int {
 spec fn Basis.usual(self) -> Usual {
   (sum, bottom) = (@added_up(@used()), @unit() * @used().size)
   Usual {
-    so_far: Ratio { top: sum.so_far.top, bottom },
+    gains: Ratio { top: sum.gains.top, bottom },
+    losses: Ratio { top: sum.losses.top, bottom },
     rest: Ratio { top: sum.rest.top, bottom },
     has_match: sum.has_match,
   }
@@ -88,14 +99,21 @@ spec fn Basis.usual(self) -> Usual {
 
 spec fn Basis.added_up(self, shapes: [Shape]) -> Usual {
   Usual {
-    so_far: Ratio { top: @usual_totals(shapes, @days_so_far(), true), bottom: @unit() },
-    rest: Ratio { top: @usual_totals(shapes, @days_left(), false), bottom: @unit() },
+    gains: Ratio { top: @usual_totals(shapes, @days_so_far(), true, :gains), bottom: @unit() },
+    losses: Ratio { top: @usual_totals(shapes, @days_so_far(), true, :losses), bottom: @unit() },
+    rest: Ratio { top: @usual_totals(shapes, @days_left(), false, :all_days), bottom: @unit() },
     has_match: any shape in shapes { @precedent(shape).has_match() },
   }
 }
 
-spec fn Basis.usual_totals(self, shapes: [Shape], days: [Day], is_matched: Bool) -> Int {
-  shapes.sum(shape => @precedent(shape).usual_total(days, is_matched, @unit()))
+spec fn Basis.usual_totals(
+  self,
+  shapes: [Shape],
+  days: [Day],
+  is_matched: Bool,
+  counted: Counted,
+) -> Int {
+  shapes.sum(shape => @precedent(shape).usual_total(days, is_matched, counted, @unit()))
 }
 
 // A common denominator for every average, since any number of the earlier days divides it.
@@ -108,8 +126,8 @@ spec fn factorial(n: Int) -> Int {
 }
 
 // The totals' average, times `unit`.
-spec fn average(totals: [Int], unit: Int) -> Int {
-  if totals.size == 0 { 0 } else { totals.sum() * (unit / totals.size) }
+spec fn average(totals: [Int], counted: Counted, unit: Int) -> Int {
+  if totals.size == 0 { 0 } else { counted.sum(totals) * (unit / totals.size) }
 }
 
 // One earlier period, as a guide to the current one.
@@ -131,8 +149,14 @@ spec fn Precedent.has_match(self) -> Bool {
 }
 
 // Adds up, for each day, the average of the earlier days that are like it, times `unit`.
-spec fn Precedent.usual_total(self, days: [Day], is_matched: Bool, unit: Int) -> Int {
-  days.sum(day => average(@likes(day, is_matched), unit))
+spec fn Precedent.usual_total(
+  self,
+  days: [Day],
+  is_matched: Bool,
+  counted: Counted,
+  unit: Int,
+) -> Int {
+  days.sum(day => average(@likes(day, is_matched), counted, unit))
 }
 
 // The samples from the day's own side of the matching point, or else those from the other.
@@ -204,12 +228,18 @@ pub proof fn projection_never_falls(basis: Basis) {
 
   // The days left can only add to the total, whether or not they're scaled.
   prove every shape in basis.used() {
-    basis.precedent(shape).usual_total(basis.days_left(), false, basis.unit()) >= 0
+    basis.precedent(shape).usual_total(basis.days_left(), false, :all_days, basis.unit()) >= 0
   } by {
     usual_total_is_a_gain(basis.precedent(shape), basis.days_left(), false, basis.unit())
   }
 
   prove basis.usual().rest.top >= 0 and if basis.can_project() { basis.usual().rest.bottom > 0 }
+
+  usual_total_is_gains_and_losses(basis)
+  if basis.can_project() {
+    expected_rest_follows_the_usual(basis.usual(), basis.current)
+    rounding_keeps_whole_numbers(basis.known(), basis.expected_rest())
+  }
 }
 
 // Once a period is over, its projection is just its total.
@@ -224,12 +254,49 @@ pub proof fn finished_period_projects_itself(
 
   claim if basis.can_project() { basis.finish() == current.total() }
 
-  prove basis.usual_totals(basis.used(), basis.days_left(), false) == 0
+  prove basis.usual_totals(basis.used(), basis.days_left(), false, :all_days) == 0
+  usual_total_is_gains_and_losses(basis)
+  if basis.can_project() {
+    expected_rest_follows_the_usual(basis.usual(), current)
+    rounding_keeps_whole_numbers(basis.known(), basis.expected_rest())
+  }
 }
 
-// If each period takes its own fixed amount every day, and no occasion is left, a scaled projection
-// is exactly where this one ends, however busy the others were. By working days, that needs it to
-// have no day off.
+// If the days that it draws on have no losses, or no gains, it's scaled by the plain total so far
+// over the usual total so far.
+pub proof fn one_sided_days_all_count(basis: Basis, counted: Counted) {
+  require counts_every_ordinary_day(basis.current, counted)
+  require every shape in basis.used() { counts_every_ordinary_day(shape, counted) }
+  require counted is not :all_days
+
+  spec total = basis.current.ordinary_sum(basis.current.days_elapsed(), :all_days)
+  spec usual_top = basis.usual_totals(basis.used(), basis.days_so_far(), true, :all_days)
+
+  claim if basis.method() is :scaled {
+    basis.expected_rest() == basis.usual().scaled_rest(total, usual_top)
+  }
+
+  usual_total_is_gains_and_losses(basis)
+  prove every shape in basis.used() {
+    basis.precedent(shape).usual_total(basis.days_so_far(), true, counted, basis.unit())
+      == basis.precedent(shape).usual_total(basis.days_so_far(), true, :all_days, basis.unit())
+  } by {
+    usual_total_counts_all(basis.precedent(shape), basis.days_so_far(), counted, basis.unit())
+  }
+
+  prove basis.usual_totals(basis.used(), basis.days_so_far(), true, counted) == usual_top
+  prove basis.current.ordinary_sum(basis.current.days_elapsed(), counted) == total
+}
+
+spec fn counts_every_ordinary_day(shape: Shape, counted: Counted) -> Bool {
+  every at in 0..shape.days.size {
+    if shape.is_ordinary_at(at) { counted.includes(shape.amount_at(at)) }
+  }
+}
+
+// If each period takes its own fixed amount every day, no two of those have opposite signs, and no
+// occasion is left, a scaled projection is exactly where this one ends, however busy the others
+// were. By working days, that needs it to have no day off.
 pub proof fn steady_period_is_projected_exactly(
   current: Shape,
   earlier: [Shape],
@@ -241,6 +308,8 @@ pub proof fn steady_period_is_projected_exactly(
     shape.days_left() == 0 and shape.is_steady_at(shape.amount_at(0))
   }
 
+  require (amount >= 0 and every shape in earlier { shape.amount_at(0) >= 0 })
+    or (amount <= 0 and every shape in earlier { shape.amount_at(0) <= 0 })
   require alignment is not :by_working_days or every day in current.days { day.is_working }
 
   spec basis = Basis { current, earlier, occasions_left: [], alignment }
@@ -249,7 +318,10 @@ pub proof fn steady_period_is_projected_exactly(
     basis.finish() == amount * current.days.size
   }
 
-  if basis.can_project() {
+  if basis.can_project() and basis.method() is :scaled {
+    are_gains = amount >= 0 and every shape in earlier { shape.amount_at(0) >= 0 }
+    one_sided_days_all_count(basis, if are_gains { :gains } else { :losses })
+    usual_total_is_gains_and_losses(basis)
     usual_totals_are_steady(basis, basis.days_so_far(), true)
     usual_totals_are_steady(basis, basis.days_left(), false)
     steady_days_add_up(current, amount, current.days_elapsed())

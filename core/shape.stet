@@ -2,6 +2,7 @@
 
 import time { Date }
 import ./calendar { Day, Period }
+import ./counted { Counted }
 
 pub type Shape {
   pub readonly period: Period,
@@ -56,13 +57,13 @@ internal fn Shape.total_on(self, at: Int) -> Int {
   if at == 0 { @running_totals[0] } else { @running_totals[at] - @running_totals[at - 1] }
 }
 
-// The total of the ordinary days that have been counted.
-internal fn Shape.ordinary_total(self) -> Int {
-  claim result == @ordinary_sum(@days_elapsed())
+// The total of the ordinary days so far.
+internal fn Shape.ordinary_total(self, counted: Counted) -> Int {
+  claim result == @ordinary_sum(@days_elapsed(), counted)
 
   var total = 0
   for at, day in @elapsed() {
-    if day.name is none { total += @total_on(at) }
+    if day.name is none { total += counted.part_of(@total_on(at)) }
   }
 
   total
@@ -73,8 +74,12 @@ internal spec fn Shape.is_ordinary_at(self, at: Int) -> Bool {
 }
 
 // Adds up the ordinary days among the first `count`.
-internal spec fn Shape.ordinary_sum(self, count: Int) -> Int {
-  range_list(0, count).sum(at => if @is_ordinary_at(at) { @amount_at(at) } else { 0 })
+internal spec fn Shape.ordinary_sum(self, count: Int, counted: Counted) -> Int {
+  range_list(0, count).sum(at => if @is_ordinary_at(at) and counted.includes(@amount_at(at)) {
+    @amount_at(at)
+  } else {
+    0
+  })
 }
 
 internal spec fn Shape.position_of(self, date: Date) -> Int {
@@ -92,9 +97,14 @@ internal spec fn Shape.is_steady_at(self, amount: Int) -> Bool {
   every at in 0..@running_totals.size { @amount_at(at) == amount }
 }
 
-// They have the same days, as many counted, and differ at most in what their occasions brought.
+// They have the same days, and as many counted.
+internal spec fn Shape.has_the_days_of(self, other: Shape) -> Bool {
+  @days == other.days and @days_elapsed() == other.days_elapsed()
+}
+
+// They differ at most in what their occasions brought.
 internal spec fn Shape.agrees_with(self, other: Shape) -> Bool {
-  @days == other.days and @days_elapsed() == other.days_elapsed() and every at in 0..@days.size {
+  @has_the_days_of(other) and every at in 0..@days.size {
     if @is_ordinary_at(at) { @amount_at(at) == other.amount_at(at) }
   }
 }

@@ -391,6 +391,11 @@ fn Exactly.nearest(self) -> Int? {
   division.quotient.to_int()
 }
 
+// Adds up the days, but each whose total has the sign `ignored` counts as 0.
+fn Model.total_without(self, days: [Date], ignored: Int?) -> Int {
+  @total(days.filter(date => ignored != @total([date]).sign()))
+}
+
 // Adds up, for each day, the average of the earlier days that are like it.
 fn Model.usual(
   self,
@@ -399,6 +404,7 @@ fn Model.usual(
   near: [Date],
   far: [Date],
   alignment: Alignment,
+  ignored: Int? = none,
 ) -> Exactly? {
   var total = exactly(0), left = copy days
   while left.first() is some(date) {
@@ -410,7 +416,8 @@ fn Model.usual(
     if alike.is_empty() and (alignment is not :by_working_days or @works(date)) { return none }
     count = left.count(other => @is_alike(kind, date, other, alignment))
     if not alike.is_empty() {
-      total = total.plus(exactly(@total(alike)).times(count).over(exactly(alike.size)))
+      total =
+        total.plus(exactly(@total_without(alike, ignored)).times(count).over(exactly(alike.size)))
     }
 
     left = left.filter(other => not @is_alike(kind, date, other, alignment))
@@ -436,27 +443,36 @@ fn Model.projection(
 
   days_so_far = @ordinary(elapsed)
   days_left = left.filter(date => not repeating.has(date))
-  var all_so_far = exactly(0), all_rest = exactly(0), used = 0, has_match = false
+  var all_so_far = exactly(0), all_rest = exactly(0), has_match = false
+  var used = List<(List<Date>, List<Date>)>()
   for days in earlier {
     before = @ordinary(@before_split(kind, elapsed, days, alignment))
     after = Set.of(@ordinary(days)).difference(Set.of(before)).keys()
     own_so_far = @usual(kind, days_so_far, before, after, alignment) else continue
     own_rest = @usual(kind, days_left, after, before, alignment) else continue
     (all_so_far, all_rest) = (all_so_far.plus(own_so_far), all_rest.plus(own_rest))
-    used += 1
+    used.push((before, after))
     if not @ordinary(@matched(kind, elapsed, days, alignment).0).is_empty() { has_match = true }
   }
 
-  if used == 0 { return none }
-  so_far = exactly(@total(days_so_far))
-  (usual_so_far, usual_rest) = (all_so_far.over(exactly(used)), all_rest.over(exactly(used)))
+  if used.is_empty() { return none }
+  count = exactly(used.size)
+  (usual_so_far, usual_rest) = (all_so_far.over(count), all_rest.over(count))
   usual = usual_so_far.plus(usual_rest)
-  if has_match and usual.sign() != 0 and so_far.sign() != -usual.sign() {
+  if has_match and usual.sign() != 0 {
     share = usual_so_far.over(usual)
     is_a_tenth_or_more = share.times(10).plus(exactly(-1)).sign() >= 0
     is_all_or_less = share.plus(exactly(-1)).sign() <= 0
     if is_a_tenth_or_more and is_all_or_less {
-      return (known.plus(so_far.over(share)).plus(so_far.times(-1)), :scaled)
+      ignored = -usual_so_far.sign()
+      var all_counted = exactly(0)
+      for (before, after) in used {
+        own = @usual(kind, days_so_far, before, after, alignment, ignored) else panic("it's used")
+        all_counted = all_counted.plus(own)
+      }
+
+      scaled = usual_rest.times(@total_without(days_so_far, ignored)).over(all_counted.over(count))
+      return (known.plus(scaled), :scaled)
     }
   }
 

@@ -38,10 +38,13 @@ test "nothing is scaled until a tenth of the usual total is in" {
   expect april("2027-04-15", day => if day == 31 { 1600 } else { 0 }, 2) == unscaled(1630)
 }
 
-test "losses scale as gains do, but a mix of the two doesn't" {
+test "losses scale as gains do, but a usual gain with a usual loss to follow doesn't" {
   expect april("2027-04-15", _ => -100, -200) == scaled(-6000)
-  expect april("2027-04-15", _ => 100, -10) == unscaled(1350)
   expect april("2027-04-15", day => if day <= 15 { 100 } else { -10 }, 200) == unscaled(2850)
+}
+
+test "a period with only losses, where gains are usual, is expected to gain nothing" {
+  expect april("2027-04-15", _ => 100, -10) == scaled(-150)
 }
 
 test "a projection that's too large for an Int is refused" {
@@ -191,7 +194,7 @@ test "the largest totals of either sign can be compared and projected" {
   month = sales.through(:month, on("2027-04-15"))
   alignment = each(Alignment.all)
   expect month.compare(alignment)[0].change == Int.max_value()
-  expect month.project(alignment) == unscaled(half + 1)
+  expect month.project(alignment) == scaled(half + 1)
 }
 
 type Takings = [u16; 21]

@@ -1,6 +1,6 @@
 import so_far { Calendar, Projection, Tracker }
 import time { Date }
-import ./helpers { filled, on }
+import ./helpers { filled, naming, on }
 
 fn scaled(total: Int) -> Projection { Projection { total, method: :scaled } }
 
@@ -42,4 +42,18 @@ test "a loss that comes every week isn't part of the scale" {
   })
 
   expect sales.through(:week, sales.today()).project(:by_weekday) == scaled(finish)
+}
+
+test "whether it scales still goes by every loss and gain" {
+  // March's first 15 days come to 100, which is less than a tenth of its usual total.
+  sales =
+    filled("2027-03-01", "2027-04-15", date => if date == on("2027-03-10") { -1300 } else { 100 })
+  expect project_month(sales) == Projection { total: 3000, method: :unscaled }
+}
+
+test "a refund up to the day's takings looks like a slow day, unless that day is named" {
+  slow_day = on("2027-04-15")
+  (rules, finish) = each((naming([]), 2880), (naming([("2027-04-15", "Refund")]), 2940))
+  sales = filled("2027-01-01", "2027-04-15", date => if date == slow_day { 40 } else { 100 }, rules)
+  expect project_month(sales) == scaled(finish)
 }

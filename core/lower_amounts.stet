@@ -1,0 +1,64 @@
+// Shows that a projection's rule never gives more for less in this period.
+
+part of projection
+
+// No day so far has more than it does in `other`, and no occasion left is expected from more.
+internal spec fn Basis.is_no_higher_than(self, other: Basis) -> Bool {
+  @has_the_past_of(other)
+    and (every at in 0..@current.days_elapsed() {
+      @current.amount_at(at) <= other.current.amount_at(at)
+    })
+    and every i, left in @occasions_left {
+      (left.expected_from?.amount else 0) <= (other.occasions_left[i].expected_from?.amount else 0)
+    }
+}
+
+internal proof fn lower_amounts_finish_no_higher(a: Basis, b: Basis) {
+  require a.is_no_higher_than(b)
+  claim if a.can_project() { a.finish() <= b.finish() }
+
+  periods_add_up_alike(a, b, a.earlier.size)
+  prove a.usual() == b.usual()
+  usual_total_is_gains_and_losses(a)
+  lower_days_add_up_lower(a.current, b.current, a.current.days_elapsed())
+  lower_repeats_add_up_lower(a, b, a.occasions_left.size)
+  prove a.known() <= b.known()
+  if a.can_project() {
+    lower_days_expect_less(a.usual(), a.current, b.current)
+    rounding_keeps_order(a.known(), a.expected_rest(), b.known(), b.expected_rest())
+  }
+}
+
+proof fn lower_days_add_up_lower(a: Shape, b: Shape, count: Int) {
+  require a.has_the_days_of(b), 0 <= count <= a.days_elapsed()
+  require every at in 0..count { a.amount_at(at) <= b.amount_at(at) }
+  claim (a.running_totals[..count].last() else 0) <= (b.running_totals[..count].last() else 0)
+  claim a.ordinary_sum(count, :gains) <= b.ordinary_sum(count, :gains)
+  claim a.ordinary_sum(count, :losses) <= b.ordinary_sum(count, :losses)
+
+  if count > 0 { lower_days_add_up_lower(a, b, count - 1) }
+}
+
+proof fn lower_repeats_add_up_lower(a: Basis, b: Basis, count: Int) {
+  require a.is_no_higher_than(b), 0 <= count <= a.occasions_left.size
+  claim repeats(a.occasions_left[..count]) <= repeats(b.occasions_left[..count])
+
+  if count > 0 { lower_repeats_add_up_lower(a, b, count - 1) }
+}
+
+proof fn lower_days_expect_less(usual: Usual, a: Shape, b: Shape) {
+  require usual.losses.top <= 0 <= usual.gains.top, usual.rest.bottom > 0
+  require a.ordinary_sum(a.days_elapsed(), :gains) <= b.ordinary_sum(b.days_elapsed(), :gains)
+  require a.ordinary_sum(a.days_elapsed(), :losses) <= b.ordinary_sum(b.days_elapsed(), :losses)
+  claim usual.expected_rest(a).bottom == usual.expected_rest(b).bottom
+    and usual.expected_rest(a).bottom > 0
+  claim usual.expected_rest(a).top <= usual.expected_rest(b).top
+}
+
+proof fn rounding_keeps_order(known: Int, rest: Ratio, more_known: Int, more_rest: Ratio) {
+  require known <= more_known,
+    rest.top <= more_rest.top,
+    rest.bottom == more_rest.bottom,
+    rest.bottom > 0
+  claim rounded_sum(known, rest) <= rounded_sum(more_known, more_rest)
+}
