@@ -6,6 +6,7 @@ pub type Refusal =
   | before_today
   | too_large
   | too_far_ahead
+  | out_of_order
 
 Refusal is Shown {
   fn text(self) -> Text {
@@ -16,6 +17,7 @@ Refusal is Shown {
       :before_today => "the tracker's today can't move back"
       :too_large => "the amounts are too large to work with exactly"
       :too_far_ahead => "that date is 365 or more days after the tracker's today"
+      :out_of_order => "the last date is before the first"
     }
   }
 }

@@ -18,7 +18,15 @@ test "amounts add up by day, in whatever order they come" {
   expect everything(sales) == 420
   expect sales.total_between(on("2027-01-31"), on("2027-01-31")) == 400
   expect sales.total_between(on("2027-01-02"), on("2027-01-30")) == 0
-  expect sales.total_between(on("2027-01-31"), on("2027-01-01")) == 0
+}
+
+test "a total between swapped dates is refused, unless one of them is outside the records" {
+  sales = filled("2027-01-01", "2027-04-15", _ => 100)
+  today = sales.today()
+  expect sales.total_between(today, on(each("2027-04-01", "2027-04-14"))) fails :out_of_order
+  expect sales.total_between(today, today) == 100
+  expect sales.total_between(on("2027-04-16"), on("2027-04-01")) fails :after_today
+  expect sales.total_between(today, on("2026-12-31")) fails :before_records
 }
 
 test "a date outside the records is refused" {
