@@ -198,7 +198,12 @@ pub fn Tracker.daily_totals(self) -> List<(Date, Int)> {
 
 // Adds up the days from `first` to `last`, including both. It's 0 if `last` comes before `first`.
 pub fn Tracker.total_between(self, first: Date, last: Date) -> Int fails Refusal {
-  claim succeeds == (@ledger.has(first.day_number()) and @ledger.has(last.day_number()))
+  spec are_kept = @ledger.has(first.day_number()) and @ledger.has(last.day_number())
+
+  // A total is always of one day or more, and they're all kept.
+  claim succeeds
+    == (@ledger.first_day <= first.day_number() <= last.day_number() <= @ledger.last_day())
+  claim (fails :out_of_order) == (are_kept and last.day_number() < first.day_number())
   claim if fails :before_records {
     min(first.day_number(), last.day_number()) < @ledger.first_day
   }
@@ -207,7 +212,7 @@ pub fn Tracker.total_between(self, first: Date, last: Date) -> Int fails Refusal
     max(first.day_number(), last.day_number()) > @ledger.last_day()
   }
 
-  claim if fails { fails :before_records or fails :after_today }
+  claim if not are_kept { fails :before_records or fails :after_today }
   claim if succeeds {
     result == @ledger.sum(first.day_number(), last.day_number() + 1)
   }
