@@ -88,7 +88,7 @@ period is complete if it began no earlier than the records, however empty it is.
 | `record(date, amount)` | Adds too, but first moves today to the date if that's later, even for an amount of 0. Days that it skips count as 0, and can be given amounts later. It refuses a later date just as `advance_to` would. |
 | `advance_to(today)` | Moves today forward, as when a day begins. It can't be undone, so a date 365 or more days after today is refused with `:too_far_ahead`. A tracker that was idle for longer advances in steps. |
 | `before(kind, date)`, `through(kind, date)` | Returns the period's `Progress` at the start or the end of that date. Add `:previous_years` to measure it against the same period in earlier years. |
-| `total_between(first, last)` | Adds up any days that are kept. |
+| `total_between(first, last)` | Adds up the days from `first` to `last`, including both. If both are kept, but `last` is before `first`, it's refused with `:out_of_order`. |
 | `set_calendar(calendar)` | Changes the holidays, the names or the periods, for past days too. |
 | `daily_totals()` | Lists every day with its total, for you to save. |
 
@@ -261,6 +261,8 @@ The proofs cover every call that doesn't panic. A refused call's `Refusal` is a 
   meant isn't before the tracker's `today()`. Limits, above, says what can happen if it is.
 - A new calendar is accepted just when it covers the days that are kept, and it changes no day's total.
 - `daily_totals()` lists every day that's kept, in order, with its total.
+- `total_between` is the exact sum of its days. It's refused just when a date isn't kept, or failing
+  that, when the last is before the first.
 
 **A period so far**
 - Its total, and every running total of it and of the earlier periods, is the exact sum of its days.

@@ -196,7 +196,7 @@ pub fn Tracker.daily_totals(self) -> List<(Date, Int)> {
   )
 }
 
-// Adds up the days from `first` to `last`, including both. It's 0 if `last` comes before `first`.
+// Adds up the days from `first` to `last`, including both.
 pub fn Tracker.total_between(self, first: Date, last: Date) -> Int fails Refusal {
   spec are_kept = @ledger.has(first.day_number()) and @ledger.has(last.day_number())
 
@@ -219,7 +219,7 @@ pub fn Tracker.total_between(self, first: Date, last: Date) -> Int fails Refusal
 
   @check_kept(first)
   @check_kept(last)
-  if last.day_number() < first.day_number() { return 0 }
+  if last.day_number() < first.day_number() { fail :out_of_order }
   @ledger.days(first.day_number(), last.day_number() + 1).sum()
 }
 
