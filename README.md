@@ -77,6 +77,34 @@ fn main() {
 Any text is a name, many dates can share one, and only identical names match. Dates outside the
 calendar can have names too. A name changes no working status or period, and no total, shape or pace.
 
+**If you bill on each month's last working day, give those days one name,** including the ones that are
+still to come. Otherwise the bill can show a false change and spoil projections, as Limits says.
+
+```stet
+import local/so_far { Calendar, Rules, Tracker }
+import time { Date }
+
+fn main() {
+  (since, today) = (Date { year: 2027, month: 1, day: 1 }, Date { year: 2027, month: 12, day: 31 })
+  plain = Calendar.new()  // Give this the same working days and holidays as your own.
+  worked = since.through(today).filter(date => plain.is_working_day(date))
+
+  // The list has to reach a month's end, or that month's name would go on the wrong day.
+  var occasions = Map<Date, Text>()
+  for days in worked.chunks_by(date => date.month) { occasions[days[days.size - 1]] = "Close" }
+
+  var sales = Tracker.new(Calendar.new(Rules { occasions }), since, today)
+  for date in worked { sales.add(date, if occasions.has(date) { 10_000 } else { 100 }) }
+
+  found = sales.through(:month, today).compare(:by_working_days)[0]
+  Console.print("{found.current.total} against {found.earlier.total}")  // 12100 against 12100
+
+  if sales.before(:month, today).project(:by_working_days) is some(finish) {
+    Console.print("heading for {finish.total}")  // heading for 12200
+  }
+}
+```
+
 ## Recording
 Amounts are whole numbers, so count money in cents. A day with no amounts counts as 0, and an earlier
 period is complete if it began no earlier than the records, however empty it is.
@@ -227,6 +255,12 @@ It returns `:needs(needed)`, `:reached` or `:out_of_days(shortfall)`.
 - A large bill late in the month can put a projection far out, since it's averaged over months of
   different lengths. By date, with 100 a day and 10,000 on each 27th, 26 March 2027 projects 22,900 for
   a month that ends at 13,000.
+- By working days or by weekday, a bill on each month's last working day can show a false change, and
+  put a projection far out, with no warning. The package can't tell which day you bill on. Take 10,000
+  on that day and 100 on other working days, from January 2027. By working days, December gives 2,200
+  against 12,100, though it took 12,200, and 30 December projects 2,300. By weekday, February gives
+  11,900 against 2,000, and 30 December projects 3,560. The remedy is to give every month's last working
+  day the same name, as Occasions shows.
 - By working days, what days off bring isn't compared.
 - By working days, a holiday is a day off like any other. So if your weekends bring something, a holiday
   that has brought nothing makes a scaled projection too low, unless you name it.
