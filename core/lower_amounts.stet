@@ -18,11 +18,11 @@ internal proof fn lower_amounts_finish_no_higher(a: Basis, b: Basis) {
   claim if a.can_project() { a.finish() <= b.finish() }
 
   periods_add_up_alike(a, b, a.earlier.size)
+
+  // What's usual, and so whether it scales, doesn't depend on this period's amounts.
   prove a.usual() == b.usual()
   usual_total_is_gains_and_losses(a)
   lower_days_add_up_lower(a.current, b.current, a.current.days_elapsed())
-  lower_repeats_add_up_lower(a, b, a.occasions_left.size)
-  prove a.known() <= b.known()
   if a.can_project() {
     lower_days_expect_less(a.usual(), a.current, b.current)
     rounding_keeps_order(a.known(), a.expected_rest(), b.known(), b.expected_rest())
@@ -37,13 +37,6 @@ proof fn lower_days_add_up_lower(a: Shape, b: Shape, count: Int) {
   claim a.ordinary_sum(count, :losses) <= b.ordinary_sum(count, :losses)
 
   if count > 0 { lower_days_add_up_lower(a, b, count - 1) }
-}
-
-proof fn lower_repeats_add_up_lower(a: Basis, b: Basis, count: Int) {
-  require a.is_no_higher_than(b), 0 <= count <= a.occasions_left.size
-  claim repeats(a.occasions_left[..count]) <= repeats(b.occasions_left[..count])
-
-  if count > 0 { lower_repeats_add_up_lower(a, b, count - 1) }
 }
 
 proof fn lower_days_expect_less(usual: Usual, a: Shape, b: Shape) {

@@ -32,8 +32,10 @@ internal proof fn only_ordinary_days_count(a: Basis, b: Basis) {
   claim a.expects_the_same_as(b)
 
   periods_add_up_alike(a, b, a.earlier.size)
-  ordinary_sums_agree(a.current, b.current, a.current.days_elapsed(), :gains)
+
+  // Either of these may set the scale.
   ordinary_sums_agree(a.current, b.current, a.current.days_elapsed(), :losses)
+  ordinary_sums_agree(a.current, b.current, a.current.days_elapsed(), :gains)
 }
 
 proof fn same_days_are_ordinary(a: Basis, b: Basis) {

@@ -58,7 +58,6 @@ internal fn project(
   (rest, method) = expected_rest(current, usual)
   known = with_repeats(current.total(), occasions_left)
   spec bottom = basis.expected_rest().bottom
-  prove rest.equals(basis.expected_rest())
   prove known.equals(Ratio { top: basis.known() * bottom, bottom })
 
   total = rest.plus(known).rounded() else fail Refusal.too_large

@@ -234,9 +234,6 @@ proof fn expected_rest_follows_the_usual(usual: Usual, current: Shape) {
   require usual.losses.top <= 0 <= usual.gains.top, usual.rest.bottom > 0
   claim usual.expected_rest(current).bottom > 0
   claim if usual.rest.top >= 0 { usual.expected_rest(current).top >= 0 }
-  claim if usual.rest.top == 0 { usual.expected_rest(current).top == 0 }
-
-  prove current.ordinary_sum(current.days_elapsed(), :gains) >= 0
 }
 
 proof fn rounding_keeps_whole_numbers(known: Int, rest: Ratio) {

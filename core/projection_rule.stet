@@ -233,8 +233,6 @@ pub proof fn projection_never_falls(basis: Basis) {
     usual_total_is_a_gain(basis.precedent(shape), basis.days_left(), false, basis.unit())
   }
 
-  prove basis.usual().rest.top >= 0 and if basis.can_project() { basis.usual().rest.bottom > 0 }
-
   usual_total_is_gains_and_losses(basis)
   if basis.can_project() {
     expected_rest_follows_the_usual(basis.usual(), basis.current)
@@ -257,7 +255,6 @@ pub proof fn finished_period_projects_itself(
   prove basis.usual_totals(basis.used(), basis.days_left(), false, :all_days) == 0
   usual_total_is_gains_and_losses(basis)
   if basis.can_project() {
-    expected_rest_follows_the_usual(basis.usual(), current)
     rounding_keeps_whole_numbers(basis.known(), basis.expected_rest())
   }
 }
