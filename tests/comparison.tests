@@ -1,5 +1,5 @@
 import so_far { Alignment, Comparison, Kind, Monthly, Part, Progress, Rules, Weekly, WorkingDays }
-import ./helpers { filled, month_end_billing, on, shifted }
+import ./helpers { against, filled, month_end_billing, on, shifted }
 
 // Compares the period through this date with the one before. Each day's amount is its day of the
 // month.
@@ -35,8 +35,7 @@ test same_dates {
 
 // Both sides' totals by date, with 100 on every day.
 fn steady_totals(kind: Kind, date: Str) -> (Int, Int) {
-  found = filled("2027-01-01", date, _ => 100).through(kind, on(date)).compare(:by_date)[0]
-  (found.current.total, found.earlier.total)
+  against(filled("2027-01-01", date, _ => 100).through(kind, on(date)), :by_date)
 }
 
 test "by date, a day with no partner is left out on either side" {
@@ -104,31 +103,31 @@ fn steady(kind: Kind, date: Str, take rules: Rules = Rules {}) -> Progress {
   filled("2026-01-01", date, _ => 100, rules).through(kind, on(date))
 }
 
-fn totals(found: Comparison) -> (Int, Int) { (found.current.total, found.earlier.total) }
-
 test "by date, a day with no partner is left out, though a later day has one" {
   month = steady(:month, "2027-04-01", Rules { layout: :monthly(Monthly { start_day: 26 }) })
-  expect totals(month.compare(:by_date)[0]) == (400, 400)
+  expect against(month, :by_date) == (400, 400)
   expect month.total() == 700
 
   quarter = steady(:quarter, "2027-06-01")
-  expect totals(quarter.compare(:by_date)[0]) == (5900, 5900)
+  expect against(quarter, :by_date) == (5900, 5900)
   expect quarter.total() == 6200
 }
 
 test "by date, a bill on a month's last day is only compared with another" {
   sales = filled("2026-01-01", "2027-03-31", month_end_billing)
-  found = sales.through(:month, on("2027-03-30")).compare(:by_date)[0]
-  expect totals(found) == (2700, 2700)
+  march = sales.through(:month, on("2027-03-30"))
+  expect against(march, :by_date) == (2700, 2700)
+  found = march.compare(:by_date)[0]
   expect ends(found.current) == "2027-03-01..2027-03-27"
   expect ends(found.earlier) == "2027-02-01..2027-02-27"
-  expect totals(sales.through(:month, on("2027-03-31")).compare(:by_date)[0]) == (12_700, 12_700)
+  expect against(sales.through(:month, on("2027-03-31")), :by_date) == (12_700, 12_700)
 }
 
 test "where months begin on the 26th, a last day is still the ordinary calendar's" {
   rules = Rules { layout: :monthly(Monthly { start_day: 26 }) }
-  march = steady(:month, "2027-03-01", rules).compare(:by_date)[0]
-  expect totals(march) == (400, 400)
+  month = steady(:month, "2027-03-01", rules)
+  expect against(month, :by_date) == (400, 400)
+  march = month.compare(:by_date)[0]
   expect days_of_month(march.current) == [26, 27, 28, 1]
   expect days_of_month(march.earlier) == [26, 27, 31, 1]
 
@@ -138,8 +137,9 @@ test "where months begin on the 26th, a last day is still the ordinary calendar'
 }
 
 test "by working days, a day off is never compared" {
-  found = steady(:month, "2027-05-03").compare(:by_working_days)[0]
-  expect totals(found) == (100, 100)
+  may = steady(:month, "2027-05-03")
+  expect against(may, :by_working_days) == (100, 100)
+  found = may.compare(:by_working_days)[0]
   expect found.current.days == [on("2027-05-03")] and found.earlier.days == [on("2027-04-01")]
 }
 

@@ -7,7 +7,7 @@ import so_far {
   Source, Tracker, Weekday, Weekly, WorkingDays,
 }
 import time { Date }
-import ./helpers { advance_in_steps, on, shifted }
+import ./helpers { advance_in_steps, filled, on, restored, shifted }
 
 type Offset = Int where 0 <= it <= 500
 type ShortLength = Int where 1 <= it <= 19
@@ -162,7 +162,7 @@ fn listed_starts(listed: Listed, first_day: Date, today: Date) -> List<MonthStar
   starts + [MonthStart { date, number: 0 }]
 }
 
-fn ModelCalendar.build(self) -> Calendar {
+fn ModelCalendar.rules(self) -> Rules {
   layout: Layout = match @plan.months {
     :monthly(rule) => :monthly(rule)
     :weekly(rule) => :weekly(rule)
@@ -170,13 +170,15 @@ fn ModelCalendar.build(self) -> Calendar {
   }
 
   weekdays = Weekday.all.filter(weekday => not @plan.days_off.has(weekday))
-  Calendar.new(Rules {
+  Rules {
     layout,
     week_start: @plan.week_start,
     working_days: WorkingDays { weekdays, holidays: @holidays, extra_days: @extra_days },
     occasions: @occasions,
-  })
+  }
 }
+
+fn ModelCalendar.build(self) -> Calendar { Calendar.new(@rules()) }
 
 fn ModelCalendar.covers(self, date: Date) -> Bool {
   @month_starts[0].date <= date < @month_starts[@month_starts.size - 1].date
@@ -691,11 +693,9 @@ fn Pair.set_calendar(edit self, take plan: Plan, days_short: Int) {
 
 // Carries on with a new tracker that's made from the saved totals, as after a restart.
 fn Pair.restore(edit self) {
-  var restored =
-    Tracker.new(@model.calendar.build(), @tracker.first_day(), @tracker.today(), @model.history)
-  for (date, total) in @tracker.daily_totals() { restored.add(date, total) }
-  expect restored == @tracker
-  @tracker = restored
+  restarted = restored(@tracker.daily_totals(), @model.calendar.rules(), @model.history)
+  expect restarted == @tracker
+  @tracker = restarted
 }
 
 test "a tracker agrees with a plain model" (setup: Setup, steps: Steps, last: Question) {
@@ -753,11 +753,8 @@ fn drawn_calendar(take plan: Plan) -> ModelCalendar {
 }
 
 // Two years or more of records.
-fn records(take calendar: Calendar, later: Offset, amount_on: fn(Date) -> Int) -> Tracker {
-  (since, today) = (on("2025-01-01"), shifted(on("2027-01-01"), later))
-  var tracker = Tracker.new(calendar, since, today)
-  for date in since.through(today) { tracker.add(date, amount_on(date)) }
-  tracker
+fn business(calendar: ModelCalendar, later: Offset, amount_on: fn(Date) -> Int) -> Tracker {
+  filled("2025-01-01", "{shifted(on("2027-01-01"), later)}", amount_on, calendar.rules())
 }
 
 // The period so far on each of the last 45 days, unless it began before the records.
@@ -778,7 +775,7 @@ test "if I take the same amount every day, I see no change" (
   alignment: Alignment,
   amount: i32,
 ) {
-  sales = records(drawn_calendar(plan).build(), later, _ => amount)
+  sales = business(drawn_calendar(plan), later, _ => amount)
   for progress in recent_reports(sales, kind, baseline) {
     for found in progress.compare(alignment) {
       expect found.current.days.size == found.earlier.days.size and found.change == 0
@@ -795,8 +792,7 @@ test "by date, if I bill on last days, I see no change and my projections are ex
 ) {
   // A name could pair a last day with another day.
   calendar = drawn_calendar(Plan { ..plan, naming: :unnamed })
-  sales =
-    records(calendar.build(), later, date => if calendar.is_last_day(date) { bill } else { daily })
+  sales = business(calendar, later, date => if calendar.is_last_day(date) { bill } else { daily })
   for kind in [Kind.month, :quarter, :year] {
     for progress in recent_reports(sales, kind, baseline) {
       expect progress.compare(:by_date).all(found => found.change == 0)
@@ -819,9 +815,10 @@ test "if each period has its own steady level, a scaled projection is exact" (
   seed: u32,
 ) {
   always_open = Plan { ..plan, days_off: Set() }
-  calendar = ModelCalendar { ..drawn_calendar(always_open), holidays: Set() }.build()
+  drawn = ModelCalendar { ..drawn_calendar(always_open), holidays: Set() }
+  calendar = drawn.build()
   var rng = random.new(seed), level = 1
-  sales = records(calendar, later, date => {
+  sales = business(drawn, later, date => {
     if calendar.period_of(kind, date)?.first == date { level = 1 + rng.below(1000) }
     level
   })
@@ -843,10 +840,10 @@ test "if each name always brings its own amount, and other days are steady, I se
   baseline: Baseline,
   daily: i32,
 ) {
-  calendar = drawn_calendar(plan).build()
+  calendar = drawn_calendar(plan)
   var amounts = Map<Text, Int>(), rng = random.new(plan.seed)
-  sales = records(calendar, later, date => {
-    name = calendar.name_of(date) else return daily
+  sales = business(calendar, later, date => {
+    name = calendar.occasions.get(date) else return daily
     amounts.get_or_insert(name, rng.below(1_000_000))
   })
 
@@ -877,10 +874,10 @@ test "what a refund takes beyond its day's takings counts just once, as does a g
   beyond: u32,
 ) {
   // A name that's repeated would repeat the refund too.
-  calendar = drawn_calendar(Plan { ..plan, naming: :unnamed }).build()
+  calendar = drawn_calendar(Plan { ..plan, naming: :unnamed })
   var rng = random.new(plan.seed)
   sign = if is_losing { -1 } else { 1 }
-  sales = records(calendar, later, _ => sign * rng.below(1000))
+  sales = business(calendar, later, _ => sign * rng.below(1000))
   elapsed = sales.through(kind, sales.today()).current.days_elapsed()
   date = shifted(sales.today(), -rng.below(elapsed))
   empty = project_with(sales, date, 0, kind, alignment) else return
@@ -900,7 +897,7 @@ test "what an earlier refund took beyond its day's takings never raises a scaled
   beyond: u16,
 ) {
   var rng = random.new(plan.seed)
-  sales = records(drawn_calendar(plan).build(), later, _ => rng.below(1000))
+  sales = business(drawn_calendar(plan), later, _ => rng.below(1000))
   last = sales.through(kind, sales.today()).earlier.first() else return
   date = shifted(last.period.first, rng.below(last.days_elapsed()))
   empty = project_with(sales, date, 0, kind, alignment) else return

@@ -1,6 +1,6 @@
 import so_far { Alignment, Calendar, Days, Kind, Method, Progress, Rules, Tracker }
 import time { Date }
-import ./helpers { filled, naming, on }
+import ./helpers { against, filled, last_working_days, naming, on }
 
 test "a calendar gives a date's name, which can be any text" {
   name = each("Sale", "", " Fête ")
@@ -29,65 +29,56 @@ test "a name changes no working status, period, total, shape or pace" {
 }
 
 // Records up to 30 June 2027. Each occasion has its date, its name and its amount.
-fn records(
+fn with_occasions(
   occasions: [(Str, Str, Int)],
   otherwise: fn(Date) -> Int,
   since: Str = "2026-01-01",
   history: Int = 3,
 ) -> Tracker {
-  calendar = Calendar.new(naming(occasions.map(((date, name, _)) => (date, name))))
+  rules = naming(occasions.map(((date, name, _)) => (date, name)))
   amounts = Map.of(occasions, ((date, _, amount)) => (on(date), amount))
-  var sales = Tracker.new(calendar, on(since), on("2027-06-30"), history)
-  for date in on(since).through(sales.today()) {
-    sales.add(date, amounts.get(date) else otherwise(date))
-  }
-
-  sales
+  filled(since, "2027-06-30", date => amounts.get(date) else otherwise(date), rules, history)
 }
 
 fn spring_holidays() -> Tracker {
-  records(
+  with_occasions(
     [("2026-05-25", "Spring holiday", 20), ("2027-05-31", "Spring holiday", 20)],
     date => if date.weekday() == 6 { 300 } else { 100 },
   )
 }
 
 fn fairs() -> Tracker {
-  records([("2026-03-20", "Fair", 900), ("2027-03-05", "Fair", 1200)], _ => 100)
+  with_occasions([("2026-03-20", "Fair", 900), ("2027-03-05", "Fair", 1200)], _ => 100)
 }
 
 fn big_order() -> Tracker {
-  records([("2027-03-03", "Big order", 9100)], date => if date.year == 2027 and date.month == 3 {
-    120
-  } else {
-    100
-  })
+  with_occasions(
+    [("2027-03-03", "Big order", 9100)],
+    date => if date.year == 2027 and date.month == 3 { 120 } else { 100 },
+  )
 }
 
 // Each month's last working day is a "Close".
 fn closes() -> Tracker {
   calendar = Calendar.new()
-  worked = on("2026-01-01").through(on("2027-06-30")).filter(date => calendar.is_working_day(date))
-  dates = worked.chunks_by(date => date.month).map(month => "{month[month.size - 1]}")
-  records(
+  dates = last_working_days("2026-01-01", "2027-06-30").map(date => "{date}")
+  with_occasions(
     dates.map(date => (date[..], "Close", if date == "2027-02-26" { 7000 } else { 6000 })),
     date => if calendar.is_working_day(date) { 1000 } else { 0 },
   )
 }
 
 fn monday_sales(history: Int = 3) -> Tracker {
-  records([("2027-03-01", "Sale", 400), ("2027-03-08", "Sale", 500)], _ => 100, history: history)
+  with_occasions(
+    [("2027-03-01", "Sale", 400), ("2027-03-08", "Sale", 500)],
+    _ => 100,
+    history: history,
+  )
 }
 
 fn refit() -> Tracker {
   february = on("2027-02-01").through(on("2027-02-28")).map(date => "{date}")
-  records(february.map(date => (date[..], "Refit", 0)), _ => 100)
-}
-
-// Both sides' totals in the most recent comparison.
-fn against(progress: Progress, alignment: Alignment) -> (Int, Int) {
-  found = progress.compare(alignment)[0]
-  (found.current.total, found.earlier.total)
+  with_occasions(february.map(date => (date[..], "Refit", 0)), _ => 100)
 }
 
 test "a holiday isn't compared with an ordinary day" {
@@ -133,7 +124,7 @@ test "a pair of occasions is enough for a comparison" {
 }
 
 test "the nth day with a name meets the nth, even on a day off" {
-  sales = records(
+  sales = with_occasions(
     [
       ("2027-02-20", "Sale", 1),
       ("2027-02-23", "Sale", 2),
@@ -164,7 +155,7 @@ fn listed(progress: Progress) -> List<Text> {
 }
 
 fn march_sales(since: Str) -> Tracker {
-  records([("2027-03-03", "Sale", 500), ("2027-03-20", "Sale", 500)], _ => 100, since)
+  with_occasions([("2027-03-03", "Sale", 500), ("2027-03-20", "Sale", 500)], _ => 100, since)
 }
 
 fn big_order_and_launch() -> Tracker {
@@ -234,7 +225,7 @@ test "a pair of occasions isn't enough to scale by" {
 }
 
 test "nor is an ordinary day whose pair was dropped" {
-  sales = records(
+  sales = with_occasions(
     [("2027-03-01", "Sale", 400)],
     date => if date == on("2027-03-08") { 200 } else { 100 },
     history: 1,
@@ -264,8 +255,8 @@ test "repeated amounts are refused only if the whole projection is too large" {
   order = Int.max_value() / 3 + 1
   orders = [("2027-03-01", "Order", order), ("2027-03-20", "Order", 0), ("2027-03-21", "Order", 0)]
   date = on("2027-03-01")
-  expect finish(records(orders, _ => 0).through(:month, date), :by_date) fails :too_large
-  expect finish(records(orders, _ => -1).through(:month, date), :by_date)
+  expect finish(with_occasions(orders, _ => 0).through(:month, date), :by_date) fails :too_large
+  expect finish(with_occasions(orders, _ => -1).through(:month, date), :by_date)
     == (Int.max_value() - 26, :unscaled)
 }
 

@@ -1,10 +1,6 @@
 import so_far { Alignment, Calendar, Kind, Projection, Rules, Weekday, Weekly, WorkingDays }
 import time { Date }
-import ./helpers { filled, month_end_billing, on, shifted }
-
-fn scaled(total: Int) -> Projection { Projection { total, method: :scaled } }
-
-fn unscaled(total: Int) -> Projection { Projection { total, method: :unscaled } }
+import ./helpers { against, filled, month_end_billing, on, scaled, shifted, unscaled }
 
 // Projects April 2027 by date, from March alone.
 fn april(today: Str, in_march: fn(Int) -> Int, each_april_day: Int) -> Projection? {
@@ -182,8 +178,7 @@ test "a busy December doesn't inflate March's projection" {
   expect march.project(each(Alignment.all)) == scaled(3500)
 
   // 28 February is a last day, and 28 March isn't.
-  found = march.compare(:by_date)[0]
-  expect (found.current.total, found.earlier.total) == (2700, 2700)
+  expect against(march, :by_date) == (2700, 2700)
 }
 
 test "the largest totals of either sign can be compared and projected" {

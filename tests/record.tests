@@ -1,15 +1,8 @@
-import so_far { Calendar, Rules, Tracker, WorkingDays }
-import ./helpers { filled, naming, on, shifted }
+import so_far { Rules, Tracker, WorkingDays }
+import ./helpers { against, filled, month_through, naming, on, restored, shifted }
 
 fn mid_april(take rules: Rules = Rules {}) -> Tracker {
   filled("2027-03-01", "2027-04-15", _ => 100, rules)
-}
-
-fn month_total(sales: Tracker, date: Str) -> Int { sales.through(:month, on(date)).total() }
-
-fn against_last_month(sales: Tracker, date: Str) -> (Int, Int) {
-  found = sales.through(:month, on(date)).compare(:by_date)[0]
-  (found.current.total, found.earlier.total)
 }
 
 test "recording a day's first amount moves today to it" {
@@ -17,39 +10,39 @@ test "recording a day's first amount moves today to it" {
   sales.record(on("2027-04-16"), 70)
   sales.record(on("2027-04-16"), 30)
   expect sales.today() == on("2027-04-16")
-  expect month_total(sales, "2027-04-16") == 1600
-  expect against_last_month(sales, "2027-04-16") == (1600, 1600)
-  expect sales.through(:month, on("2027-04-16")).project(:by_date)?.total == 3000
+  expect month_through(sales, "2027-04-16").total() == 1600
+  expect against(month_through(sales, "2027-04-16"), :by_date) == (1600, 1600)
+  expect month_through(sales, "2027-04-16").project(:by_date)?.total == 3000
 }
 
 test "days that recording skips count as 0, and can be given amounts later" {
   var sales = mid_april()
   sales.record(on("2027-04-19"), 300)
-  expect against_last_month(sales, "2027-04-19") == (1800, 1900)
+  expect against(month_through(sales, "2027-04-19"), :by_date) == (1800, 1900)
 
   sales.record(on("2027-04-17"), -50)
   expect sales.today() == on("2027-04-19")
   expect sales.total_between(on("2027-04-16"), on("2027-04-18")) == -50
-  expect month_total(sales, "2027-04-19") == 1750
+  expect month_through(sales, "2027-04-19").total() == 1750
 }
 
 test "recording can begin a new month, on a day off" {
   var sales = mid_april()
   sales.record(on("2027-05-01"), 250)
   expect sales.today() == on("2027-05-01")
-  expect month_total(sales, "2027-05-01") == 250
-  expect month_total(sales, "2027-04-30") == 1500
+  expect month_through(sales, "2027-05-01").total() == 250
+  expect month_through(sales, "2027-04-30").total() == 1500
 }
 
 test "recording 0 or a refund moves today" {
   var sales = mid_april()
   sales.record(on("2027-04-16"), 0)
   expect sales.today() == on("2027-04-16")
-  expect against_last_month(sales, "2027-04-16") == (1500, 1600)
+  expect against(month_through(sales, "2027-04-16"), :by_date) == (1500, 1600)
 
   sales.record(on("2027-04-17"), -20)
   expect sales.today() == on("2027-04-17")
-  expect month_total(sales, "2027-04-17") == 1480
+  expect month_through(sales, "2027-04-17").total() == 1480
 }
 
 test "recording on a holiday or an occasion moves today" {
@@ -108,7 +101,7 @@ test "recording an amount that's too large doesn't move today" {
   expect sales == mid_april()
 
   sales.record(on("2027-04-16"), sign * room)
-  expect month_total(sales, "2027-04-16") == 1500 + sign * room
+  expect month_through(sales, "2027-04-16").total() == 1500 + sign * room
 }
 
 test "recording a late amount with a mistyped year loses no history" {
@@ -119,12 +112,7 @@ test "recording a late amount with a mistyped year loses no history" {
   expect wrong.through(:year, right.today()) == right.through(:year, right.today())
 
   // A new tracker undoes the mistake.
-  var restored = Tracker.new(Calendar.new(), wrong.first_day(), right.today())
-  for (date, total) in wrong.daily_totals() {
-    if date <= restored.today() { restored.add(date, total) }
-  }
-
-  expect restored == right
+  expect restored(wrong.daily_totals().filter(((date, _)) => date <= right.today())) == right
 }
 
 type DaysOpen = Int where 0 <= it <= 1000

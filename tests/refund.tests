@@ -1,8 +1,5 @@
-import so_far { Calendar, Projection, Tracker }
-import time { Date }
-import ./helpers { filled, naming, on }
-
-fn scaled(total: Int) -> Projection { Projection { total, method: :scaled } }
+import so_far { Projection, Tracker }
+import ./helpers { against, filled, naming, on, scaled, unscaled }
 
 fn project_month(sales: Tracker) -> Projection? {
   sales.through(:month, sales.today()).project(:by_date)
@@ -13,9 +10,7 @@ test "a refund beyond the day's takings counts once" {
   var sales = filled("2027-01-01", "2027-04-15", _ => 100)
   sales.add(sales.today(), -refund)
   expect project_month(sales) == scaled(finish)
-
-  found = sales.through(:month, sales.today()).compare(:by_date)[0]
-  expect (found.current.total, found.earlier.total) == (1500 - refund, 1500)
+  expect against(sales.through(:month, sales.today()), :by_date) == (1500 - refund, 1500)
 }
 
 test "among losses, a day's gain counts once" {
@@ -25,8 +20,7 @@ test "among losses, a day's gain counts once" {
 }
 
 test "last month's refund doesn't make this month look busy" {
-  var sales = Tracker.new(Calendar.new(), on("2027-01-01"), on("2027-04-15"), history: 1)
-  for date in sales.first_day().through(sales.today()) { sales.add(date, 100) }
+  var sales = filled("2027-01-01", "2027-04-15", _ => 100, history: 1)
   sales.add(on("2027-03-10"), -1100)
   expect project_month(sales) == scaled(3107)
 }
@@ -48,7 +42,7 @@ test "whether it scales still goes by every loss and gain" {
   // March's first 15 days come to 100, which is less than a tenth of its usual total.
   sales =
     filled("2027-03-01", "2027-04-15", date => if date == on("2027-03-10") { -1300 } else { 100 })
-  expect project_month(sales) == Projection { total: 3000, method: :unscaled }
+  expect project_month(sales) == unscaled(3000)
 }
 
 test "a refund up to the day's takings looks like a slow day, unless that day is named" {

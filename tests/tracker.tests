@@ -1,6 +1,6 @@
 import so_far { Calendar, Monthly, Rules, Tracker }
 import time { Date }
-import ./helpers { advance_in_steps, filled, on, shifted }
+import ./helpers { advance_in_steps, filled, on, restored, shifted }
 
 fn january() -> Tracker {
   Tracker.new(Calendar.new(), on("2027-01-01"), on("2027-01-31"))
@@ -169,16 +169,12 @@ test "the daily totals restore a tracker" {
   var sales = january()
   sales.add(on("2027-01-05"), 40)
   sales.add(on("2027-01-31"), -2)
-  var restored = Tracker.new(Calendar.new(), sales.first_day(), sales.today())
-  for (date, total) in sales.daily_totals() { restored.add(date, total) }
-  expect restored == sales
+  expect restored(sales.daily_totals()) == sales
 }
 
 test "restoring from a later day sheds the years before it" {
   sales = filled("2020-01-01", "2027-04-15", date => date.day)
-  saved = sales.daily_totals().filter(((date, _)) => date.year >= 2024)
-  var restored = Tracker.new(Calendar.new(), saved[0].0, saved[saved.size - 1].0)
-  for (date, total) in saved { restored.add(date, total) }
-  expect restored.total_between(on("2023-12-31"), sales.today()) fails :before_records
-  expect restored.through(:year, sales.today()) == sales.through(:year, sales.today())
+  recent = restored(sales.daily_totals().filter(((date, _)) => date.year >= 2024))
+  expect recent.total_between(on("2023-12-31"), sales.today()) fails :before_records
+  expect recent.through(:year, sales.today()) == sales.through(:year, sales.today())
 }
