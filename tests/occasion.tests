@@ -109,6 +109,13 @@ test "a new calendar renames past days, and only identical names match" {
   expect against(sales.through(:month, date, :previous_years), :by_date) == (2100, 1000)
 }
 
+test "names that encode an accent differently don't match" {
+  (in_april, total) = each(("F\u{EA}te", 1500), ("Fe\u{302}te", 1400))
+  rules = naming([("2027-03-20", "F\u{EA}te"), ("2027-04-10", in_april)])
+  sales = filled("2027-01-01", "2027-04-15", _ => 100, rules)
+  expect against(sales.through(:month, sales.today()), :by_date) == (total, total)
+}
+
 test "a pair is dropped whichever of its days is an occasion" {
   expect against(big_order().through(:month, on("2027-03-10")), :by_date) == (1080, 900)
   expect against(big_order().through(:month, on("2027-04-10")), :by_date) == (900, 1080)
@@ -238,6 +245,15 @@ test "by weekday, an earlier week with an occasion can be passed over" {
   week = monday_sales(history: 1).through(:week, on("2027-03-16"))
   expect finish(week, :by_weekday) is none
   expect finish(week, :by_date) == (700, :scaled)
+}
+
+test "by date, an earlier month whose last day is an occasion is passed over" {
+  rules = naming([("2027-03-31", "Stocktaking")])
+  april = filled("2027-01-01", "2027-04-15", _ => 100, rules, history: 1)
+    .through(:month, on("2027-04-15"))
+  expect against(april, :by_date) == (1500, 1500)
+  expect finish(april, :by_date) is none
+  expect finish(april, :by_weekday) == (3000, :scaled)
 }
 
 test "an earlier occasion is no substitute for a complete earlier period" {

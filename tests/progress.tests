@@ -1,5 +1,5 @@
-import so_far { Calendar, Kind, Progress, Rules, WorkingDays }
-import ./helpers { filled, on }
+import so_far { Calendar, Kind, Progress, Rules, Weekly, WorkingDays }
+import ./helpers { filled, on, scaled }
 
 fn earlier_starts(progress: Progress) -> List<Text> {
   progress.earlier.map(shape => "{shape.period.first}")
@@ -46,6 +46,23 @@ test "the baseline is the last few periods, or the same one in earlier years" {
     == ["2026-03-01", "2025-03-01"]
   expect earlier_starts(sales.through(:week, today, :previous_years))
     == ["2026-03-09", "2025-03-10"]
+}
+
+test "after a 53-week year, week 1 meets last year's week 2, and a month meets its own" {
+  rules = Rules { layout: :weekly(Weekly { pattern: :four_four_five }) }
+  sales = filled("2025-12-29", "2027-01-06", _ => 100, rules)
+  expect earlier_starts(sales.through(:week, sales.today(), :previous_years)) == ["2026-01-05"]
+  expect earlier_starts(sales.through(:month, sales.today(), :previous_years)) == ["2025-12-29"]
+}
+
+test "a report stays as it was when its tracker changes" {
+  var sales = filled("2027-01-01", "2027-04-15", _ => 100)
+  report = sales.through(:month, sales.today())
+  sales.add(on("2027-04-10"), 500)
+  expect report.total() == 1500 and report.project(:by_date) == scaled(3000)
+
+  newer = sales.through(:month, sales.today())
+  expect newer.total() == 2000 and newer.project(:by_date) == scaled(4000)
 }
 
 test "a new calendar's holidays apply to past days too" {

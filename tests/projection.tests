@@ -19,6 +19,12 @@ test "there's no projection without a complete earlier period" {
     is none
 }
 
+test "empty months count as complete, unless the records begin after them" {
+  (since, finish) = each(("2027-01-01", 1133), ("2027-03-01", 3000))
+  sales = filled(since, "2027-04-02", date => if date.month < 3 { 0 } else { 100 })
+  expect sales.through(:month, sales.today()).project(:by_date) == unscaled(finish)
+}
+
 test "twice the usual so far projects twice the usual finish" {
   expect april("2027-04-15", _ => 100, 200) == scaled(6000)
 }
@@ -68,6 +74,13 @@ test "by date, a bill on a month's last day is expected on this month's" {
   expect sales.through(:month, on("2027-03-30")).project(:by_date) == scaled(13_000)
 }
 
+test "a large bill late in the month can put a projection far out" {
+  sales = filled("2026-01-01", "2027-03-26", date => if date.day == 27 { 10_000 } else { 100 })
+  march = sales.through(:month, sales.today())
+  expect against(march, :by_date) == (2600, 2600)
+  expect march.project(:by_date) == scaled(22_900)
+}
+
 // What a steady business takes in a day, where the alignment explains all of the variation.
 fn steady(date: Date, alignment: Alignment, working_days: WorkingDays) -> Int {
   match alignment {
@@ -89,6 +102,17 @@ test "a steady business is projected exactly, whatever the periods' lengths" {
     period = progress.current.period
     expect progress.project(alignment)?.total == sales.total_between(period.first, period.last)
   }
+}
+
+test "a business that's closed at weekends is served badly by date" {
+  sales = filled("2027-01-01", "2027-05-03", date => if date.weekday() <= 5 { 100 } else { 0 })
+  may = sales.through(:month, sales.today())
+  expect against(may, :by_date) == (100, 200)
+  expect may.project(:by_date) == scaled(848)
+
+  alignment = each(Alignment.by_weekday, :by_working_days)
+  expect against(may, alignment) == (100, 100)
+  expect may.project(alignment) == unscaled(2100)
 }
 
 test "a shop's first day off is expected to bring nothing" {

@@ -25,6 +25,14 @@ test "last month's refund doesn't make this month look busy" {
   expect project_month(sales) == scaled(3107)
 }
 
+test "a refund late in last month is expected again, unless its day is named" {
+  (rules, finish) = each((naming([]), 1973), (naming([("2027-03-20", "Refund")]), 3000))
+  var sales = filled("2027-01-01", "2027-04-15", _ => 100, rules, history: 1)
+  sales.add(on("2027-03-20"), -1100)
+  expect against(sales.through(:month, sales.today()), :by_date) == (1500, 1500)
+  expect project_month(sales) == scaled(finish)
+}
+
 test "a loss that comes every week isn't part of the scale" {
   (this_week, finish) = each((100, 400), (150, 700))
   sales = filled("2027-01-01", "2027-04-16", date => if date.weekday() == 5 {
