@@ -61,7 +61,7 @@ fn check(tracker: Tracker, model: Model, question: Question) {
   }
 
   pairs = earlier
-    .map(days => model.matched(kind, elapsed, days, alignment))
+    .map(days => model.partnered(kind, elapsed, days, alignment))
     .filter(pair => not pair.0.is_empty())
   comparisons = progress.compare(alignment)
   expect comparisons.map(found => (found.current.days, found.earlier.days)) == pairs

@@ -94,10 +94,10 @@ pub fn Model.earlier(self, kind: Kind, date: Date, baseline: Baseline) -> List<L
   found
 }
 
-// Names each day as a person would: "the second month's 10th", "the third Tuesday" or "the ninth
-// working day". A day off has no name among working days.
-fn Model.names(self, kind: Kind, days: [Date], alignment: Alignment) -> List<Text?> {
-  var names = List<Text?>(), seen = Map<Int, Int>(), month = 0, day = 0, worked = 0
+// Places each day as a person would: "the second month's 10th", "the third Tuesday" or "the ninth
+// working day". A day off has no place among working days.
+fn Model.places(self, kind: Kind, days: [Date], alignment: Alignment) -> List<Text?> {
+  var places = List<Text?>(), seen = Map<Int, Int>(), month = 0, day = 0, worked = 0
   for date in days {
     if kind is not :week and @calendar.begins_month.has(date) { (month, day) = (month + 1, 0) }
     day = if kind is not :week and @calendar.plan.months is :monthly(_) {
@@ -108,7 +108,7 @@ fn Model.names(self, kind: Kind, days: [Date], alignment: Alignment) -> List<Tex
 
     seen.increment(date.weekday())
     if @works(date) { worked += 1 }
-    names.push(match alignment {
+    places.push(match alignment {
       :by_date if kind is not :week and @calendar.is_last_day(date) => some("{month}/last")
       :by_date => some("{month}/{day}")
       :by_weekday => some("{seen[date.weekday()]}/{date.weekday()}")
@@ -116,7 +116,7 @@ fn Model.names(self, kind: Kind, days: [Date], alignment: Alignment) -> List<Tex
     })
   }
 
-  names
+  places
 }
 
 // The pairs that there would be with no occasions.
@@ -127,18 +127,19 @@ fn Model.lined_up(
   earlier: [Date],
   alignment: Alignment,
 ) -> List<(Date, Date)> {
-  theirs = @names(kind, earlier, alignment)
+  theirs = @places(kind, earlier, alignment)
   var pairs = List<(Date, Date)>()
-  for at, name in @names(kind, elapsed, alignment) {
-    if name is none { continue }
-    twin = theirs.find(name) else continue
-    pairs.push((elapsed[at], earlier[twin]))
+  for at, place in @places(kind, elapsed, alignment) {
+    if place is none { continue }
+    other = theirs.find(place) else continue
+    pairs.push((elapsed[at], earlier[other]))
   }
 
   pairs
 }
 
-pub fn Model.matched(
+// The days that have partners, in this period and in the earlier one.
+pub fn Model.partnered(
   self,
   kind: Kind,
   elapsed: [Date],
@@ -202,8 +203,8 @@ fn Exactly.plus(self, other: Exactly) -> Exactly {
   }
 }
 
-fn Exactly.times(self, factor: Int) -> Exactly {
-  Exactly { top: @top.mul_int(factor), bottom: @bottom }
+fn Exactly.times(self, other: Exactly) -> Exactly {
+  Exactly { top: @top.mul(other.top), bottom: @bottom.mul(other.bottom) }
 }
 
 fn Exactly.over(self, other: Exactly) -> Exactly {
@@ -244,8 +245,8 @@ fn Model.usual(
     if alike.is_empty() and (alignment is not :by_working_days or @works(date)) { return none }
     count = left.count(other => @is_alike(kind, date, other, alignment))
     if not alike.is_empty() {
-      total =
-        total.plus(exactly(@total_without(alike, ignored)).times(count).over(exactly(alike.size)))
+      each_day = exactly(@total_without(alike, ignored)).over(exactly(alike.size))
+      total = total.plus(each_day.times(exactly(count)))
     }
 
     left = left.filter(other => not @is_alike(kind, date, other, alignment))
@@ -254,6 +255,79 @@ fn Model.usual(
   total
 }
 
+// An earlier period's ordinary days on each side of its split.
+data Split { so_far: List<Date>, rest: List<Date>, has_ordinary_pair: Bool }
+
+fn Model.split(self, kind: Kind, elapsed: [Date], earlier: [Date], alignment: Alignment) -> Split {
+  so_far = @ordinary(@before_split(kind, elapsed, earlier, alignment))
+  Split {
+    rest: Set.of(@ordinary(earlier)).difference(Set.of(so_far)).keys(),
+    so_far,
+    has_ordinary_pair: not @ordinary(@partnered(kind, elapsed, earlier, alignment).0).is_empty(),
+  }
+}
+
+fn average(estimates: [Exactly]) -> Exactly {
+  var sum = exactly(0)
+  for estimate in estimates { sum = sum.plus(estimate) }
+  sum.over(exactly(estimates.size))
+}
+
+// Whether the days so far usually bring from a tenth of the total to all of it.
+fn is_enough_to_scale(usual_so_far: Exactly, usual_rest: Exactly) -> Bool {
+  usual = usual_so_far.plus(usual_rest)
+  if usual.sign() == 0 { return false }
+  share = usual_so_far.over(usual)
+  share.times(exactly(10)).plus(exactly(-1)).sign() >= 0 and share.plus(exactly(-1)).sign() <= 0
+}
+
+// This period's ordinary days so far over their usual, where a total with the sign `ignored` is 0.
+fn Model.scale(
+  self,
+  kind: Kind,
+  days_so_far: [Date],
+  used: [Split],
+  alignment: Alignment,
+  ignored: Int,
+) -> Exactly {
+  usual = used.map(
+    split => @usual(kind, days_so_far, split.so_far, split.rest, alignment, ignored)
+      else panic("it's used")
+  )
+  exactly(@total_without(days_so_far, ignored)).over(average(usual))
+}
+
+// What's expected of the days left that are projected as ordinary.
+fn Model.expected_rest(
+  self,
+  kind: Kind,
+  elapsed: [Date],
+  days_left: [Date],
+  earlier: [List<Date>],
+  alignment: Alignment,
+) -> (Exactly, Method)? {
+  days_so_far = @ordinary(elapsed)
+  var used = List<Split>(), so_fars = List<Exactly>(), rests = List<Exactly>()
+  for days in earlier {
+    split = @split(kind, elapsed, days, alignment)
+    so_far = @usual(kind, days_so_far, split.so_far, split.rest, alignment) else continue
+    rest = @usual(kind, days_left, split.rest, split.so_far, alignment) else continue
+    used.push(split)
+    so_fars.push(so_far)
+    rests.push(rest)
+  }
+
+  if used.is_empty() { return none }
+  (usual_so_far, usual_rest) = (average(so_fars), average(rests))
+  if used.any(split => split.has_ordinary_pair) and is_enough_to_scale(usual_so_far, usual_rest) {
+    scale = @scale(kind, days_so_far, used, alignment, -usual_so_far.sign())
+    return (usual_rest.times(scale), :scaled)
+  }
+
+  (usual_rest, :unscaled)
+}
+
+// The total so far, what the occasions left repeat, and what's expected of the other days left.
 pub fn Model.projection(
   self,
   kind: Kind,
@@ -269,42 +343,9 @@ pub fn Model.projection(
     repeating.add(occasion.date)
   }
 
-  days_so_far = @ordinary(elapsed)
   days_left = left.filter(date => not repeating.has(date))
-  var all_so_far = exactly(0), all_rest = exactly(0), has_match = false
-  var used = List<(List<Date>, List<Date>)>()
-  for days in earlier {
-    before = @ordinary(@before_split(kind, elapsed, days, alignment))
-    after = Set.of(@ordinary(days)).difference(Set.of(before)).keys()
-    own_so_far = @usual(kind, days_so_far, before, after, alignment) else continue
-    own_rest = @usual(kind, days_left, after, before, alignment) else continue
-    (all_so_far, all_rest) = (all_so_far.plus(own_so_far), all_rest.plus(own_rest))
-    used.push((before, after))
-    if not @ordinary(@matched(kind, elapsed, days, alignment).0).is_empty() { has_match = true }
-  }
-
-  if used.is_empty() { return none }
-  count = exactly(used.size)
-  (usual_so_far, usual_rest) = (all_so_far.over(count), all_rest.over(count))
-  usual = usual_so_far.plus(usual_rest)
-  if has_match and usual.sign() != 0 {
-    share = usual_so_far.over(usual)
-    is_a_tenth_or_more = share.times(10).plus(exactly(-1)).sign() >= 0
-    is_all_or_less = share.plus(exactly(-1)).sign() <= 0
-    if is_a_tenth_or_more and is_all_or_less {
-      ignored = -usual_so_far.sign()
-      var all_counted = exactly(0)
-      for (before, after) in used {
-        own = @usual(kind, days_so_far, before, after, alignment, ignored) else panic("it's used")
-        all_counted = all_counted.plus(own)
-      }
-
-      scaled = usual_rest.times(@total_without(days_so_far, ignored)).over(all_counted.over(count))
-      return (known.plus(scaled), :scaled)
-    }
-  }
-
-  (known.plus(usual_rest), :unscaled)
+  (rest, method) = try @expected_rest(kind, elapsed, days_left, earlier, alignment)
+  (known.plus(rest), method)
 }
 
 pub fn Model.running_totals(self, days: [Date]) -> List<Int> {
