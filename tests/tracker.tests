@@ -10,6 +10,10 @@ fn everything(tracker: Tracker) -> Int {
   tracker.total_between(tracker.first_day(), tracker.today())
 }
 
+fn earlier_years(tracker: Tracker, date: Str) -> List<Int> {
+  tracker.through(:year, on(date)).earlier.map(shape => shape.period.first.year)
+}
+
 test "amounts add up by day, in whatever order they come" {
   var sales = january()
   sales.add(on("2027-01-31"), 500)
@@ -72,7 +76,7 @@ test "years that are older than the history are kept, and still take amounts" {
   expect everything(sales) == 112
 }
 
-test "a long gap forgets nothing, so old amounts still use up the room" {
+test "amounts use up the room, however old they are" {
   var sales = january()
   sales.add(on("2027-01-05"), Int.max_value())
   advance_in_steps(edit sales, on("9000-05-05"))
@@ -80,10 +84,11 @@ test "a long gap forgets nothing, so old amounts still use up the room" {
   expect (sales.first_day(), everything(sales)) == (on("2027-01-01"), Int.max_value())
 }
 
-test "the longest history forgets nothing" {
+test "the longest history uses every complete earlier period" {
   var sales = Tracker.new(Calendar.new(), on("0001-01-01"), on("0001-01-01"), Int.max_value())
-  advance_in_steps(edit sales, on(each("0001-01-02", "0030-01-01")))
-  expect sales.first_day() == on("0001-01-01")
+  (today, years) = each(("0001-01-02", 0), ("0030-01-01", 29))
+  advance_in_steps(edit sales, on(today))
+  expect earlier_years(sales, today) == List.filled_by(years, i => years - i)
 }
 
 test "today can stand still, but can't go back or leave the calendar" {
@@ -115,10 +120,6 @@ test "a mistyped year after a restart loses no history" {
   expect sales.daily_totals().sum(((_, total)) => total) == 156_670
 }
 
-fn earlier_years(tracker: Tracker, date: Str) -> List<Int> {
-  tracker.through(:year, on(date)).earlier.map(shape => shape.period.first.year)
-}
-
 test "a mistyped year loses no history when the feed is ahead of the clock" {
   var sales = filled("2022-01-01", "2026-04-15", _ => 100)
   sales.record(on("2026-04-16"), 70)
@@ -142,19 +143,21 @@ type DaysOpen = Int where 0 <= it <= 2500
 type DaysIdle = Int where 0 <= it <= 364
 type YearsOut = Int where -2000 <= it <= 7900
 
-test "a mistyped year forgets no day that the right one would keep" (
+test "whatever year I type, advancing either is refused or only adds empty days" (
   days_open: DaysOpen,
   days_idle: DaysIdle,
   years_out: YearsOut,
 ) {
   today = shifted(on("2026-01-01"), days_open)
-  var right = filled("2026-01-01", "{today}", _ => 1), wrong = copy right
-  meant = shifted(today, days_idle)
-  right.advance_to(meant)
-  wrong.advance_to(
-    meant.plus_months(12 * years_out) else panic("a Date can have that year")
-  ) catch _ {}
-  expect wrong.total_between(right.first_day(), today) == everything(right)
+  var sales = filled("2026-01-01", "{today}", _ => 1)
+  saved = sales.daily_totals()
+  typed = shifted(today, days_idle).plus_months(12 * years_out) else panic("a Date has that year")
+  sales.advance_to(typed) catch _ {
+    expect not (today <= typed <= shifted(today, 364)) and sales.daily_totals() == saved
+    return
+  }
+
+  expect sales.daily_totals() == saved + today.through(typed)[1..].map(date => (date, 0))
 }
 
 test "a new calendar has to cover the days that are kept" {
