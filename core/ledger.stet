@@ -57,16 +57,27 @@ internal fn Ledger.add(edit self, day: DayNumber, amount: Int) -> Bool {
   claim result == (old self).has_room(day, amount)
 
   at = day - @first_day
-  total = i128(@totals[at]) + amount
-  magnitude = Int.of(@magnitude - without_sign(@totals[at]) + without_sign(total)) else return false
-  @totals[at] = Int(total)
+  magnitude = @magnitude_after(@totals[at], amount) else return false
+  @totals[at] += amount
   @magnitude = magnitude
   true
 }
 
-// Whether `add` would accept the amount on a day that has none yet.
-internal fn Ledger.fits_on_new_day(self, amount: Int) -> Bool {
-  @magnitude + without_sign(amount) <= Int.max_value()
+// Like `add`, for a day after the last. It only adds the days up to that one if the amount fits.
+internal fn Ledger.add_on_new_day(edit self, day: DayNumber, amount: Int) -> Bool {
+  require day > @last_day()
+  claim result == (old self).has_room(day, amount)
+
+  magnitude = @magnitude_after(0, amount) else return false
+  @extend_to(day)
+  @totals[day - @first_day] = amount
+  @magnitude = magnitude
+  true
+}
+
+// The magnitude once the amount is added to a day with this total, or none if there's no room.
+fn Ledger.magnitude_after(self, total: Int, amount: Int) -> Int? {
+  Int.of(@magnitude - without_sign(total) + without_sign(i128(total) + amount))
 }
 
 // Adds empty days up to `last_day`.

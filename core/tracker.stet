@@ -83,7 +83,7 @@ pub fn Tracker.add(edit self, date: Date, amount: Int) fails Refusal {
   claim (fails :after_today) == (day > old @ledger.last_day())
   claim if fails and old @ledger.has(day) { fails :too_large }
   claim if fails { identical(self, old self) }
-  claim @ledger.first_day == old @ledger.first_day and @ledger.last_day() == old @ledger.last_day()
+  claim @ledger.last_day() == old @ledger.last_day()
   claim if succeeds {
     every other: Int {
       @ledger.total_on(other)
@@ -123,15 +123,9 @@ pub fn Tracker.record(edit self, date: Date, amount: Int) fails Refusal {
     }
   }
 
-  if date.day_number() > @ledger.last_day() {
-    @check_reachable(date)
-
-    // Today can't move back, so the amount has to be known to fit before it moves.
-    if not @ledger.fits_on_new_day(amount) { fail :too_large }
-    @ledger.extend_to(date.day_number())
-  }
-
-  @add(date, amount)
+  if date.day_number() <= @ledger.last_day() { return @add(date, amount) }
+  @check_reachable(date)
+  if not @ledger.add_on_new_day(date.day_number(), amount) { fail :too_large }
 }
 
 // The same date in a later year is always further ahead than this.
