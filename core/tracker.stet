@@ -1,5 +1,6 @@
 // Takes in dated amounts, and keeps them by day.
 
+part reporting, rules/reporting, lemmas/tracker
 part independence, promises, refunds
 
 import time { Date }
@@ -15,9 +16,6 @@ import ./shape { Shape }
 
 // How many earlier periods each one is compared with.
 pub type History = Int where it >= 1
-
-// Which earlier periods to use: those just before this one, or this one in each earlier year.
-pub type Baseline = previous_periods | previous_years
 
 pub type Tracker { calendar: Calendar, history: History, ledger: Ledger }
   claim @calendar.has_day(@ledger.first_day) and @calendar.has_day(@ledger.last_day())
@@ -217,115 +215,6 @@ pub fn Tracker.total_between(self, first: Date, last: Date) -> Int fails Refusal
   @ledger.days(first.day_number(), last.day_number() + 1).sum()
 }
 
-// Looks at the period that the date is in, as it stood at the end of that date.
-pub fn Tracker.through(
-  self,
-  kind: Kind,
-  date: Date,
-  baseline: Baseline = :previous_periods,
-) -> Progress fails Refusal {
-  claim succeeds == @has_period_so_far(kind, date)
-  claim if fails {
-    if date > @today() { fails :after_today } else { fails :before_records }
-  }
-
-  claim if succeeds { @is_reported_by(result, kind, date, date.day_number() + 1) }
-  claim if succeeds { @are_latest(result.earlier, kind, date, baseline) }
-
-  @progress(kind, date, date.day_number() + 1, baseline)
-}
-
-// Looks at the period that the date is in, as it stood when that date began. Use this while the
-// day's amounts are still coming in, so that half a day isn't compared with a whole one.
-pub fn Tracker.before(
-  self,
-  kind: Kind,
-  date: Date,
-  baseline: Baseline = :previous_periods,
-) -> Progress fails Refusal {
-  claim succeeds == @has_period_so_far(kind, date)
-  claim if fails {
-    if date > @today() { fails :after_today } else { fails :before_records }
-  }
-
-  claim if succeeds { @is_reported_by(result, kind, date, date.day_number()) }
-  claim if succeeds { @are_latest(result.earlier, kind, date, baseline) }
-
-  @progress(kind, date, date.day_number(), baseline)
-}
-
-// `end` is the first day that isn't counted.
-fn Tracker.progress(self, kind: Kind, date: Date, end: Int, baseline: Baseline) -> Progress {
-  require date.day_number() <= end <= date.day_number() + 1
-  claim succeeds == @has_period_so_far(kind, date)
-  claim if fails {
-    if date > @today() { fails :after_today } else { fails :before_records }
-  }
-
-  claim if succeeds { @is_reported_by(result, kind, date, end) }
-  claim if succeeds { @are_latest(result.earlier, kind, date, baseline) }
-
-  @check_kept(date)
-  number = @calendar.number_of(kind, date.day_number())
-
-  // A total that lacked the period's first days would look like a bad period.
-  if not @has_start_of(kind, number) { fail Refusal.before_records }
-
-  step = if baseline is :previous_years { @calendar.periods_per_year(kind) } else { 1 }
-  var earlier = List<Shape>(), past = number - step
-  while earlier.size < @history and @has_start_of(kind, past) {
-    invariant past < number and past == number - (earlier.size + 1) * step
-    invariant earlier.size <= @history and @count_back(earlier, kind, number, step)
-
-    // Each one so far is complete, and ended before this period began.
-    invariant every shape in earlier { @is_complete(shape, kind, @calendar.start(kind, number)) }
-    decreases past
-
-    proof if past + 1 < number { calendar.starts_rise(@calendar, kind, past + 1, number) }
-    complete = @shape(kind, past, @calendar.start(kind, past + 1))
-    proof calendar.starts_rise(@calendar, kind, past, past + 1)
-    earlier.push(complete)
-    past -= step
-  }
-
-  current = @shape(kind, number, end)
-  occasions = @occasions_among(current.left(), end)
-  Progress.new(current, earlier, occasions)
-}
-
-// Looks only before `end`, so that a report on a past date can't see what its days left brought.
-fn Tracker.occasions_among(self, left: [Day], end: Int) -> List<Occasion> {
-  claim @are_occasions_among(result, left, end)
-
-  if left.all(day => day.name is none) { return [] }
-  first = @ledger.first_day
-  (latest, totals) = (@calendar.latest_dates(first, end), @ledger.days(first, end))
-  left.filter_map(day => {
-    name = try day.name
-    source =
-      latest.get(name).map(date => Source { date, amount: totals[date.day_number() - first] })
-    Occasion { date: day.date, name, expected_from: source }
-  })
-}
-
-fn Tracker.has_start_of(self, kind: Kind, number: Int) -> Bool {
-  number >= 0 and @calendar.start(kind, number) >= @ledger.first_day
-}
-
-fn Tracker.shape(self, kind: Kind, number: Int, end: Int) -> Shape {
-  claim result.period == @calendar.period(kind, number)
-  claim result.days_left() == @calendar.start(kind, number + 1) - end
-  claim result.total() == @ledger.sum(@calendar.start(kind, number), end)
-  claim @has_totals_of(result) and @has_labels_of(result)
-
-  proof if 0 <= number < @calendar.count(kind) {
-    calendar.starts_rise(@calendar, kind, number, number + 1)
-  }
-
-  totals = @ledger.days(@calendar.start(kind, number), end)
-  Shape.new(@calendar.period(kind, number), @calendar.days_of(kind, number), totals)
-}
-
 fn Tracker.check_kept(self, date: Date) fails Refusal {
   if date.day_number() < @ledger.first_day { fail :before_records }
   if date.day_number() > @ledger.last_day() { fail :after_today }
@@ -335,99 +224,4 @@ fn Tracker.check_reachable(self, today: Date) fails Refusal {
   if today.day_number() < @ledger.last_day() { fail :before_today }
   if not @calendar.covers(today) { fail :outside_calendar }
   if today.day_number() - @ledger.last_day() > most_days_to_advance { fail :too_far_ahead }
-}
-
-// The claims above are written in these terms.
-
-spec fn Tracker.has_period_so_far(self, kind: Kind, date: Date) -> Bool {
-  @ledger.has(date.day_number())
-    and @calendar.period_of(kind, date) is some(period)
-    and @ledger.has(period.first.day_number())
-}
-
-// The progress is of the date's period, has the total of its days before `end`, and is measured
-// only against complete earlier periods.
-spec fn Tracker.is_reported_by(self, progress: Progress, kind: Kind, date: Date, end: Int) -> Bool {
-  first = progress.current.period.first.day_number()
-  @calendar.period_of(kind, date) == progress.current.period
-    and progress.total() == @ledger.sum(first, end)
-    and @has_totals_of(progress.current)
-    and @has_labels_of(progress.current)
-    and progress.current.days_left() == progress.current.period.last.day_number() + 1 - end
-    and @are_occasions_among(progress.occasions_left, progress.current.left(), end)
-    and every shape in progress.earlier { @is_complete(shape, kind, first) }
-}
-
-// There's one for each of these days that has a name, in the same order.
-spec fn Tracker.are_occasions_among(self, occasions: [Occasion], left: [Day], end: Int) -> Bool {
-  named = left.filter(day => day.name is not none)
-  occasions.size == named.size and every i, found in occasions {
-    found.date == named[i].date and named[i].name == found.name and @has_source_of(found, end)
-  }
-}
-
-// It's expected from the latest kept day before `end` that has its name, if there is one.
-spec fn Tracker.has_source_of(self, found: Occasion, end: Int) -> Bool {
-  source =
-    found.expected_from else return @calendar.is_latest(none, found.name, @ledger.first_day, end)
-  @calendar.is_latest(source.date, found.name, @ledger.first_day, end)
-    and source.amount == @ledger.total_on(time.epoch_day(source.date))
-}
-
-// The shape's period ended before the day `limit`, and all of its days are kept and counted.
-spec fn Tracker.is_complete(self, shape: Shape, kind: Kind, limit: Int) -> Bool {
-  (first, last) = (shape.period.first.day_number(), shape.period.last.day_number())
-  shape.period.kind == kind
-    and @ledger.first_day <= first <= last < limit
-    and shape.days_left() == 0
-    and shape.total() == @ledger.sum(first, last + 1)
-    and @has_totals_of(shape)
-    and @has_labels_of(shape)
-}
-
-// Each running total is the sum of the period's days up to it.
-spec fn Tracker.has_totals_of(self, shape: Shape) -> Bool {
-  first = time.epoch_day(shape.period.first)
-  @ledger.first_day <= first
-    and first + shape.running_totals.size <= @ledger.last_day() + 1
-    and every at, running in shape.running_totals { running == @ledger.sum(first, first + at + 1) }
-}
-
-spec fn Tracker.has_labels_of(self, shape: Shape) -> Bool {
-  @calendar.has_labeled(shape.days, shape.period.kind, shape.period.first.day_number())
-}
-
-// These are the periods that the baseline names, most recent first. There are `history` of them,
-// unless the next one would begin before the days that are kept.
-spec fn Tracker.are_latest(
-  self,
-  earlier: [Shape],
-  kind: Kind,
-  date: Date,
-  baseline: Baseline,
-) -> Bool {
-  if not @calendar.covers(date) { return false }
-  number = @calendar.number_of(kind, date.day_number())
-  step = match baseline {
-    :previous_periods => 1
-    :previous_years => @calendar.periods_per_year(kind)
-  }
-
-  next = number - (earlier.size + 1) * step
-  @count_back(earlier, kind, number, step)
-    and earlier.size <= @history
-    and (earlier.size == @history or next < 0 or @calendar.start(kind, next) < @ledger.first_day)
-}
-
-// The shapes are of the periods that are one step before `number`, two steps before it, and so on.
-spec fn Tracker.count_back(self, earlier: [Shape], kind: Kind, number: Int, step: Int) -> Bool {
-  every i, shape in earlier {
-    @calendar.is_numbered(shape.period, kind, number - (i + 1) * step)
-  }
-}
-
-proof fn a_year_has_365_days_or_more(date: Date, later: Date) {
-  claim if (later.month, later.day) == (date.month, date.day) and later.year > date.year {
-    time.epoch_day(later) - time.epoch_day(date) >= 365
-  }
 }
