@@ -6,9 +6,9 @@ pub module
 import ./core/calendar
 import ./core/comparison
 import ./core/layout
-import ./core/matching
 import ./core/occasion
 import ./core/pace
+import ./core/pairing
 import ./core/progress
 import ./core/projection
 import ./core/refusal
@@ -42,7 +42,7 @@ pub type Refusal = refusal.Refusal
 pub type Baseline = tracker.Baseline
 pub type Progress = progress.Progress
 pub type Shape = shape.Shape
-pub type Alignment = matching.Alignment
+pub type Alignment = pairing.Alignment
 pub type Comparison = comparison.Comparison
 pub type Part = comparison.Part
 pub type Projection = projection.Projection

@@ -41,11 +41,11 @@ internal spec fn Period.is_made_of(self, days: [Day]) -> Bool {
 }
 
 // Days of two periods have "the same date" if they have the same place. `month` counts from the
-// period's first month, and is always 0 in a week.
-internal data Place { month: Int, day: DayName }
+// period's first month. A week counts as a single month, which has no last day.
+internal data Place { month: Int, day: DayOfMonth }
 
-// A last day goes by that name alone, so the 28th of a short month isn't the 28th of a long one.
-internal type DayName = numbered(Int) | last
+// A last day has no number, so the 28th of a short month isn't the 28th of a long one.
+internal type DayOfMonth = numbered(Int) | last
 
 // What a calendar is made from. The defaults give ordinary months, and weeks that begin on Monday.
 pub data Rules {

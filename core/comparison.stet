@@ -2,7 +2,7 @@
 
 import time { Date }
 import ./calendar { Day, Period }
-import ./matching { Alignment }
+import ./pairing { Alignment }
 import ./shape { Shape }
 
 // Some of a period's days, in order, and their total.
@@ -18,15 +18,15 @@ pub fn Comparison.percent_change(self) -> F64? {
   if @earlier.total == 0 { none } else { 100.0 * F64(@change) / F64(@earlier.total).abs() }
 }
 
-// Returns none if no day so far has a match.
+// Returns none if no day so far has a partner.
 internal fn compare(current: Shape, earlier: Shape, alignment: Alignment) -> Comparison? {
   require earlier.days_left() == 0
-  claim (result is not none) == matching.has_match(current.elapsed(), earlier.days, alignment)
+  claim (result is not none) == pairing.has_pair(current.elapsed(), earlier.days, alignment)
   claim if result is some(found) { found.is_of(current, earlier, alignment) }
 
-  matched = matching.pair_up(current.elapsed(), earlier.days, alignment)
-  if matched.current.is_empty() { return none }
-  (now, then) = (part(current, matched.current), part(earlier, matched.earlier))
+  pairs = pairing.pair_up(current.elapsed(), earlier.days, alignment)
+  if pairs.current.is_empty() { return none }
+  (now, then) = (part(current, pairs.current), part(earlier, pairs.earlier))
   Comparison { current: now, earlier: then, change: now.total - then.total }
 }
 
@@ -39,12 +39,12 @@ fn part(shape: Shape, positions: [Int]) -> Part {
   days = positions.map(at => shape.days[at].date).sorted()
   proof sorted_dates_add_up(shape, positions, days)
   proof sorted_dates_rise(shape, positions, days)
-  Part { period: shape.period, days, total: positions.sum(at => shape.total_on(at)) }
+  Part { period: shape.period, days, total: positions.sum(at => shape.day_total_at(at)) }
 }
 
 // The claims above are written in these terms.
 
-// Each side is a part of its shape, and the two parts match as the alignment says.
+// Each side is a part of its shape, and their days are partners as the alignment says.
 internal spec fn Comparison.is_of(
   self,
   current: Shape,
@@ -68,7 +68,7 @@ internal spec fn Part.lists_partners(
   alignment: Alignment,
 ) -> Bool {
   every at, day in days {
-    @days.has(day.date) == matching.has_partner(days, at, others, alignment)
+    @days.has(day.date) == pairing.has_partner(days, at, others, alignment)
   }
 }
 
@@ -77,14 +77,14 @@ internal spec fn Part.is_of(self, shape: Shape) -> Bool {
   @period == shape.period
     and (every date in @days { 0 <= shape.position_of(date) < shape.days_elapsed() })
     and (every i in 1..@days.size { time.epoch_day(@days[i - 1]) < time.epoch_day(@days[i]) })
-    and @total == @days.sum(date => shape.amount_at(shape.position_of(date)))
+    and @total == @days.sum(date => shape.total_at(shape.position_of(date)))
 }
 
 proof fn sorted_dates_add_up(shape: Shape, positions: [Int], days: [Date]) {
   require every at in positions { 0 <= at < shape.days.size }
   require is_permutation(days, positions.map(at => shape.days[at].date))
-  claim days.sum(date => shape.amount_at(shape.position_of(date)))
-    == positions.sum(at => shape.amount_at(at))
+  claim days.sum(date => shape.total_at(shape.position_of(date)))
+    == positions.sum(at => shape.total_at(at))
 }
 
 proof fn sorted_dates_rise(shape: Shape, positions: [Int], days: [Date]) {

@@ -170,6 +170,6 @@ proof fn shapes_agree(a: Tracker, b: Tracker, shape: Shape, other: Shape) {
 proof fn amounts_are_recorded(tracker: Tracker, shape: Shape) {
   require tracker.has_totals_of(shape)
   claim every at in 0..shape.days_elapsed() {
-    shape.amount_at(at) == tracker.ledger.total_on(time.epoch_day(shape.days[at].date))
+    shape.total_at(at) == tracker.ledger.total_on(time.epoch_day(shape.days[at].date))
   }
 }

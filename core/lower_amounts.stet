@@ -6,7 +6,7 @@ part of projection
 internal spec fn Basis.is_no_higher_than(self, other: Basis) -> Bool {
   @has_the_past_of(other)
     and (every at in 0..@current.days_elapsed() {
-      @current.amount_at(at) <= other.current.amount_at(at)
+      @current.total_at(at) <= other.current.total_at(at)
     })
     and every i, left in @occasions_left {
       (left.expected_from?.amount else 0) <= (other.occasions_left[i].expected_from?.amount else 0)
@@ -31,7 +31,7 @@ internal proof fn lower_amounts_finish_no_higher(a: Basis, b: Basis) {
 
 proof fn lower_days_add_up_lower(a: Shape, b: Shape, count: Int) {
   require a.has_the_days_of(b), 0 <= count <= a.days_elapsed()
-  require every at in 0..count { a.amount_at(at) <= b.amount_at(at) }
+  require every at in 0..count { a.total_at(at) <= b.total_at(at) }
   claim (a.running_totals[..count].last() else 0) <= (b.running_totals[..count].last() else 0)
   claim a.ordinary_sum(count, :gains) <= b.ordinary_sum(count, :gains)
   claim a.ordinary_sum(count, :losses) <= b.ordinary_sum(count, :losses)

@@ -1,9 +1,25 @@
 // Finds the days that are compared: occasions by their names, and ordinary days as they line up.
 
-part of matching
+part lining_up, pairing_lemmas
+
+import time
+import ./calendar { Day, Place }
+
+// Which two ordinary days are partners:
+// - `by_date`: those with the same date, such as the 15th of a quarter's second month. A month's
+//   last day pairs only with the corresponding month's last day.
+// - `by_weekday`: those with the same weekday and number, such as the period's second Tuesday.
+// - `by_working_days`: the same working day, such as the tenth. A day off has no partner.
+//
+// Occasions count in that numbering, but pair only by their names.
+pub type Alignment = by_date | by_weekday | by_working_days
+
+// Pairs of days, by their positions in their periods. The nth of one list goes with the nth of the
+// other.
+internal data Pairs { current: List<Int>, earlier: List<Int> }
 
 // Days with no partner are left out on both sides.
-internal fn pair_up(elapsed: [Day], earlier: [Day], alignment: Alignment) -> Matched {
+internal fn pair_up(elapsed: [Day], earlier: [Day], alignment: Alignment) -> Pairs {
   proved require calendar.are_consecutive(elapsed), calendar.are_consecutive(earlier)
   proved require calendar.have_own_places(elapsed), calendar.have_own_places(earlier)
 
@@ -12,9 +28,9 @@ internal fn pair_up(elapsed: [Day], earlier: [Day], alignment: Alignment) -> Mat
   claim every at in result.current { 0 <= at < elapsed.size }
   claim every at in result.earlier { 0 <= at < earlier.size }
 
-  // No day is counted twice, and there's something to compare whenever a day has a match.
+  // No day is counted twice, and there's something to compare whenever a day has a partner.
   claim result.current.all_distinct(at => at) and result.earlier.all_distinct(at => at)
-  claim result.current.is_empty() == not has_match(elapsed, earlier, alignment)
+  claim result.current.is_empty() == not has_pair(elapsed, earlier, alignment)
 
   // Each side has just the days that have a partner on the other.
   claim every at in 0..elapsed.size {
@@ -25,41 +41,49 @@ internal fn pair_up(elapsed: [Day], earlier: [Day], alignment: Alignment) -> Mat
     result.earlier.has(at) == has_partner(earlier, at, elapsed, alignment)
   }
 
-  var matched = ordinary_pairs(elapsed, earlier, alignment)
+  var pairs = ordinary_pairs(elapsed, earlier, alignment)
   named = by_name(elapsed, earlier)
-  matched.current.extend(named.current)
-  matched.earlier.extend(named.earlier)
-  proof partners_are_one_to_one(matched, elapsed, earlier, alignment)
-  matched
+  pairs.current.extend(named.current)
+  pairs.earlier.extend(named.earlier)
+  proof partners_are_one_to_one(pairs, elapsed, earlier, alignment)
+  pairs
 }
 
 // Lines the days up, and drops a pair if either of its days is an occasion.
-fn ordinary_pairs(elapsed: [Day], earlier: [Day], alignment: Alignment) -> Matched {
+fn ordinary_pairs(elapsed: [Day], earlier: [Day], alignment: Alignment) -> Pairs {
   proved require calendar.are_consecutive(elapsed), calendar.are_consecutive(earlier)
   proved require calendar.have_own_places(elapsed), calendar.have_own_places(earlier)
   claim result.lists_ordinary_pairs(elapsed, earlier, alignment)
 
-  pairs = line_up(elapsed, earlier, alignment)
-  proof ordinary_pairs_are_lined_up(pairs, elapsed, earlier, alignment)
+  lined_up = line_up(elapsed, earlier, alignment)
+  proof ordinary_pairs_are_lined_up(lined_up, elapsed, earlier, alignment)
 
   // This only saves time, in periods that have no occasion.
-  if elapsed.all(day => day.name is none) and earlier.all(day => day.name is none) { return pairs }
+  if elapsed.all(day => day.name is none) and earlier.all(day => day.name is none) {
+    return lined_up
+  }
 
-  var kept = Matched { current: [], earlier: [] }
-  for done, at in pairs.current {
+  var kept = Pairs { current: [], earlier: [] }
+  for done, at in lined_up.current {
     invariant kept.current.size == kept.earlier.size and kept.current.all_distinct(seen => seen)
-    invariant every seen in kept.current { pairs.current[..done].has(seen) }
+    invariant every seen in kept.current { lined_up.current[..done].has(seen) }
     invariant every i, seen in kept.current {
       are_ordinary_partners(elapsed, seen, earlier, kept.earlier[i], alignment)
     }
 
     invariant every i in 0..done {
-      if are_ordinary_partners(elapsed, pairs.current[i], earlier, pairs.earlier[i], alignment) {
-        kept.current.has(pairs.current[i])
+      if are_ordinary_partners(
+        elapsed,
+        lined_up.current[i],
+        earlier,
+        lined_up.earlier[i],
+        alignment,
+      ) {
+        kept.current.has(lined_up.current[i])
       }
     }
 
-    other = pairs.earlier[done]
+    other = lined_up.earlier[done]
     if elapsed[at].name is none and earlier[other].name is none {
       kept.current.push(at)
       kept.earlier.push(other)
@@ -70,10 +94,10 @@ fn ordinary_pairs(elapsed: [Day], earlier: [Day], alignment: Alignment) -> Match
 }
 
 // Whether any of the pairs is of two ordinary days.
-internal fn Matched.has_ordinary_pair(self, elapsed: [Day], earlier: [Day]) -> Bool {
+internal fn Pairs.has_ordinary_pair(self, elapsed: [Day], earlier: [Day]) -> Bool {
   claim every alignment: Alignment {
     if @is_lined_up(elapsed, earlier, alignment) {
-      result == has_ordinary_match(elapsed, earlier, alignment)
+      result == has_ordinary_pair(elapsed, earlier, alignment)
     }
   } by {
     ordinary_pairs_are_lined_up(self, elapsed, earlier, alignment)
@@ -84,29 +108,29 @@ internal fn Matched.has_ordinary_pair(self, elapsed: [Day], earlier: [Day]) -> B
   }
 }
 
-fn by_name(elapsed: [Day], earlier: [Day]) -> Matched {
+fn by_name(elapsed: [Day], earlier: [Day]) -> Pairs {
   claim result.lists_namesakes(elapsed, earlier)
 
   (now, then) = (occasion_positions(elapsed), occasion_positions(earlier))
-  var matched = Matched { current: [], earlier: [] }
+  var pairs = Pairs { current: [], earlier: [] }
   for occurrence, at in now {
-    invariant matched.current.size == matched.earlier.size
-    invariant matched.current.all_distinct(seen => seen)
-    invariant every i, seen in matched.current {
-      are_namesakes(elapsed, seen, earlier, matched.earlier[i])
+    invariant pairs.current.size == pairs.earlier.size
+    invariant pairs.current.all_distinct(seen => seen)
+    invariant every i, seen in pairs.current {
+      are_namesakes(elapsed, seen, earlier, pairs.earlier[i])
     }
 
     invariant every key, seen in now {
-      matched.current.has(seen) == (then.has(key) and not _rest.has(key))
+      pairs.current.has(seen) == (then.has(key) and not _rest.has(key))
     }
 
     if then.get(occurrence) is some(partner) {
-      matched.current.push(at)
-      matched.earlier.push(partner)
+      pairs.current.push(at)
+      pairs.earlier.push(partner)
     }
   }
 
-  matched
+  pairs
 }
 
 // A period's nth day with this name, counting from 0.
@@ -181,12 +205,12 @@ internal spec fn has_partner(days: [Day], at: Int, others: [Day], alignment: Ali
 }
 
 // Whether any day so far has a partner.
-internal spec fn has_match(elapsed: [Day], earlier: [Day], alignment: Alignment) -> Bool {
+internal spec fn has_pair(elapsed: [Day], earlier: [Day], alignment: Alignment) -> Bool {
   any at in 0..elapsed.size { has_partner(elapsed, at, earlier, alignment) }
 }
 
 // Whether any ordinary day so far has a partner.
-internal spec fn has_ordinary_match(elapsed: [Day], earlier: [Day], alignment: Alignment) -> Bool {
+internal spec fn has_ordinary_pair(elapsed: [Day], earlier: [Day], alignment: Alignment) -> Bool {
   any at, day in elapsed {
     day.name is none and has_partner(elapsed, at, earlier, alignment)
   }

@@ -1,9 +1,9 @@
 // Steps in the proof of `pair_up`.
 
-part of matching
+part of pairing
 
 // Each day so far is listed beside its counterpart, if it has one.
-internal spec fn Matched.is_lined_up(
+internal spec fn Pairs.is_lined_up(
   self,
   elapsed: [Day],
   earlier: [Day],
@@ -15,7 +15,7 @@ internal spec fn Matched.is_lined_up(
     and lists_counterparts(@current, elapsed, earlier, alignment)
 }
 
-spec fn Matched.lists_ordinary_pairs(
+spec fn Pairs.lists_ordinary_pairs(
   self,
   elapsed: [Day],
   earlier: [Day],
@@ -28,16 +28,16 @@ spec fn Matched.lists_ordinary_pairs(
   )
 }
 
-spec fn Matched.lists_namesakes(self, elapsed: [Day], earlier: [Day]) -> Bool {
+spec fn Pairs.lists_namesakes(self, elapsed: [Day], earlier: [Day]) -> Bool {
   @lists(elapsed, earlier, (at, other) => are_namesakes(elapsed, at, earlier, other))
 }
 
-spec fn Matched.lists_partners(self, elapsed: [Day], earlier: [Day], alignment: Alignment) -> Bool {
+spec fn Pairs.lists_partners(self, elapsed: [Day], earlier: [Day], alignment: Alignment) -> Bool {
   @lists(elapsed, earlier, (at, other) => are_partners(elapsed, at, earlier, other, alignment))
 }
 
 // It has only such pairs, and each day so far that's in one is listed once.
-spec fn Matched.lists(self, elapsed: [Day], earlier: [Day], is_pair: fn(Int, Int) -> Bool) -> Bool {
+spec fn Pairs.lists(self, elapsed: [Day], earlier: [Day], is_pair: fn(Int, Int) -> Bool) -> Bool {
   @current.size == @earlier.size
     and @current.all_distinct(at => at)
     and (every i, at in @current { is_pair(at, @earlier[i]) })
@@ -53,7 +53,7 @@ spec fn Occurrence.is_at(self, days: [Day], at: Int) -> Bool {
 }
 
 proof fn ordinary_pairs_are_lined_up(
-  pairs: Matched,
+  pairs: Pairs,
   elapsed: [Day],
   earlier: [Day],
   alignment: Alignment,
@@ -81,32 +81,32 @@ proof fn has_one_partner(
 
 // What's known of the days so far holds of the earlier side too.
 proof fn partners_are_one_to_one(
-  matched: Matched,
+  pairs: Pairs,
   elapsed: [Day],
   earlier: [Day],
   alignment: Alignment,
 ) {
   require calendar.are_consecutive(elapsed), calendar.are_consecutive(earlier)
   require calendar.have_own_places(elapsed), calendar.have_own_places(earlier)
-  require matched.lists_partners(elapsed, earlier, alignment)
-  claim matched.earlier.all_distinct(at => at)
+  require pairs.lists_partners(elapsed, earlier, alignment)
+  claim pairs.earlier.all_distinct(at => at)
   claim every at in 0..earlier.size {
-    matched.earlier.has(at) == has_partner(earlier, at, elapsed, alignment)
+    pairs.earlier.has(at) == has_partner(earlier, at, elapsed, alignment)
   }
 
-  prove every i, at in matched.earlier {
-    every j, other in matched.earlier {
+  prove every i, at in pairs.earlier {
+    every j, other in pairs.earlier {
       if at == other { i == j }
     }
   } by {
-    has_one_partner(earlier, at, elapsed, matched.current[i], matched.current[j], alignment)
+    has_one_partner(earlier, at, elapsed, pairs.current[i], pairs.current[j], alignment)
   }
 
-  prove every i, at in matched.current {
+  prove every i, at in pairs.current {
     every other in 0..earlier.size {
-      if are_partners(elapsed, at, earlier, other, alignment) { other == matched.earlier[i] }
+      if are_partners(elapsed, at, earlier, other, alignment) { other == pairs.earlier[i] }
     }
   } by {
-    has_one_partner(elapsed, at, earlier, other, matched.earlier[i], alignment)
+    has_one_partner(elapsed, at, earlier, other, pairs.earlier[i], alignment)
   }
 }

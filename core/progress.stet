@@ -1,9 +1,9 @@
 // One period so far, together with the earlier periods that it's measured against.
 
 import ./comparison { Comparison }
-import ./matching { Alignment }
 import ./occasion { Occasion }
 import ./pace { Days, Pace }
+import ./pairing { Alignment }
 import ./projection { Basis, Projection }
 import ./refusal { Refusal }
 import ./shape { Shape }
@@ -29,14 +29,14 @@ internal fn Progress.new(
 
 pub fn Progress.total(self) -> Int { @current.total() }
 
-// Compares the period with each earlier one, most recent first. One that matches none of the days
-// so far is left out.
+// Compares the period with each earlier one, most recent first. One with no partner for any day so
+// far is left out.
 pub fn Progress.compare(self, alignment: Alignment) -> List<Comparison> {
-  spec matched =
-    @earlier.filter(shape => matching.has_match(@current.elapsed(), shape.days, alignment))
+  spec partnered =
+    @earlier.filter(shape => pairing.has_pair(@current.elapsed(), shape.days, alignment))
 
-  claim result.size == matched.size
-  claim every i, found in result { found.is_of(@current, matched[i], alignment) }
+  claim result.size == partnered.size
+  claim every i, found in result { found.is_of(@current, partnered[i], alignment) }
 
   // Neither side ever has more days than the other, whatever the alignment.
   claim every found in result { found.current.days.size == found.earlier.days.size }
@@ -64,7 +64,7 @@ pub fn Progress.project(self, alignment: Alignment) -> Projection? fails Refusal
   // I'm only said to be ahead or behind if an ordinary day has a partner to be ahead of or behind.
   claim if succeeds and result is some(found) and found.method is :scaled {
     any shape in basis.used() {
-      matching.has_ordinary_match(@current.elapsed(), shape.days, alignment)
+      pairing.has_ordinary_pair(@current.elapsed(), shape.days, alignment)
     }
   }
 

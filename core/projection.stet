@@ -1,6 +1,6 @@
 // Projects a period's final total from the shapes of earlier periods.
 //
-// Each earlier period is split at the matching point. Its average day before that says what the
+// Each earlier period is split at the split. Its average day before that says what the
 // days so far would usually bring, and its average day after it says the same for the days left.
 // Going by averages, and not by totals, allows for periods that have different numbers of days.
 //
@@ -16,8 +16,8 @@ import time
 import ./calendar { Day }
 import ./counted { Counted }
 import ./fraction { Fraction, Ratio }
-import ./matching { Alignment, Matched }
 import ./occasion { Occasion }
+import ./pairing { Alignment, Pairs }
 import ./refusal { Refusal }
 import ./shape { Shape }
 
@@ -88,7 +88,7 @@ fn ordinary_left(left: [Day], occasions_left: [Occasion]) -> List<Day> {
 }
 
 // The gains and the losses that the days so far would usually bring, and what the days left would.
-data Estimate { gains: Fraction, losses: Fraction, rest: Fraction, has_match: Bool }
+data Estimate { gains: Fraction, losses: Fraction, rest: Fraction, has_ordinary_pair: Bool }
 
 // Each earlier period gives an estimate of its own. If their days were pooled, a long period would
 // supply most of the days left, and its level would be taken for the shape of them all.
@@ -109,7 +109,7 @@ fn average_estimate(
   prove identical(days_so_far, basis.days_so_far()) and identical(days_left, basis.days_left())
 
   zero = Fraction(0)
-  var sum = Estimate { gains: zero, losses: zero, rest: zero, has_match: false }, used = 0
+  var sum = Estimate { gains: zero, losses: zero, rest: zero, has_ordinary_pair: false }, used = 0
   for done, shape in earlier {
     invariant used == basis.used_of(earlier[..done]).size
     invariant sum.equals(basis.added_up(basis.used_of(earlier[..done])))
@@ -123,7 +123,7 @@ fn average_estimate(
       gains: sum.gains.plus(estimate.gains),
       losses: sum.losses.plus(estimate.losses),
       rest: sum.rest.plus(estimate.rest),
-      has_match: sum.has_match or estimate.has_match,
+      has_ordinary_pair: sum.has_ordinary_pair or estimate.has_ordinary_pair,
     }
 
     used += 1
@@ -134,7 +134,7 @@ fn average_estimate(
     gains: sum.gains.per(used),
     losses: sum.losses.per(used),
     rest: sum.rest.per(used),
-    has_match: sum.has_match,
+    has_ordinary_pair: sum.has_ordinary_pair,
   }
 }
 
@@ -157,7 +157,7 @@ fn estimate_from(
     }
   }
 
-  pairs = matching.line_up(current.elapsed(), earlier.days, alignment)
+  pairs = pairing.line_up(current.elapsed(), earlier.days, alignment)
   (before, after) = split(current, earlier, pairs, alignment)
   spec sides_so_far = Sides { alignment, this_side: before, other_side: after, counted: :gains }
   spec sides_left = Sides { alignment, this_side: after, other_side: before, counted: :all_days }
@@ -193,7 +193,7 @@ fn estimate_from(
     gains,
     losses,
     rest,
-    has_match: pairs.has_ordinary_pair(current.elapsed(), earlier.days),
+    has_ordinary_pair: pairs.has_ordinary_pair(current.elapsed(), earlier.days),
   }
 }
 
@@ -205,7 +205,7 @@ fn expected_rest(current: Shape, usual: Estimate) -> (Fraction, Method) {
   }
 
   // With no pair of ordinary days, as after an opening holiday, nothing shows how it's doing.
-  if not usual.has_match { return (usual.rest, :unscaled) }
+  if not usual.has_ordinary_pair { return (usual.rest, :unscaled) }
 
   // A ratio means nothing if it mixes gains with losses.
   usual_so_far = usual.gains.plus(usual.losses)
@@ -238,13 +238,8 @@ fn group_of(day: Day, alignment: Alignment) -> Group {
 type Samples = Map<Group, List<Int>>
 
 // Returns the earlier ordinary days that stand for the days so far, and then all the others.
-fn split(
-  current: Shape,
-  earlier: Shape,
-  pairs: Matched,
-  alignment: Alignment,
-) -> (Samples, Samples) {
-  proved require matching.lists_counterparts(
+fn split(current: Shape, earlier: Shape, pairs: Pairs, alignment: Alignment) -> (Samples, Samples) {
+  proved require pairing.lists_counterparts(
     pairs.earlier,
     earlier.days,
     current.elapsed(),
@@ -262,7 +257,7 @@ fn split(
   }
 
   var before = Samples(), after = Samples()
-  matched = before_split(current, earlier, pairs, alignment)
+  positions = before_split(current, earlier, pairs, alignment)
   for at, day in earlier.days {
     invariant every like: Day {
       holds(before, group_of(like, alignment), precedent.samples_in(at, like, true))
@@ -273,16 +268,16 @@ fn split(
     }
 
     if day.name is not none { continue }
-    edit samples = if matched.has(at) { before } else { after }
-    samples.get_or_insert(group_of(day, alignment), []).push(earlier.total_on(at))
+    edit samples = if positions.has(at) { before } else { after }
+    samples.get_or_insert(group_of(day, alignment), []).push(earlier.day_total_at(at))
   }
 
   (before, after)
 }
 
 // The positions of the earlier period's days that stand for the days so far.
-fn before_split(current: Shape, earlier: Shape, pairs: Matched, alignment: Alignment) -> Set<Int> {
-  proved require matching.lists_counterparts(
+fn before_split(current: Shape, earlier: Shape, pairs: Pairs, alignment: Alignment) -> Set<Int> {
+  proved require pairing.lists_counterparts(
     pairs.earlier,
     earlier.days,
     current.elapsed(),
@@ -294,12 +289,12 @@ fn before_split(current: Shape, earlier: Shape, pairs: Matched, alignment: Align
 
   if alignment is :by_weekday { return Set.of(pairs.earlier) }
   last = pairs.earlier.max() else return Set()
-  prove matching.has_counterpart(earlier.days, last, current.elapsed(), alignment)
+  prove pairing.has_counterpart(earlier.days, last, current.elapsed(), alignment)
   Set.of(List.filled_by(last + 1, at => at))
 }
 
 // What these days would bring if each were its group's average. A group that this side of the
-// matching point lacks is taken from the other side.
+// split lacks is taken from the other side.
 fn usual_total(
   days: [Day],
   alignment: Alignment,

@@ -6,7 +6,7 @@ spec fn Estimate.equals(self, usual: Usual) -> Bool {
   @gains.equals(usual.gains)
     and @losses.equals(usual.losses)
     and @rest.equals(usual.rest)
-    and @has_match == usual.has_match
+    and @has_ordinary_pair == usual.has_ordinary_pair
 }
 
 spec fn Usual.has_one_bottom(self) -> Bool {
@@ -19,7 +19,7 @@ spec fn Precedent.usual(self, days_so_far: [Day], days_left: [Day], unit: Int) -
     gains: Ratio { top: @usual_total(days_so_far, true, :gains, unit), bottom: unit },
     losses: Ratio { top: @usual_total(days_so_far, true, :losses, unit), bottom: unit },
     rest: Ratio { top: @usual_total(days_left, false, :all_days, unit), bottom: unit },
-    has_match: @has_match(),
+    has_ordinary_pair: @has_ordinary_pair(),
   }
 }
 
@@ -44,7 +44,8 @@ proof fn one_more_period(basis: Basis, done: Int) {
       and basis.added_up(after).gains.top == basis.added_up(before).gains.top + own.gains.top
       and basis.added_up(after).losses.top == basis.added_up(before).losses.top + own.losses.top
       and basis.added_up(after).rest.top == basis.added_up(before).rest.top + own.rest.top
-      and basis.added_up(after).has_match == (basis.added_up(before).has_match or own.has_match)
+      and basis.added_up(after).has_ordinary_pair
+        == (basis.added_up(before).has_ordinary_pair or own.has_ordinary_pair)
   } else {
     identical(after, before)
   }
@@ -255,11 +256,11 @@ proof fn usual_total_counts_all(precedent: Precedent, days: [Day], counted: Coun
 }
 
 // One day's total from each period that's used, added up, times the unit.
-spec fn Basis.usual_day(self) -> Int { @used().sum(shape => shape.amount_at(0) * @unit()) }
+spec fn Basis.usual_day(self) -> Int { @used().sum(shape => shape.total_at(0) * @unit()) }
 
 proof fn usual_totals_are_steady(basis: Basis, days: [Day], is_matched: Bool) {
   require every shape in basis.earlier {
-    shape.days_left() == 0 and shape.is_steady_at(shape.amount_at(0))
+    shape.days_left() == 0 and shape.is_steady_at(shape.total_at(0))
   }
 
   require every day in days {
@@ -276,21 +277,15 @@ proof fn usual_totals_are_steady(basis: Basis, days: [Day], is_matched: Bool) {
 
   prove every shape in basis.used() {
     basis.precedent(shape).usual_total(days, is_matched, :all_days, basis.unit())
-      == days.size * (shape.amount_at(0) * basis.unit())
+      == days.size * (shape.total_at(0) * basis.unit())
   } by {
-    usual_total_is_steady(
-      basis.precedent(shape),
-      days,
-      is_matched,
-      basis.unit(),
-      shape.amount_at(0),
-    )
+    usual_total_is_steady(basis.precedent(shape), days, is_matched, basis.unit(), shape.total_at(0))
   }
 
   sum_scaled(
     basis.used(),
     days.size,
-    shape => shape.amount_at(0) * basis.unit(),
+    shape => shape.total_at(0) * basis.unit(),
     shape => basis.precedent(shape).usual_total(days, is_matched, :all_days, basis.unit()),
   )
 }

@@ -52,7 +52,7 @@ internal spec fn Basis.method(self) -> Method { @usual().method() }
 
 // The gains and the losses that the days so far would usually bring, and what the days left would.
 // All three have the same `bottom`.
-spec data Usual { gains: Ratio, losses: Ratio, rest: Ratio, has_match: Bool }
+spec data Usual { gains: Ratio, losses: Ratio, rest: Ratio, has_ordinary_pair: Bool }
 
 // The usual total so far, times that `bottom`. `usual_total_is_gains_and_losses` shows that it's
 // the average with every day counted.
@@ -64,7 +64,7 @@ spec fn Usual.method(self) -> Method {
   (part, whole) = (@so_far(), @so_far() + @rest.top)
   are_gains = part > 0 and part <= whole <= 10 * part
   are_losses = part < 0 and 10 * part <= whole <= part
-  if @has_match and (are_gains or are_losses) { :scaled } else { :unscaled }
+  if @has_ordinary_pair and (are_gains or are_losses) { :scaled } else { :unscaled }
 }
 
 spec fn Usual.expected_rest(self, current: Shape) -> Ratio {
@@ -93,7 +93,7 @@ spec fn Basis.usual(self) -> Usual {
     gains: Ratio { top: sum.gains.top, bottom },
     losses: Ratio { top: sum.losses.top, bottom },
     rest: Ratio { top: sum.rest.top, bottom },
-    has_match: sum.has_match,
+    has_ordinary_pair: sum.has_ordinary_pair,
   }
 }
 
@@ -102,7 +102,7 @@ spec fn Basis.added_up(self, shapes: [Shape]) -> Usual {
     gains: Ratio { top: @usual_totals(shapes, @days_so_far(), true, :gains), bottom: @unit() },
     losses: Ratio { top: @usual_totals(shapes, @days_so_far(), true, :losses), bottom: @unit() },
     rest: Ratio { top: @usual_totals(shapes, @days_left(), false, :all_days), bottom: @unit() },
-    has_match: any shape in shapes { @precedent(shape).has_match() },
+    has_ordinary_pair: any shape in shapes { @precedent(shape).has_ordinary_pair() },
   }
 }
 
@@ -144,8 +144,8 @@ spec fn Precedent.has_likes_for(self, days: [Day]) -> Bool {
   }
 }
 
-spec fn Precedent.has_match(self) -> Bool {
-  matching.has_ordinary_match(@current.elapsed(), @earlier.days, @alignment)
+spec fn Precedent.has_ordinary_pair(self) -> Bool {
+  pairing.has_ordinary_pair(@current.elapsed(), @earlier.days, @alignment)
 }
 
 // Adds up, for each day, the average of the earlier days that are like it, times `unit`.
@@ -159,7 +159,7 @@ spec fn Precedent.usual_total(
   days.sum(day => average(@likes(day, is_matched), counted, unit))
 }
 
-// The samples from the day's own side of the matching point, or else those from the other.
+// The samples from the day's own side of the split, or else those from the other.
 spec fn Precedent.likes(self, day: Day, is_matched: Bool) -> List<Int> {
   own = @samples(day, is_matched)
   if own.size > 0 { own } else { @samples(day, not is_matched) }
@@ -178,7 +178,7 @@ spec fn Precedent.are_alike(self, a: Day, b: Day) -> Bool {
   }
 }
 
-// The totals of the earlier days that are like this one, on one side of the matching point.
+// The totals of the earlier days that are like this one, on one side of the split.
 spec fn Precedent.samples(self, like: Day, is_matched: Bool) -> List<Int> {
   @samples_in(@earlier.days.size, like, is_matched)
 }
@@ -187,7 +187,7 @@ spec fn Precedent.samples(self, like: Day, is_matched: Bool) -> List<Int> {
 spec fn Precedent.samples_in(self, count: Int, like: Day, is_matched: Bool) -> List<Int> {
   range_list(0, count)
     .filter(at => @is_sample(at, like, is_matched))
-    .map(at => @earlier.amount_at(at))
+    .map(at => @earlier.total_at(at))
 }
 
 spec fn Precedent.is_sample(self, at: Int, like: Day, is_matched: Bool) -> Bool {
@@ -201,10 +201,10 @@ spec fn Precedent.is_sample(self, at: Int, like: Day, is_matched: Bool) -> Bool 
 // splits just after the last of those. So names don't move the split.
 spec fn is_before_split(elapsed: [Day], earlier: [Day], at: Int, alignment: Alignment) -> Bool {
   if alignment is :by_weekday {
-    return matching.has_counterpart(earlier, at, elapsed, alignment)
+    return pairing.has_counterpart(earlier, at, elapsed, alignment)
   }
 
-  any later in at..earlier.size { matching.has_counterpart(earlier, later, elapsed, alignment) }
+  any later in at..earlier.size { pairing.has_counterpart(earlier, later, elapsed, alignment) }
 }
 
 spec fn holds(samples: Samples, group: Group, totals: [Int]) -> Bool {
@@ -213,7 +213,7 @@ spec fn holds(samples: Samples, group: Group, totals: [Int]) -> Bool {
 
 spec fn has_no_ordinary_loss(shape: Shape) -> Bool {
   every at in 0..shape.days.size {
-    if shape.is_ordinary_at(at) { shape.amount_at(at) >= 0 }
+    if shape.is_ordinary_at(at) { shape.total_at(at) >= 0 }
   }
 }
 
@@ -287,7 +287,7 @@ pub proof fn one_sided_days_all_count(basis: Basis, counted: Counted) {
 
 spec fn counts_every_ordinary_day(shape: Shape, counted: Counted) -> Bool {
   every at in 0..shape.days.size {
-    if shape.is_ordinary_at(at) { counted.includes(shape.amount_at(at)) }
+    if shape.is_ordinary_at(at) { counted.includes(shape.total_at(at)) }
   }
 }
 
@@ -302,11 +302,11 @@ pub proof fn steady_period_is_projected_exactly(
 ) {
   require current.is_steady_at(amount)
   require every shape in earlier {
-    shape.days_left() == 0 and shape.is_steady_at(shape.amount_at(0))
+    shape.days_left() == 0 and shape.is_steady_at(shape.total_at(0))
   }
 
-  require (amount >= 0 and every shape in earlier { shape.amount_at(0) >= 0 })
-    or (amount <= 0 and every shape in earlier { shape.amount_at(0) <= 0 })
+  require (amount >= 0 and every shape in earlier { shape.total_at(0) >= 0 })
+    or (amount <= 0 and every shape in earlier { shape.total_at(0) <= 0 })
   require alignment is not :by_working_days or every day in current.days { day.is_working }
 
   spec basis = Basis { current, earlier, occasions_left: [], alignment }
@@ -316,7 +316,7 @@ pub proof fn steady_period_is_projected_exactly(
   }
 
   if basis.can_project() and basis.method() is :scaled {
-    are_gains = amount >= 0 and every shape in earlier { shape.amount_at(0) >= 0 }
+    are_gains = amount >= 0 and every shape in earlier { shape.total_at(0) >= 0 }
     one_sided_days_all_count(basis, if are_gains { :gains } else { :losses })
     usual_total_is_gains_and_losses(basis)
     usual_totals_are_steady(basis, basis.days_so_far(), true)

@@ -112,12 +112,12 @@ proof fn part_is_exact(tracker: Tracker, shape: Shape, part: Part, end: Int) {
   claim tracker.is_exact(part, end)
 
   prove every at in 0..shape.days_elapsed() {
-    shape.amount_at(at) == tracker.ledger.total_on(time.epoch_day(shape.period.first) + at)
+    shape.total_at(at) == tracker.ledger.total_on(time.epoch_day(shape.period.first) + at)
   }
 
   sum_same(
     part.days,
-    date => shape.amount_at(shape.position_of(date)),
+    date => shape.total_at(shape.position_of(date)),
     date => tracker.ledger.total_on(time.epoch_day(date)),
   )
 }
@@ -280,9 +280,9 @@ proof fn partners_are_listed(
     time.epoch_day_round_trip(others[at].date)
     time.epoch_day_round_trip(wanted)
     prove others[at].date == wanted
-    prove matching.has_partner(others, at, days, alignment)
+    prove pairing.has_partner(others, at, days, alignment)
     prove every partner in 0..days.size {
-      if matching.are_partners(others, at, days, partner, alignment) {
+      if pairing.are_partners(others, at, days, partner, alignment) {
         tracker.lists_partner(part, other.period, wanted, alignment)
       }
     } by {
@@ -293,7 +293,7 @@ proof fn partners_are_listed(
         labels_count_names(tracker, other_shape, name, at)
       }
 
-      prove matching.are_partners(days, partner, others, at, alignment)
+      prove pairing.are_partners(days, partner, others, at, alignment)
       prove part.days.has(days[partner].date)
       prove tracker.are_partners(part.period, days[partner].date, other.period, wanted, alignment)
     }

@@ -22,7 +22,7 @@ internal fn Shape.new(period: Period, take days: List<Day>, totals: [Int]) -> Sh
   proved require period.is_made_of(days), calendar.have_own_places(days)
   claim result.period == period and result.days == days
   claim result.days_elapsed() == totals.size and result.total() == totals.sum()
-  claim every at, total in totals { result.amount_at(at) == total }
+  claim every at, total in totals { result.total_at(at) == total }
   claim every at, running in result.running_totals { running == totals[..=at].sum() }
 
   var running_totals = List<Int>(), running = 0
@@ -50,9 +50,9 @@ internal fn Shape.elapsed(self) -> [Day] { @days[..@days_elapsed()] }
 internal fn Shape.left(self) -> [Day] { @days[@days_elapsed()..] }
 
 // The total of the one day at this position.
-internal fn Shape.total_on(self, at: Int) -> Int {
+internal fn Shape.day_total_at(self, at: Int) -> Int {
   require 0 <= at < @days_elapsed()
-  claim result == @amount_at(at)
+  claim result == @total_at(at)
 
   if at == 0 { @running_totals[0] } else { @running_totals[at] - @running_totals[at - 1] }
 }
@@ -63,7 +63,7 @@ internal fn Shape.ordinary_total(self, counted: Counted) -> Int {
 
   var total = 0
   for at, day in @elapsed() {
-    if day.name is none { total += counted.part_of(@total_on(at)) }
+    if day.name is none { total += counted.part_of(@day_total_at(at)) }
   }
 
   total
@@ -75,8 +75,8 @@ internal spec fn Shape.is_ordinary_at(self, at: Int) -> Bool {
 
 // Adds up the ordinary days among the first `count`.
 internal spec fn Shape.ordinary_sum(self, count: Int, counted: Counted) -> Int {
-  range_list(0, count).sum(at => if @is_ordinary_at(at) and counted.includes(@amount_at(at)) {
-    @amount_at(at)
+  range_list(0, count).sum(at => if @is_ordinary_at(at) and counted.includes(@total_at(at)) {
+    @total_at(at)
   } else {
     0
   })
@@ -86,15 +86,15 @@ internal spec fn Shape.position_of(self, date: Date) -> Int {
   time.epoch_day(date) - time.epoch_day(@period.first)
 }
 
-// How much the running total rose on the day at this position.
-internal spec fn Shape.amount_at(self, at: Int) -> Int {
+// The total of the day at this position, which is how much the running total rose on it.
+internal spec fn Shape.total_at(self, at: Int) -> Int {
   if not (0 <= at < @running_totals.size) { return 0 }
   @running_totals[at] - (@running_totals[..at].last() else 0)
 }
 
 // Each day that has been counted has this total.
 internal spec fn Shape.is_steady_at(self, amount: Int) -> Bool {
-  every at in 0..@running_totals.size { @amount_at(at) == amount }
+  every at in 0..@running_totals.size { @total_at(at) == amount }
 }
 
 // They have the same days, and as many counted.
@@ -105,6 +105,6 @@ internal spec fn Shape.has_the_days_of(self, other: Shape) -> Bool {
 // They differ at most in what their occasions brought.
 internal spec fn Shape.agrees_with(self, other: Shape) -> Bool {
   @has_the_days_of(other) and every at in 0..@days.size {
-    if @is_ordinary_at(at) { @amount_at(at) == other.amount_at(at) }
+    if @is_ordinary_at(at) { @total_at(at) == other.total_at(at) }
   }
 }

@@ -7,8 +7,8 @@ import time { Date }
 import ./calendar { Calendar, Day, Kind, Period }
 import ./comparison { Comparison, Part }
 import ./ledger { Ledger }
-import ./matching { Alignment }
 import ./occasion { Occasion, Source }
+import ./pairing { Alignment }
 import ./progress { Progress }
 import ./projection
 import ./refusal { Refusal }

@@ -61,7 +61,7 @@ test "long listed months line up by how far into them a day is" {
     == "2026-12-16..2027-01-27 with 2026-11-01..2026-12-13"
 }
 
-test "a 53rd week has no match, except for its last day by date" {
+test "a 53rd week has no partners, except for its last day by date" {
   rules = Rules { layout: :weekly(Weekly { pattern: :four_four_five }) }
   expect spans(:year, "2027-01-01", :by_weekday, rules)
     == "2025-12-29..2026-12-27 with 2024-12-30..2025-12-28"

@@ -1,26 +1,10 @@
-// Lines up a period so far with a complete earlier one.
+// Lines up a period so far with a complete earlier one, as if no day had a name.
 
-part pairing, pairing_lemmas
-
-import time
-import ./calendar { Day, Place }
-
-// Which two ordinary days are partners:
-// - `by_date`: those with the same date, such as the 15th of a quarter's second month. A month's
-//   last day pairs only with the corresponding month's last day.
-// - `by_weekday`: those with the same weekday and number, such as the period's second Tuesday.
-// - `by_working_days`: the same working day, such as the tenth. A day off has no partner.
-//
-// Occasions count in that numbering, but pair only by their names.
-pub type Alignment = by_date | by_weekday | by_working_days
-
-// Pairs of days, by their positions in their periods. The nth of one list goes with the nth of the
-// other.
-internal data Matched { current: List<Int>, earlier: List<Int> }
+part of pairing
 
 // Finds the counterparts, which are the days that would be partners if no day had a name. `elapsed`
 // has the current period's days so far, and `earlier` has all of the other's.
-internal fn line_up(elapsed: [Day], earlier: [Day], alignment: Alignment) -> Matched {
+internal fn line_up(elapsed: [Day], earlier: [Day], alignment: Alignment) -> Pairs {
   proved require calendar.are_consecutive(elapsed), calendar.are_consecutive(earlier)
   proved require calendar.have_own_places(elapsed), calendar.have_own_places(earlier)
 
@@ -50,7 +34,7 @@ internal fn line_up(elapsed: [Day], earlier: [Day], alignment: Alignment) -> Mat
   }
 }
 
-fn by_date(elapsed: [Day], earlier: [Day]) -> Matched {
+fn by_date(elapsed: [Day], earlier: [Day]) -> Pairs {
   proved require calendar.have_own_places(earlier)
   claim has_only_pairs(result, elapsed, earlier, :by_date)
   claim has_every_pair(result, elapsed, earlier, :by_date)
@@ -63,23 +47,23 @@ fn by_date(elapsed: [Day], earlier: [Day]) -> Matched {
     positions[day.place] = at
   }
 
-  var matched = Matched { current: [], earlier: [] }
+  var pairs = Pairs { current: [], earlier: [] }
   for at, day in elapsed {
-    invariant has_only_pairs(matched, elapsed[..at], earlier, :by_date)
-    invariant has_every_pair(matched, elapsed[..at], earlier, :by_date)
+    invariant has_only_pairs(pairs, elapsed[..at], earlier, :by_date)
+    invariant has_every_pair(pairs, elapsed[..at], earlier, :by_date)
 
     if positions.get(day.place) is some(partner) {
-      matched.current.push(at)
-      matched.earlier.push(partner)
+      pairs.current.push(at)
+      pairs.earlier.push(partner)
     }
   }
 
-  matched
+  pairs
 }
 
 // Sliding the earlier period by a few days would also line the weekdays up, but would push its
 // first days out, or let another period's in.
-fn by_weekday(elapsed: [Day], earlier: [Day]) -> Matched {
+fn by_weekday(elapsed: [Day], earlier: [Day]) -> Pairs {
   proved require calendar.are_consecutive(earlier)
   claim has_only_pairs(result, elapsed, earlier, :by_weekday)
   claim has_every_pair(result, elapsed, earlier, :by_weekday)
@@ -87,30 +71,30 @@ fn by_weekday(elapsed: [Day], earlier: [Day]) -> Matched {
   // Every day so far is used, until the earlier period's whole weeks run out.
   claim result.current.size >= min(elapsed.size, earlier.size / 7 * 7)
 
-  var matched = Matched { current: [], earlier: [] }
-  start = earlier.first() else return matched
+  var pairs = Pairs { current: [], earlier: [] }
+  start = earlier.first() else return pairs
   for at, day in elapsed {
-    invariant has_only_pairs(matched, elapsed[..at], earlier, :by_weekday)
-    invariant has_every_pair(matched, elapsed[..at], earlier, :by_weekday)
+    invariant has_only_pairs(pairs, elapsed[..at], earlier, :by_weekday)
+    invariant has_every_pair(pairs, elapsed[..at], earlier, :by_weekday)
 
     partner = at / 7 * 7 + (day.date.weekday() - start.date.weekday()).floor_mod(7)
     if partner < earlier.size {
-      matched.current.push(at)
-      matched.earlier.push(partner)
+      pairs.current.push(at)
+      pairs.earlier.push(partner)
     }
   }
 
-  matched
+  pairs
 }
 
-fn by_working_days(elapsed: [Day], earlier: [Day]) -> Matched {
+fn by_working_days(elapsed: [Day], earlier: [Day]) -> Pairs {
   claim has_only_pairs(result, elapsed, earlier, :by_working_days)
   claim has_every_pair(result, elapsed, earlier, :by_working_days)
 
   var now = working_positions(elapsed), then = working_positions(earlier)
   now.truncate(then.size)
   then.truncate(now.size)
-  Matched { current: now, earlier: then }
+  Pairs { current: now, earlier: then }
 }
 
 fn working_positions(days: [Day]) -> List<Int> {
@@ -170,29 +154,19 @@ internal spec fn lists_counterparts(
 }
 
 // The lists hold counterparts, in the order of the days so far.
-spec fn has_only_pairs(
-  matched: Matched,
-  elapsed: [Day],
-  earlier: [Day],
-  alignment: Alignment,
-) -> Bool {
-  matched.current.size == matched.earlier.size
-    and (every i, at in matched.current {
-      are_counterparts(elapsed, at, earlier, matched.earlier[i], alignment)
+spec fn has_only_pairs(pairs: Pairs, elapsed: [Day], earlier: [Day], alignment: Alignment) -> Bool {
+  pairs.current.size == pairs.earlier.size
+    and (every i, at in pairs.current {
+      are_counterparts(elapsed, at, earlier, pairs.earlier[i], alignment)
     })
-    and every i in 1..matched.current.size { matched.current[i - 1] < matched.current[i] }
+    and every i in 1..pairs.current.size { pairs.current[i - 1] < pairs.current[i] }
 }
 
-spec fn has_every_pair(
-  matched: Matched,
-  elapsed: [Day],
-  earlier: [Day],
-  alignment: Alignment,
-) -> Bool {
+spec fn has_every_pair(pairs: Pairs, elapsed: [Day], earlier: [Day], alignment: Alignment) -> Bool {
   every at in 0..elapsed.size {
     every other in 0..earlier.size {
       if are_counterparts(elapsed, at, earlier, other, alignment) {
-        matched.current.has(at) and matched.earlier.has(other)
+        pairs.current.has(at) and pairs.earlier.has(other)
       }
     }
   }
