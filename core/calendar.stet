@@ -3,6 +3,8 @@
 // The periods of each kind are numbered from 0, and only their first days are defined. Each one
 // ends where the next begins, so there can be no gap or overlap between them.
 
+part rules/calendar, promises/calendar, lemmas/calendar
+
 import time { Date, DayNumber }
 import ./workdays { WorkingDays }
 import ./layout { InvalidLayout, Layout, Monthly }
@@ -19,26 +21,6 @@ pub fn Period.has(self, date: Date) -> Bool {
 
 // What a calendar knows about one day of a period. An ordinary day has no name.
 internal data Day { date: Date, place: Place, is_working: Bool, name: Text? }
-
-internal spec fn are_consecutive(days: [Day]) -> Bool {
-  every at, day in days {
-    time.epoch_day(day.date) == time.epoch_day(days[0].date) + at
-  }
-}
-
-// No two of the days have the same place, so by date none can have two partners.
-internal spec fn have_own_places(days: [Day]) -> Bool {
-  every a in 0..days.size {
-    every b in 0..a { days[a].place != days[b].place }
-  }
-}
-
-// These are all of the period's days, in order.
-internal spec fn Period.is_made_of(self, days: [Day]) -> Bool {
-  days.size == time.epoch_day(@last) - time.epoch_day(@first) + 1
-    and days.size >= 1
-    and every at, day in days { time.epoch_day(day.date) == time.epoch_day(@first) + at }
-}
 
 // Days of two periods have "the same date" if they have the same place. `month` counts from the
 // period's first month. A week counts as a single month, which has no last day.
@@ -93,16 +75,12 @@ pub fn Calendar.is_working_day(self, date: Date) -> Bool {
   @working_days.has(date)
 }
 
-internal spec fn Calendar.works_on(self, date: Date) -> Bool { @working_days.works_on(date) }
-
 // Returns an occasion's name, or none for an ordinary day. The calendar needn't cover the date.
 pub fn Calendar.name_of(self, date: Date) -> Text? {
   claim result == @name_on(date)
 
   @occasions.get(date)
 }
-
-internal spec fn Calendar.name_on(self, date: Date) -> Text? { @occasions.get(date) }
 
 // Finds each name's latest date from the day `first` up to `end`, which is left out.
 internal fn Calendar.latest_dates(self, first: Int, end: Int) -> Map<Text, Date> {
@@ -128,18 +106,6 @@ internal fn Calendar.latest_dates(self, first: Int, end: Int) -> Map<Text, Date>
   latest
 }
 
-// Of the days from `first` up to `end`, this is the last with the name, or none if none has it.
-internal spec fn Calendar.is_latest(self, found: Date?, name: Text, first: Int, end: Int) -> Bool {
-  (if found is some(date) {
-    @name_on(date) == name and first <= time.epoch_day(date) < end
-  })
-    and every other: Date {
-      if @name_on(other) == name and first <= time.epoch_day(other) < end {
-        found is some(date) and time.epoch_day(other) <= time.epoch_day(date)
-      }
-    }
-}
-
 // Returns the period that the date is in, or none if the calendar doesn't cover the date.
 pub fn Calendar.period_of(self, kind: Kind, date: Date) -> Period? {
   claim (result is not none) == @covers(date)
@@ -158,14 +124,6 @@ internal fn Calendar.period(self, kind: Kind, number: Int) -> Period {
   first = Date.from_day_number(@start(kind, number))
   last = Date.from_day_number(@start(kind, number + 1) - 1)
   Period { kind, first, last }
-}
-
-// The period is the one that has this kind and number.
-internal spec fn Calendar.is_numbered(self, period: Period, kind: Kind, number: Int) -> Bool {
-  0 <= number < @count(kind)
-    and period.kind == kind
-    and time.epoch_day(period.first) == @start(kind, number)
-    and time.epoch_day(period.last) == @start(kind, number + 1) - 1
 }
 
 // Lists a period's days in order.
@@ -219,55 +177,6 @@ fn Calendar.place(self, kind: Kind, number: Int, date: Date) -> Place {
   Place {
     month: month - @first_month(kind, number),
     day: if is_last { :last } else { :numbered(nth) },
-  }
-}
-
-// The date has this place in the period of this kind that begins on the day `first`.
-internal spec fn Calendar.is_place_of(
-  self,
-  place: Place,
-  date: Date,
-  kind: Kind,
-  first: DayNumber,
-) -> Bool {
-  (month, day) = @month_and_day(date, kind, first)
-  place.month == month and match place.day {
-    :numbered(nth) => nth == day and not @is_last_day(date, kind)
-    :last => @is_last_day(date, kind)
-  }
-}
-
-internal spec fn Calendar.month_and_day(
-  self,
-  date: Date,
-  kind: Kind,
-  first: DayNumber,
-) -> (Int, Int) {
-  day = time.epoch_day(date)
-  if kind is :week or not @has_day(first) or not @has_day(day) { return (0, day - first + 1) }
-  month = @number_of(:month, day)
-  day_of_month = match @layout {
-    :monthly(_) => date.day
-    :weekly(_) | :listed(_) => day - @start(:month, month) + 1
-  }
-
-  (month - @number_of(:month, first), day_of_month)
-}
-
-// Whether the date is a last day in a period of this kind. Weeks have none.
-internal spec fn Calendar.is_last_day(self, date: Date, kind: Kind) -> Bool {
-  kind is not :week and match @layout {
-    :monthly(_) => time.date_of_epoch_day(time.epoch_day(date) + 1).day == 1
-    :weekly(_) | :listed(_) => @period_of(:month, date) is some(month) and month.last == date
-  }
-}
-
-// Each day has the working status, the name and the place that this calendar gives its date.
-internal spec fn Calendar.has_labeled(self, days: [Day], kind: Kind, first: DayNumber) -> Bool {
-  every day in days {
-    day.is_working == @works_on(day.date)
-      and day.name == @name_on(day.date)
-      and @is_place_of(day.place, day.date, kind, first)
   }
 }
 
@@ -343,65 +252,3 @@ fn Calendar.first_day(self) -> DayNumber { @month_start(0) }
 
 // The day after the calendar's last.
 fn Calendar.end_day(self) -> DayNumber { @month_start(@layout.month_count()) }
-
-internal proof fn starts_rise(calendar: Calendar, kind: Kind, a: Int, b: Int) {
-  require 0 <= a < b <= calendar.count(kind)
-  claim calendar.start(kind, a) < calendar.start(kind, b)
-
-  if kind is not :week {
-    layout.months_rise(
-      calendar.layout,
-      calendar.week_start,
-      calendar.first_month(kind, a),
-      calendar.first_month(kind, b),
-    )
-  }
-}
-
-proof fn numbers_follow_starts(calendar: Calendar, kind: Kind, number: Int, day: DayNumber) {
-  require 0 <= number <= calendar.count(kind), calendar.has_day(day)
-  claim (calendar.number_of(kind, day) >= number) == (day >= calendar.start(kind, number))
-
-  found = calendar.number_of(kind, day)
-  if number < found { starts_rise(calendar, kind, number, found) }
-  if found + 1 < number { starts_rise(calendar, kind, found + 1, number) }
-}
-
-proof fn number_of_start(calendar: Calendar, kind: Kind, number: Int) {
-  require kind is not :week, 0 <= number < calendar.count(kind)
-  claim calendar.has_day(calendar.start(kind, number))
-  claim calendar.number_of(kind, calendar.start(kind, number)) == number
-
-  starts_rise(calendar, kind, number, calendar.count(kind))
-  starts_rise(calendar, kind, number, number + 1)
-  numbers_follow_starts(calendar, kind, number, calendar.start(kind, number))
-  numbers_follow_starts(calendar, kind, number + 1, calendar.start(kind, number))
-}
-
-// A week is seven days long, and begins on the day that I chose.
-pub proof fn weeks_begin_on_the_chosen_day(calendar: Calendar, date: Date) {
-  claim if calendar.period_of(:week, date) is some(week) {
-    time.weekday_of(week.first) == Int(calendar.week_start) + 1
-      and time.epoch_day(week.last) == time.epoch_day(week.first) + 6
-  }
-}
-
-// No date is in two periods of one kind.
-pub proof fn periods_never_overlap(
-  calendar: Calendar,
-  kind: Kind,
-  a: Date,
-  b: Date,
-  shared_date: Date,
-) {
-  claim if calendar.period_of(kind, a) is some(one) and calendar.period_of(kind, b) is some(other) {
-    if one.has(shared_date) and other.has(shared_date) { one == other }
-  }
-
-  if calendar.covers(a) and calendar.covers(b) {
-    m = calendar.number_of(kind, a.day_number())
-    n = calendar.number_of(kind, b.day_number())
-    if m + 1 < n { starts_rise(calendar, kind, m + 1, n) }
-    if n + 1 < m { starts_rise(calendar, kind, n + 1, m) }
-  }
-}

@@ -1,5 +1,7 @@
 // Exact fractions, so that a projection is rounded just once.
 
+part lemmas/fraction
+
 import big { Integer }
 
 // Fractions aren't reduced to their lowest terms.
@@ -142,20 +144,4 @@ internal spec fn Fraction.equals(self, ratio: Ratio) -> Bool {
 
 internal spec fn Fraction.is_whole(self, whole: Int) -> Bool {
   @equals(Ratio { top: whole, bottom: 1 })
-}
-
-proof fn rounds_alike(whole: Int, top: Int, bottom: Int, same: Ratio) {
-  require bottom > 0, same.bottom > 0, top * same.bottom == same.top * bottom
-  require big.is_rounded_quotient(whole, top, bottom, :half_up)
-  claim whole == same.nearest()
-
-  compares_alike(top, bottom, same, 2 * whole - 1)
-  compares_alike(top, bottom, same, 2 * whole + 1)
-}
-
-// Equal fractions are on the same side of any number of halves.
-proof fn compares_alike(top: Int, bottom: Int, same: Ratio, halves: Int) {
-  require bottom > 0, same.bottom > 0, top * same.bottom == same.top * bottom
-  claim (2 * top < halves * bottom) == (2 * same.top < halves * same.bottom)
-  claim (2 * top > halves * bottom) == (2 * same.top > halves * same.bottom)
 }

@@ -1,6 +1,8 @@
 // Says on which day each month of a calendar begins. Months are numbered from 0, which is the first
 // month of the calendar's first year.
 
+part lemmas/layout
+
 import time { Date, DayNumber }
 import ./weekday { Weekday }
 
@@ -114,9 +116,4 @@ fn Pattern.weeks_before(self, months: Int) -> Int {
   }
 
   4 * months + long_months
-}
-
-internal proof fn months_rise(layout: Layout, week_start: Weekday, a: Int, b: Int) {
-  require layout.fault() is none, 0 <= a < b <= layout.month_count()
-  claim layout.month_start(a, week_start) < layout.month_start(b, week_start)
 }
