@@ -107,79 +107,3 @@ fn working_positions(days: [Day]) -> List<Int> {
 
   positions
 }
-
-// What each alignment means.
-
-internal spec fn are_counterparts(
-  days: [Day],
-  at: Int,
-  others: [Day],
-  other: Int,
-  alignment: Alignment,
-) -> Bool {
-  0 <= at < days.size and 0 <= other < others.size and match alignment {
-    :by_date => days[at].place == others[other].place
-    :by_weekday =>
-      at / 7 == other / 7 and time.weekday_of(days[at].date) == time.weekday_of(others[other].date)
-    :by_working_days => days[at].is_working
-      and others[other].is_working
-      and worked_before(days, at) == worked_before(others, other)
-  }
-}
-
-// How many of the days before this position are working days.
-spec fn worked_before(days: [Day], at: Int) -> Int {
-  if 0 <= at <= days.size { days[..at].count(day => day.is_working) } else { 0 }
-}
-
-internal spec fn has_counterpart(
-  days: [Day],
-  at: Int,
-  others: [Day],
-  alignment: Alignment,
-) -> Bool {
-  any other in 0..others.size { are_counterparts(days, at, others, other, alignment) }
-}
-
-// These are the positions of just those days that have a counterpart among the others.
-internal spec fn lists_counterparts(
-  positions: [Int],
-  days: [Day],
-  others: [Day],
-  alignment: Alignment,
-) -> Bool {
-  (every at in positions { 0 <= at < days.size }) and every at in 0..days.size {
-    positions.has(at) == has_counterpart(days, at, others, alignment)
-  }
-}
-
-// The lists hold counterparts, in the order of the days so far.
-spec fn has_only_pairs(pairs: Pairs, elapsed: [Day], earlier: [Day], alignment: Alignment) -> Bool {
-  pairs.current.size == pairs.earlier.size
-    and (every i, at in pairs.current {
-      are_counterparts(elapsed, at, earlier, pairs.earlier[i], alignment)
-    })
-    and every i in 1..pairs.current.size { pairs.current[i - 1] < pairs.current[i] }
-}
-
-spec fn has_every_pair(pairs: Pairs, elapsed: [Day], earlier: [Day], alignment: Alignment) -> Bool {
-  every at in 0..elapsed.size {
-    every other in 0..earlier.size {
-      if are_counterparts(elapsed, at, earlier, other, alignment) {
-        pairs.current.has(at) and pairs.earlier.has(other)
-      }
-    }
-  }
-}
-
-// The nth position is that of the nth working day.
-spec fn lists_working_days(positions: [Int], days: [Day]) -> Bool {
-  positions.size == worked_before(days, days.size)
-    and (every i, at in positions {
-      0 <= at < days.size and days[at].is_working and worked_before(days, at) == i
-    })
-    and (every i in 1..positions.size { positions[i - 1] < positions[i] })
-    and every at in 0..days.size {
-      if days[at].is_working { positions.get(worked_before(days, at)) == at }
-    }
-}

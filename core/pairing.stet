@@ -1,6 +1,6 @@
 // Finds the days that are compared: occasions by their names, and ordinary days as they line up.
 
-part lining_up, pairing_lemmas
+part lining_up, rules/pairing, lemmas/pairing
 
 import time
 import ./calendar { Day, Place }
@@ -159,59 +159,4 @@ fn occasion_positions(days: [Day]) -> Map<Occurrence, Int> {
   }
 
   positions
-}
-
-// The claims above are written in these terms.
-
-internal spec fn are_partners(
-  days: [Day],
-  at: Int,
-  others: [Day],
-  other: Int,
-  alignment: Alignment,
-) -> Bool {
-  are_ordinary_partners(days, at, others, other, alignment)
-    or are_namesakes(days, at, others, other)
-}
-
-spec fn are_ordinary_partners(
-  days: [Day],
-  at: Int,
-  others: [Day],
-  other: Int,
-  alignment: Alignment,
-) -> Bool {
-  are_counterparts(days, at, others, other, alignment)
-    and days[at].name is none
-    and others[other].name is none
-}
-
-// Each is its period's nth day with the same name.
-spec fn are_namesakes(days: [Day], at: Int, others: [Day], other: Int) -> Bool {
-  0 <= at < days.size
-    and 0 <= other < others.size
-    and days[at].name is some(name)
-    and others[other].name == name
-    and named_before(days, at, name) == named_before(others, other, name)
-}
-
-// How many of the days before this position have this name.
-spec fn named_before(days: [Day], at: Int, name: Text) -> Int {
-  if 0 <= at <= days.size { days[..at].count(day => day.name == name) } else { 0 }
-}
-
-internal spec fn has_partner(days: [Day], at: Int, others: [Day], alignment: Alignment) -> Bool {
-  any other in 0..others.size { are_partners(days, at, others, other, alignment) }
-}
-
-// Whether any day so far has a partner.
-internal spec fn has_pair(elapsed: [Day], earlier: [Day], alignment: Alignment) -> Bool {
-  any at in 0..elapsed.size { has_partner(elapsed, at, earlier, alignment) }
-}
-
-// Whether any ordinary day so far has a partner.
-internal spec fn has_ordinary_pair(elapsed: [Day], earlier: [Day], alignment: Alignment) -> Bool {
-  any at, day in elapsed {
-    day.name is none and has_partner(elapsed, at, earlier, alignment)
-  }
 }

@@ -1,6 +1,49 @@
-// Steps in the proof of `pair_up`.
+// Steps in the proofs of `line_up` and `pair_up`, and the terms that only they use.
 
 part of pairing
+
+// These are the positions of just those days that have a counterpart among the others.
+internal spec fn lists_counterparts(
+  positions: [Int],
+  days: [Day],
+  others: [Day],
+  alignment: Alignment,
+) -> Bool {
+  (every at in positions { 0 <= at < days.size }) and every at in 0..days.size {
+    positions.has(at) == has_counterpart(days, at, others, alignment)
+  }
+}
+
+// The lists hold counterparts, in the order of the days so far.
+spec fn has_only_pairs(pairs: Pairs, elapsed: [Day], earlier: [Day], alignment: Alignment) -> Bool {
+  pairs.current.size == pairs.earlier.size
+    and (every i, at in pairs.current {
+      are_counterparts(elapsed, at, earlier, pairs.earlier[i], alignment)
+    })
+    and every i in 1..pairs.current.size { pairs.current[i - 1] < pairs.current[i] }
+}
+
+spec fn has_every_pair(pairs: Pairs, elapsed: [Day], earlier: [Day], alignment: Alignment) -> Bool {
+  every at in 0..elapsed.size {
+    every other in 0..earlier.size {
+      if are_counterparts(elapsed, at, earlier, other, alignment) {
+        pairs.current.has(at) and pairs.earlier.has(other)
+      }
+    }
+  }
+}
+
+// The nth position is that of the nth working day.
+spec fn lists_working_days(positions: [Int], days: [Day]) -> Bool {
+  positions.size == worked_before(days, days.size)
+    and (every i, at in positions {
+      0 <= at < days.size and days[at].is_working and worked_before(days, at) == i
+    })
+    and (every i in 1..positions.size { positions[i - 1] < positions[i] })
+    and every at in 0..days.size {
+      if days[at].is_working { positions.get(worked_before(days, at)) == at }
+    }
+}
 
 // Each day so far is listed beside its counterpart, if it has one.
 internal spec fn Pairs.is_lined_up(
