@@ -97,9 +97,9 @@ internal spec fn Shape.is_steady_at(self, amount: Int) -> Bool {
   every at in 0..@running_totals.size { @total_at(at) == amount }
 }
 
-// They have the same days, and as many counted.
+// They're of the same period, with the same days, and as many counted.
 internal spec fn Shape.has_the_days_of(self, other: Shape) -> Bool {
-  @days == other.days and @days_elapsed() == other.days_elapsed()
+  @period == other.period and @days == other.days and @days_elapsed() == other.days_elapsed()
 }
 
 // They differ at most in what their occasions brought.

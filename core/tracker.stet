@@ -1,7 +1,9 @@
 // Takes in dated amounts, and keeps them by day.
 
 part reporting, rules/reporting, lemmas/tracker
-part independence, promises, refunds
+part promises/reports, lemmas/report_promises
+part promises/comparisons, lemmas/comparison_promises
+part independence, refunds
 
 import time { Date }
 import ./calendar { Calendar, Day, Kind, Period }
