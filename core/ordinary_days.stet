@@ -75,9 +75,9 @@ proof fn one_period_says_the_same(a: Basis, b: Basis, i: Int) {
 
   same_days_are_ordinary(a, b)
   (one, other) = (a.precedent(a.earlier[i]), b.precedent(b.earlier[i]))
-  usual_totals_agree(one, other, a.days_so_far(), true, :gains, a.unit())
-  usual_totals_agree(one, other, a.days_so_far(), true, :losses, a.unit())
-  usual_totals_agree(one, other, a.days_left(), false, :all_days, a.unit())
+  usual_totals_agree(one, other, a.days_so_far(), :so_far, :gains, a.unit())
+  usual_totals_agree(one, other, a.days_so_far(), :so_far, :losses, a.unit())
+  usual_totals_agree(one, other, a.days_left(), :rest, :all_days, a.unit())
 }
 
 spec fn Precedent.agrees_with(self, other: Precedent) -> Bool {
@@ -90,22 +90,21 @@ proof fn usual_totals_agree(
   a: Precedent,
   b: Precedent,
   days: [Day],
-  is_matched: Bool,
+  side: Side,
   counted: Counted,
   unit: Int,
 ) {
   require a.agrees_with(b)
-  claim a.usual_total(days, is_matched, counted, unit)
-    == b.usual_total(days, is_matched, counted, unit)
+  claim a.usual_total(days, side, counted, unit) == b.usual_total(days, side, counted, unit)
 
-  prove every day in days { a.likes(day, is_matched) == b.likes(day, is_matched) } by {
-    samples_agree(a, b, a.earlier.days.size, day, true)
+  prove every day in days { a.likes_for(day, side) == b.likes_for(day, side) } by {
+    likes_agree(a, b, a.earlier.days.size, day, :so_far)
   }
 }
 
-proof fn samples_agree(a: Precedent, b: Precedent, count: Int, like: Day, is_matched: Bool) {
+proof fn likes_agree(a: Precedent, b: Precedent, count: Int, like: Day, side: Side) {
   require a.agrees_with(b), 0 <= count <= a.earlier.days.size
-  claim a.samples_in(count, like, is_matched) == b.samples_in(count, like, is_matched)
+  claim a.likes_among(count, like, side) == b.likes_among(count, like, side)
 
-  if count > 0 { samples_agree(a, b, count - 1, like, is_matched) }
+  if count > 0 { likes_agree(a, b, count - 1, like, side) }
 }

@@ -165,7 +165,7 @@ fn estimate_from(
     precedent.has_like(day)
       == (before.has(group_of(day, alignment)) or after.has(group_of(day, alignment)))
   } by {
-    likes_are_sampled(precedent, day)
+    likes_are_on_a_side(precedent, day)
   }
 
   gains = try usual_total(days_so_far, alignment, before, after, :gains)
@@ -178,15 +178,15 @@ fn estimate_from(
         and rest.equals(precedent.usual(days_so_far, days_left, unit.parts).rest)
     }
   } by {
-    samples_give_usual(precedent, days_so_far, true, sides_so_far, unit.parts)
-    samples_give_usual(
+    likes_give_usual(precedent, days_so_far, :so_far, sides_so_far, unit.parts)
+    likes_give_usual(
       precedent,
       days_so_far,
-      true,
+      :so_far,
       Sides { ..sides_so_far, counted: :losses },
       unit.parts,
     )
-    samples_give_usual(precedent, days_left, false, sides_left, unit.parts)
+    likes_give_usual(precedent, days_left, :rest, sides_left, unit.parts)
   }
 
   Estimate {
@@ -223,6 +223,9 @@ fn expected_rest(current: Shape, usual: Estimate) -> (Fraction, Method) {
   (multiplier.times(so_far), :scaled)
 }
 
+// An earlier period's days before its split stand for the days so far, and the others for the rest.
+internal type Side = so_far | rest
+
 // A day is only averaged with others of its group.
 type Group = last_day | other_day | weekday(Int) | working_day | day_off
 
@@ -235,10 +238,10 @@ fn group_of(day: Day, alignment: Alignment) -> Group {
 }
 
 // The daily totals of some earlier days.
-type Samples = Map<Group, List<Int>>
+type Likes = Map<Group, List<Int>>
 
 // Returns the earlier ordinary days that stand for the days so far, and then all the others.
-fn split(current: Shape, earlier: Shape, pairs: Pairs, alignment: Alignment) -> (Samples, Samples) {
+fn split(current: Shape, earlier: Shape, pairs: Pairs, alignment: Alignment) -> (Likes, Likes) {
   proved require pairing.lists_counterparts(
     pairs.earlier,
     earlier.days,
@@ -249,27 +252,27 @@ fn split(current: Shape, earlier: Shape, pairs: Pairs, alignment: Alignment) -> 
   spec precedent = Precedent { current, earlier, alignment }
 
   claim every like: Day {
-    holds(result.0, group_of(like, alignment), precedent.samples(like, true))
+    holds(result.0, group_of(like, alignment), precedent.likes(like, :so_far))
   }
 
   claim every like: Day {
-    holds(result.1, group_of(like, alignment), precedent.samples(like, false))
+    holds(result.1, group_of(like, alignment), precedent.likes(like, :rest))
   }
 
-  var before = Samples(), after = Samples()
+  var before = Likes(), after = Likes()
   positions = before_split(current, earlier, pairs, alignment)
   for at, day in earlier.days {
     invariant every like: Day {
-      holds(before, group_of(like, alignment), precedent.samples_in(at, like, true))
+      holds(before, group_of(like, alignment), precedent.likes_among(at, like, :so_far))
     }
 
     invariant every like: Day {
-      holds(after, group_of(like, alignment), precedent.samples_in(at, like, false))
+      holds(after, group_of(like, alignment), precedent.likes_among(at, like, :rest))
     }
 
     if day.name is not none { continue }
-    edit samples = if positions.has(at) { before } else { after }
-    samples.get_or_insert(group_of(day, alignment), []).push(earlier.day_total_at(at))
+    edit likes = if positions.has(at) { before } else { after }
+    likes.get_or_insert(group_of(day, alignment), []).push(earlier.day_total_at(at))
   }
 
   (before, after)
@@ -298,8 +301,8 @@ fn before_split(current: Shape, earlier: Shape, pairs: Pairs, alignment: Alignme
 fn usual_total(
   days: [Day],
   alignment: Alignment,
-  this_side: Samples,
-  other_side: Samples,
+  this_side: Likes,
+  other_side: Likes,
   counted: Counted,
 ) -> Fraction? {
   spec sides = Sides { alignment, this_side, other_side, counted }

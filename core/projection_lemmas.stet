@@ -16,9 +16,9 @@ spec fn Usual.has_one_bottom(self) -> Bool {
 // What one earlier period says, over the denominator `unit`.
 spec fn Precedent.usual(self, days_so_far: [Day], days_left: [Day], unit: Int) -> Usual {
   Usual {
-    gains: Ratio { top: @usual_total(days_so_far, true, :gains, unit), bottom: unit },
-    losses: Ratio { top: @usual_total(days_so_far, true, :losses, unit), bottom: unit },
-    rest: Ratio { top: @usual_total(days_left, false, :all_days, unit), bottom: unit },
+    gains: Ratio { top: @usual_total(days_so_far, :so_far, :gains, unit), bottom: unit },
+    losses: Ratio { top: @usual_total(days_so_far, :so_far, :losses, unit), bottom: unit },
+    rest: Ratio { top: @usual_total(days_left, :rest, :all_days, unit), bottom: unit },
     has_ordinary_pair: @has_ordinary_pair(),
   }
 }
@@ -53,26 +53,28 @@ proof fn one_more_period(basis: Basis, done: Int) {
   prove if basis.can_use(basis.earlier[done]) { identical(after, before + [basis.earlier[done]]) }
 }
 
-proof fn likes_are_sampled(precedent: Precedent, day: Day) {
-  spec sampled = precedent.samples(day, true).size + precedent.samples(day, false).size
+proof fn likes_are_on_a_side(precedent: Precedent, day: Day) {
+  spec count = precedent.likes(day, :so_far).size + precedent.likes(day, :rest).size
 
-  claim precedent.has_like(day) == (sampled > 0)
-  claim sampled <= precedent.earlier.days.size
+  claim precedent.has_like(day) == (count > 0)
+  claim count <= precedent.earlier.days.size
 
-  likes_are_sampled_in(precedent, precedent.earlier.days.size, day)
+  likes_are_on_a_side_among(precedent, precedent.earlier.days.size, day)
 }
 
-proof fn likes_are_sampled_in(precedent: Precedent, count: Int, day: Day) {
+proof fn likes_are_on_a_side_among(precedent: Precedent, count: Int, day: Day) {
   require 0 <= count <= precedent.earlier.days.size
   claim precedent.earlier.days[..count].count(
     other => other.name is none and precedent.are_alike(day, other)
-  ) == precedent.samples_in(count, day, true).size + precedent.samples_in(count, day, false).size
+  )
+    == precedent.likes_among(count, day, :so_far).size
+      + precedent.likes_among(count, day, :rest).size
 
-  if count > 0 { likes_are_sampled_in(precedent, count - 1, day) }
+  if count > 0 { likes_are_on_a_side_among(precedent, count - 1, day) }
 }
 
 // What `usual_total` is given.
-spec data Sides { alignment: Alignment, this_side: Samples, other_side: Samples, counted: Counted }
+spec data Sides { alignment: Alignment, this_side: Likes, other_side: Likes, counted: Counted }
 
 // A common denominator, which may be too large for an Int.
 spec data Unit { parts: Int }
@@ -137,30 +139,20 @@ proof fn adds_up_one_group(sides: Sides, alike: [Day], group: Group, unit: Int) 
     == average(sides.totals(group), sides.counted, unit) * alike.size
 }
 
-proof fn samples_give_usual(
-  precedent: Precedent,
-  days: [Day],
-  is_matched: Bool,
-  sides: Sides,
-  unit: Int,
-) {
+proof fn likes_give_usual(precedent: Precedent, days: [Day], side: Side, sides: Sides, unit: Int) {
   require sides.alignment == precedent.alignment, precedent.is_unit(unit)
   require every like: Day {
-    holds(sides.this_side, group_of(like, sides.alignment), precedent.samples(like, is_matched))
+    holds(sides.this_side, group_of(like, sides.alignment), precedent.likes(like, side))
   }
 
   require every like: Day {
-    holds(
-      sides.other_side,
-      group_of(like, sides.alignment),
-      precedent.samples(like, not is_matched),
-    )
+    holds(sides.other_side, group_of(like, sides.alignment), precedent.likes(like, side.other()))
   }
 
   claim sides.is_unit(unit, days)
-  claim precedent.usual_total(days, is_matched, sides.counted, unit) == sides.total(days, unit).top
+  claim precedent.usual_total(days, side, sides.counted, unit) == sides.total(days, unit).top
 
-  prove every day in days { sides.likes(day) == precedent.likes(day, is_matched) }
+  prove every day in days { sides.likes(day) == precedent.likes_for(day, side) }
 }
 
 proof fn averages_are_exact(basis: Basis, at: Int) {
@@ -179,25 +171,26 @@ proof fn divides_factorial(count: Int, n: Int) {
   if 0 < count < n { divides_factorial(count, n - 1) }
 }
 
-proof fn usual_total_is_a_gain(precedent: Precedent, days: [Day], is_matched: Bool, unit: Int) {
+proof fn usual_total_is_a_gain(precedent: Precedent, days: [Day], side: Side, unit: Int) {
   require unit > 0
   require has_no_ordinary_loss(precedent.earlier)
-  claim precedent.usual_total(days, is_matched, :all_days, unit) >= 0
+  claim precedent.usual_total(days, side, :all_days, unit) >= 0
 }
 
 proof fn usual_total_is_gains_and_losses(basis: Basis) {
   claim basis.usual().so_far()
-    == basis.usual_totals(basis.used(), basis.days_so_far(), true, :all_days)
+    == basis.usual_totals(basis.used(), basis.days_so_far(), :so_far, :all_days)
   claim basis.usual().losses.top <= 0 <= basis.usual().gains.top
 
   usual_totals_split(basis, basis.used(), basis.days_so_far())
 }
 
 proof fn usual_totals_split(basis: Basis, shapes: [Shape], days: [Day]) {
-  spec gains = basis.usual_totals(shapes, days, true, :gains)
-  spec losses = basis.usual_totals(shapes, days, true, :losses)
+  spec gains = basis.usual_totals(shapes, days, :so_far, :gains)
+  spec losses = basis.usual_totals(shapes, days, :so_far, :losses)
 
-  claim basis.usual_totals(shapes, days, true, :all_days) == gains + losses and losses <= 0 <= gains
+  claim basis.usual_totals(shapes, days, :so_far, :all_days) == gains + losses
+    and losses <= 0 <= gains
 
   if shapes.last() is some(last) {
     usual_totals_split(basis, shapes[..shapes.size - 1], days)
@@ -208,15 +201,15 @@ proof fn usual_totals_split(basis: Basis, shapes: [Shape], days: [Day]) {
 proof fn usual_total_splits(precedent: Precedent, days: [Day], unit: Int) {
   require unit > 0
 
-  spec gains = precedent.usual_total(days, true, :gains, unit)
-  spec losses = precedent.usual_total(days, true, :losses, unit)
+  spec gains = precedent.usual_total(days, :so_far, :gains, unit)
+  spec losses = precedent.usual_total(days, :so_far, :losses, unit)
 
-  claim precedent.usual_total(days, true, :all_days, unit) == gains + losses
+  claim precedent.usual_total(days, :so_far, :all_days, unit) == gains + losses
     and losses <= 0 <= gains
 
   if days.last() is some(last) {
     usual_total_splits(precedent, days[..days.size - 1], unit)
-    average_splits(precedent.likes(last, true), unit)
+    average_splits(precedent.likes_for(last, :so_far), unit)
   }
 }
 
@@ -245,20 +238,21 @@ proof fn rounding_keeps_whole_numbers(known: Int, rest: Ratio) {
 
 proof fn usual_total_counts_all(precedent: Precedent, days: [Day], counted: Counted, unit: Int) {
   require counts_every_ordinary_day(precedent.earlier, counted)
-  claim precedent.usual_total(days, true, counted, unit)
-    == precedent.usual_total(days, true, :all_days, unit)
+  claim precedent.usual_total(days, :so_far, counted, unit)
+    == precedent.usual_total(days, :so_far, :all_days, unit)
 
   prove every day in days {
-    counted.sum(precedent.likes(day, true)) == Counted.all_days.sum(precedent.likes(day, true))
+    counted.sum(precedent.likes_for(day, :so_far))
+      == Counted.all_days.sum(precedent.likes_for(day, :so_far))
   } by {
-    prove every total in precedent.likes(day, true) { counted.includes(total) }
+    prove every total in precedent.likes_for(day, :so_far) { counted.includes(total) }
   }
 }
 
 // One day's total from each period that's used, added up, times the unit.
 spec fn Basis.usual_day(self) -> Int { @used().sum(shape => shape.total_at(0) * @unit()) }
 
-proof fn usual_totals_are_steady(basis: Basis, days: [Day], is_matched: Bool) {
+proof fn usual_totals_are_steady(basis: Basis, days: [Day], side: Side) {
   require every shape in basis.earlier {
     shape.days_left() == 0 and shape.is_steady_at(shape.total_at(0))
   }
@@ -268,49 +262,48 @@ proof fn usual_totals_are_steady(basis: Basis, days: [Day], is_matched: Bool) {
       and (basis.alignment is not :by_working_days or day.is_working)
   }
 
-  claim basis.usual_totals(basis.used(), days, is_matched, :all_days)
-    == days.size * basis.usual_day()
+  claim basis.usual_totals(basis.used(), days, side, :all_days) == days.size * basis.usual_day()
 
   prove every at, shape in basis.earlier { basis.precedent(shape).is_unit(basis.unit()) } by {
     averages_are_exact(basis, at)
   }
 
   prove every shape in basis.used() {
-    basis.precedent(shape).usual_total(days, is_matched, :all_days, basis.unit())
+    basis.precedent(shape).usual_total(days, side, :all_days, basis.unit())
       == days.size * (shape.total_at(0) * basis.unit())
   } by {
-    usual_total_is_steady(basis.precedent(shape), days, is_matched, basis.unit(), shape.total_at(0))
+    usual_total_is_steady(basis.precedent(shape), days, side, basis.unit(), shape.total_at(0))
   }
 
   sum_scaled(
     basis.used(),
     days.size,
     shape => shape.total_at(0) * basis.unit(),
-    shape => basis.precedent(shape).usual_total(days, is_matched, :all_days, basis.unit()),
+    shape => basis.precedent(shape).usual_total(days, side, :all_days, basis.unit()),
   )
 }
 
 proof fn usual_total_is_steady(
   precedent: Precedent,
   days: [Day],
-  is_matched: Bool,
+  side: Side,
   unit: Int,
   amount: Int,
 ) {
   require precedent.earlier.days_left() == 0, precedent.earlier.is_steady_at(amount)
   require precedent.is_unit(unit), every day in days { precedent.has_like(day) }
-  claim precedent.usual_total(days, is_matched, :all_days, unit) == days.size * (amount * unit)
+  claim precedent.usual_total(days, side, :all_days, unit) == days.size * (amount * unit)
 
   prove every day in days {
-    average(precedent.likes(day, is_matched), :all_days, unit) == amount * unit
+    average(precedent.likes_for(day, side), :all_days, unit) == amount * unit
   } by {
-    likes_are_sampled(precedent, day)
-    equal_totals_average_alike(precedent.likes(day, is_matched), unit, amount)
+    likes_are_on_a_side(precedent, day)
+    equal_totals_average_alike(precedent.likes_for(day, side), unit, amount)
   }
 
   sum_bounds(
     days,
-    day => average(precedent.likes(day, is_matched), :all_days, unit),
+    day => average(precedent.likes_for(day, side), :all_days, unit),
     amount * unit,
     amount * unit,
   )

@@ -99,9 +99,9 @@ spec fn Basis.usual(self) -> Usual {
 
 spec fn Basis.added_up(self, shapes: [Shape]) -> Usual {
   Usual {
-    gains: Ratio { top: @usual_totals(shapes, @days_so_far(), true, :gains), bottom: @unit() },
-    losses: Ratio { top: @usual_totals(shapes, @days_so_far(), true, :losses), bottom: @unit() },
-    rest: Ratio { top: @usual_totals(shapes, @days_left(), false, :all_days), bottom: @unit() },
+    gains: Ratio { top: @usual_totals(shapes, @days_so_far(), :so_far, :gains), bottom: @unit() },
+    losses: Ratio { top: @usual_totals(shapes, @days_so_far(), :so_far, :losses), bottom: @unit() },
+    rest: Ratio { top: @usual_totals(shapes, @days_left(), :rest, :all_days), bottom: @unit() },
     has_ordinary_pair: any shape in shapes { @precedent(shape).has_ordinary_pair() },
   }
 }
@@ -110,10 +110,10 @@ spec fn Basis.usual_totals(
   self,
   shapes: [Shape],
   days: [Day],
-  is_matched: Bool,
+  side: Side,
   counted: Counted,
 ) -> Int {
-  shapes.sum(shape => @precedent(shape).usual_total(days, is_matched, counted, @unit()))
+  shapes.sum(shape => @precedent(shape).usual_total(days, side, counted, @unit()))
 }
 
 // A common denominator for every average, since any number of the earlier days divides it.
@@ -149,20 +149,18 @@ spec fn Precedent.has_ordinary_pair(self) -> Bool {
 }
 
 // Adds up, for each day, the average of the earlier days that are like it, times `unit`.
-spec fn Precedent.usual_total(
-  self,
-  days: [Day],
-  is_matched: Bool,
-  counted: Counted,
-  unit: Int,
-) -> Int {
-  days.sum(day => average(@likes(day, is_matched), counted, unit))
+spec fn Precedent.usual_total(self, days: [Day], side: Side, counted: Counted, unit: Int) -> Int {
+  days.sum(day => average(@likes_for(day, side), counted, unit))
 }
 
-// The samples from the day's own side of the split, or else those from the other.
-spec fn Precedent.likes(self, day: Day, is_matched: Bool) -> List<Int> {
-  own = @samples(day, is_matched)
-  if own.size > 0 { own } else { @samples(day, not is_matched) }
+// The likes from the day's own side of the split, or else those from the other.
+spec fn Precedent.likes_for(self, day: Day, side: Side) -> List<Int> {
+  own = @likes(day, side)
+  if own.size > 0 { own } else { @likes(day, side.other()) }
+}
+
+spec fn Side.other(self) -> Side {
+  if self is :so_far { :rest } else { :so_far }
 }
 
 // An occasion is nobody's like.
@@ -179,22 +177,20 @@ spec fn Precedent.are_alike(self, a: Day, b: Day) -> Bool {
 }
 
 // The totals of the earlier days that are like this one, on one side of the split.
-spec fn Precedent.samples(self, like: Day, is_matched: Bool) -> List<Int> {
-  @samples_in(@earlier.days.size, like, is_matched)
+spec fn Precedent.likes(self, like: Day, side: Side) -> List<Int> {
+  @likes_among(@earlier.days.size, like, side)
 }
 
 // The same, among the first `count` days.
-spec fn Precedent.samples_in(self, count: Int, like: Day, is_matched: Bool) -> List<Int> {
-  range_list(0, count)
-    .filter(at => @is_sample(at, like, is_matched))
-    .map(at => @earlier.total_at(at))
+spec fn Precedent.likes_among(self, count: Int, like: Day, side: Side) -> List<Int> {
+  range_list(0, count).filter(at => @is_like(at, like, side)).map(at => @earlier.total_at(at))
 }
 
-spec fn Precedent.is_sample(self, at: Int, like: Day, is_matched: Bool) -> Bool {
+spec fn Precedent.is_like(self, at: Int, like: Day, side: Side) -> Bool {
   @earlier.days.get(at) is some(day)
     and day.name is none
     and @are_alike(like, day)
-    and is_matched == is_before_split(@current.elapsed(), @earlier.days, at, @alignment)
+    and (side is :so_far) == is_before_split(@current.elapsed(), @earlier.days, at, @alignment)
 }
 
 // By weekday, the days with counterparts stand for the days so far. Otherwise an earlier period
@@ -207,8 +203,8 @@ spec fn is_before_split(elapsed: [Day], earlier: [Day], at: Int, alignment: Alig
   any later in at..earlier.size { pairing.has_counterpart(earlier, later, elapsed, alignment) }
 }
 
-spec fn holds(samples: Samples, group: Group, totals: [Int]) -> Bool {
-  if samples.get(group) is some(held) { held == totals and held.size > 0 } else { totals.size == 0 }
+spec fn holds(likes: Likes, group: Group, totals: [Int]) -> Bool {
+  if likes.get(group) is some(held) { held == totals and held.size > 0 } else { totals.size == 0 }
 }
 
 spec fn has_no_ordinary_loss(shape: Shape) -> Bool {
@@ -228,9 +224,9 @@ pub proof fn projection_never_falls(basis: Basis) {
 
   // The days left can only add to the total, whether or not they're scaled.
   prove every shape in basis.used() {
-    basis.precedent(shape).usual_total(basis.days_left(), false, :all_days, basis.unit()) >= 0
+    basis.precedent(shape).usual_total(basis.days_left(), :rest, :all_days, basis.unit()) >= 0
   } by {
-    usual_total_is_a_gain(basis.precedent(shape), basis.days_left(), false, basis.unit())
+    usual_total_is_a_gain(basis.precedent(shape), basis.days_left(), :rest, basis.unit())
   }
 
   usual_total_is_gains_and_losses(basis)
@@ -252,7 +248,7 @@ pub proof fn finished_period_projects_itself(
 
   claim if basis.can_project() { basis.finish() == current.total() }
 
-  prove basis.usual_totals(basis.used(), basis.days_left(), false, :all_days) == 0
+  prove basis.usual_totals(basis.used(), basis.days_left(), :rest, :all_days) == 0
   usual_total_is_gains_and_losses(basis)
   if basis.can_project() {
     rounding_keeps_whole_numbers(basis.known(), basis.expected_rest())
@@ -267,7 +263,7 @@ pub proof fn one_sided_days_all_count(basis: Basis, counted: Counted) {
   require counted is not :all_days
 
   spec total = basis.current.ordinary_sum(basis.current.days_elapsed(), :all_days)
-  spec usual_top = basis.usual_totals(basis.used(), basis.days_so_far(), true, :all_days)
+  spec usual_top = basis.usual_totals(basis.used(), basis.days_so_far(), :so_far, :all_days)
 
   claim if basis.method() is :scaled {
     basis.expected_rest() == basis.usual().scaled_rest(total, usual_top)
@@ -275,13 +271,13 @@ pub proof fn one_sided_days_all_count(basis: Basis, counted: Counted) {
 
   usual_total_is_gains_and_losses(basis)
   prove every shape in basis.used() {
-    basis.precedent(shape).usual_total(basis.days_so_far(), true, counted, basis.unit())
-      == basis.precedent(shape).usual_total(basis.days_so_far(), true, :all_days, basis.unit())
+    basis.precedent(shape).usual_total(basis.days_so_far(), :so_far, counted, basis.unit())
+      == basis.precedent(shape).usual_total(basis.days_so_far(), :so_far, :all_days, basis.unit())
   } by {
     usual_total_counts_all(basis.precedent(shape), basis.days_so_far(), counted, basis.unit())
   }
 
-  prove basis.usual_totals(basis.used(), basis.days_so_far(), true, counted) == usual_top
+  prove basis.usual_totals(basis.used(), basis.days_so_far(), :so_far, counted) == usual_top
   prove basis.current.ordinary_sum(basis.current.days_elapsed(), counted) == total
 }
 
@@ -319,8 +315,8 @@ pub proof fn steady_period_is_projected_exactly(
     are_gains = amount >= 0 and every shape in earlier { shape.total_at(0) >= 0 }
     one_sided_days_all_count(basis, if are_gains { :gains } else { :losses })
     usual_total_is_gains_and_losses(basis)
-    usual_totals_are_steady(basis, basis.days_so_far(), true)
-    usual_totals_are_steady(basis, basis.days_left(), false)
+    usual_totals_are_steady(basis, basis.days_so_far(), :so_far)
+    usual_totals_are_steady(basis, basis.days_left(), :rest)
     steady_days_add_up(current, amount, current.days_elapsed())
     steady_ordinary_days_add_up(current, amount, current.days_elapsed())
     prove basis.days_left().size == current.days_left()
