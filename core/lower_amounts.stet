@@ -17,14 +17,9 @@ internal proof fn lower_amounts_finish_no_higher(a: Basis, b: Basis) {
   require a.is_no_higher_than(b)
   claim if a.can_project() { a.finish() <= b.finish() }
 
-  periods_add_up_alike(a, b, a.earlier.size)
-
-  // What's usual, and so whether it scales, doesn't depend on this period's amounts.
-  prove a.usual() == b.usual()
-  usual_total_is_gains_and_losses(a)
   lower_days_add_up_lower(a.current, b.current, a.current.days_elapsed())
   if a.can_project() {
-    lower_days_expect_less(a.usual(), a.current, b.current)
+    lower_days_expect_less(a, b)
     rounding_keeps_order(a.known(), a.expected_rest(), b.known(), b.expected_rest())
   }
 }
@@ -39,13 +34,19 @@ proof fn lower_days_add_up_lower(a: Shape, b: Shape, count: Int) {
   if count > 0 { lower_days_add_up_lower(a, b, count - 1) }
 }
 
-proof fn lower_days_expect_less(usual: Usual, a: Shape, b: Shape) {
-  require usual.losses.top <= 0 <= usual.gains.top, usual.rest.bottom > 0
-  require a.ordinary_sum(a.days_elapsed(), :gains) <= b.ordinary_sum(b.days_elapsed(), :gains)
-  require a.ordinary_sum(a.days_elapsed(), :losses) <= b.ordinary_sum(b.days_elapsed(), :losses)
-  claim usual.expected_rest(a).bottom == usual.expected_rest(b).bottom
-    and usual.expected_rest(a).bottom > 0
-  claim usual.expected_rest(a).top <= usual.expected_rest(b).top
+proof fn lower_days_expect_less(a: Basis, b: Basis) {
+  require a.has_the_past_of(b), a.can_project()
+
+  spec elapsed = a.current.days_elapsed()
+
+  require a.current.ordinary_sum(elapsed, :gains) <= b.current.ordinary_sum(elapsed, :gains)
+  require a.current.ordinary_sum(elapsed, :losses) <= b.current.ordinary_sum(elapsed, :losses)
+
+  claim a.expected_rest().bottom == b.expected_rest().bottom and a.expected_rest().bottom > 0
+  claim a.expected_rest().top <= b.expected_rest().top
+
+  usual_is_the_same(a, b)
+  usual_total_is_gains_and_losses(a)
 }
 
 proof fn rounding_keeps_order(known: Int, rest: Ratio, more_known: Int, more_rest: Ratio) {

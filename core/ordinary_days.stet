@@ -31,7 +31,7 @@ internal proof fn only_ordinary_days_count(a: Basis, b: Basis) {
   require a.agrees_with(b)
   claim a.expects_the_same_as(b)
 
-  periods_add_up_alike(a, b, a.earlier.size)
+  usual_is_the_same(a, b)
 
   // Either of these may set the scale.
   ordinary_sums_agree(a.current, b.current, a.current.days_elapsed(), :losses)
@@ -40,7 +40,7 @@ internal proof fn only_ordinary_days_count(a: Basis, b: Basis) {
 
 proof fn same_days_are_ordinary(a: Basis, b: Basis) {
   require a.has_the_past_of(b)
-  claim a.days_so_far() == b.days_so_far() and a.days_left() == b.days_left()
+  claim a.days(:so_far) == b.days(:so_far) and a.days(:rest) == b.days(:rest)
   claim a.unit() == b.unit()
 
   filter_same(
@@ -55,29 +55,50 @@ proof fn ordinary_sums_agree(a: Shape, b: Shape, count: Int, counted: Counted) {
   claim a.ordinary_sum(count, counted) == b.ordinary_sum(count, counted)
 }
 
-proof fn periods_add_up_alike(a: Basis, b: Basis, count: Int) {
+// What's usual, and so whether it scales, depends only on the past.
+proof fn usual_is_the_same(a: Basis, b: Basis) {
+  require a.has_the_past_of(b)
+  claim a.can_project() == b.can_project() and a.method() == b.method() and a.bottom() == b.bottom()
+  claim every side: Side {
+    every counted: Counted { a.usual(side, counted) == b.usual(side, counted) }
+  } by {
+    periods_add_up_alike(a, b, a.earlier.size, side, counted)
+  }
+
+  same_days_are_ordinary(a, b)
+  periods_add_up_alike(a, b, a.earlier.size, :so_far, :all_days)
+  periods_add_up_alike(a, b, a.earlier.size, :rest, :all_days)
+}
+
+proof fn periods_add_up_alike(a: Basis, b: Basis, count: Int, side: Side, counted: Counted) {
   require a.has_the_past_of(b), 0 <= count <= a.earlier.size
-  claim a.used_of(a.earlier[..count]).size == b.used_of(b.earlier[..count]).size
-  claim a.added_up(a.used_of(a.earlier[..count])) == b.added_up(b.used_of(b.earlier[..count]))
+
+  spec in_a = a.used_of(a.earlier[..count])
+  spec in_b = b.used_of(b.earlier[..count])
+
+  claim in_a.size == in_b.size and a.has_ordinary_pair(in_a) == b.has_ordinary_pair(in_b)
+  claim a.added_up(in_a, side, counted) == b.added_up(in_b, side, counted)
 
   if count > 0 {
-    periods_add_up_alike(a, b, count - 1)
-    one_period_says_the_same(a, b, count - 1)
+    periods_add_up_alike(a, b, count - 1, side, counted)
+    one_period_says_the_same(a, b, count - 1, side, counted)
     one_more_period(a, count - 1)
     one_more_period(b, count - 1)
   }
 }
 
-proof fn one_period_says_the_same(a: Basis, b: Basis, i: Int) {
+proof fn one_period_says_the_same(a: Basis, b: Basis, i: Int, side: Side, counted: Counted) {
   require a.has_the_past_of(b), 0 <= i < a.earlier.size
-  claim a.can_use(a.earlier[i]) == b.can_use(b.earlier[i])
-  claim a.usual_from(a.earlier[i]) == b.usual_from(b.earlier[i])
+
+  spec one = a.earlier[i]
+  spec other = b.earlier[i]
+
+  claim a.can_use(one) == b.can_use(other)
+  claim a.has_ordinary_pair([one]) == b.has_ordinary_pair([other])
+  claim a.added_up([one], side, counted) == b.added_up([other], side, counted)
 
   same_days_are_ordinary(a, b)
-  (one, other) = (a.precedent(a.earlier[i]), b.precedent(b.earlier[i]))
-  usual_totals_agree(one, other, a.days_so_far(), :so_far, :gains, a.unit())
-  usual_totals_agree(one, other, a.days_so_far(), :so_far, :losses, a.unit())
-  usual_totals_agree(one, other, a.days_left(), :rest, :all_days, a.unit())
+  usual_totals_agree(a.precedent(one), b.precedent(other), a.days(side), side, counted, a.unit())
 }
 
 spec fn Precedent.agrees_with(self, other: Precedent) -> Bool {

@@ -90,6 +90,19 @@ fn ordinary_left(left: [Day], occasions_left: [Occasion]) -> List<Day> {
 // The gains and the losses that the days so far would usually bring, and what the days left would.
 data Estimate { gains: Fraction, losses: Fraction, rest: Fraction, has_ordinary_pair: Bool }
 
+fn Estimate.plus(self, other: Estimate) -> Estimate {
+  Estimate {
+    gains: @gains.plus(other.gains),
+    losses: @losses.plus(other.losses),
+    rest: @rest.plus(other.rest),
+    has_ordinary_pair: @has_ordinary_pair or other.has_ordinary_pair,
+  }
+}
+
+fn Estimate.per(self, count: Int) -> Estimate {
+  Estimate { ..self, gains: @gains.per(count), losses: @losses.per(count), rest: @rest.per(count) }
+}
+
 // Each earlier period gives an estimate of its own. If their days were pooled, a long period would
 // supply most of the days left, and its level would be taken for the shape of them all.
 fn average_estimate(
@@ -102,40 +115,26 @@ fn average_estimate(
   spec basis = Basis { current, earlier, occasions_left, alignment }
 
   claim (result is not none) == basis.can_project()
-  claim if result is some(found) { found.equals(basis.usual()) }
+  claim if result is some(found) { found.is_usual_for(basis) }
 
   days_so_far = current.elapsed().filter(day => day.name is none)
   days_left = ordinary_left(current.left(), occasions_left)
-  prove identical(days_so_far, basis.days_so_far()) and identical(days_left, basis.days_left())
+  prove basis.has_days(current, days_so_far, days_left, alignment)
 
   zero = Fraction(0)
   var sum = Estimate { gains: zero, losses: zero, rest: zero, has_ordinary_pair: false }, used = 0
   for done, shape in earlier {
     invariant used == basis.used_of(earlier[..done]).size
-    invariant sum.equals(basis.added_up(basis.used_of(earlier[..done])))
+    invariant sum.adds_up(basis, basis.used_of(earlier[..done]))
 
     proof averages_are_exact(basis, done)
     proof one_more_period(basis, done)
     estimate = estimate_from(current, shape, days_so_far, days_left, alignment) else continue
-    spec unit = Unit { parts: basis.unit() }
-    prove estimate.equals(basis.precedent(shape).usual(days_so_far, days_left, unit.parts))
-    sum = Estimate {
-      gains: sum.gains.plus(estimate.gains),
-      losses: sum.losses.plus(estimate.losses),
-      rest: sum.rest.plus(estimate.rest),
-      has_ordinary_pair: sum.has_ordinary_pair or estimate.has_ordinary_pair,
-    }
-
+    sum = sum.plus(estimate)
     used += 1
   }
 
-  if used == 0 { return none }
-  Estimate {
-    gains: sum.gains.per(used),
-    losses: sum.losses.per(used),
-    rest: sum.rest.per(used),
-    has_ordinary_pair: sum.has_ordinary_pair,
-  }
+  if used == 0 { none } else { sum.per(used) }
 }
 
 // Returns none if the earlier period is passed over, for having no like for one of these days.
@@ -151,9 +150,11 @@ fn estimate_from(
 
   claim (result is not none)
     == (precedent.has_likes_for(days_so_far) and precedent.has_likes_for(days_left))
-  claim every unit: Unit {
-    if result is some(found) and precedent.is_unit(unit.parts) {
-      found.equals(precedent.usual(days_so_far, days_left, unit.parts))
+  claim every basis: Basis {
+    if result is some(found)
+        and basis.has_days(current, days_so_far, days_left, alignment)
+        and precedent.is_unit(basis.unit()) {
+      found.adds_up(basis, [earlier])
     }
   }
 
@@ -173,9 +174,18 @@ fn estimate_from(
   rest = try usual_total(days_left, alignment, after, before, :all_days)
   prove every unit: Unit {
     if precedent.is_unit(unit.parts) {
-      gains.equals(precedent.usual(days_so_far, days_left, unit.parts).gains)
-        and losses.equals(precedent.usual(days_so_far, days_left, unit.parts).losses)
-        and rest.equals(precedent.usual(days_so_far, days_left, unit.parts).rest)
+      gains.equals(Ratio {
+        top: precedent.usual_total(days_so_far, :so_far, :gains, unit.parts),
+        bottom: unit.parts,
+      })
+        and losses.equals(Ratio {
+          top: precedent.usual_total(days_so_far, :so_far, :losses, unit.parts),
+          bottom: unit.parts,
+        })
+        and rest.equals(Ratio {
+          top: precedent.usual_total(days_left, :rest, :all_days, unit.parts),
+          bottom: unit.parts,
+        })
     }
   } by {
     likes_give_usual(precedent, days_so_far, :so_far, sides_so_far, unit.parts)
@@ -198,10 +208,12 @@ fn estimate_from(
 }
 
 fn expected_rest(current: Shape, usual: Estimate) -> (Fraction, Method) {
-  claim every exact: Usual {
-    if usual.equals(exact) and exact.has_one_bottom() {
-      result.0.equals(exact.expected_rest(current)) and result.1 == exact.method()
+  claim every basis: Basis {
+    if usual.is_usual_for(basis) and identical(current, basis.current) {
+      result.0.equals(basis.expected_rest()) and result.1 == basis.method()
     }
+  } by {
+    usual_total_is_gains_and_losses(basis)
   }
 
   // With no pair of ordinary days, as after an opening holiday, nothing shows how it's doing.

@@ -2,29 +2,36 @@
 
 part of projection
 
-spec fn Estimate.equals(self, usual: Usual) -> Bool {
-  @gains.equals(usual.gains)
-    and @losses.equals(usual.losses)
-    and @rest.equals(usual.rest)
-    and @has_ordinary_pair == usual.has_ordinary_pair
+// The estimate is the average over the periods that are used.
+spec fn Estimate.is_usual_for(self, basis: Basis) -> Bool {
+  @equals((side, counted) => basis.usual(side, counted), basis.bottom())
+    and @has_ordinary_pair == basis.has_ordinary_pair(basis.used())
 }
 
-spec fn Usual.has_one_bottom(self) -> Bool {
-  @gains.bottom == @rest.bottom and @losses.bottom == @rest.bottom
+// The estimate is what these earlier periods say, added up.
+spec fn Estimate.adds_up(self, basis: Basis, shapes: [Shape]) -> Bool {
+  @equals((side, counted) => basis.added_up(shapes, side, counted), basis.unit())
+    and @has_ordinary_pair == basis.has_ordinary_pair(shapes)
 }
 
-// What one earlier period says, over the denominator `unit`.
-spec fn Precedent.usual(self, days_so_far: [Day], days_left: [Day], unit: Int) -> Usual {
-  Usual {
-    gains: Ratio { top: @usual_total(days_so_far, :so_far, :gains, unit), bottom: unit },
-    losses: Ratio { top: @usual_total(days_so_far, :so_far, :losses, unit), bottom: unit },
-    rest: Ratio { top: @usual_total(days_left, :rest, :all_days, unit), bottom: unit },
-    has_ordinary_pair: @has_ordinary_pair(),
-  }
+spec fn Estimate.equals(self, top_of: fn(Side, Counted) -> Int, bottom: Int) -> Bool {
+  @gains.equals(Ratio { top: top_of(:so_far, :gains), bottom })
+    and @losses.equals(Ratio { top: top_of(:so_far, :losses), bottom })
+    and @rest.equals(Ratio { top: top_of(:rest, :all_days), bottom })
 }
 
-spec fn Basis.usual_from(self, shape: Shape) -> Usual {
-  @precedent(shape).usual(@days_so_far(), @days_left(), @unit())
+// These are what `estimate_from` is given for this basis.
+spec fn Basis.has_days(
+  self,
+  current: Shape,
+  so_far: [Day],
+  left: [Day],
+  alignment: Alignment,
+) -> Bool {
+  identical(current, @current)
+    and identical(so_far, @days(:so_far))
+    and identical(left, @days(:rest))
+    and alignment == @alignment
 }
 
 // Any number of the earlier period's days divides it.
@@ -37,20 +44,23 @@ proof fn one_more_period(basis: Basis, done: Int) {
 
   spec before = basis.used_of(basis.earlier[..done])
   spec after = basis.used_of(basis.earlier[..done + 1])
-  spec own = basis.usual_from(basis.earlier[done])
+  spec own = [basis.earlier[done]]
 
   claim if basis.can_use(basis.earlier[done]) {
     after.size == before.size + 1
-      and basis.added_up(after).gains.top == basis.added_up(before).gains.top + own.gains.top
-      and basis.added_up(after).losses.top == basis.added_up(before).losses.top + own.losses.top
-      and basis.added_up(after).rest.top == basis.added_up(before).rest.top + own.rest.top
-      and basis.added_up(after).has_ordinary_pair
-        == (basis.added_up(before).has_ordinary_pair or own.has_ordinary_pair)
+      and basis.has_ordinary_pair(after)
+        == (basis.has_ordinary_pair(before) or basis.has_ordinary_pair(own))
+      and every side: Side {
+        every counted: Counted {
+          basis.added_up(after, side, counted)
+            == basis.added_up(before, side, counted) + basis.added_up(own, side, counted)
+        }
+      }
   } else {
     identical(after, before)
   }
 
-  prove if basis.can_use(basis.earlier[done]) { identical(after, before + [basis.earlier[done]]) }
+  prove if basis.can_use(basis.earlier[done]) { identical(after, before + own) }
 }
 
 proof fn likes_are_on_a_side(precedent: Precedent, day: Day) {
@@ -178,27 +188,26 @@ proof fn usual_total_is_a_gain(precedent: Precedent, days: [Day], side: Side, un
 }
 
 proof fn usual_total_is_gains_and_losses(basis: Basis) {
-  claim basis.usual().so_far()
-    == basis.usual_totals(basis.used(), basis.days_so_far(), :so_far, :all_days)
-  claim basis.usual().losses.top <= 0 <= basis.usual().gains.top
+  claim basis.usual(:so_far, :all_days)
+    == basis.usual(:so_far, :gains) + basis.usual(:so_far, :losses)
+  claim basis.usual(:so_far, :losses) <= 0 <= basis.usual(:so_far, :gains)
 
-  usual_totals_split(basis, basis.used(), basis.days_so_far())
+  periods_are_gains_and_losses(basis, basis.used())
 }
 
-proof fn usual_totals_split(basis: Basis, shapes: [Shape], days: [Day]) {
-  spec gains = basis.usual_totals(shapes, days, :so_far, :gains)
-  spec losses = basis.usual_totals(shapes, days, :so_far, :losses)
+proof fn periods_are_gains_and_losses(basis: Basis, shapes: [Shape]) {
+  spec gains = basis.added_up(shapes, :so_far, :gains)
+  spec losses = basis.added_up(shapes, :so_far, :losses)
 
-  claim basis.usual_totals(shapes, days, :so_far, :all_days) == gains + losses
-    and losses <= 0 <= gains
+  claim basis.added_up(shapes, :so_far, :all_days) == gains + losses and losses <= 0 <= gains
 
   if shapes.last() is some(last) {
-    usual_totals_split(basis, shapes[..shapes.size - 1], days)
-    usual_total_splits(basis.precedent(last), days, basis.unit())
+    periods_are_gains_and_losses(basis, shapes[..shapes.size - 1])
+    days_are_gains_and_losses(basis.precedent(last), basis.days(:so_far), basis.unit())
   }
 }
 
-proof fn usual_total_splits(precedent: Precedent, days: [Day], unit: Int) {
+proof fn days_are_gains_and_losses(precedent: Precedent, days: [Day], unit: Int) {
   require unit > 0
 
   spec gains = precedent.usual_total(days, :so_far, :gains, unit)
@@ -208,12 +217,12 @@ proof fn usual_total_splits(precedent: Precedent, days: [Day], unit: Int) {
     and losses <= 0 <= gains
 
   if days.last() is some(last) {
-    usual_total_splits(precedent, days[..days.size - 1], unit)
-    average_splits(precedent.likes_for(last, :so_far), unit)
+    days_are_gains_and_losses(precedent, days[..days.size - 1], unit)
+    average_is_gains_and_losses(precedent.likes_for(last, :so_far), unit)
   }
 }
 
-proof fn average_splits(totals: [Int], unit: Int) {
+proof fn average_is_gains_and_losses(totals: [Int], unit: Int) {
   require unit > 0
 
   spec gains = average(totals, :gains, unit)
@@ -224,10 +233,13 @@ proof fn average_splits(totals: [Int], unit: Int) {
   prove Counted.all_days.sum(totals) == Counted.gains.sum(totals) + Counted.losses.sum(totals)
 }
 
-proof fn expected_rest_follows_the_usual(usual: Usual, current: Shape) {
-  require usual.losses.top <= 0 <= usual.gains.top, usual.rest.bottom > 0
-  claim usual.expected_rest(current).bottom > 0
-  claim if usual.rest.top >= 0 { usual.expected_rest(current).top >= 0 }
+proof fn expected_rest_follows_the_usual(basis: Basis) {
+  require basis.can_project()
+  claim basis.expected_rest().bottom > 0
+  claim if basis.usual(:rest, :all_days) >= 0 { basis.expected_rest().top >= 0 }
+  claim if basis.usual(:rest, :all_days) == 0 { basis.expected_rest().top == 0 }
+
+  usual_total_is_gains_and_losses(basis)
 }
 
 proof fn rounding_keeps_whole_numbers(known: Int, rest: Ratio) {
@@ -252,17 +264,17 @@ proof fn usual_total_counts_all(precedent: Precedent, days: [Day], counted: Coun
 // One day's total from each period that's used, added up, times the unit.
 spec fn Basis.usual_day(self) -> Int { @used().sum(shape => shape.total_at(0) * @unit()) }
 
-proof fn usual_totals_are_steady(basis: Basis, days: [Day], side: Side) {
+proof fn usual_totals_are_steady(basis: Basis, side: Side) {
   require every shape in basis.earlier {
     shape.days_left() == 0 and shape.is_steady_at(shape.total_at(0))
   }
 
-  require every day in days {
-    (basis.days_so_far().has(day) or basis.days_left().has(day))
-      and (basis.alignment is not :by_working_days or day.is_working)
-  }
+  require basis.alignment is not :by_working_days
+    or every day in basis.current.days { day.is_working }
 
-  claim basis.usual_totals(basis.used(), days, side, :all_days) == days.size * basis.usual_day()
+  spec days = basis.days(side)
+
+  claim basis.usual(side, :all_days) == days.size * basis.usual_day()
 
   prove every at, shape in basis.earlier { basis.precedent(shape).is_unit(basis.unit()) } by {
     averages_are_exact(basis, at)
@@ -329,18 +341,11 @@ proof fn steady_ordinary_days_add_up(shape: Shape, amount: Int, count: Int) {
   if count > 0 { steady_ordinary_days_add_up(shape, amount, count - 1) }
 }
 
-proof fn steady_totals_scale(
-  usual: Usual,
-  usual_day: Int,
-  amount: Int,
-  elapsed: Int,
-  left: Int,
-  known: Int,
-) {
-  require usual.so_far() == elapsed * usual_day, usual.rest.top == left * usual_day
-  require usual.so_far() != 0
+proof fn steady_totals_scale(usual_day: Int, amount: Int, elapsed: Int, left: Int, known: Int) {
+  require elapsed * usual_day != 0
 
-  spec rest = usual.scaled_rest(amount * elapsed, usual.so_far())
+  spec ratio = fraction.ratio_of(left * usual_day, elapsed * usual_day)
+  spec rest = Ratio { top: ratio.top * (amount * elapsed), bottom: ratio.bottom }
 
   claim rounded_sum(known, rest) == known + amount * left
 

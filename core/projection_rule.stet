@@ -13,6 +13,80 @@ internal spec data Basis {
 // There's an earlier period that isn't passed over.
 internal spec fn Basis.can_project(self) -> Bool { @used().size > 0 }
 
+// The projected total, which is rounded just once.
+internal spec fn Basis.finish(self) -> Int { rounded_sum(@known(), @expected_rest()) }
+
+spec fn rounded_sum(known: Int, rest: Ratio) -> Int {
+  Ratio { top: rest.top + known * rest.bottom, bottom: rest.bottom }.nearest()
+}
+
+// What's never scaled: the whole total so far, and what the occasions left are expected to repeat.
+spec fn Basis.known(self) -> Int { @current.total() + repeats(@occasions_left) }
+
+spec fn repeats(occasions_left: [Occasion]) -> Int {
+  occasions_left.sum(left => left.expected_from?.amount else 0)
+}
+
+// What's expected of the days left that are projected as ordinary.
+spec fn Basis.expected_rest(self) -> Ratio {
+  if @method() is :unscaled {
+    return Ratio { top: @usual(:rest, :all_days), bottom: @bottom() }
+  }
+
+  @scaled_rest(if @usual(:so_far, :all_days) > 0 { :gains } else { :losses })
+}
+
+// It scales if there's a pair of ordinary days, the days so far usually bring a tenth or more, and
+// the usual total so far and the usual rest aren't a gain and a loss.
+internal spec fn Basis.method(self) -> Method {
+  (so_far, whole) =
+    (@usual(:so_far, :all_days), @usual(:so_far, :all_days) + @usual(:rest, :all_days))
+  are_gains = so_far > 0 and so_far <= whole <= 10 * so_far
+  are_losses = so_far < 0 and 10 * so_far <= whole <= so_far
+  if @has_ordinary_pair(@used()) and (are_gains or are_losses) { :scaled } else { :unscaled }
+}
+
+spec fn Basis.has_ordinary_pair(self, shapes: [Shape]) -> Bool {
+  any shape in shapes {
+    pairing.has_ordinary_pair(@current.elapsed(), shape.days, @alignment)
+  }
+}
+
+// The usual rest, times the total so far over the usual total so far. Only the days that are
+// counted are in those last two.
+spec fn Basis.scaled_rest(self, counted: Counted) -> Ratio {
+  total = @current.ordinary_sum(@current.days_elapsed(), counted)
+  ratio = fraction.ratio_of(@usual(:rest, :all_days), @usual(:so_far, counted))
+  Ratio { top: ratio.top * total, bottom: ratio.bottom }
+}
+
+// The usual total so far or the usual rest, times `bottom`. It's the average of what the periods
+// that are used say, each on its own.
+spec fn Basis.usual(self, side: Side, counted: Counted) -> Int {
+  opaque
+  @added_up(@used(), side, counted)
+}
+
+spec fn Basis.added_up(self, shapes: [Shape], side: Side, counted: Counted) -> Int {
+  shapes.sum(shape => @precedent(shape).usual_total(@days(side), side, counted, @unit()))
+}
+
+spec fn Basis.bottom(self) -> Int { @unit() * @used().size }
+
+// The days so far, or the days left, that are projected as ordinary.
+spec fn Basis.days(self, side: Side) -> List<Day> {
+  match side {
+    :so_far => @current.elapsed().filter(day => day.name is none)
+    :rest => @current.left().filter(day => not is_repeat(day, @occasions_left))
+  }
+}
+
+// The day is an occasion that has an earlier one to be expected from.
+spec fn is_repeat(day: Day, occasions_left: [Occasion]) -> Bool {
+  any left in occasions_left { left.date == day.date and left.expected_from is not none }
+}
+
+// The earlier periods that aren't passed over.
 internal spec fn Basis.used(self) -> List<Shape> { @used_of(@earlier) }
 
 spec fn Basis.used_of(self, shapes: [Shape]) -> List<Shape> {
@@ -21,99 +95,7 @@ spec fn Basis.used_of(self, shapes: [Shape]) -> List<Shape> {
 
 // The earlier period has a like for each day that's projected as ordinary.
 spec fn Basis.can_use(self, shape: Shape) -> Bool {
-  @precedent(shape).has_likes_for(@days_so_far()) and @precedent(shape).has_likes_for(@days_left())
-}
-
-// These two list the days that are projected as ordinary.
-spec fn Basis.days_so_far(self) -> List<Day> { @current.elapsed().filter(day => day.name is none) }
-
-spec fn Basis.days_left(self) -> List<Day> {
-  @current.left().filter(day => not is_repeat(day, @occasions_left))
-}
-
-// The day is an occasion that has an earlier one to be expected from.
-spec fn is_repeat(day: Day, occasions_left: [Occasion]) -> Bool {
-  any left in occasions_left { left.date == day.date and left.expected_from is not none }
-}
-
-spec fn repeats(occasions_left: [Occasion]) -> Int {
-  occasions_left.sum(left => left.expected_from?.amount else 0)
-}
-
-// What's never scaled: the whole total so far, and what the occasions left are expected to repeat.
-spec fn Basis.known(self) -> Int { @current.total() + repeats(@occasions_left) }
-
-// What's expected of the days left that are projected as ordinary.
-spec fn Basis.expected_rest(self) -> Ratio { @usual().expected_rest(@current) }
-
-internal spec fn Basis.finish(self) -> Int { rounded_sum(@known(), @expected_rest()) }
-
-internal spec fn Basis.method(self) -> Method { @usual().method() }
-
-// The gains and the losses that the days so far would usually bring, and what the days left would.
-// All three have the same `bottom`.
-spec data Usual { gains: Ratio, losses: Ratio, rest: Ratio, has_ordinary_pair: Bool }
-
-// The usual total so far, times that `bottom`. `usual_total_is_gains_and_losses` shows that it's
-// the average with every day counted.
-spec fn Usual.so_far(self) -> Int { @gains.top + @losses.top }
-
-// It scales if there's a pair of ordinary days, the days so far usually bring a tenth or more, and
-// the usual total so far and the usual rest aren't a gain and a loss.
-spec fn Usual.method(self) -> Method {
-  (part, whole) = (@so_far(), @so_far() + @rest.top)
-  are_gains = part > 0 and part <= whole <= 10 * part
-  are_losses = part < 0 and 10 * part <= whole <= part
-  if @has_ordinary_pair and (are_gains or are_losses) { :scaled } else { :unscaled }
-}
-
-spec fn Usual.expected_rest(self, current: Shape) -> Ratio {
-  if @method() is :unscaled { return @rest }
-  if @so_far() > 0 {
-    @scaled_rest(current.ordinary_sum(current.days_elapsed(), :gains), @gains.top)
-  } else {
-    @scaled_rest(current.ordinary_sum(current.days_elapsed(), :losses), @losses.top)
-  }
-}
-
-// The usual rest, times `total` over its usual. That's `usual_top` over the same `bottom`.
-spec fn Usual.scaled_rest(self, total: Int, usual_top: Int) -> Ratio {
-  ratio = fraction.ratio_of(@rest.top, usual_top)
-  Ratio { top: ratio.top * total, bottom: ratio.bottom }
-}
-
-spec fn rounded_sum(known: Int, rest: Ratio) -> Int {
-  Ratio { top: rest.top + known * rest.bottom, bottom: rest.bottom }.nearest()
-}
-
-// The average of what the periods that are used say, each on its own.
-spec fn Basis.usual(self) -> Usual {
-  (sum, bottom) = (@added_up(@used()), @unit() * @used().size)
-  Usual {
-    gains: Ratio { top: sum.gains.top, bottom },
-    losses: Ratio { top: sum.losses.top, bottom },
-    rest: Ratio { top: sum.rest.top, bottom },
-    has_ordinary_pair: sum.has_ordinary_pair,
-  }
-}
-
-spec fn Basis.added_up(self, shapes: [Shape]) -> Usual {
-  Usual {
-    gains: Ratio { top: @usual_totals(shapes, @days_so_far(), :so_far, :gains), bottom: @unit() },
-    losses: Ratio { top: @usual_totals(shapes, @days_so_far(), :so_far, :losses), bottom: @unit() },
-    rest: Ratio { top: @usual_totals(shapes, @days_left(), :rest, :all_days), bottom: @unit() },
-    has_ordinary_pair: any shape in shapes { @precedent(shape).has_ordinary_pair() },
-  }
-}
-
-spec fn Basis.usual_totals(
-  self,
-  shapes: [Shape],
-  days: [Day],
-  side: Side,
-  counted: Counted,
-) -> Int {
-  shapes.sum(shape => @precedent(shape).usual_total(days, side, counted, @unit()))
+  @precedent(shape).has_likes_for(@days(:so_far)) and @precedent(shape).has_likes_for(@days(:rest))
 }
 
 // A common denominator for every average, since any number of the earlier days divides it.
@@ -142,10 +124,6 @@ spec fn Precedent.has_likes_for(self, days: [Day]) -> Bool {
   every day in days {
     @has_like(day) or (@alignment is :by_working_days and not day.is_working)
   }
-}
-
-spec fn Precedent.has_ordinary_pair(self) -> Bool {
-  pairing.has_ordinary_pair(@current.elapsed(), @earlier.days, @alignment)
 }
 
 // Adds up, for each day, the average of the earlier days that are like it, times `unit`.
@@ -224,14 +202,13 @@ pub proof fn projection_never_falls(basis: Basis) {
 
   // The days left can only add to the total, whether or not they're scaled.
   prove every shape in basis.used() {
-    basis.precedent(shape).usual_total(basis.days_left(), :rest, :all_days, basis.unit()) >= 0
+    basis.precedent(shape).usual_total(basis.days(:rest), :rest, :all_days, basis.unit()) >= 0
   } by {
-    usual_total_is_a_gain(basis.precedent(shape), basis.days_left(), :rest, basis.unit())
+    usual_total_is_a_gain(basis.precedent(shape), basis.days(:rest), :rest, basis.unit())
   }
 
-  usual_total_is_gains_and_losses(basis)
   if basis.can_project() {
-    expected_rest_follows_the_usual(basis.usual(), basis.current)
+    expected_rest_follows_the_usual(basis)
     rounding_keeps_whole_numbers(basis.known(), basis.expected_rest())
   }
 }
@@ -248,9 +225,9 @@ pub proof fn finished_period_projects_itself(
 
   claim if basis.can_project() { basis.finish() == current.total() }
 
-  prove basis.usual_totals(basis.used(), basis.days_left(), :rest, :all_days) == 0
-  usual_total_is_gains_and_losses(basis)
+  prove basis.usual(:rest, :all_days) == 0
   if basis.can_project() {
+    expected_rest_follows_the_usual(basis)
     rounding_keeps_whole_numbers(basis.known(), basis.expected_rest())
   }
 }
@@ -261,24 +238,19 @@ pub proof fn one_sided_days_all_count(basis: Basis, counted: Counted) {
   require counts_every_ordinary_day(basis.current, counted)
   require every shape in basis.used() { counts_every_ordinary_day(shape, counted) }
   require counted is not :all_days
-
-  spec total = basis.current.ordinary_sum(basis.current.days_elapsed(), :all_days)
-  spec usual_top = basis.usual_totals(basis.used(), basis.days_so_far(), :so_far, :all_days)
-
-  claim if basis.method() is :scaled {
-    basis.expected_rest() == basis.usual().scaled_rest(total, usual_top)
-  }
+  claim if basis.method() is :scaled { basis.expected_rest() == basis.scaled_rest(:all_days) }
 
   usual_total_is_gains_and_losses(basis)
   prove every shape in basis.used() {
-    basis.precedent(shape).usual_total(basis.days_so_far(), :so_far, counted, basis.unit())
-      == basis.precedent(shape).usual_total(basis.days_so_far(), :so_far, :all_days, basis.unit())
+    basis.precedent(shape).usual_total(basis.days(:so_far), :so_far, counted, basis.unit())
+      == basis.precedent(shape).usual_total(basis.days(:so_far), :so_far, :all_days, basis.unit())
   } by {
-    usual_total_counts_all(basis.precedent(shape), basis.days_so_far(), counted, basis.unit())
+    usual_total_counts_all(basis.precedent(shape), basis.days(:so_far), counted, basis.unit())
   }
 
-  prove basis.usual_totals(basis.used(), basis.days_so_far(), :so_far, counted) == usual_top
-  prove basis.current.ordinary_sum(basis.current.days_elapsed(), counted) == total
+  prove basis.usual(:so_far, counted) == basis.usual(:so_far, :all_days)
+  prove basis.current.ordinary_sum(basis.current.days_elapsed(), counted)
+    == basis.current.ordinary_sum(basis.current.days_elapsed(), :all_days)
 }
 
 spec fn counts_every_ordinary_day(shape: Shape, counted: Counted) -> Bool {
@@ -315,16 +287,15 @@ pub proof fn steady_period_is_projected_exactly(
     are_gains = amount >= 0 and every shape in earlier { shape.total_at(0) >= 0 }
     one_sided_days_all_count(basis, if are_gains { :gains } else { :losses })
     usual_total_is_gains_and_losses(basis)
-    usual_totals_are_steady(basis, basis.days_so_far(), :so_far)
-    usual_totals_are_steady(basis, basis.days_left(), :rest)
+    usual_totals_are_steady(basis, :so_far)
+    usual_totals_are_steady(basis, :rest)
     steady_days_add_up(current, amount, current.days_elapsed())
     steady_ordinary_days_add_up(current, amount, current.days_elapsed())
-    prove basis.days_left().size == current.days_left()
+    prove basis.days(:rest).size == current.days_left()
     steady_totals_scale(
-      basis.usual(),
       basis.usual_day(),
       amount,
-      basis.days_so_far().size,
+      basis.days(:so_far).size,
       current.days_left(),
       basis.known(),
     )
