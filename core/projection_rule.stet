@@ -181,10 +181,6 @@ spec fn is_before_split(elapsed: [Day], earlier: [Day], at: Int, alignment: Alig
   any later in at..earlier.size { pairing.has_counterpart(earlier, later, elapsed, alignment) }
 }
 
-spec fn holds(likes: Likes, group: Group, totals: [Int]) -> Bool {
-  if likes.get(group) is some(held) { held == totals and held.size > 0 } else { totals.size == 0 }
-}
-
 spec fn has_no_ordinary_loss(shape: Shape) -> Bool {
   every at in 0..shape.days.size {
     if shape.is_ordinary_at(at) { shape.total_at(at) >= 0 }
