@@ -10,8 +10,8 @@
 // Occasions are left out of all that. One that's left is expected to repeat its last amount, or if
 // it has none, is projected as an ordinary day.
 
-part estimate, split
-part lower_amounts, ordinary_days, projection_lemmas, projection_rule
+part estimate, split, rules/projection
+part lemmas/estimate, lemmas/split, lemmas/one_projection, lemmas/two_projections
 
 import time
 import ./calendar { Day }

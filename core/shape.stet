@@ -97,6 +97,18 @@ internal spec fn Shape.is_steady_at(self, amount: Int) -> Bool {
   every at in 0..@running_totals.size { @total_at(at) == amount }
 }
 
+internal spec fn Shape.has_no_ordinary_loss(self) -> Bool {
+  every at in 0..@days.size {
+    if @is_ordinary_at(at) { @total_at(at) >= 0 }
+  }
+}
+
+internal spec fn Shape.counts_every_ordinary_day(self, counted: Counted) -> Bool {
+  every at in 0..@days.size {
+    if @is_ordinary_at(at) { counted.includes(@total_at(at)) }
+  }
+}
+
 // They're of the same period, with the same days, and as many counted.
 internal spec fn Shape.has_the_days_of(self, other: Shape) -> Bool {
   @period == other.period and @days == other.days and @days_elapsed() == other.days_elapsed()

@@ -1,18 +1,18 @@
 // Takes in dated amounts, and keeps them by day.
 
-part reporting, rules/reporting, lemmas/tracker
-part promises/reports, lemmas/report_promises
-part promises/comparisons, lemmas/comparison_promises
-part independence, refunds
+part reporting, rules/reporting
+part promises/comparisons, promises/projections, promises/reports
+part lemmas/comparison_promises, lemmas/projection_promises, lemmas/report_promises, lemmas/tracker
 
 import time { Date }
 import ./calendar { Calendar, Day, Kind, Period }
 import ./comparison { Comparison, Part }
+import ./counted { Counted }
 import ./ledger { Ledger }
 import ./occasion { Occasion, Source }
 import ./pairing { Alignment }
 import ./progress { Progress }
-import ./projection
+import ./projection { Basis }
 import ./refusal { Refusal }
 import ./shape { Shape }
 

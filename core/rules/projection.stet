@@ -1,4 +1,6 @@
-// What a projection should be, in exact arithmetic, and what follows from that.
+// What a projection should be, in exact arithmetic, from the finish down to a single day's likes.
+// `Progress.project` claims to follow this, and core/promises/projections.stet says what comes of
+// it.
 
 part of projection
 
@@ -28,7 +30,7 @@ spec fn repeats(occasions_left: [Occasion]) -> Int {
 }
 
 // What's expected of the days left that are projected as ordinary.
-spec fn Basis.expected_rest(self) -> Ratio {
+internal spec fn Basis.expected_rest(self) -> Ratio {
   if @method() is :unscaled {
     return Ratio { top: @usual(:rest, :all_days), bottom: @bottom() }
   }
@@ -54,7 +56,7 @@ spec fn Basis.has_ordinary_pair(self, shapes: [Shape]) -> Bool {
 
 // The usual rest, times the total so far over the usual total so far. Only the days that are
 // counted are in those last two.
-spec fn Basis.scaled_rest(self, counted: Counted) -> Ratio {
+internal spec fn Basis.scaled_rest(self, counted: Counted) -> Ratio {
   total = @current.ordinary_sum(@current.days_elapsed(), counted)
   ratio = fraction.ratio_of(@usual(:rest, :all_days), @usual(:so_far, counted))
   Ratio { top: ratio.top * total, bottom: ratio.bottom }
@@ -179,121 +181,4 @@ spec fn is_before_split(elapsed: [Day], earlier: [Day], at: Int, alignment: Alig
   }
 
   any later in at..earlier.size { pairing.has_counterpart(earlier, later, elapsed, alignment) }
-}
-
-spec fn has_no_ordinary_loss(shape: Shape) -> Bool {
-  every at in 0..shape.days.size {
-    if shape.is_ordinary_at(at) { shape.total_at(at) >= 0 }
-  }
-}
-
-// If no day that it draws on is negative, I'm never told that I'll finish with less than I have.
-pub proof fn projection_never_falls(basis: Basis) {
-  require every shape in basis.used() { has_no_ordinary_loss(shape) }
-  require every left in basis.occasions_left {
-    if left.expected_from is some(source) { source.amount >= 0 }
-  }
-
-  claim if basis.can_project() { basis.finish() >= basis.current.total() }
-
-  // The days left can only add to the total, whether or not they're scaled.
-  prove every shape in basis.used() {
-    basis.precedent(shape).usual_total(basis.days(:rest), :rest, :all_days, basis.unit()) >= 0
-  } by {
-    usual_total_is_a_gain(basis.precedent(shape), basis.days(:rest), :rest, basis.unit())
-  }
-
-  if basis.can_project() {
-    expected_rest_follows_the_usual(basis)
-    rounding_keeps_whole_numbers(basis.known(), basis.expected_rest())
-  }
-}
-
-// Once a period is over, its projection is just its total.
-pub proof fn finished_period_projects_itself(
-  current: Shape,
-  earlier: [Shape],
-  alignment: Alignment,
-) {
-  require current.days_left() == 0
-
-  spec basis = Basis { current, earlier, occasions_left: [], alignment }
-
-  claim if basis.can_project() { basis.finish() == current.total() }
-
-  prove basis.usual(:rest, :all_days) == 0
-  if basis.can_project() {
-    expected_rest_follows_the_usual(basis)
-    rounding_keeps_whole_numbers(basis.known(), basis.expected_rest())
-  }
-}
-
-// If the days that it draws on have no losses, or no gains, it's scaled by the plain total so far
-// over the usual total so far.
-pub proof fn one_sided_days_all_count(basis: Basis, counted: Counted) {
-  require counts_every_ordinary_day(basis.current, counted)
-  require every shape in basis.used() { counts_every_ordinary_day(shape, counted) }
-  require counted is not :all_days
-  claim if basis.method() is :scaled { basis.expected_rest() == basis.scaled_rest(:all_days) }
-
-  usual_total_is_gains_and_losses(basis)
-  prove every shape in basis.used() {
-    basis.precedent(shape).usual_total(basis.days(:so_far), :so_far, counted, basis.unit())
-      == basis.precedent(shape).usual_total(basis.days(:so_far), :so_far, :all_days, basis.unit())
-  } by {
-    usual_total_counts_all(basis.precedent(shape), basis.days(:so_far), counted, basis.unit())
-  }
-
-  prove basis.usual(:so_far, counted) == basis.usual(:so_far, :all_days)
-  prove basis.current.ordinary_sum(basis.current.days_elapsed(), counted)
-    == basis.current.ordinary_sum(basis.current.days_elapsed(), :all_days)
-}
-
-spec fn counts_every_ordinary_day(shape: Shape, counted: Counted) -> Bool {
-  every at in 0..shape.days.size {
-    if shape.is_ordinary_at(at) { counted.includes(shape.total_at(at)) }
-  }
-}
-
-// If each period takes its own fixed amount every day, no two of those have opposite signs, and no
-// occasion is left, a scaled projection is exactly where this one ends, however busy the others
-// were. By working days, that needs it to have no day off.
-pub proof fn steady_period_is_projected_exactly(
-  current: Shape,
-  earlier: [Shape],
-  alignment: Alignment,
-  amount: Int,
-) {
-  require current.is_steady_at(amount)
-  require every shape in earlier {
-    shape.days_left() == 0 and shape.is_steady_at(shape.total_at(0))
-  }
-
-  require (amount >= 0 and every shape in earlier { shape.total_at(0) >= 0 })
-    or (amount <= 0 and every shape in earlier { shape.total_at(0) <= 0 })
-  require alignment is not :by_working_days or every day in current.days { day.is_working }
-
-  spec basis = Basis { current, earlier, occasions_left: [], alignment }
-
-  claim if basis.can_project() and basis.method() is :scaled {
-    basis.finish() == amount * current.days.size
-  }
-
-  if basis.can_project() and basis.method() is :scaled {
-    are_gains = amount >= 0 and every shape in earlier { shape.total_at(0) >= 0 }
-    one_sided_days_all_count(basis, if are_gains { :gains } else { :losses })
-    usual_total_is_gains_and_losses(basis)
-    usual_totals_are_steady(basis, :so_far)
-    usual_totals_are_steady(basis, :rest)
-    steady_days_add_up(current, amount, current.days_elapsed())
-    steady_ordinary_days_add_up(current, amount, current.days_elapsed())
-    prove basis.days(:rest).size == current.days_left()
-    steady_totals_scale(
-      basis.usual_day(),
-      amount,
-      basis.days(:so_far).size,
-      current.days_left(),
-      basis.known(),
-    )
-  }
 }
