@@ -1,40 +1,73 @@
 # This Period So Far
 
-A Stet package that keeps week, month, quarter and year-to-date totals under your own calendar. It
-compares each with the same point in earlier periods, projects the finish, and gives the daily pace
-that would reach a target. It reads no clock and no files.
+Halfway through a month, comparing its total with all of last month tells a manager nothing. This Stet
+package keeps week, month, quarter and year-to-date totals under your own calendar, and compares each
+with the same point in earlier periods. It also projects the finish, and gives the daily pace that
+would reach a target. You pass in every date and amount, and it reads no clock and no files.
 
-Add it to your project with `stet add PATH_TO_THIS_FOLDER local/so_far`, and then:
+## Getting started
+Make a program, and add this package to it:
+
+```sh
+stet new report tool empty
+cd report
+stet add PATH_TO_THIS_FOLDER local/so_far
+```
+
+Put this in src/main.stet, and run it with `stet run`. It reports on April for a business that trades
+from Monday to Friday, and prints the four lines that its comments show.
 
 ```stet
 import local/so_far { Calendar, Tracker }
 import time { Date }
 
 fn main() {
+  calendar = Calendar.new()  // Ordinary months, with work from Monday to Friday.
   since = Date { year: 2027, month: 3, day: 1 }  // Your records are complete from this day on.
   today = Date { year: 2027, month: 4, day: 16 }
-  var sales = Tracker.new(Calendar.new(), since, today)
-  for date in since.through(today) { sales.add(date, if date.month == 3 { 100 } else { 120 }) }
+  var sales = Tracker.new(calendar, since, today)
+  for date in since.through(today) {
+    if calendar.is_working_day(date) { sales.add(date, if date.month == 3 { 100 } else { 120 }) }
+  }
 
   // Today isn't over, so count the days before it.
   month = sales.before(:month, today)
-  Console.print("so far {month.total()}")  // so far 1800
+  Console.print("so far {month.total()}")  // so far 1320
 
-  for found in month.compare(:by_date) {
-    Console.print("{found.current.total} against {found.earlier.total}")  // 1800 against 1500
+  // This business only trades on working days. For another, choose from the table below.
+  for found in month.compare(:by_working_days) {
+    Console.print("{found.current.total} against {found.earlier.total}")  // 1320 against 1100
   }
 
-  if month.project(:by_date) is some(finish) {
-    Console.print("heading for {finish.total}")  // heading for 3600
+  if month.project(:by_working_days) is some(finish) {
+    Console.print("heading for {finish.total}")  // heading for 2640
   }
 
-  if month.pace(4000, :working_days) is :needs(needed) {
-    Console.print("{needed.per_day} a day for {needed.days} days")  // 200 a day for 11 days
+  if month.pace(3300, :working_days) is :needs(needed) {
+    Console.print("{needed.per_day} a day for {needed.days} days")  // 180 a day for 11 days
   }
 }
 ```
 
-demo/main.stet is a longer example, with named holidays and all four kinds of period.
+A `Calendar` defines your periods and working days, and a `Tracker` keeps a total for each day. Asking
+the tracker about a period so far gives a report, whose type is `Progress`.
+
+For a longer example, with named holidays and all four kinds of period, run `stet run demo/main.stet`
+in this folder.
+
+## Choosing an alignment
+An *alignment* says which days of an earlier period are set against the days so far. **Choose the one
+that suits your business,** because the wrong one gives misleading answers with no warning.
+
+| If your business | Use |
+|-|-|
+| only trades on working days | `:by_working_days` |
+| has weekdays that differ, as with a shop's busy Saturday | `:by_weekday` |
+| has days that are all alike, or amounts that follow the date | `:by_date` |
+
+Going by date serves a Monday-to-Friday business badly. Say that it takes 100 on each working day from
+January 2027. On Monday 3 May, the month by date gives 100 against April's 200, and projects 848. By
+working days or by weekday, it gives 100 against 100, and projects the 2,100 that it will take.
 
 ## Calendars
 `Calendar.new()` has ordinary months, weeks that begin on Monday, and work from Monday to Friday. To
@@ -181,11 +214,14 @@ fn main() {
 A tracker never forgets a day, so **it grows with its days,** by one Int for each. To shed old years,
 restore from a later day, as `recent` does.
 
-## Reading a Progress
-`total()` is the total so far. `current` and `earlier` are shapes, whose `running_totals` you can chart.
+## Reading a report
+A report is a snapshot, which later changes to its tracker don't affect. Its `total()` is the total so
+far. Its `current` and `earlier` are the periods' shapes, whose `running_totals` you can chart.
 
-**`compare(alignment)`** gives both sides' days and totals for each complete earlier period, most
-recent first, with `change` and `percent_change()`.
+### Comparing
+`compare(alignment)` pairs each day so far with its *partner* in an earlier period. It gives both sides'
+days and totals for each complete earlier period, most recent first, with `change` and
+`percent_change()`. An earlier period with no partner for any day so far gives no comparison.
 
 | Alignment | Which ordinary days are partners |
 |-|-|
@@ -204,7 +240,15 @@ of days. On 30 March 2027, only 1 to 27 March is compared by date with February,
 In the monthly layout, whatever its start day, a last day is the ordinary calendar's, such as 31 March.
 In weekly and listed layouts, it's the month's own. Weeks have no last days.
 
-**`project(alignment)`** is none until there's a complete earlier period. It adds up three things:
+### Projecting
+`project(alignment)` estimates the period's final total. It starts from the total so far, and learns
+from earlier periods what the days left would usually bring. If this period is running a fifth above
+the usual so far, it expects the days left to be a fifth above the usual too. Early in a period there's
+too little to go on, so it expects just the usual. An occasion that's still to come is expected to
+bring what it did last time. There's no projection until there's a complete earlier period.
+
+### A projection's exact rule
+A projection's `total` adds up three things:
 1. The whole total so far.
 2. For each occasion that's left, what the latest kept day with its name brought, looking only before
    the days left. That's never scaled. If there's no such day, it's projected as an ordinary day.
@@ -213,43 +257,56 @@ In weekly and listed layouts, it's the month's own. Weeks have no last days.
 Its `occasions_left` are in date order. Each has a `date`, a `name` and `expected_from`, which is
 that earlier day's `date` and `amount`, or none.
 
-The rest of this rule covers only the days that are projected as ordinary, even in "the total so far".
-From each earlier period alone, it works out what the days so far and the days left would usually bring.
-It averages each over those periods, and scales the usual rest by how this period is doing.
+The rest of this rule gives the third of those. It covers only the days that are projected as ordinary,
+even in "the total so far". From each earlier period alone, it works out what the days so far and the
+days left would usually bring. Averaged over those periods, these are the *usual total so far* and the
+*usual rest*. It then scales the usual rest by how this period is doing.
 
-By date or working days, an earlier period splits just after its last partnered day, and is all "rest"
-if it has none. By weekday, it splits into its partnered days and the others. The split goes by the
-partners that there would be with no names. Each day of this period would usually bring the average of
-its likes on its own side of the split, or failing those, on the other. Days are alike if they share a
-weekday, or a working status, as the alignment says. By date, last days are like only last days, and
-other days like other days. An earlier period's occasions are nobody's likes.
+**The split.** Each earlier period is split into the days that stand for the days so far, and the rest.
+By date or working days, it splits just after its last partnered day, and is all "rest" if it has none.
+By weekday, it splits into its partnered days and the others. The split goes by the partners that there
+would be with no names.
+
+**Likes.** Each day of this period would usually bring the average of its *likes* on its own side of the
+split, or failing those, on the other. Days are alike if they share a weekday, or a working status, as
+the alignment says. By date, last days are like only last days, and other days like other days. An
+earlier period's occasions are nobody's likes.
 
 An earlier period is passed over if it has no like for some day of this one, though by working days a
 day off needs none. If all are passed over, there's no projection.
 
-The scale is the total so far over the usual total so far. If the usual total so far is a gain, each day
-that's a loss counts as 0 in both, and in earlier periods that's before their days are averaged. If it's
-a loss, each day that's a gain counts as 0 instead. Everything else counts every loss and gain. So with
-100 a day, a refund of 1,400 on 15 April takes the month's projection from 3,000 to 1,500: the 100 so
-far, and a usual rest of 1,500 that's scaled by 1,400 over 1,500.
+**The scale.** The scale is the total so far over the usual total so far. If the usual total so far is a
+gain, each day that's a loss counts as 0 in both, and in earlier periods that's before their days are
+averaged. If it's a loss, each day that's a gain counts as 0 instead. Everything else counts every loss
+and gain. So with 100 a day, a refund of 1,400 on 15 April takes the month's projection from 3,000 to
+1,500: the 100 so far, and a usual rest of 1,500 that's scaled by 1,400 over 1,500.
 
-It doesn't scale, and its `method` says so:
+It doesn't scale, and its `method` is `:unscaled`:
 - until a period that's used has a pair of ordinary days with this one, so by working days, not before
   the first working day
 - until the days so far would usually have brought a tenth of the total
 - if one of the usual total so far and the usual rest is a gain, and the other a loss
 
-**`pace(target, over)`** spreads the shortfall over the `:working_days` or `:all_days` that are left.
-It returns `:needs(needed)`, `:reached` or `:out_of_days(shortfall)`.
+### Reaching a target
+`pace(target, over)` spreads the shortfall over the `:working_days` or `:all_days` that are left. It
+returns `:needs(needed)`, `:reached` or `:out_of_days(shortfall)`.
 
 ## Limits
+
+### Dates and records
 - `record` and `advance_to` can't tell that a date less than 365 days ahead is mistyped, and
   `Tracker.new` takes any today in the calendar. No history is lost, but today can't move back. To undo
   it, restore from the `daily_totals()` up to the right day, and then add any amount that had the wrong
   date on its right one.
+- Records that are said to begin before a business opened make its projections too low, since the empty
+  periods count as complete.
+
+### Refunds
 - Only a day's total is kept, so a refund up to that day's takings looks like a slow day, and lowers the
   scale. An earlier period's refund can be expected again, as part of the usual rest. Naming a large
   refund's day keeps it out of what's expected of ordinary days.
+
+### Monthly bills
 - By date, a bill on a fixed 28th, 29th or 30th can miss its partner, since in some months that date is
   a last day, or doesn't exist.
 - A large bill late in the month can put a projection far out, since it's averaged over months of
@@ -261,20 +318,23 @@ It returns `:needs(needed)`, `:reached` or `:out_of_days(shortfall)`.
   against 12,100, though it took 12,200, and 30 December projects 2,300. By weekday, February gives
   11,900 against 2,000, and 30 December projects 3,560. The remedy is to give every month's last working
   day the same name, as Occasions shows.
+- A bill that falls on an occasion counts as what that occasion brought. So it's missing from the
+  projection that time, and is expected again on the next day with that name.
+
+### Days off
 - By working days, what days off bring isn't compared.
 - By working days, a holiday is a day off like any other. So if your weekends bring something, a holiday
   that has brought nothing makes a scaled projection too low, unless you name it.
+
+### Occasions and projections
 - An occasion is expected to repeat its last amount, with no growth. If a sale's days share one name,
   each that's left repeats just the latest of them, so give days that differ their own names.
 - By weekday, an earlier week with an occasion can be passed over, since it has no like for that
   weekday. By date, so can a month whose last day is an occasion. That may leave no projection.
-- A bill that falls on an occasion counts as what that occasion brought. So it's missing from the
-  projection that time, and is expected again on the next day with that name.
-- Records that are said to begin before a business opened make its projections too low, since the empty
-  periods count as complete.
 
 ## What's proved
-The proofs cover every call that doesn't panic. A refused call's `Refusal` is a true reason for it.
+Stet's prover has shown that the following hold for every input, in every call that doesn't panic. A
+refused call's `Refusal` is a true reason for it. To check the proofs, run `stet prove` in this folder.
 
 **Recording**
 - Every date that a tracker accepts is in exactly one period of each kind.
@@ -309,7 +369,7 @@ The proofs cover every call that doesn't panic. A refused call's `Refusal` is a 
 - A report never depends on the amounts of its days left, or of later days.
 
 **Comparisons**
-- There's one for each earlier period that has a match for some day so far, in the same order.
+- There's one for each earlier period that has a partner for some day so far, in the same order.
 - Each side lists days of its own period, each once, and none that's still to come. Its total is the
   exact sum of the recorded amounts on those dates, and `change` is the difference.
 - Each side has just the days that have a partner on the other, and both have the same number of days.
@@ -319,7 +379,7 @@ The proofs cover every call that doesn't panic. A refused call's `Refusal` is a 
 - There's no projection without a complete earlier period. With one, there's always a projection,
   unless it doesn't fit in an Int, or every earlier period is passed over.
 - Its total and `method` follow the rule above, in exact arithmetic that's rounded once.
-  core/projection_rule.stet gives that rule in full. Nothing says how good a forecast it is, and
+  core/rules/projection.stet gives that rule in full. Nothing says how good a forecast it is, and
   Limits, above, has cases where it's poor.
 - It's only scaled if some ordinary day so far has a partner in an earlier period that's used.
 - It lists just the occasions left, in order. Each is expected from the latest kept day with its name
@@ -337,7 +397,7 @@ The proofs cover every call that doesn't panic. A refused call's `Refusal` is a 
 - A pace reaches the target in the days left, or the calendar's working days among them, and one less
   a day wouldn't.
 
-## What isn't proved
+## What's only tested
 Indexes and arithmetic are checked at run time. That those checks never fail is only tested, with
 amounts up to the largest that's accepted. These are only tested too:
 - Where months, quarters and years begin, which dates a calendar covers, and which lists of months are
@@ -345,10 +405,14 @@ amounts up to the largest that's accepted. These are only tested too:
 - That adding `daily_totals()` to a new tracker restores the old one.
 - `percent_change()`.
 - That names move no period.
+- That a report stays as it was when its tracker changes.
 
-Besides examples, tests/model.tests runs the package beside a plain model. It draws every layout,
-listed months of 1 to 45 days, holidays, shutdowns, extra days, no names or many, changes of calendar,
-and busy, sparse, losing and very large amounts. On the same calendars, and without the model's rules,
-it tests that a steady business sees no change, even if each name brings an amount of its own. With no
-names, it also tests that by date one that bills on last days is projected exactly, and that what a
-refund takes beyond its day's takings counts just once.
+To run the tests, run `stet test` in this folder. Besides examples, tests/lockstep.tests runs the
+package beside a plain model. It draws every layout, listed months of 1 to 45 days, holidays,
+shutdowns, extra days, no names or many, changes of calendar, and busy, sparse, losing and very large
+amounts.
+
+On the same calendars, and without the model's rules, tests/businesses.tests checks that a steady
+business sees no change, even if each name brings an amount of its own. With no names, it also checks
+that by date one that bills on last days is projected exactly, and that what a refund takes beyond its
+day's takings counts just once.
