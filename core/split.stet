@@ -99,8 +99,6 @@ fn average_of(totals: [Int], counted: Counted) -> Fraction {
     if unit.parts > 0 and divides(totals.size, unit.parts) {
       result.equals(Ratio { top: average(totals, counted, unit.parts), bottom: unit.parts })
     }
-  } by {
-    average_is_exact(totals, counted, unit.parts)
   }
 
   Fraction(totals.sum(total => counted.part_of(total)), totals.size)

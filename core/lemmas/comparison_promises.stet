@@ -24,6 +24,7 @@ proof fn part_is_exact(tracker: Tracker, shape: Shape, part: Part, end: Int) {
   require time.epoch_day(shape.period.first) + shape.days_elapsed() <= end
   claim tracker.is_exact(part, end)
 
+  // Each day has the same total in the shape as in the ledger, so their sums agree.
   amounts_are_recorded(tracker, shape)
   sum_same(
     part.days,

@@ -13,10 +13,7 @@ internal proof fn days_left_only_add(basis: Basis) {
     usual_total_is_a_gain(basis.precedent(shape), basis.days(:rest), :rest, basis.unit())
   }
 
-  if basis.can_project() {
-    expected_rest_follows_the_usual(basis)
-    rounding_keeps_whole_numbers(basis.known(), basis.expected_rest())
-  }
+  if basis.can_project() { expected_rest_follows_the_usual(basis) }
 }
 
 internal proof fn no_days_add_nothing(basis: Basis) {
@@ -25,10 +22,7 @@ internal proof fn no_days_add_nothing(basis: Basis) {
 
   prove basis.usual(:rest, :all_days) == 0
 
-  if basis.can_project() {
-    expected_rest_follows_the_usual(basis)
-    rounding_keeps_whole_numbers(basis.known(), basis.expected_rest())
-  }
+  if basis.can_project() { expected_rest_follows_the_usual(basis) }
 }
 
 proof fn usual_total_is_a_gain(precedent: Precedent, days: [Day], side: Side, unit: Int) {
@@ -46,12 +40,6 @@ proof fn expected_rest_follows_the_usual(basis: Basis) {
   usual_total_is_gains_and_losses(basis)
 }
 
-proof fn rounding_keeps_whole_numbers(known: Int, rest: Ratio) {
-  require rest.bottom > 0
-  claim if rest.top >= 0 { rounded_sum(known, rest) >= known }
-  claim if rest.top == 0 { rounded_sum(known, rest) == known }
-}
-
 internal proof fn one_sided_scale_is_plain(basis: Basis, counted: Counted) {
   require basis.current.counts_every_ordinary_day(counted)
   require every shape in basis.used() { shape.counts_every_ordinary_day(counted) }
@@ -67,8 +55,6 @@ internal proof fn one_sided_scale_is_plain(basis: Basis, counted: Counted) {
   }
 
   prove basis.usual(:so_far, counted) == basis.usual(:so_far, :all_days)
-  prove basis.current.ordinary_sum(basis.current.days_elapsed(), counted)
-    == basis.current.ordinary_sum(basis.current.days_elapsed(), :all_days)
 }
 
 proof fn usual_total_counts_all(precedent: Precedent, days: [Day], counted: Counted, unit: Int) {
@@ -102,6 +88,8 @@ internal proof fn steady_days_left_are_exact(basis: Basis, amount: Int) {
 
   if basis.can_project() and basis.method() is :scaled {
     one_sided_scale_is_plain(basis, if are_gains { :gains } else { :losses })
+
+    // Both sides usually bring the same for each day, which cancels out of the scaled rest.
     usual_totals_are_steady(basis, :so_far)
     usual_totals_are_steady(basis, :rest)
     steady_days_add_up(current, amount, current.days_elapsed())
@@ -165,7 +153,6 @@ proof fn usual_total_is_steady(
   prove every day in days {
     average(precedent.likes_for(day, side), :all_days, unit) == amount * unit
   } by {
-    likes_are_on_a_side(precedent, day)
     equal_totals_average_alike(precedent.likes_for(day, side), unit, amount)
   }
 
@@ -204,6 +191,4 @@ proof fn steady_totals_scale(usual_day: Int, amount: Int, elapsed: Int, left: In
   spec rest = Ratio { top: ratio.top * (amount * elapsed), bottom: ratio.bottom }
 
   claim rounded_sum(known, rest) == known + amount * left
-
-  prove rest.bottom > 0 and rest.top == amount * left * rest.bottom
 }

@@ -11,6 +11,7 @@ proof fn bases_agree(a: Answer, b: Answer, question: Question, alignment: Alignm
   twins_have_the_same_occasions(a, b, question)
   shapes_agree(a.tracker, b.tracker, a.progress.current, b.progress.current)
   prove every i, shape in a.progress.earlier { shape.agrees_with(b.progress.earlier[i]) } by {
+    // Each earlier period agrees for the same reason as this one.
     shapes_agree(a.tracker, b.tracker, shape, b.progress.earlier[i])
   }
 }

@@ -52,12 +52,6 @@ spec fn Precedent.is_unit(self, unit: Int) -> Bool {
 
 spec fn divides(count: Int, unit: Int) -> Bool { count <= 0 or unit / count * count == unit }
 
-proof fn average_is_exact(totals: [Int], counted: Counted, unit: Int) {
-  claim if totals.size > 0 and divides(totals.size, unit) {
-    average(totals, counted, unit) * totals.size == counted.sum(totals) * unit
-  }
-}
-
 spec fn Split.totals(self, group: Group, side: Side) -> List<Int> {
   if side is :so_far {
     @so_far.get(group) else @rest.get(group) else []

@@ -144,10 +144,7 @@ internal proof fn lower_amounts_finish_no_higher(a: Basis, b: Basis) {
   claim if a.can_project() { a.finish() <= b.finish() }
 
   lower_days_add_up_lower(a.current, b.current, a.current.days_elapsed())
-  if a.can_project() {
-    lower_days_expect_less(a, b)
-    rounding_keeps_order(a.known(), a.expected_rest(), b.known(), b.expected_rest())
-  }
+  if a.can_project() { lower_days_expect_less(a, b) }
 }
 
 proof fn lower_days_add_up_lower(a: Shape, b: Shape, count: Int) {
@@ -173,12 +170,4 @@ proof fn lower_days_expect_less(a: Basis, b: Basis) {
 
   usual_is_the_same(a, b)
   usual_total_is_gains_and_losses(a)
-}
-
-proof fn rounding_keeps_order(known: Int, rest: Ratio, more_known: Int, more_rest: Ratio) {
-  require known <= more_known,
-    rest.top <= more_rest.top,
-    rest.bottom == more_rest.bottom,
-    rest.bottom > 0
-  claim rounded_sum(known, rest) <= rounded_sum(more_known, more_rest)
 }
