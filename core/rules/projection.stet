@@ -41,8 +41,8 @@ internal spec fn Basis.expected_rest(self) -> Ratio {
 // It scales if there's a pair of ordinary days, the days so far usually bring a tenth or more, and
 // the usual total so far and the usual rest aren't a gain and a loss.
 internal spec fn Basis.method(self) -> Method {
-  (so_far, whole) =
-    (@usual(:so_far, :all_days), @usual(:so_far, :all_days) + @usual(:rest, :all_days))
+  so_far = @usual(:so_far, :all_days)
+  whole = so_far + @usual(:rest, :all_days)
   are_gains = so_far > 0 and so_far <= whole <= 10 * so_far
   are_losses = so_far < 0 and 10 * so_far <= whole <= so_far
   if @has_ordinary_pair(@used()) and (are_gains or are_losses) { :scaled } else { :unscaled }
